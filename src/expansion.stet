@@ -1,0 +1,162 @@
+// Expands a program's borrowed segments, and theirs in turn, into what sounds at each second.
+import ./music { Cue, MusicList, Piece, seconds_per_day }
+import ./names { ProgramId }
+import ./timeline { Span }
+
+// Programs may borrow from each other, and even from themselves, as long as the expansion ends.
+// These limits stop a segment that contains itself, and one that multiplies at every level.
+const max_nesting = 32
+const max_parts = 5_000
+
+// `unlisted` is a part of a program that has no music list, or that's past the end of its list.
+pub type Sound = music(Frozen<Piece>) | unlisted(ProgramId)
+
+// `source` is the innermost program, whose list is the one to correct.
+pub data Stretch { span: Span, sound: Sound, source: ProgramId }
+
+pub data TooNested { program: ProgramId }
+
+// An airing may begin at any position and last a day, so it can't reach past this.
+const reach = Span { start: 0, end: 2 * seconds_per_day }
+
+// Whether `sound` is in `program` at `second`, through at most `depth` levels of segments.
+pub spec fn sounds(
+  list_of: fn(Str) -> Frozen<MusicList>?,
+  program: Str,
+  second: Int,
+  sound: Sound,
+  depth: Int,
+) -> Bool {
+  decreases depth
+
+  list = list_of(program) else return sound is :unlisted(id) and id == program
+  is_own_sound(program, list, second, sound)
+    or (depth > 0 and any segment in list.segments {
+      segment.at <= second < segment.at + segment.seconds
+        and sounds(list_of, segment.program, second - segment.at + segment.from, sound, depth - 1)
+    })
+}
+
+spec fn is_own_sound(program: Str, list: MusicList, second: Int, sound: Sound) -> Bool {
+  match sound {
+    :music(piece) => is_cued(list.music, second, piece)
+    :unlisted(id) => id == program and second >= list.seconds
+  }
+}
+
+spec fn is_cued(cues: [Cue], second: Int, piece: Frozen<Piece>) -> Bool {
+  any cue in cues {
+    cue.piece == piece and cue.at <= second < cue.at + cue.seconds
+  }
+}
+
+pub spec fn has_sound(stretches: [Stretch], second: Int, sound: Sound) -> Bool {
+  any stretch in stretches {
+    stretch.sound == sound and stretch.span.start <= second < stretch.span.end
+  }
+}
+
+pub fn expand(
+  program: ProgramId,
+  list_of: pure fn(Str) -> Frozen<MusicList>? uses nothing,
+) -> List<Stretch> {
+  claim if succeeds {
+    every second in reach.start..reach.end {
+      every sound: Sound {
+        has_sound(result, second, sound) == sounds(list_of, program, second, sound, max_nesting)
+      }
+    }
+  }
+
+  var parts_left = max_parts
+  expand_within(program, reach, list_of, max_nesting, edit parts_left)
+    else fail TooNested { program }
+}
+
+// Only follows what's inside the window. Returns none if that passes one of the limits.
+fn expand_within(
+  program: ProgramId,
+  window: Span,
+  list_of: pure fn(Str) -> Frozen<MusicList>? uses nothing,
+  depth: Size,
+  edit parts_left: Int,
+) -> List<Stretch>? {
+  claim if result is some(stretches) {
+    every second: Int, sound: Sound {
+      has_sound(stretches, second, sound)
+        == (window.start <= second < window.end and sounds(list_of, program, second, sound, depth))
+    }
+  }
+
+  list = list_of(program) else return [unlisted(program, window)]
+  var found = own_stretches(program, list, window)
+  parts_left -= found.size
+  if parts_left < 0 { return none }
+
+  for done, segment in list.segments {
+    invariant every second: Int, sound: Sound {
+      has_sound(found, second, sound)
+        == (window.start <= second < window.end
+          and (is_own_sound(program, list, second, sound) or any inner in list.segments[..done] {
+            inner.at <= second < inner.at + inner.seconds
+              and sounds(list_of, inner.program, second - inner.at + inner.from, sound, depth - 1)
+          }))
+    }
+
+    invariant depth > 0
+      or every inner in list.segments[..done] { inner.span().overlap(window).is_empty() }
+
+    part = segment.span().overlap(window)
+    if part.is_empty() { continue }
+    if depth == 0 or parts_left == 0 { return none }
+
+    parts_left -= 1
+    lead = segment.at - segment.from
+    borrowed =
+      try expand_within(segment.program, part.shifted(-lead), list_of, depth - 1, edit parts_left)
+    add_shifted(edit found, borrowed, lead)
+  }
+
+  found
+}
+
+fn own_stretches(program: ProgramId, list: MusicList, window: Span) -> List<Stretch> {
+  claim every second: Int, sound: Sound {
+    has_sound(result, second, sound)
+      == (window.start <= second < window.end and is_own_sound(program, list, second, sound))
+  }
+
+  var found = List<Stretch>()
+  for done, cue in list.music {
+    invariant every second: Int, sound: Sound {
+      has_sound(found, second, sound)
+        == (window.start <= second < window.end
+          and sound is :music(piece)
+          and is_cued(list.music[..done], second, piece))
+    }
+
+    span = cue.span().overlap(window)
+    if not span.is_empty() {
+      found.push(Stretch { span, sound: :music(cue.piece), source: program })
+    }
+  }
+
+  overrun = Span { start: max(window.start, list.seconds), end: window.end }
+  if not overrun.is_empty() { found.push(unlisted(program, overrun)) }
+  found
+}
+
+fn unlisted(program: ProgramId, span: Span) -> Stretch {
+  Stretch { span, sound: :unlisted(program), source: program }
+}
+
+fn add_shifted(edit found: List<Stretch>, borrowed: [Stretch], by: Int) {
+  claim every second: Int, sound: Sound {
+    has_sound(found, second, sound)
+      == (has_sound(old found, second, sound) or has_sound(borrowed, second - by, sound))
+  }
+
+  for stretch in borrowed {
+    found.push(Stretch { ..stretch, span: stretch.span.shifted(by) })
+  }
+}
