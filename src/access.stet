@@ -1,9 +1,27 @@
 // Who may do what. Anyone can join, but can do nothing until an admin gives them a role.
+import error
 import json { Json }
 import ./names { Name }
+import ./state { State }
 
 // The rank that server/members gives to the admin who is named in the settings.
 pub const admin_rank = 1
 
 pub type Role = officer | producer(Name) | station(Name)
 pub Role is Json
+
+pub type Action = read_lists | change_lists(Text)
+
+pub fn may(role: Role?, action: Action) -> Bool {
+  held = role else return false
+  held is :officer or match action {
+    :read_lists => true
+    :change_lists(producer) => held is :producer(own) and own == producer
+  }
+}
+
+pub fn permit(state: State, member: Str, action: Action) {
+  if not may(state.roles.get(member), action) {
+    fail error.forbidden("Your role doesn't allow that.", code: "not_allowed")
+  }
+}

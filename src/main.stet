@@ -10,10 +10,14 @@ import server/members
 import server/saved_state
 import ./access { admin_rank }
 import ./accounts
+import ./programs
+import ./refusals
 import ./state { database }
 
 fn add_routes(edit router: http.Router<Text>) {
   accounts.add_routes(edit router)
+  router.with(http.Options { max_body: 4 << 20 }, group => { programs.add_routes(edit group) })
+
   router.health("/healthz", () => true)
 }
 
@@ -37,7 +41,7 @@ fn main() {
         port,
         http_config,
         sign_in,
-        http.coded_errors,
+        refusals.respond,
         add_routes,
         store: database.upkeep(),
       )

@@ -31,3 +31,57 @@ test "only an admin gives and takes roles" {
     expect admin().delete("/members/olga/role").status() == 204
   })
 }
+
+fn producer() -> TestClient { appoint("pat", `{"producer":"acme"}`) }
+
+const concert = `{"seconds":600,"music":[{"at":0,"seconds":600,"piece":{"title":"Aria"}}]}`
+
+// Theme plays in the first minute, and minutes 10 to 15 are from the concert.
+const magazine = `{"seconds":1800,"music":[{"at":0,"seconds":60,"piece":{"title":"Theme",`
+  + `"composers":[{"name":"T. Unes","society":"BMI"}]}}],`
+  + `"segments":[{"at":600,"seconds":300,"program":"acme/concert","from":100}]}`
+
+test "an upload is told what's missing, even in a borrowed segment" {
+  with_server(() => {
+    pat = producer()
+    expect pat.put("/programs/acme/magazine", magazine).json_at("flags")
+      == `[{"problem":"no_music_list","program":"acme/concert"}]`
+    expect pat.put("/programs/acme/concert", concert).int_at("revision") == 2
+
+    again = pat.put("/programs/acme/magazine", magazine)
+    expect again.int_at("revision") == 2
+    expect again.json_at("flags.0.problem") == `"no_composer"` and again.int_at("flags.size") == 1
+  })
+}
+
+test "a corrected list keeps its earlier versions" {
+  with_server(() => {
+    pat = producer()
+    expect pat.put("/programs/acme/concert", concert).status() == 200
+    expect pat.put("/programs/acme/concert", concert.replace("Aria", "Air")).status() == 200
+
+    title = "content.music.0.piece.title"
+    expect pat.get("/programs/acme/concert").text_at(title) == "Air"
+    expect pat.get("/programs/acme/concert?revision=1").text_at(title) == "Aria"
+    expect pat.get("/programs/acme/concert?revision=0").status() == 404
+    expect pat.get("/programs/acme/concert?revision=3").status() == 400
+    expect pat.get("/programs/acme/con").status() == 404
+  })
+}
+
+test "a list that overruns or closes a loop is refused, and isn't saved" {
+  with_server(() => {
+    pat = producer()
+    overrun = pat.put("/programs/acme/concert", concert.replace(`"at":0`, `"at":1`))
+    expect overrun.status() == 400 and overrun.text_at("field") == "music[0]"
+    expect pat.put("/programs/acme/short", magazine.replace("1800", "899")).status() == 400
+
+    expect pat.put("/programs/acme/magazine", magazine).status() == 200
+    back = `{"at":100,"seconds":9,"program":"acme/magazine","from":600}`
+    looped =
+      pat.put("/programs/acme/concert", `{"seconds":600,"music":[],"segments":[` + back + "]}")
+    expect looped.status() == 409 and looped.text_at("error") == "too_nested"
+    expect looped.contains("acme/concert")
+    expect pat.get("/programs/acme/concert").status() == 404
+  })
+}

@@ -7,6 +7,8 @@ pub type Name = Text
 pub type ProgramId = Text
   where is_program_id(it), "must be a producer and a program in lower case, as in acme/jazz-12"
 
+pub fn producer_of(program: Str) -> Str { program.cut('/').0 }
+
 fn is_name(text: Str) -> Bool {
   1 <= text.size <= 64 and text.bytes.all(byte => byte is 'a'..='z' | '0'..='9' | '-' | '_')
 }

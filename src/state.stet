@@ -1,23 +1,84 @@
 // The stored data, and the rules that every change to it has to pass.
+//
+// An upload never replaces a row. It's saved under the next revision, so the logs and lists can
+// always be read as they stood at any revision.
+import error
+import json { Json }
+import server/http
 import server/saved_state { Tx }
 import server/store
-import ./access { admin_rank, Role }
+import ./access { admin_rank, may, Role }
+import ./music { MusicList }
+import ./names { producer_of }
+
+pub data Upload<T: Owned> { content: Frozen<T>, by: Text, at: Moment }
+
+pub fn Upload.of(take content: T, tx: Tx) -> Upload<T> {
+  Upload { content: Frozen.of(content), by: tx.user_id, at: tx.now }
+}
+
+pub data UploadView<T: Owned> { revision: Int, uploaded_at: Moment, content: Frozen<T> }
+pub UploadView<T: Json + Owned> is Json
+
+pub fn Upload.view(self, revision: Int) -> UploadView<T> {
+  UploadView { revision, uploaded_at: @at, content: @content }
+}
 
 pub type State {
   pub roles: store.Table<Text, Role> = store.Table(),  // by member's id
+  pub revision: Int = 0,
+  // by program and revision
+  pub lists: store.Table<(Text, Int), Upload<MusicList>> = store.Table(),
 }
 
 pub State is store.Tables
 
 pub const database = saved_state.Database<State>.new()
 
+// The program's latest upload at or before `revision`, with the revision that it was given.
+pub fn State.list_upload(self, program: Str, revision: Int) -> (Int, Upload<MusicList>)? {
+  latest = @lists.all().under(program).through((program, revision)).reversed().limit(1).to_list()
+  ((_, given), upload) = try latest.first()
+  (given, upload)
+}
+
+pub fn State.list_at(self, program: Str, revision: Int) -> Frozen<MusicList>? {
+  (try @list_upload(program, revision)).1.content
+}
+
+// Reads ?revision=N, which is the latest if it's left out.
+pub data AsOf is http.Query { revision: Int? }
+
+pub fn AsOf.revision_in(self, state: State) -> Int {
+  revision = @revision else state.revision
+  state.check_revision(revision)
+  revision
+}
+
+pub fn State.check_revision(self, revision: Int) {
+  if not 0 <= revision <= @revision {
+    fail error.bad_request("There's no revision {revision}.", code: "unknown_revision")
+  }
+}
+
 pub State is saved_state.Stored {
   keeps_members = true
 
   fn rules(before: State, after: State, edit tx: Tx) {
-    State { roles } = after
+    State { roles, revision, lists } = after
+    role = before.roles.get(tx.user_id)
 
     by_admin = roles.all_changes(before.roles, (_, _, _) => tx.role >= admin_rank)
     tx.guard_rule("only an admin gives or takes a role", by_admin)
+
+    by_producer = lists.all_changes(before.lists, ((program, _), _, _) => {
+      may(role, :change_lists(producer_of(program)))
+    })
+
+    tx.guard_rule("only its producer or an officer changes a list", by_producer)
+
+    past_is_fixed = before.revision <= revision
+      and lists.all_changes(before.lists, ((_, given), _, _) => before.revision < given <= revision)
+    tx.guard_rule("an earlier revision never changes", past_is_fixed)
   }
 }

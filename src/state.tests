@@ -1,8 +1,27 @@
 // These tests break each of the store's rules on purpose, which no route does.
 
+fn upload<T: Owned>(take content: T) -> Upload<T> {
+  Upload { content: Frozen.of(content), by: "", at: Moment.epoch() }
+}
+
+fn add_list(edit state: State) {
+  state.revision += 1
+  state.lists.insert(("acme/show", state.revision), upload(MusicList { seconds: 60, music: [] }))
+}
+
+fn network() -> State {
+  var state = State {}
+  state.roles.put("olga", :officer)
+  state.roles.put("pat", :producer("acme"))
+  state.roles.put("rival", :producer("zenith"))
+  state.roles.put("sam", :station("wxyz"))
+  add_list(edit state)
+  state
+}
+
 // Returns whether the rules let this member make the edit.
 fn is_allowed(member: Str, make_edit: fn(edit State)) -> Bool {
-  before = State {}
+  before = network()
   rank = if member == "admin" { admin_rank } else { 0 }
   var after = copy before, tx = saved_state.fake_tx(member, Moment.epoch(), rank)
   make_edit(edit after)
@@ -13,4 +32,17 @@ fn is_allowed(member: Str, make_edit: fn(edit State)) -> Bool {
 test "only an admin gives a role" {
   expect is_allowed("admin", state => state.roles.put("eve", :officer))
   expect not is_allowed("eve", state => state.roles.put("eve", :officer))
+}
+
+test "only its producer or an officer changes a list" {
+  member = each("olga", "pat", "rival", "sam", "admin", "")
+  expect is_allowed(member, add_list) == (member is "olga" | "pat")
+}
+
+test "an earlier revision never changes" {
+  other = upload(MusicList { seconds: 5, music: [] })
+  expect not is_allowed("olga", state => state.lists.put(("acme/show", 1), other))
+  expect not is_allowed("olga", state => state.lists.put(("acme/backdated", 1), other))
+  expect not is_allowed("olga", state => state.lists.remove(("acme/show", 1)))
+  expect not is_allowed("olga", state => state.revision = 0)
 }

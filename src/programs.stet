@@ -1,0 +1,64 @@
+// The routes for producers' music lists.
+import error
+import json { Json }
+import server/http { Request, Response, SignedIn }
+import server/verbs { Verbs }
+import ./access
+import ./expansion { expand }
+import ./music { MusicList }
+import ./names { Name, ProgramId }
+import ./refusals
+import ./rundown { Flag, Rundown }
+import ./state { AsOf, database, State, Upload, UploadView }
+
+pub fn add_routes(edit router: http.Router<Text>) {
+  router.write("PUT /programs/:producer/:name", upload)
+  router.read("GET /programs/:producer/:name", show)
+}
+
+data Receipt is Json { program: ProgramId, revision: Int, flags: List<Flag> }
+
+fn upload(
+  caller: SignedIn<Text>,
+  request: Request,
+  producer: Name,
+  name: Name,
+  list: MusicList,
+) -> Response {
+  program: ProgramId = "{producer}/{name}"
+  database.write(request, caller, (state, tx) => {
+    access.permit(state, tx.user_id, :change_lists(producer))
+    check_timings(list)
+    if state.list_at(program, state.revision)?.value != list {
+      state.revision += 1
+      state.lists.insert((program, state.revision), Upload.of(list, tx))
+    }
+
+    // Any loop of segments that this list closes runs through it, so this refuses those too.
+    flags = flags_of(state, program, list.seconds) catch e { fail refusals.too_nested(e) }
+    http.json_of(200, Receipt { program, revision: state.revision, flags })
+  })
+}
+
+fn check_timings(list: MusicList) {
+  if list.music.find_where(cue => cue.span().end > list.seconds) is some(index) {
+    fail refusals.past_the_end("music[{index}]")
+  }
+
+  if list.segments.find_where(segment => segment.span().end > list.seconds) is some(index) {
+    fail refusals.past_the_end("segments[{index}]")
+  }
+}
+
+// What would be flagged if the whole program were aired.
+fn flags_of(state: State, program: ProgramId, seconds: Int) -> List<Flag> {
+  rundown = Rundown.of(expand(program, id => state.list_at(id, state.revision)))
+  Set.of(rundown.flags.filter(flag => flag.span.start < seconds).map(flag => flag.what)).keys()
+}
+
+fn show(caller: SignedIn<Text>, producer: Name, name: Name, as_of: AsOf) -> UploadView<MusicList> {
+  state = database.state()
+  access.permit(state, caller.id, :read_lists)
+  (revision, found) = error.found(state.list_upload("{producer}/{name}", as_of.revision_in(state)))
+  found.view(revision)
+}

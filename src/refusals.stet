@@ -1,0 +1,28 @@
+// The service's own refusals. Most name a program or a time, which goes to the client but not to
+// the log.
+import error
+import json
+import server/http { Request, Response }
+import ./expansion { TooNested }
+
+pub fn respond(request: Request, failure: error.Error) -> Response {
+  (sentence, values) = failure.sentence() else return http.coded_errors(request, failure)
+  var message = copy sentence
+  for (name, value) in values { message = message.replace("\{{name}}", value) }
+  http.json(
+    failure.status,
+    json.object().put("error", failure.code).put("message", message).finish(),
+  )
+}
+
+pub fn too_nested(failure: TooNested) -> error.Error {
+  error.with_sentence(
+    error.conflict(code: "too_nested"),
+    `The segments of {program} contain themselves, nest too deeply or have too many parts.`,
+    [("program", failure.program)],
+  )
+}
+
+pub fn past_the_end(field: Str) -> error.Error {
+  error.with_field(error.bad_request("ends after the program does"), field)
+}
