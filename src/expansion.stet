@@ -1,5 +1,6 @@
 // Expands a program's borrowed segments, and theirs in turn, into what sounds at each second.
-import ./music { Cue, MusicList, Piece, seconds_per_day }
+import ./calendar { seconds_per_day }
+import ./music { Cue, MusicList, Piece }
 import ./names { ProgramId }
 import ./timeline { Span }
 

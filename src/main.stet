@@ -13,10 +13,14 @@ import ./accounts
 import ./programs
 import ./refusals
 import ./state { database }
+import ./stations
 
 fn add_routes(edit router: http.Router<Text>) {
   accounts.add_routes(edit router)
-  router.with(http.Options { max_body: 4 << 20 }, group => { programs.add_routes(edit group) })
+  router.with(http.Options { max_body: 4 << 20 }, group => {
+    programs.add_routes(edit group)
+    stations.add_routes(edit group)
+  })
 
   router.health("/healthz", () => true)
 }

@@ -1,5 +1,8 @@
 // These tests run the real server on a simulated network, disk and clock, from March 1, 2027.
+import json
 import server/scenarios { TestClient, anonymous, as_user }
+import ./airtime { Airing, DayLog, Interruption }
+import ./calendar { Instant }
 
 with scenarios
 
@@ -83,5 +86,61 @@ test "a list that overruns or closes a loop is refused, and isn't saved" {
     expect looped.status() == 409 and looped.text_at("error") == "too_nested"
     expect looped.contains("acme/concert")
     expect pat.get("/programs/acme/concert").status() == 404
+  })
+}
+
+fn station() -> TestClient { appoint("sam", `{"station":"wxyz"}`) }
+
+fn instant(minute: Str) -> Instant { Instant.read("{minute}:00Z") else panic("that's a time") }
+
+fn airing(name: Str, minute: Str, seconds: Int, from: Int = 0) -> Airing {
+  Airing { program: "acme/{name}", starts_at: instant(minute), seconds, from }
+}
+
+fn interruption(minute: Str, seconds: Int) -> Interruption {
+  Interruption { starts_at: instant(minute), seconds }
+}
+
+fn log(airings: [Airing], interruptions: [Interruption] = []) -> Text {
+  json.encode(DayLog { airings: copy airings, interruptions: copy interruptions })
+}
+
+const monday = "/stations/wxyz/logs/2026-10-05"
+const tuesday = "/stations/wxyz/logs/2026-10-06"
+
+test "a corrected log keeps its earlier versions, and a resent one adds none" {
+  with_server(() => {
+    sam = station()
+    first = log([airing("magazine", "2026-10-05T09:00", 1800)])
+    for _ in 0..2 { expect sam.put(monday, first).int_at("revision") == 1 }
+    expect sam.put(monday, log([])).int_at("revision") == 2
+
+    expect sam.get(monday).int_at("content.airings.size") == 0
+    expect sam.get("{monday}?revision=1").json_at("content") == first
+    expect sam.get(tuesday).status() == 404
+  })
+}
+
+test "a log can't be partial, for another day, or ahead of the clock" {
+  with_server(() => {
+    sam = station()
+    expect sam.put(monday, `{"interruptions":[]}`).status() == 400
+    expect sam.put(monday, log([airing("a", "2026-10-07T00:00", 60)])).text_at("field")
+      == "airings[0]"
+    expect sam.put(monday, log([], [interruption("2026-10-03T23:59", 600)])).status() == 400
+
+    today = "/stations/wxyz/logs/2027-03-01"
+    expect sam.put(today, log([airing("a", "2027-03-01T08:30", 3600)])).status() == 400
+    expect sam.put(today, log([airing("a", "2027-03-01T08:00", 3600)])).status() == 200
+  })
+}
+
+test "two broadcasts at once are refused, even in different days' logs" {
+  with_server(() => {
+    sam = station()
+    expect sam.put(monday, log([airing("a", "2026-10-05T23:30", 3600)])).status() == 200
+    refused = sam.put(tuesday, log([airing("b", "2026-10-06T00:00", 60)]))
+    expect refused.status() == 409 and refused.contains("acme/a at 2026-10-05T23:30:00Z")
+    expect sam.get(tuesday).status() == 404
   })
 }

@@ -1,9 +1,8 @@
 // What a producer says went into a program. All positions are seconds from the program's start.
 import json { Json }
+import ./calendar { seconds_per_day }
 import ./names { ProgramId }
 import ./timeline { Span }
-
-pub const seconds_per_day = 86_400
 
 pub type Position = Int where 0 <= it < seconds_per_day
 pub type Length = Int where 1 <= it <= seconds_per_day

@@ -3,6 +3,7 @@
 import error
 import json
 import server/http { Request, Response }
+import ./airtime { Airing }
 import ./expansion { TooNested }
 
 pub fn respond(request: Request, failure: error.Error) -> Response {
@@ -25,4 +26,23 @@ pub fn too_nested(failure: TooNested) -> error.Error {
 
 pub fn past_the_end(field: Str) -> error.Error {
   error.with_field(error.bad_request("ends after the program does"), field)
+}
+
+pub fn wrong_day(field: Str) -> error.Error {
+  error.with_field(error.bad_request("starts more than a day from the log's date"), field)
+}
+
+pub fn in_the_future(field: Str) -> error.Error {
+  error.with_field(error.bad_request("hasn't ended yet"), field)
+}
+
+pub fn clash(first: Airing, second: Airing) -> error.Error {
+  error.with_sentence(
+    error.conflict(code: "airings_clash"),
+    `{first} and {second} can't both have been on the air.`,
+    [
+      ("first", "{first.program} at {first.starts_at}"),
+      ("second", "{second.program} at {second.starts_at}"),
+    ],
+  )
 }

@@ -8,8 +8,10 @@ import server/http
 import server/saved_state { Tx }
 import server/store
 import ./access { admin_rank, may, Role }
+import ./airtime { DayLog, days_reaching }
 import ./music { MusicList }
 import ./names { producer_of }
+import ./timeline { Span }
 
 pub data Upload<T: Owned> { content: Frozen<T>, by: Text, at: Moment }
 
@@ -29,6 +31,8 @@ pub type State {
   pub revision: Int = 0,
   // by program and revision
   pub lists: store.Table<(Text, Int), Upload<MusicList>> = store.Table(),
+  // by day, station and revision
+  pub logs: store.Table<(Int, Text, Int), Upload<DayLog>> = store.Table(),
 }
 
 pub State is store.Tables
@@ -44,6 +48,32 @@ pub fn State.list_upload(self, program: Str, revision: Int) -> (Int, Upload<Musi
 
 pub fn State.list_at(self, program: Str, revision: Int) -> Frozen<MusicList>? {
   (try @list_upload(program, revision)).1.content
+}
+
+pub fn State.log_upload(self, station: Str, day: Int, revision: Int) -> (Int, Upload<DayLog>)? {
+  latest = @logs.all()
+    .under((day, station))
+    .through((day, station, revision))
+    .reversed()
+    .limit(1)
+    .to_list()
+  ((_, _, given), upload) = try latest.first()
+  (given, upload)
+}
+
+pub fn State.log_at(self, station: Str, day: Int, revision: Int) -> Frozen<DayLog>? {
+  (try @log_upload(station, day, revision)).1.content
+}
+
+// Each of the station's logs that could speak of the period.
+pub fn State.logs_during(self, station: Str, period: Span, revision: Int) -> List<Frozen<DayLog>> {
+  (first, last) = days_reaching(period)
+  var found = List<Frozen<DayLog>>()
+  for day in first..=last {
+    if @log_at(station, day, revision) is some(log) { found.push(log) }
+  }
+
+  found
 }
 
 // Reads ?revision=N, which is the latest if it's left out.
@@ -65,7 +95,7 @@ pub State is saved_state.Stored {
   keeps_members = true
 
   fn rules(before: State, after: State, edit tx: Tx) {
-    State { roles, revision, lists } = after
+    State { roles, revision, lists, logs } = after
     role = before.roles.get(tx.user_id)
 
     by_admin = roles.all_changes(before.roles, (_, _, _) => tx.role >= admin_rank)
@@ -77,8 +107,17 @@ pub State is saved_state.Stored {
 
     tx.guard_rule("only its producer or an officer changes a list", by_producer)
 
+    by_station =
+      logs.all_changes(before.logs, ((_, station, _), _, _) => { may(role, :use_logs(station)) })
+
+    tx.guard_rule("only its station or an officer changes a log", by_station)
+
     past_is_fixed = before.revision <= revision
       and lists.all_changes(before.lists, ((_, given), _, _) => before.revision < given <= revision)
+      and logs.all_changes(
+        before.logs,
+        ((_, _, given), _, _) => before.revision < given <= revision,
+      )
     tx.guard_rule("an earlier revision never changes", past_is_fixed)
   }
 }

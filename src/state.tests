@@ -9,13 +9,20 @@ fn add_list(edit state: State) {
   state.lists.insert(("acme/show", state.revision), upload(MusicList { seconds: 60, music: [] }))
 }
 
+fn add_log(edit state: State) {
+  state.revision += 1
+  state.logs.insert((0, "wxyz", state.revision), upload(DayLog { airings: [], interruptions: [] }))
+}
+
 fn network() -> State {
   var state = State {}
   state.roles.put("olga", :officer)
   state.roles.put("pat", :producer("acme"))
   state.roles.put("rival", :producer("zenith"))
   state.roles.put("sam", :station("wxyz"))
+  state.roles.put("kim", :station("kabc"))
   add_list(edit state)
+  add_log(edit state)
   state
 }
 
@@ -39,10 +46,16 @@ test "only its producer or an officer changes a list" {
   expect is_allowed(member, add_list) == (member is "olga" | "pat")
 }
 
+test "only its station or an officer changes a log" {
+  member = each("olga", "pat", "kim", "sam", "admin", "")
+  expect is_allowed(member, add_log) == (member is "olga" | "sam")
+}
+
 test "an earlier revision never changes" {
   other = upload(MusicList { seconds: 5, music: [] })
   expect not is_allowed("olga", state => state.lists.put(("acme/show", 1), other))
   expect not is_allowed("olga", state => state.lists.put(("acme/backdated", 1), other))
   expect not is_allowed("olga", state => state.lists.remove(("acme/show", 1)))
+  expect not is_allowed("olga", state => state.logs.remove((0, "wxyz", 2)))
   expect not is_allowed("olga", state => state.revision = 0)
 }

@@ -1,0 +1,66 @@
+// What a station says that it put on the air.
+import json { Json }
+import time
+import ./calendar { days, Instant, seconds_per_day }
+import ./music { Label, Length, Position }
+import ./names { ProgramId }
+import ./timeline { Span }
+
+// An excerpt begins at the program's position `from`.
+pub data Airing { program: ProgramId, starts_at: Instant, seconds: Length, from: Position = 0 }
+
+// Whatever was airing runs on unheard, and isn't delayed.
+pub data Interruption { starts_at: Instant, seconds: Length, reason: Label? = none }
+
+pub type Airings = List<Airing> where it.size <= 1_000
+pub type Interruptions = List<Interruption> where it.size <= 1_000
+
+// One station's day. An upload replaces it, so neither list has a default: leaving one out by
+// mistake would erase it.
+pub data DayLog { airings: Airings, interruptions: Interruptions }
+pub DayLog is Json
+
+pub fn Airing.span(self) -> Span { Span { start: 0, end: @seconds }.shifted(@starts_at.second) }
+
+pub fn Interruption.span(self) -> Span {
+  Span { start: 0, end: @seconds }.shifted(@starts_at.second)
+}
+
+// One broadcast of a program, whose position 0 falls at the second `origin`. Entries that agree on
+// both describe the same broadcast, however they divide it up. Any other is a repeat.
+pub data Broadcast { program: ProgramId, origin: Int }
+
+pub fn Airing.broadcast(self) -> Broadcast {
+  Broadcast { program: @program, origin: @starts_at.second - @from }
+}
+
+// A log's entries may start a day before or after its date in UTC, which leaves room for any time
+// zone, and for a broadcast day that runs past midnight.
+pub fn allowed_starts(day: Int) -> Span { days(day - 1, day + 2) }
+
+// All the seconds that the day's log could speak of, since an entry may last a day.
+pub fn reach_of(day: Int) -> Span { days(day - 1, day + 3) }
+
+// The first and last days whose logs could speak of this period.
+pub fn days_reaching(period: Span) -> (Int, Int) {
+  claim every day: time.DayNumber {
+    reach_of(day).overlap(period).is_empty() or result.0 <= day <= result.1
+  }
+
+  (period.start.floor_div(seconds_per_day) - 2, (period.end - 1).floor_div(seconds_per_day) + 1)
+}
+
+// Finds two entries that put different broadcasts on the air at once.
+pub fn find_clash(airings: [Airing]) -> (Airing, Airing)? {
+  sorted = airings.sorted_by(airing => airing.starts_at.second)
+  var latest = try sorted.first()
+  for airing in sorted {
+    if airing.span().start < latest.span().end and airing.broadcast() != latest.broadcast() {
+      return (latest, airing)
+    }
+
+    if airing.span().end > latest.span().end { latest = airing }
+  }
+
+  none
+}
