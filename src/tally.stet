@@ -1,0 +1,109 @@
+// How much each station used each piece. A return is a tally, and so is a supplement, whose
+// amounts may be negative.
+import server/store
+import ./music { Piece }
+
+pub data Usage { plays: Int = 0, seconds: Int = 0 }
+
+// It's grouped by piece, so that a piece's details are stored once however many stations play it.
+pub type Tally { pub readonly pieces: Map<Frozen<Piece>, Map<Text, Usage>> = Map() }
+  // A tally has no empty lines, so a difference lists only what differs.
+  claim every _, stations in @pieces {
+    stations.size > 0 and every _, usage in stations { usage != Usage {} }
+  }
+
+pub Tally is store.Row
+
+pub fn Tally.new() -> Tally {
+  claim result.pieces.is_empty()
+
+  Tally {}
+}
+
+pub fn Tally.usage(self, piece: Frozen<Piece>, station: Str) -> Usage {
+  stations = @pieces.get(piece) else return Usage {}
+  stations.get(station) else Usage {}
+}
+
+pub spec fn is_sum(total: Usage, first: Usage, second: Usage) -> Bool {
+  total.plays == first.plays + second.plays and total.seconds == first.seconds + second.seconds
+}
+
+pub fn Tally.add(edit self, piece: Frozen<Piece>, station: Str, amount: Usage) {
+  claim is_sum(@usage(piece, station), (old self).usage(piece, station), amount)
+  claim every other: Frozen<Piece>, at: Text {
+    (other == piece and at == station) or @usage(other, at) == (old self).usage(other, at)
+  }
+
+  before = @usage(piece, station)
+  after = Usage { plays: before.plays + amount.plays, seconds: before.seconds + amount.seconds }
+  edit stations = @pieces.get_or_insert(piece, Map())
+  if after == Usage {} { _ = stations.swap_remove(station) } else { stations[station] = after }
+  if stations.is_empty() { _ = @pieces.swap_remove(piece) }
+}
+
+fn Tally.subtract(edit self, other: Tally) {
+  claim every piece: Frozen<Piece>, at: Text {
+    is_sum((old self).usage(piece, at), @usage(piece, at), other.usage(piece, at))
+  }
+
+  for piece, stations in other.pieces {
+    invariant every each: Frozen<Piece>, at: Text {
+      done = if _rest.has(each) { Usage {} } else { other.usage(each, at) }
+      is_sum((old self).usage(each, at), @usage(each, at), done)
+    }
+
+    @subtract_piece(piece, stations)
+  }
+}
+
+fn Tally.subtract_piece(edit self, piece: Frozen<Piece>, stations: Map<Text, Usage>) {
+  claim every each: Frozen<Piece>, at: Text {
+    amount = if each == piece { stations.get(at) else Usage {} } else { Usage {} }
+    is_sum((old self).usage(each, at), @usage(each, at), amount)
+  }
+
+  for station, usage in stations {
+    invariant every each: Frozen<Piece>, at: Text {
+      done = if each == piece and not _rest.has(at) {
+        stations.get(at) else Usage {}
+      } else {
+        Usage {}
+      }
+
+      is_sum((old self).usage(each, at), @usage(each, at), done)
+    }
+
+    @add(piece, station, Usage { plays: -usage.plays, seconds: -usage.seconds })
+  }
+}
+
+// What has to be filed next, for the filings to add up to a fresh calculation.
+pub fn still_to_file(fresh: Tally, filed: [Frozen<Tally>]) -> Tally {
+  claim every piece: Frozen<Piece>, at: Text {
+    filed.sum(each => each.usage(piece, at).seconds) + result.usage(piece, at).seconds
+      == fresh.usage(piece, at).seconds
+  }
+
+  claim every piece: Frozen<Piece>, at: Text {
+    filed.sum(each => each.usage(piece, at).plays) + result.usage(piece, at).plays
+      == fresh.usage(piece, at).plays
+  }
+
+  var left = copy fresh
+  for done, filing in filed {
+    invariant every piece: Frozen<Piece>, at: Text {
+      filed[..done].sum(each => each.usage(piece, at).seconds) + left.usage(piece, at).seconds
+        == fresh.usage(piece, at).seconds
+    }
+
+    invariant every piece: Frozen<Piece>, at: Text {
+      filed[..done].sum(each => each.usage(piece, at).plays) + left.usage(piece, at).plays
+        == fresh.usage(piece, at).plays
+    }
+
+    left.subtract(filing)
+  }
+
+  left
+}
