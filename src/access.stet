@@ -10,7 +10,7 @@ pub const admin_rank = 1
 pub type Role = officer | producer(Name) | station(Name)
 pub Role is Json
 
-pub type Action = read_lists | change_lists(Text) | use_logs(Text)
+pub type Action = read_lists | change_lists(Text) | use_logs(Text) | use_returns
 
 pub fn may(role: Role?, action: Action) -> Bool {
   held = role else return false
@@ -18,6 +18,7 @@ pub fn may(role: Role?, action: Action) -> Bool {
     :read_lists => true
     :change_lists(producer) => held is :producer(own) and own == producer
     :use_logs(station) => held is :station(own) and own == station
+    :use_returns => false
   }
 }
 

@@ -12,6 +12,7 @@ import ./access { admin_rank }
 import ./accounts
 import ./programs
 import ./refusals
+import ./returns
 import ./state { database }
 import ./stations
 
@@ -20,6 +21,11 @@ fn add_routes(edit router: http.Router<Text>) {
   router.with(http.Options { max_body: 4 << 20 }, group => {
     programs.add_routes(edit group)
     stations.add_routes(edit group)
+  })
+
+  // These work through a whole quarter of the network's logs.
+  router.with(http.Options { time_limit: 5m, cpu: 10s, memory: 2 << 30 }, group => {
+    returns.add_routes(edit group)
   })
 
   router.health("/healthz", () => true)

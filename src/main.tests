@@ -1,8 +1,10 @@
 // These tests run the real server on a simulated network, disk and clock, from March 1, 2027.
 import json
-import server/scenarios { TestClient, anonymous, as_user }
+import server/scenarios { Reply, TestClient, anonymous, as_user }
 import ./airtime { Airing, DayLog, Interruption }
 import ./calendar { Instant }
+import ./music { MusicList, Segment }
+import ./reports { PieceLine }
 
 with scenarios
 
@@ -143,4 +145,90 @@ test "two broadcasts at once are refused, even in different days' logs" {
     expect refused.status() == 409 and refused.contains("acme/a at 2026-10-05T23:30:00Z")
     expect sam.get(tuesday).status() == 404
   })
+}
+
+// Returns an officer, who has uploaded the magazine's list and the concert's.
+fn officer_with_lists() -> TestClient {
+  olga = appoint("olga", `"officer"`)
+  expect olga.put("/programs/acme/concert", concert).status() == 200
+  expect olga.put("/programs/acme/magazine", magazine).status() == 200
+  olga
+}
+
+// Each line has a title, a station, the plays and the seconds.
+fn lines(reply: Reply) -> List<Text> {
+  pieces = json.decode<List<PieceLine>>(reply.json_at("pieces"))
+  pieces.flat_map(
+    line => line.stations.map(at => "{line.piece.title} {at.station} {at.plays} {at.seconds}")
+  )
+}
+
+const draft = "/returns/2026-Q4/draft"
+
+test "a draft counts repeats, excerpts and interruptions, and no duplicates" {
+  with_server(() => {
+    (olga, sam) = (officer_with_lists(), station())
+    (morning, night) =
+      (airing("magazine", "2026-10-05T09:00", 1800), airing("magazine", "2026-10-05T23:48", 1800))
+    expect sam.put(monday, log([morning, night, morning])).status() == 200
+    expect sam.put(tuesday, log([night], [interruption("2026-10-06T00:01", 45)])).status() == 200
+    excerpt = airing("magazine", "2026-10-05T09:00", 120, from: 860)
+    expect olga.put("/stations/kabc/logs/2026-10-05", log([excerpt])).status() == 200
+
+    reply = olga.get(draft)
+    expect lines(reply) == ["Aria kabc 1 40", "Aria wxyz 2 555", "Theme wxyz 2 120"]
+    expect reply.int_at("pieces.0.seconds") == 595 and reply.int_at("pieces.0.plays") == 3
+    expect reply.text_at("pieces.0.problem") == "no_composer"
+    expect reply.int_at("flags.size") == 1 and reply.int_at("flags.0.seconds") == 595
+    expect reply.text_at("flags.0.program") == "acme/concert"
+
+    plays = sam.get("/stations/wxyz/plays/2026-Q4")
+    expect plays.int_at("plays.size") == 4 and plays.int_at("plays.3.seconds") == 255
+    expect plays.text_at("plays.3.cued_at") == "2026-10-05T23:58:00Z"
+    expect sam.get("/stations/wxyz/plays/2026-Q4?revision=3").int_at("plays.3.seconds") == 300
+  })
+}
+
+test "a piece that crosses into the next quarter is divided, whichever log has it" {
+  date = each("2026-12-30", "2026-12-31", "2027-01-01")
+  with_server(() => {
+    olga = officer_with_lists()
+    expect olga.put("/stations/wxyz/logs/{date}", log([airing("concert", "2026-12-31T23:56", 600)]))
+        .status()
+      == 200
+    expect lines(olga.get(draft)) == ["Aria wxyz 1 240"]
+    expect lines(olga.get("/returns/2027-Q1/draft")) == ["Aria wxyz 1 360"]
+  })
+}
+
+test "airtime that no list covers is flagged" {
+  with_server(() => {
+    olga = officer_with_lists()
+    aired = [
+      airing("late", "2026-10-05T09:00", 900),
+      airing("magazine", "2026-10-05T10:00", 30, from: 1790),
+    ]
+    expect olga.put(monday, log(aired)).status() == 200
+    expect olga.get(draft).json_at("flags")
+      == `[{"problem":"no_music_list","program":"acme/late","seconds":900},`
+        + `{"problem":"no_music_list","program":"acme/magazine","seconds":20}]`
+  })
+}
+
+test "a list that makes its borrower too large stops the draft until it's corrected" {
+  with_server(() => {
+    olga = officer_with_lists()
+    expect olga.put("/programs/acme/outer", borrowing("inner", 100)).status() == 200
+    expect olga.put("/programs/acme/inner", borrowing("concert", 100)).status() == 200
+    expect olga.put(monday, log([airing("outer", "2026-10-05T09:00", 60)])).status() == 200
+    expect olga.get(draft).status() == 409 and olga.get(draft).contains("acme/outer")
+
+    expect olga.put("/programs/acme/inner", borrowing("concert", 1)).status() == 200
+    expect lines(olga.get(draft)) == ["Aria wxyz 1 60"]
+  })
+}
+
+fn borrowing(name: Str, copies: Size) -> Text {
+  segment = Segment { at: 0, seconds: 60, program: "acme/{name}" }
+  json.encode(MusicList { seconds: 60, music: [], segments: List.filled(copies, segment) })
 }

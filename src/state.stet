@@ -76,6 +76,12 @@ pub fn State.logs_during(self, station: Str, period: Span, revision: Int) -> Lis
   found
 }
 
+// The stations that have ever sent a log which could speak of the period.
+pub fn State.stations_during(self, period: Span) -> Set<Text> {
+  (first, last) = days_reaching(period)
+  Set.of(@logs.all().from(first).through(last).keys().map(((_, station, _)) => station))
+}
+
 // Reads ?revision=N, which is the latest if it's left out.
 pub data AsOf is http.Query { revision: Int? }
 

@@ -1,0 +1,57 @@
+// How tallies and flags are shown to a client.
+import json { Json }
+import ./music { Piece }
+import ./names { ProgramId }
+import ./rundown { Flag, missing_detail, Problem }
+import ./tally { Tally }
+
+pub data StationLine { station: Text, plays: Int, seconds: Int }
+
+pub data PieceLine {
+  piece: Frozen<Piece>,
+  problem: Problem?,
+  plays: Int,
+  seconds: Int,
+  stations: List<StationLine>,
+}
+
+pub PieceLine is Json
+
+// In order of title, and then of station.
+pub fn piece_lines(tally: Tally) -> List<PieceLine> {
+  var lines = tally.pieces.map((piece, usages) => {
+    var stations = usages.map((station, usage) => StationLine {
+      station,
+      plays: usage.plays,
+      seconds: usage.seconds,
+    })
+
+    stations.sort_by(line => line.station[..])
+    PieceLine {
+      piece,
+      problem: missing_detail(piece),
+      plays: stations.sum(line => line.plays),
+      seconds: stations.sum(line => line.seconds),
+      stations,
+    }
+  })
+
+  lines.sort_by(line => line.piece.title[..])
+  lines
+}
+
+pub data FlagLine { problem: Problem, program: ProgramId, piece: Frozen<Piece>?, seconds: Int }
+pub FlagLine is Json
+
+// The flag with the most airtime comes first.
+pub fn flag_lines(flags: Map<Flag, Int>) -> List<FlagLine> {
+  var lines = flags.map((flag, seconds) => FlagLine {
+    problem: flag.problem,
+    program: flag.program,
+    piece: flag.piece,
+    seconds,
+  })
+
+  lines.sort_by_int(line => -line.seconds)
+  lines
+}
