@@ -1,5 +1,6 @@
 // These tests run the real server on a simulated network, disk and clock, from March 1, 2027.
 import json
+import tasks
 import server/scenarios { Reply, TestClient, anonymous, as_user }
 import ./airtime { Airing, DayLog, Interruption }
 import ./calendar { Instant }
@@ -231,4 +232,92 @@ test "a list that makes its borrower too large stops the draft until it's correc
 fn borrowing(name: Str, copies: Size) -> Text {
   segment = Segment { at: 0, seconds: 60, program: "acme/{name}" }
   json.encode(MusicList { seconds: 60, music: [], segments: List.filled(copies, segment) })
+}
+
+const filings = "/returns/2026-Q4/filings"
+
+fn accept(officer: TestClient, number: Int, revision: Int) -> Reply {
+  officer.put("{filings}/{number}", json.object().put("revision", revision).finish())
+}
+
+// Logs one airing of the magazine's first `seconds` as all of Monday, and returns the revision.
+fn air_magazine(client: TestClient, seconds: Int) -> Int {
+  client.put(monday, log([airing("magazine", "2026-10-05T09:00", seconds)])).int_at("revision")
+}
+
+test "late corrections are filed as supplements, which hold only the differences" {
+  with_server(() => {
+    olga = officer_with_lists()
+    expect accept(olga, 0, air_magazine(olga, 1800)).status() == 201
+    original = olga.get("{filings}/0")
+    expect lines(original) == ["Aria wxyz 1 300", "Theme wxyz 1 60"]
+    expect original.text_at("kind") == "original" and original.text_at("accepted_by") == "olga"
+    expect lines(olga.get(draft)).is_empty()
+
+    shortened = air_magazine(olga, 700)
+    expect lines(olga.get(draft)) == ["Aria wxyz 0 -200"] and olga.get(draft).int_at("number") == 1
+    expect accept(olga, 1, shortened).text_at("kind") == "supplement"
+    expect lines(olga.get("{filings}/1")) == ["Aria wxyz 0 -200"]
+
+    // New details take back the old line, and report the piece again.
+    credited = concert.replace(`"Aria"`, `"Aria","composers":[{"name":"Bach","society":"PD"}]`)
+    expect accept(olga, 2, olga.put("/programs/acme/concert", credited).int_at("revision")).status()
+      == 201
+    expect lines(olga.get("{filings}/2")) == ["Aria wxyz 1 100", "Aria wxyz -1 -100"]
+    expect olga.get(draft).int_at("flags.size") == 0
+
+    expect olga.get(filings).int_at("filings.size") == 3
+    expect olga.get("{filings}/0").body == original.body
+    expect olga.get("{filings}/3").status() == 404
+  })
+}
+
+test "an upload that arrives during the review isn't filed unseen" {
+  with_server(() => {
+    olga = officer_with_lists()
+    _ = air_magazine(olga, 1800)
+    reviewed = olga.get(draft)
+    _ = air_magazine(station(), 30)
+
+    expect accept(olga, reviewed.int_at("number"), reviewed.int_at("revision")).status() == 201
+    expect olga.get("{filings}/0").json_at("pieces") == reviewed.json_at("pieces")
+    expect lines(olga.get(draft)) == ["Aria wxyz -1 -300", "Theme wxyz 0 -30"]
+  })
+}
+
+test "a filing can't be early, out of turn, made twice or an empty supplement" {
+  with_server(() => {
+    olga = officer_with_lists()
+    expect olga.put("/returns/2027-Q1/filings/0", `{"revision":2}`).text_at("error")
+      == "quarter_not_over"
+    expect olga.put("/returns/2026-Q3/filings/0", `{"revision":2}`).status() == 201
+
+    (first, second) = (air_magazine(olga, 30), air_magazine(olga, 1800))
+    expect accept(olga, 0, second + 1).text_at("error") == "unknown_revision"
+    expect accept(olga, 1, second).text_at("error") == "stale_draft"
+    expect accept(olga, 0, second).status() == 201
+    expect accept(olga, 0, second).status() == 200
+    expect accept(olga, 0, first).text_at("error") == "stale_draft"
+    expect accept(olga, 1, first).text_at("error") == "stale_draft"
+    expect accept(olga, 1, second).text_at("error") == "nothing_to_file"
+    expect accept(olga, 1, air_magazine(olga, 1700)).text_at("error") == "nothing_to_file"
+    expect olga.get(filings).int_at("filings.size") == 1
+  })
+}
+
+test "when officers accept different drafts at once, just one is filed" {
+  with_server(() => {
+    (olga, omar) = (officer_with_lists(), appoint("omar", `"officer"`))
+    (short, long) = (air_magazine(olga, 30), air_magazine(olga, 50))
+    statuses = simulate(only: [], () => tasks.map_index(3, task => match task {
+      0 => accept(olga, 0, short).status()
+      1 => accept(omar, 0, long).status()
+      else => omar.put(monday, log([])).status()
+    }))
+
+    expect statuses is [201, 409, 200] | [409, 201, 200]
+    seconds = if statuses[0] == 201 { 30 } else { 50 }
+    expect lines(olga.get("{filings}/0")) == ["Theme wxyz 1 {seconds}"]
+    expect lines(olga.get(draft)) == ["Theme wxyz -1 -{seconds}"]
+  })
 }

@@ -1,6 +1,9 @@
-// The routes for a quarter's return.
+// The routes for a quarter's return. An officer reviews a draft, and accepts it by its number and
+// its revision. Those two fix its contents, so stations can go on uploading in the meantime.
+import error
+import format { Flat }
 import json { Json }
-import server/http { Request, SignedIn }
+import server/http { Request, Response, SignedIn }
 import server/verbs { Verbs }
 import ./access
 import ./calculation
@@ -8,15 +11,28 @@ import ./calendar { Quarter }
 import ./names { Name }
 import ./playout { Play }
 import ./reports { flag_lines, FlagLine, piece_lines, PieceLine }
-import ./state { AsOf, database }
+import ./state { AsOf, database, Filing, State }
+import ./tally { still_to_file }
 
 pub fn add_routes(edit router: http.Router<Text>) {
   router.read("GET /returns/:quarter/draft", show_draft)
+  router.write("PUT /returns/:quarter/filings/:number", accept)
+  router.read("GET /returns/:quarter/filings", list_filings)
+  router.read("GET /returns/:quarter/filings/:number", show_filing)
   router.read("GET /stations/:station/plays/:quarter", show_plays)
 }
 
+type Kind = original | supplement
+
+fn kind_of(number: Int) -> Kind {
+  if number == 0 { :original } else { :supplement }
+}
+
+// `pieces` is what would be filed next. `flags` covers the whole quarter, filed or not.
 data DraftView is Json {
   quarter: Quarter,
+  number: Int,
+  kind: Kind,
   revision: Int,
   pieces: List<PieceLine>,
   flags: List<FlagLine>,
@@ -26,11 +42,113 @@ fn show_draft(caller: SignedIn<Text>, request: Request, quarter: Quarter) -> Dra
   database.read(request, state => {
     access.permit(state, caller.id, :use_returns)
     fresh = calculation.for_network(state, quarter, state.revision)
+    filed = state.filings_of(quarter).map(filing => filing.tally)
     DraftView {
       quarter,
+      number: filed.size,
+      kind: kind_of(filed.size),
       revision: state.revision,
-      pieces: piece_lines(fresh.tally),
+      pieces: piece_lines(still_to_file(fresh.tally, filed)),
       flags: flag_lines(fresh.flags),
+    }
+  })
+}
+
+data Heading is Json {
+  quarter: Quarter,
+  number: Int,
+  kind: Kind,
+  revision: Int,
+  accepted_by: Text,
+  accepted_at: Moment,
+}
+
+fn heading(quarter: Quarter, number: Int, filing: Filing) -> Heading {
+  Heading {
+    quarter,
+    number,
+    kind: kind_of(number),
+    revision: filing.revision,
+    accepted_by: filing.by,
+    accepted_at: filing.at,
+  }
+}
+
+data Acceptance is Json { revision: Int }
+
+fn accept(
+  caller: SignedIn<Text>,
+  request: Request,
+  quarter: Quarter,
+  number: Size,
+  body: Acceptance,
+) -> Response {
+  revision = body.revision
+
+  // This is too slow to do inside the change. It can't go stale, since it only depends on that
+  // revision and on the filings before this one, and those never change.
+  tally = database.read(request, state => {
+    check_acceptance(state, caller.id, quarter, number, revision)
+    earlier = state.filings_of(quarter)[..number].map(filing => filing.tally)
+    Frozen.of(still_to_file(calculation.for_network(state, quarter, revision).tally, earlier))
+  })
+
+  database.write(request, caller, (state, tx) => {
+    check_acceptance(state, tx.user_id, quarter, number, revision)
+    if state.filings.get((quarter, number)) is some(same) {
+      return http.json_of(200, heading(quarter, number, same))
+    }
+
+    if tx.now.seconds() < quarter.span().end {
+      fail error.conflict("The quarter hasn't ended.", code: "quarter_not_over")
+    }
+
+    if number > 0 and tally.pieces.is_empty() {
+      fail error.conflict("Nothing differs from what's filed.", code: "nothing_to_file")
+    }
+
+    officer = tx.members.get(tx.user_id) else panic("the caller is a member")
+    filing = Filing { revision, tally, by: officer.name, at: tx.now }
+    state.filings.insert((quarter, number), filing)
+    http.json_of(201, heading(quarter, number, filing))
+  })
+}
+
+// Passes the quarter's next filing, and a repeat of an acceptance that has already been made.
+fn check_acceptance(state: State, member: Str, quarter: Quarter, number: Size, revision: Int) {
+  access.permit(state, member, :use_returns)
+  state.check_revision(revision)
+  filings = state.filings_of(quarter)
+  is_next = number == filings.size and filings.all(filing => filing.revision <= revision)
+  is_repeat = filings.get(number)?.revision == revision
+  if not is_next and not is_repeat {
+    fail error.conflict("That isn't the next filing. Review a new draft.", code: "stale_draft")
+  }
+}
+
+data FilingsView is Json { filings: List<Heading> }
+
+fn list_filings(caller: SignedIn<Text>, quarter: Quarter) -> FilingsView {
+  state = database.state()
+  access.permit(state, caller.id, :use_returns)
+  rows = state.filings.all().under(quarter).to_list()
+  FilingsView { filings: rows.map((((_, number), filing)) => heading(quarter, number, filing)) }
+}
+
+data FilingView is Json { heading: Flat<Heading>, pieces: List<PieceLine> }
+
+fn show_filing(
+  caller: SignedIn<Text>,
+  request: Request,
+  quarter: Quarter,
+  number: Size,
+) -> FilingView {
+  database.read(request, state => {
+    access.permit(state, caller.id, :use_returns)
+    filing = error.found(state.filings.get((quarter, number)))
+    FilingView {
+      heading: Flat(heading(quarter, number, filing)),
+      pieces: piece_lines(filing.tally),
     }
   })
 }

@@ -9,8 +9,10 @@ import server/saved_state { Tx }
 import server/store
 import ./access { admin_rank, may, Role }
 import ./airtime { DayLog, days_reaching }
+import ./calendar { Quarter }
 import ./music { MusicList }
 import ./names { producer_of }
+import ./tally { Tally }
 import ./timeline { Span }
 
 pub data Upload<T: Owned> { content: Frozen<T>, by: Text, at: Moment }
@@ -26,6 +28,10 @@ pub fn Upload.view(self, revision: Int) -> UploadView<T> {
   UploadView { revision, uploaded_at: @at, content: @content }
 }
 
+// A quarter's original return, which is number 0, or one of its supplements. `revision` is that of
+// the logs and lists which the officer accepted.
+pub data Filing { revision: Int, tally: Frozen<Tally>, by: Text, at: Moment }
+
 pub type State {
   pub roles: store.Table<Text, Role> = store.Table(),  // by member's id
   pub revision: Int = 0,
@@ -33,6 +39,8 @@ pub type State {
   pub lists: store.Table<(Text, Int), Upload<MusicList>> = store.Table(),
   // by day, station and revision
   pub logs: store.Table<(Int, Text, Int), Upload<DayLog>> = store.Table(),
+  // by quarter and number
+  pub filings: store.Table<(Quarter, Int), Filing> = store.Table(),
 }
 
 pub State is store.Tables
@@ -82,6 +90,10 @@ pub fn State.stations_during(self, period: Span) -> Set<Text> {
   Set.of(@logs.all().from(first).through(last).keys().map(((_, station, _)) => station))
 }
 
+pub fn State.filings_of(self, quarter: Quarter) -> List<Filing> {
+  @filings.all().under(quarter).values()
+}
+
 // Reads ?revision=N, which is the latest if it's left out.
 pub data AsOf is http.Query { revision: Int? }
 
@@ -101,7 +113,7 @@ pub State is saved_state.Stored {
   keeps_members = true
 
   fn rules(before: State, after: State, edit tx: Tx) {
-    State { roles, revision, lists, logs } = after
+    State { roles, revision, lists, logs, filings } = after
     role = before.roles.get(tx.user_id)
 
     by_admin = roles.all_changes(before.roles, (_, _, _) => tx.role >= admin_rank)
@@ -125,5 +137,19 @@ pub State is saved_state.Stored {
         ((_, _, given), _, _) => before.revision < given <= revision,
       )
     tx.guard_rule("an earlier revision never changes", past_is_fixed)
+
+    by_officer = filings.all_changes(before.filings, (_, _, _) => may(role, :use_returns))
+    tx.guard_rule("only an officer files", by_officer)
+    tx.guard_rule("a filing never changes", filings.all_old_rows(before.filings, _ => false))
+
+    in_order = filings.all_changes(before.filings, ((quarter, number), _, added) => {
+      earlier = before.filings_of(quarter)
+      added is some(filing)
+        and number == earlier.size
+        and filing.revision <= revision
+        and earlier.all(each => each.revision < filing.revision)
+    })
+
+    tx.guard_rule("a quarter's filings follow each other, at later and later revisions", in_order)
   }
 }

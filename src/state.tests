@@ -14,6 +14,17 @@ fn add_log(edit state: State) {
   state.logs.insert((0, "wxyz", state.revision), upload(DayLog { airings: [], interruptions: [] }))
 }
 
+const autumn = Quarter { year: 2026, number: 4 }
+
+fn file(edit state: State, number: Int, revision: Int) {
+  state.filings.put((autumn, number), Filing {
+    revision,
+    tally: Frozen.of(Tally()),
+    by: "",
+    at: Moment.epoch(),
+  })
+}
+
 fn network() -> State {
   var state = State {}
   state.roles.put("olga", :officer)
@@ -23,6 +34,7 @@ fn network() -> State {
   state.roles.put("kim", :station("kabc"))
   add_list(edit state)
   add_log(edit state)
+  file(edit state, 0, 1)
   state
 }
 
@@ -58,4 +70,15 @@ test "an earlier revision never changes" {
   expect not is_allowed("olga", state => state.lists.remove(("acme/show", 1)))
   expect not is_allowed("olga", state => state.logs.remove((0, "wxyz", 2)))
   expect not is_allowed("olga", state => state.revision = 0)
+}
+
+test "only an officer files" {
+  member = each("olga", "pat", "sam", "admin", "")
+  expect is_allowed(member, state => file(edit state, 1, 2)) == (member == "olga")
+}
+
+test "filings are only added, and in order" {
+  expect not is_allowed("olga", state => state.filings.remove((autumn, 0)))
+  (number, revision) = each((0, 2), (2, 2), (1, 1), (1, 3))
+  expect not is_allowed("olga", state => file(edit state, number, revision))
 }
