@@ -1,7 +1,7 @@
 // These tests run the real server on a simulated network, disk and clock, from March 1, 2027.
 import json
 import tasks
-import server/scenarios { Reply, TestClient, anonymous, as_user }
+import server/scenarios { Reply, TestClient, anonymous, as_user, kill, start }
 import ./airtime { Airing, DayLog, Interruption }
 import ./calendar { Instant }
 import ./music { MusicList, Segment }
@@ -319,5 +319,95 @@ test "when officers accept different drafts at once, just one is filed" {
     seconds = if statuses[0] == 201 { 30 } else { 50 }
     expect lines(olga.get("{filings}/0")) == ["Theme wxyz 1 {seconds}"]
     expect lines(olga.get(draft)) == ["Theme wxyz -1 -{seconds}"]
+  })
+}
+
+type Minutes = Int where 0 <= it <= 16
+type Step = air(Minutes) | interrupt(Minutes) | retitle | file | crash
+type Steps = List<Step> where it.size <= 12
+
+// Monday's airing of the magazine, whose first minutes may have been interrupted.
+data World { aired: Minutes = 0, interrupted: Minutes = 0, title: Text = "Aria" }
+
+// The plays and seconds of each title.
+type Totals = Map<Text, (Int, Int)>
+
+fn World.totals(self) -> Totals {
+  var totals = Totals()
+  if @aired > 0 and @interrupted == 0 { totals["Theme"] = (1, 60) }
+  minutes = min(@aired, 15) - max(@interrupted, 10)
+  if minutes > 0 { totals[@title] = (1, minutes * 60) }
+  totals
+}
+
+fn World.upload(self, officer: TestClient) {
+  var day = DayLog { airings: [], interruptions: [] }
+  if @aired > 0 {
+    day.airings.push(airing("magazine", "2026-10-05T09:00", @aired * 60))
+  }
+
+  if @interrupted > 0 {
+    day.interruptions.push(interruption("2026-10-05T09:00", @interrupted * 60))
+  }
+
+  expect officer.put(monday, json.encode(day)).status() == 200
+  expect officer.put("/programs/acme/concert", concert.replace("Aria", @title)).status() == 200
+}
+
+fn add_up(replies: [Reply]) -> Totals {
+  var totals = Totals()
+  for line in replies.flat_map(reply => json.decode<List<PieceLine>>(reply.json_at("pieces"))) {
+    edit total = totals.get_or_insert(line.piece.title, (0, 0))
+    total = (total.0 + line.plays, total.1 + line.seconds)
+  }
+
+  totals.retain((_, total) => total != (0, 0))
+  totals
+}
+
+test "the filings always add up to what the accepted logs say" (steps: Steps) {
+  set_time_limit(5m)
+  with_server(() => {
+    olga = officer_with_lists()
+    var world = World {}, accepted = Totals(), filed = 0
+    for step in [Step.air(16), :file] + steps + [:file] {
+      match step {
+        :air(minutes) => world.aired = minutes
+        :interrupt(minutes) => world.interrupted = minutes
+        :retitle => world.title = if world.title == "Aria" { "Air" } else { "Aria" }
+        :file => {
+          has_changed = world.totals() != accepted
+          status = accept(olga, filed, olga.get(draft).int_at("revision")).status()
+          expect status == if has_changed { 201 } else { 409 }
+          accepted = world.totals()
+          if has_changed { filed += 1 }
+        }
+        :crash => {
+          kill()
+          start([])
+        }
+      }
+
+      world.upload(olga)
+      expect add_up(List.filled_by(filed, number => olga.get("{filings}/{number}"))) == accepted
+      audit = olga.get("/returns/2026-Q4/audit")
+      if filed == 0 {
+        expect audit.status() == 404
+      } else {
+        expect audit.json_at("balanced") == "true" and add_up([audit]) == accepted
+      }
+    }
+  })
+}
+
+test "whatever fails, an acknowledged filing is kept and a retry doesn't file it twice" {
+  with_server(() => {
+    olga = officer_with_lists()
+    revision = air_magazine(olga, 30)
+    first = simulate(() => accept(olga, 0, revision))
+    retry = accept(olga, 0, revision).status()
+    expect retry == 200 or (retry == 201 and first.end is not :status(201))
+    expect olga.get(filings).int_at("filings.size") == 1
+    expect lines(olga.get("{filings}/0")) == ["Theme wxyz 1 30"]
   })
 }

@@ -19,6 +19,7 @@ pub fn add_routes(edit router: http.Router<Text>) {
   router.write("PUT /returns/:quarter/filings/:number", accept)
   router.read("GET /returns/:quarter/filings", list_filings)
   router.read("GET /returns/:quarter/filings/:number", show_filing)
+  router.read("GET /returns/:quarter/audit", audit)
   router.read("GET /stations/:station/plays/:quarter", show_plays)
 }
 
@@ -150,6 +151,22 @@ fn show_filing(
       heading: Flat(heading(quarter, number, filing)),
       pieces: piece_lines(filing.tally),
     }
+  })
+}
+
+// `pieces` is the fresh calculation. `balanced` is false only if the data is damaged, or if a later
+// release counts differently.
+data AuditView is Json { revision: Int, balanced: Bool, pieces: List<PieceLine> }
+
+// Calculates the quarter again from the logs that were last accepted, and compares the filings.
+fn audit(caller: SignedIn<Text>, request: Request, quarter: Quarter) -> AuditView {
+  database.read(request, state => {
+    access.permit(state, caller.id, :use_returns)
+    filings = state.filings_of(quarter)
+    revision = error.found(filings.last()?.revision)
+    fresh = calculation.for_network(state, quarter, revision).tally
+    unfiled = still_to_file(fresh, filings.map(filing => filing.tally))
+    AuditView { revision, balanced: unfiled.pieces.is_empty(), pieces: piece_lines(fresh) }
   })
 }
 
