@@ -1,6 +1,8 @@
 // These tests run the real server on a simulated network, disk and clock, from March 1, 2027.
 import json
 import tasks
+import server/access_test { Customer }
+import server/request_search
 import server/scenarios { Reply, TestClient, anonymous, as_user, kill, start }
 import ./airtime { Airing, DayLog, Interruption }
 import ./calendar { Instant }
@@ -410,4 +412,70 @@ test "whatever fails, an acknowledged filing is kept and a retry doesn't file it
     expect olga.get(filings).int_at("filings.size") == 1
     expect lines(olga.get("{filings}/0")) == ["Theme wxyz 1 30"]
   })
+}
+
+test "each role reaches just its own routes" {
+  with_server(() => {
+    olga = officer_with_lists()
+    expect accept(olga, 0, air_magazine(olga, 30)).status() == 201
+    clients = [
+      olga,
+      producer(),
+      station(),
+      appoint("rival", `{"producer":"wxyz"}`),
+      appoint("kim", `{"station":"acme"}`),
+      appoint("former", `"officer"`),
+      enter("/join", "stranger"),
+      admin(),
+    ]
+
+    expect admin().delete("/members/former/role").status() == 204
+    requests: List<(Text, Text, Text, Text)> = [
+      ("PUT", "/programs/acme/concert", concert, "olga pat"),
+      ("GET", "/programs/acme/concert", "", "olga pat sam rival kim"),
+      ("PUT", monday, log([]), "olga sam"),
+      ("GET", monday, "", "olga sam"),
+      ("GET", "/stations/wxyz/plays/2026-Q4", "", "olga sam"),
+      ("GET", draft, "", "olga"),
+      ("PUT", "{filings}/0", `{"revision":3}`, "olga"),
+      ("GET", "{filings}/0", "", "olga"),
+      ("GET", filings, "", "olga"),
+      ("GET", "/returns/2026-Q4/audit", "", "olga"),
+    ]
+
+    for (method, path, body, allowed) in requests {
+      expect anonymous().call(method, path, body).status() == 401
+      for client in clients {
+        status = if allowed.words().has(client.name) { 200 } else { 403 }
+        expect client.call(method, path, body).status() == status
+      }
+    }
+  })
+}
+
+// A station and a producer that have got as far as a supplement.
+fn set_up_station(name: Str) -> Customer {
+  officer = appoint("{name}-officer", `"officer"`)
+  maker = appoint("{name}-maker", json.object().put("producer", name).finish())
+  clerk = appoint("{name}-clerk", json.object().put("station", name).finish())
+  _ = maker.put("/programs/{name}/concert", concert)
+  _ = maker.put("/programs/{name}/magazine", magazine.replace("acme", name))
+  for seconds in [1800, 700] {
+    day = log(
+      [airing("magazine", "2026-10-05T09:00", seconds)],
+      [interruption("2026-10-05T09:00", 5)],
+    )
+    _ = clerk.put("/stations/{name}/logs/2026-10-05", day.replace("acme", name))
+    next = officer.get(draft)
+    expect accept(officer, next.int_at("number"), next.int_at("revision")).status() == 201
+  }
+
+  _ = clerk.get("/stations/{name}/plays/2026-Q4")
+  _ = officer.get("/returns/2026-Q4/audit")
+  Customer { people: [officer, maker, clerk] }
+}
+
+test "no sequence of requests breaks a rule or panics" (seed: request_search.Seed) {
+  set_time_limit(5m)
+  request_search.run(with_server, seed, set_up_station)
 }
