@@ -470,9 +470,11 @@ fn set_up_station(name: Str) -> Customer {
     expect accept(officer, next.int_at("number"), next.int_at("revision")).status() == 201
   }
 
+  _ = appoint("{name}-former", `"officer"`)
+  _ = admin().delete("/members/{name}-former/role")
   _ = clerk.get("/stations/{name}/plays/2026-Q4")
   _ = officer.get("/returns/2026-Q4/audit")
-  Customer { people: [officer, maker, clerk] }
+  Customer { people: [officer, maker, clerk], staff: [admin()] }
 }
 
 test "no sequence of requests breaks a rule or panics" (seed: request_search.Seed) {
