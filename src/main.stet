@@ -16,6 +16,9 @@ import ./returns
 import ./state { database }
 import ./stations
 
+// A return is saved in one change, and that of 400 stations is over the usual 64 MiB.
+const store_options = saved_state.Options { max_change_bytes: 512 << 20 }
+
 fn add_routes(edit router: http.Router<Text>) {
   accounts.add_routes(edit router)
   router.with(http.Options { max_body: 4 << 20 }, group => {
@@ -43,7 +46,7 @@ fn main() {
 
   // Check the settings first, since opening the data may upgrade it, and that can't be undone.
   http_config.validate(host)
-  with saved_state.Store = database.open() {
+  with saved_state.Store = database.open(store_options) {
     members.add_admin_from_env("ADMIN_NAME", "ADMIN_PASSWORD", database, admin_rank)
     cores.each(config.core_count(port), _ => {
       http.serve(

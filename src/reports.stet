@@ -18,8 +18,14 @@ pub data PieceLine {
 pub PieceLine is Json
 
 // In order of title, and then of station.
-pub fn piece_lines(tally: Tally) -> List<PieceLine> {
-  var lines = tally.pieces.map((piece, usages) => {
+pub fn piece_lines(pages: [Frozen<Tally>]) -> List<PieceLine> {
+  var lines = pages.flat_map(page => lines_of(page))
+  lines.sort_by(line => line.piece.title[..])
+  lines
+}
+
+fn lines_of(tally: Tally) -> List<PieceLine> {
+  tally.pieces.map((piece, usages) => {
     var stations = usages.map((station, usage) => StationLine {
       station,
       plays: usage.plays,
@@ -35,9 +41,6 @@ pub fn piece_lines(tally: Tally) -> List<PieceLine> {
       stations,
     }
   })
-
-  lines.sort_by(line => line.piece.title[..])
-  lines
 }
 
 pub data FlagLine { problem: Problem, program: ProgramId, piece: Frozen<Piece>?, seconds: Int }

@@ -43,13 +43,14 @@ fn show_draft(caller: SignedIn<Text>, request: Request, quarter: Quarter) -> Dra
   database.read(request, state => {
     access.permit(state, caller.id, :use_returns)
     fresh = calculation.for_network(state, quarter, state.revision)
-    filed = state.filings_of(quarter).map(filing => filing.tally)
+    number = state.filings_of(quarter).size
+    unfiled = still_to_file(fresh.tally, state.filed_before(quarter, number))
     DraftView {
       quarter,
-      number: filed.size,
-      kind: kind_of(filed.size),
+      number,
+      kind: kind_of(number),
       revision: state.revision,
-      pieces: piece_lines(still_to_file(fresh.tally, filed)),
+      pieces: piece_lines([Frozen.of(unfiled)]),
       flags: flag_lines(fresh.flags),
     }
   })
@@ -75,6 +76,8 @@ fn heading(quarter: Quarter, number: Int, filing: Filing) -> Heading {
   }
 }
 
+const pieces_per_page = 100
+
 data Acceptance is Json { revision: Int }
 
 fn accept(
@@ -88,10 +91,10 @@ fn accept(
 
   // This is too slow to do inside the change. It can't go stale, since it only depends on that
   // revision and on the filings before this one, and those never change.
-  tally = database.read(request, state => {
+  pages = database.read(request, state => {
     check_acceptance(state, caller.id, quarter, number, revision)
-    earlier = state.filings_of(quarter)[..number].map(filing => filing.tally)
-    Frozen.of(still_to_file(calculation.for_network(state, quarter, revision).tally, earlier))
+    fresh = calculation.for_network(state, quarter, revision)
+    still_to_file(fresh.tally, state.filed_before(quarter, number)).pages(pieces_per_page)
   })
 
   database.write(request, caller, (state, tx) => {
@@ -104,13 +107,14 @@ fn accept(
       fail error.conflict("The quarter hasn't ended.", code: "quarter_not_over")
     }
 
-    if number > 0 and tally.pieces.is_empty() {
+    if number > 0 and pages.is_empty() {
       fail error.conflict("Nothing differs from what's filed.", code: "nothing_to_file")
     }
 
     officer = tx.members.get(tx.user_id) else panic("the caller is a member")
-    filing = Filing { revision, tally, by: officer.name, at: tx.now }
+    filing = Filing { revision, by: officer.name, at: tx.now }
     state.filings.insert((quarter, number), filing)
+    for index, page in pages { state.pages.insert((quarter, number, index), page) }
     http.json_of(201, heading(quarter, number, filing))
   })
 }
@@ -149,7 +153,7 @@ fn show_filing(
     filing = error.found(state.filings.get((quarter, number)))
     FilingView {
       heading: Flat(heading(quarter, number, filing)),
-      pieces: piece_lines(filing.tally),
+      pieces: piece_lines(state.pages.all().under((quarter, number)).values()),
     }
   })
 }
@@ -165,8 +169,12 @@ fn audit(caller: SignedIn<Text>, request: Request, quarter: Quarter) -> AuditVie
     filings = state.filings_of(quarter)
     revision = error.found(filings.last()?.revision)
     fresh = calculation.for_network(state, quarter, revision).tally
-    unfiled = still_to_file(fresh, filings.map(filing => filing.tally))
-    AuditView { revision, balanced: unfiled.pieces.is_empty(), pieces: piece_lines(fresh) }
+    unfiled = still_to_file(fresh, state.filed_before(quarter, filings.size))
+    AuditView {
+      revision,
+      balanced: unfiled.pieces.is_empty(),
+      pieces: piece_lines([Frozen.of(fresh)]),
+    }
   })
 }
 

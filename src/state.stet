@@ -30,7 +30,7 @@ pub fn Upload.view(self, revision: Int) -> UploadView<T> {
 
 // A quarter's original return, which is number 0, or one of its supplements. `revision` is that of
 // the logs and lists which the officer accepted.
-pub data Filing { revision: Int, tally: Frozen<Tally>, by: Text, at: Moment }
+pub data Filing { revision: Int, by: Text, at: Moment }
 
 pub type State {
   pub roles: store.Table<Text, Role> = store.Table(),  // by member's id
@@ -41,6 +41,8 @@ pub type State {
   pub logs: store.Table<(Int, Text, Int), Upload<DayLog>> = store.Table(),
   // by quarter and number
   pub filings: store.Table<(Quarter, Int), Filing> = store.Table(),
+  // A filing's lines, by quarter, number and page. A large network's wouldn't fit in one row.
+  pub pages: store.Table<(Quarter, Int, Int), Frozen<Tally>> = store.Table(),
 }
 
 pub State is store.Tables
@@ -94,6 +96,11 @@ pub fn State.filings_of(self, quarter: Quarter) -> List<Filing> {
   @filings.all().under(quarter).values()
 }
 
+// The pages of the quarter's filings that come before this one.
+pub fn State.filed_before(self, quarter: Quarter, number: Int) -> List<Frozen<Tally>> {
+  @pages.all().under(quarter).before((quarter, number, 0)).values()
+}
+
 // Reads ?revision=N, which is the latest if it's left out.
 pub data AsOf is http.Query { revision: Int? }
 
@@ -113,7 +120,7 @@ pub State is saved_state.Stored {
   keeps_members = true
 
   fn rules(before: State, after: State, edit tx: Tx) {
-    State { roles, revision, lists, logs, filings } = after
+    State { roles, revision, lists, logs, filings, pages } = after
     role = before.roles.get(tx.user_id)
 
     by_admin = roles.all_changes(before.roles, (_, _, _) => tx.role >= admin_rank)
@@ -141,6 +148,12 @@ pub State is saved_state.Stored {
     by_officer = filings.all_changes(before.filings, (_, _, _) => may(role, :use_returns))
     tx.guard_rule("only an officer files", by_officer)
     tx.guard_rule("a filing never changes", filings.all_old_rows(before.filings, _ => false))
+
+    with_filing = pages.all_changes(before.pages, ((quarter, number, _), _, _) => {
+      filings.has((quarter, number)) and not before.filings.has((quarter, number))
+    })
+
+    tx.guard_rule("pages are only saved along with their filing", with_filing)
 
     in_order = filings.all_changes(before.filings, ((quarter, number), _, added) => {
       earlier = before.filings_of(quarter)

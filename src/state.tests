@@ -17,12 +17,7 @@ fn add_log(edit state: State) {
 const autumn = Quarter { year: 2026, number: 4 }
 
 fn file(edit state: State, number: Int, revision: Int) {
-  state.filings.put((autumn, number), Filing {
-    revision,
-    tally: Frozen.of(Tally()),
-    by: "",
-    at: Moment.epoch(),
-  })
+  state.filings.put((autumn, number), Filing { revision, by: "", at: Moment.epoch() })
 }
 
 fn network() -> State {
@@ -35,6 +30,7 @@ fn network() -> State {
   add_list(edit state)
   add_log(edit state)
   file(edit state, 0, 1)
+  state.pages.put((autumn, 0, 0), Frozen.of(Tally()))
   state
 }
 
@@ -81,4 +77,13 @@ test "filings are only added, and in order" {
   expect not is_allowed("olga", state => state.filings.remove((autumn, 0)))
   (number, revision) = each((0, 2), (2, 2), (1, 1), (1, 3))
   expect not is_allowed("olga", state => file(edit state, number, revision))
+}
+
+test "pages are only saved along with their filing" {
+  expect not is_allowed("olga", state => state.pages.remove((autumn, 0, 0)))
+  (number, page) = each((0, 1), (1, 0))
+  expect not is_allowed(
+    "olga",
+    state => state.pages.put((autumn, number, page), Frozen.of(Tally())),
+  )
 }

@@ -107,3 +107,17 @@ pub fn still_to_file(fresh: Tally, filed: [Frozen<Tally>]) -> Tally {
 
   left
 }
+
+// Divides the pieces, in order, among tallies that have at most `size` each.
+pub fn Tally.pages(self, size: Size) -> List<Frozen<Tally>> {
+  require size > 0
+
+  var pages = List<Frozen<Tally>>(), page = Tally()
+  for piece, stations in @pieces {
+    page.pieces[piece] = stations
+    if page.pieces.size == size { pages.push(Frozen.of(replace(edit page, Tally()))) }
+  }
+
+  if not page.pieces.is_empty() { pages.push(Frozen.of(page)) }
+  pages
+}

@@ -27,3 +27,14 @@ test "a supplement has what was added, shortened or withdrawn, and nothing else"
   expect lines(supplement) == ["cut a 0 -15", "gone a -1 -5", "new b 2 14"]
   expect still_to_file(fresh, [original, Frozen.of(supplement)]).pieces.is_empty()
 }
+
+test "a tally's pages have each of its lines once" (plays: List<(u8, Bool, u8)>) {
+  var whole = Tally()
+  for (title, station, seconds) in plays {
+    whole.add(Frozen.of(Piece { title: "{title}" }), "{station}", Usage { plays: 1, seconds })
+  }
+
+  pages = whole.pages(3)
+  expect pages.all(page => 1 <= page.pieces.size <= 3)
+  expect pages.flat_map(page => lines(page)).sorted() == lines(whole)
+}
