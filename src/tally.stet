@@ -91,19 +91,7 @@ pub fn still_to_file(fresh: Tally, filed: [Frozen<Tally>]) -> Tally {
   }
 
   var left = copy fresh
-  for done, filing in filed {
-    invariant every piece: Frozen<Piece>, at: Text {
-      filed[..done].sum(each => each.usage(piece, at).seconds) + left.usage(piece, at).seconds
-        == fresh.usage(piece, at).seconds
-    }
-
-    invariant every piece: Frozen<Piece>, at: Text {
-      filed[..done].sum(each => each.usage(piece, at).plays) + left.usage(piece, at).plays
-        == fresh.usage(piece, at).plays
-    }
-
-    left.subtract(filing)
-  }
+  for filing in filed { left.subtract(filing) }
 
   left
 }

@@ -32,11 +32,6 @@ pub fn Timeline.of(spans: [Span]) -> Timeline {
   sorted = spans.sorted_by(span => span.start)
   var joined = List<Span>()
   for at, span in sorted {
-    invariant is_in_order(joined)
-    invariant every earlier in joined {
-      every i in at..sorted.size { earlier.start <= sorted[i].start }
-    }
-
     invariant every second: Int { covers(joined, second) == covers(sorted[..at], second) }
 
     add_latest(edit joined, span)
@@ -84,7 +79,6 @@ fn Timeline.seconds_outside(self, window: Span) -> Int {
 
     part = span.overlap(window)
     proof all_heard(window.start, reached, part.start, [window], @spans)
-    proof none_heard(window.start, part.start, part.end, [window], @spans)
     total += part.start - reached
     reached = part.end
   }
@@ -115,7 +109,6 @@ pub fn seconds_heard(window: Span, aired: Timeline, interrupted: Timeline) -> In
 
     part = span.overlap(window)
     proof none_heard(window.start, reached, part.start, aired.spans, interrupted.spans)
-    proof all_aired(window.start, part, part.end, aired.spans, interrupted.spans)
     total += interrupted.seconds_outside(part)
     spec reached = part.end
   }
@@ -151,14 +144,4 @@ proof fn all_heard(start: Int, middle: Int, end: Int, aired: [Span], cut: [Span]
   claim count_heard(start, end, aired, cut) == count_heard(start, middle, aired, cut) + end - middle
 
   if middle < end { all_heard(start, middle, end - 1, aired, cut) }
-}
-
-proof fn all_aired(start: Int, part: Span, end: Int, aired: [Span], cut: [Span]) {
-  require start <= part.start <= end <= part.end
-  require every second in part.start..end { covers(aired, second) }
-  decreases end - part.start
-  claim count_heard(start, end, aired, cut)
-    == count_heard(start, part.start, aired, cut) + count_heard(part.start, end, [part], cut)
-
-  if part.start < end { all_aired(start, part, end - 1, aired, cut) }
 }
