@@ -21,3 +21,35 @@
    changes that producer's lists.
 7. Music that lacks composer details is reported and flagged. Airtime that no music list covers
    is flagged too.
+
+## Other rules
+Music lists
+- Cues are of the same piece only if the title, performer and composers match exactly, in order.
+- Different pieces that overlap each count in full. A piece that overlaps itself counts once.
+- A cue or a segment has to end within its program, which lasts a day at most.
+- A list or a log may name a program that has no list yet, or run past the end of one. That time is
+  flagged `no_music_list`. A program with no music needs a list that says so.
+- Correcting a list corrects every airing of it, and every program that borrows from it.
+- A list has up to 1,000 cues and 1,000 segments, in 4 MiB. It's refused if a segment contains
+  itself, or if it expands to over 32 levels or 5,000 parts.
+- If a list pushes one of its borrowers over those limits, a quarter that aired the borrower gets
+  409 `too_nested` until a list is corrected, and isn't under-reported.
+
+Logs
+- A log has up to 1,000 airings and 1,000 interruptions. Each lasts a day at most, has already
+  ended, and starts on the log's date in UTC, the day before or the day after.
+- Entries are of the same airing if they put the same position of a program at the same time, even
+  in different days' logs. Any other overlap of one station's airings is refused with 409.
+- An interruption silences all that its station logged for that time, and the program runs on
+  unheard. A program that was paused, or gave way to another that has music, is logged as excerpts.
+
+Returns
+- A play is one cue in one airing, of which at least a second was heard. An interruption doesn't
+  make it two, but borrowing it in two segments does.
+- A play that crosses the end of a quarter counts in both, each with its own seconds.
+- A quarter can be accepted once it has ended. The original may be empty, but a supplement may not.
+- A change to a piece's details is filed as minus the old piece and plus the new one.
+- A draft flags only what was heard, and names the program whose list needs correcting.
+
+Accounts
+- A member has one role at a time. The admin has none until they give themselves one.
