@@ -113,6 +113,7 @@ fn expand_within(
 
     parts_left -= 1
     lead = segment.at - segment.from
+
     // allow(may-not-terminate): `depth` falls at each level, and no call is made once it is 0.
     borrowed =
       try expand_within(segment.program, part.shifted(-lead), list_of, depth - 1, edit parts_left)
