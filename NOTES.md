@@ -31,7 +31,8 @@ Music lists
   flagged `no_music_list`. A program with no music needs a list that says so.
 - Correcting a list corrects every airing of it, and every program that borrows from it.
 - A list has up to 1,000 cues and 1,000 segments, in 4 MiB. It's refused if a segment contains
-  itself, or if it expands to over 32 levels or 5,000 parts.
+  itself, or if it expands to over 32 levels or 5,000 parts. Each cue and segment that's reached is
+  a part, and so is a segment's overrun past the end of the list that it borrows from.
 - If a list pushes one of its borrowers over those limits, a quarter that aired the borrower gets
   409 `too_nested` until a list is corrected, and isn't under-reported.
 

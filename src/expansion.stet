@@ -69,7 +69,8 @@ pub fn expand(
     }
   }
 
-  var parts_left = max_parts
+  // Every expansion has a stretch for the time after the program ends, which isn't a part of it.
+  var parts_left = max_parts + 1
   expand_within(program, reach, list_of, max_nesting, edit parts_left)
     else fail TooNested { program }
 }

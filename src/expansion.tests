@@ -56,3 +56,22 @@ test "segments nest 32 deep, and can't multiply without limit" {
   expect expanded(chain(10, 2)).size == 1_024
   expect expanded(chain(30, 2)) fails TooNested { .. }
 }
+
+// Five segments of 999 cues each make 5,000 parts, and the caller's come on top of those.
+fn five_thousand_parts(cues: [Cue], first: [Segment], last: [Segment]) -> List<MusicList> {
+  [
+    list(cues, first + List.filled(5, borrow(1, 0, 100)) + last),
+    list(List.filled(999, cue("study", 0, 1)), []),
+    list([], []),
+  ]
+}
+
+test "a program may expand to 5,000 cues and segments, and not to one more" {
+  expect expanded(five_thousand_parts([], [], [])).size == 4_995
+  expect expanded(five_thousand_parts([cue("theme", 0, 1)], [], [])) fails TooNested { .. }
+
+  // p/2 has no music, and p/3 has no list.
+  extra = borrow(each(2, 3), 0, 1)
+  expect expanded(five_thousand_parts([], [extra], [])) fails TooNested { .. }
+  expect expanded(five_thousand_parts([], [], [extra])) fails TooNested { .. }
+}
