@@ -3,7 +3,9 @@ import json
 import tasks
 import server/access_test { Customer }
 import server/request_search
-import server/scenarios { Reply, TestClient, anonymous, as_user, kill, start }
+import server/scenarios {
+  Reply, TestClient, anonymous, as_user, checkpoint, kill, move_clock, start,
+}
 import ./airtime { Airing, DayLog, Interruption }
 import ./calendar { Instant }
 import ./music { MusicList, Segment }
@@ -304,6 +306,41 @@ test "a filing can't be early, out of turn, made twice or an empty supplement" {
     expect accept(olga, 1, second).text_at("error") == "nothing_to_file"
     expect accept(olga, 1, air_magazine(olga, 1700)).text_at("error") == "nothing_to_file"
     expect olga.get(filings).int_at("filings.size") == 1
+  })
+}
+
+// Puts the server's clock at the start of a second, which is counted from the given minute.
+fn set_clock(minute: Str, second: Int) {
+  move_clock(Moment.from_seconds(instant(minute).second + second) - Moment.from_ms(checkpoint().at))
+}
+
+test "a quarter can be accepted from the second that it ends" {
+  second = each(-1, 0)
+  with_server(() => {
+    set_clock("2027-03-31T23:00", 0)
+    olga = officer_with_lists()
+    set_clock("2027-04-01T00:00", second)
+    reply = olga.put("/returns/2027-Q1/filings/0", `{"revision":2}`)
+    if second < 0 {
+      expect reply.text_at("error") == "quarter_not_over"
+    } else {
+      expect reply.text_at("accepted_at").starts_with("2027-04-01T00:00:00")
+    }
+  })
+}
+
+test "an entry can be logged from the second that it ends" {
+  second = each(-1, 0)
+  with_server(() => {
+    sam = station()
+    set_clock("2027-03-01T10:00", second)
+    for day in [
+      log([airing("a", "2027-03-01T09:59", 60)]),
+      log([], [interruption("2027-03-01T09:59", 60)]),
+    ] {
+      status = sam.put("/stations/wxyz/logs/2027-03-01", day).status()
+      expect status == if second < 0 { 400 } else { 200 }
+    }
   })
 }
 
