@@ -8,6 +8,7 @@ import server/scenarios {
 }
 import ./airtime { Airing, DayLog, Interruption }
 import ./calendar { Instant }
+import ./model { Cut, Day, Entry, Lines, Network, Season, Sheet, Station }
 import ./music { MusicList, Segment }
 import ./reports { PieceLine }
 
@@ -435,6 +436,176 @@ test "the filings always add up to what the accepted logs say" (steps: Steps) {
       } else {
         expect audit.json_at("balanced") == "true" and add_up([audit]) == accepted
       }
+    }
+  })
+}
+
+// Accepts the quarter's draft, and returns the lines that were filed.
+fn file_draft(officer: TestClient, quarter: Str) -> List<Text> {
+  next = officer.get("/returns/{quarter}/draft")
+  expect accept_draft(officer, next).status() == 201
+  lines(officer.get("/returns/{quarter}/filings/{next.int_at("number")}"))
+}
+
+fn accept_draft(officer: TestClient, reviewed: Reply) -> Reply {
+  officer.put(
+    "/returns/{reviewed.text_at("quarter")}/filings/{reviewed.int_at("number")}",
+    json.object().put("revision", reviewed.int_at("revision")).finish(),
+  )
+}
+
+test "correcting a play that crosses two filed quarters gives each its own supplement" {
+  with_server(() => {
+    (olga, path) = (officer_with_lists(), "/stations/wxyz/logs/2026-09-30")
+    expect olga.put(path, log([airing("concert", "2026-09-30T23:56", 600)])).status() == 200
+    expect file_draft(olga, "2026-Q3") == ["Aria wxyz 1 240"]
+    expect file_draft(olga, "2026-Q4") == ["Aria wxyz 1 360"]
+
+    expect olga.put(path, log([airing("concert", "2026-09-30T23:53", 600)])).status() == 200
+    expect file_draft(olga, "2026-Q4") == ["Aria wxyz 0 -180"]
+    expect lines(olga.get("/returns/2026-Q3/audit")) == ["Aria wxyz 1 240"]
+    expect file_draft(olga, "2026-Q3") == ["Aria wxyz 0 180"]
+
+    // Now it ends just as the quarter does.
+    expect olga.put(path, log([airing("concert", "2026-09-30T23:50", 600)])).status() == 200
+    expect file_draft(olga, "2026-Q3") == ["Aria wxyz 0 180"]
+    expect file_draft(olga, "2026-Q4") == ["Aria wxyz -1 -180"]
+  })
+}
+
+test "a day-long entry counts, silences and clashes as far from its log's date as it can reach" {
+  with_server(() => {
+    (olga, early) = (officer_with_lists(), "/stations/wxyz/logs/2026-09-29")
+    expect olga.put("/programs/acme/vigil", concert.replace("600", "86400")).status() == 200
+    vigil = airing("vigil", "2026-09-30T23:59", 86_400)
+    expect olga.put(early, log([vigil])).status() == 200
+    expect lines(olga.get(draft)) == ["Aria wxyz 1 86340"]
+
+    late = "/stations/wxyz/logs/2026-10-02"
+    night = log([airing("concert", "2026-10-01T23:58", 600)])
+    expect olga.put(late, night).text_at("error") == "airings_clash"
+    expect olga.put(early, log([], [interruption("2026-09-30T23:59", 86_400)])).status() == 200
+    expect olga.put(late, night).status() == 200
+    expect lines(olga.get(draft)) == ["Aria wxyz 1 540"]
+    expect olga.put(early, log([vigil])).text_at("error") == "airings_clash"
+  })
+}
+
+// `review` looks at a draft, which the quarter's next `file` accepts, whatever came in between.
+type Event =
+  | air(Station, Day, Entry)
+  | interrupt(Station, Day, Cut)
+  | duplicate(Station, Day, Day)
+  | withdraw(Station, Day)
+  | retitle
+  | review(Season)
+  | file(Season)
+  | crash
+
+type Events = List<Event> where it.size <= 16
+
+// What the model expects of a quarter. `accepted` is its usage at the last filing.
+data Books { filed: List<Lines> = [], accepted: Lines = Lines(), reviewed: (Reply, Lines)? = none }
+
+fn lines_by_key(reply: Reply) -> Lines {
+  var found = Lines()
+  for line in json.decode<List<PieceLine>>(reply.json_at("pieces")) {
+    for at in line.stations {
+      expect found.put((line.piece.title, at.station), (at.plays, at.seconds)) is none
+    }
+  }
+
+  found
+}
+
+fn send(officer: TestClient, edit network: Network, station: Station, day: Day, sheet: Sheet) {
+  midnight = instant("2026-10-01T00:00").second
+  airings = sheet.entries.map(entry => Airing {
+    program: "acme/{entry.show.name}",
+    starts_at: Instant { second: midnight + entry.start * 60 },
+    seconds: entry.minutes * 60,
+    from: entry.from * 60,
+  })
+
+  cuts = sheet.cuts.map(cut => Interruption {
+    starts_at: Instant { second: midnight + cut.start * 60 },
+    seconds: cut.minutes * 60,
+  })
+
+  date = ["2026-09-29", "2026-09-30", "2026-10-01", "2026-10-02"][day + 2]
+  status = officer.put("/stations/{station.name}/logs/{date}", log(airings, cuts)).status()
+  expect status == network.upload(station, day, sheet)
+}
+
+fn Books.review(self, officer: TestClient, network: Network, season: Season) -> (Reply, Lines) {
+  (reply, usage) = (officer.get("/returns/{season.quarter}/draft"), network.lines(season))
+  expect lines_by_key(reply) == model.difference(usage, @accepted)
+  expect reply.int_at("number") == @filed.size
+  (reply, usage)
+}
+
+fn Books.file(edit self, officer: TestClient, network: Network, season: Season) {
+  (reply, usage) = @reviewed.take() else @review(officer, network, season)
+  is_due = @filed.is_empty() or usage != @accepted
+  expect accept_draft(officer, reply).status() == if is_due { 201 } else { 409 }
+  if is_due {
+    @filed.push(model.difference(usage, replace(edit @accepted, usage)))
+  }
+}
+
+fn Books.compare(self, officer: TestClient, network: Network, season: Season) {
+  _ = @review(officer, network, season)
+  for number, filed in @filed {
+    expect lines_by_key(officer.get("/returns/{season.quarter}/filings/{number}")) == filed
+  }
+
+  if not @filed.is_empty() {
+    audit = officer.get("/returns/{season.quarter}/audit")
+    expect audit.json_at("balanced") == "true" and lines_by_key(audit) == @accepted
+  }
+}
+
+test "two stations' logs and two quarters' returns agree with a plain model" (events: Events) {
+  set_time_limit(5m)
+  crossing: List<Event> = [
+    :air(:wxyz, -1, Entry { show: :concert, start: -2, minutes: 5 }),
+    :air(:kabc, 0, Entry { show: :magazine, start: -1, minutes: 3, from: 11 }),
+  ]
+
+  file_both: List<Event> = [:file(:summer), :file(:autumn)]
+  with_server(() => {
+    olga = officer_with_lists()
+    var network = Network {}, books = List.filled(2, Books {})
+    for event in crossing + file_both + events + file_both {
+      match event {
+        :air(at, day, entry) => {
+          var sheet = network.sheet(at, day)
+          sheet.entries.push(entry)
+          send(olga, edit network, at, day, sheet)
+        }
+        :interrupt(at, day, cut) => {
+          var sheet = network.sheet(at, day)
+          sheet.cuts.push(cut)
+          send(olga, edit network, at, day, sheet)
+        }
+        :duplicate(at, from, to) => send(olga, edit network, at, to, network.sheet(at, from))
+        :withdraw(at, day) => send(olga, edit network, at, day, Sheet {})
+        :retitle => {
+          network.title = if network.title == "Aria" { "Air" } else { "Aria" }
+          list = concert.replace("Aria", network.title)
+          expect olga.put("/programs/acme/concert", list).status() == 200
+        }
+        :review(season) => {
+          books[Int(season)].reviewed = books[Int(season)].review(olga, network, season)
+        }
+        :file(season) => books[Int(season)].file(olga, network, season)
+        :crash => {
+          kill()
+          start([])
+        }
+      }
+
+      for season in Season.all { books[Int(season)].compare(olga, network, season) }
     }
   })
 }
