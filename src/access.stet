@@ -13,6 +13,18 @@ pub Role is Json
 pub type Action = read_lists | change_lists(Text) | use_logs(Text) | use_returns
 
 pub fn may(role: Role?, action: Action) -> Bool {
+  // The routes and the store's rules both ask this, so only these claims would notice a slip in it.
+  claim if action is :change_lists(producer) {
+    result == (role is some(:officer) or (role is some(:producer(own)) and own == producer))
+  }
+
+  claim if action is :use_logs(station) {
+    result == (role is some(:officer) or (role is some(:station(own)) and own == station))
+  }
+
+  claim if action is :use_returns { result == (role is some(:officer)) }
+  claim if action is :read_lists { result == (role is not none) }
+
   held = role else return false
   held is :officer or match action {
     :read_lists => true

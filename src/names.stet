@@ -7,6 +7,12 @@ pub type Name = Text
 pub type ProgramId = Text
   where is_program_id(it), "must be a producer and a program in lower case, as in acme/jazz-12"
 
+pub fn program_id(producer: Name, name: Name) -> ProgramId {
+  claim producer_of(result) == producer
+
+  "{producer}/{name}"
+}
+
 pub fn producer_of(program: Str) -> Str { program.cut('/').0 }
 
 fn is_name(text: Str) -> Bool {

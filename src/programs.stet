@@ -6,7 +6,7 @@ import server/verbs { Verbs }
 import ./access
 import ./expansion { expand }
 import ./music { MusicList }
-import ./names { Name, ProgramId }
+import ./names { Name, program_id, ProgramId }
 import ./refusals
 import ./rundown { Flag, Rundown }
 import ./state { AsOf, database, State, Upload, UploadView }
@@ -25,8 +25,8 @@ fn upload(
   name: Name,
   list: MusicList,
 ) -> Response {
-  program: ProgramId = "{producer}/{name}"
   database.write(request, caller, (state, tx) => {
+    program = program_id(producer, name)
     access.permit(state, tx.user_id, :change_lists(producer))
     check_timings(list)
     if state.list_at(program, state.revision)?.value != list {

@@ -107,14 +107,15 @@ fn accept(
       fail error.conflict("The quarter hasn't ended.", code: "quarter_not_over")
     }
 
-    if number > 0 and pages.is_empty() {
+    is_filed = state.filings_of(quarter).any(earlier => earlier.revision == revision)
+    if is_filed or (number > 0 and pages.is_empty()) {
       fail error.conflict("Nothing differs from what's filed.", code: "nothing_to_file")
     }
 
     officer = tx.members.get(tx.user_id) else panic("the caller is a member")
     filing = Filing { revision, by: officer.name, at: tx.now }
     state.filings.insert((quarter, number), filing)
-    for index, page in pages { state.pages.insert((quarter, number, index), page) }
+    state.add_pages(quarter, number, pages)
     http.json_of(201, heading(quarter, number, filing))
   })
 }
@@ -125,7 +126,7 @@ fn check_acceptance(state: State, member: Str, quarter: Quarter, number: Size, r
   state.check_revision(revision)
   filings = state.filings_of(quarter)
   is_next = number == filings.size and filings.all(filing => filing.revision <= revision)
-  is_repeat = filings.get(number)?.revision == revision
+  is_repeat = state.filings.get((quarter, number))?.revision == revision
   if not is_next and not is_repeat {
     fail error.conflict("That isn't the next filing. Review a new draft.", code: "stale_draft")
   }

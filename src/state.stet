@@ -101,6 +101,16 @@ pub fn State.filed_before(self, quarter: Quarter, number: Int) -> List<Frozen<Ta
   @pages.all().under(quarter).before((quarter, number, 0)).values()
 }
 
+pub fn State.add_pages(edit self, quarter: Quarter, number: Int, pages: [Frozen<Tally>]) {
+  for index, page in pages {
+    invariant every key: (Quarter, Int, Int) {
+      (key.0 == quarter and key.1 == number) or identical(@pages.row(key), (old @pages).row(key))
+    }
+
+    @pages.insert((quarter, number, index), page)
+  }
+}
+
 // Reads ?revision=N, which is the latest if it's left out.
 pub data AsOf is http.Query { revision: Int? }
 
@@ -124,18 +134,21 @@ pub State is saved_state.Stored {
     role = before.roles.get(tx.user_id)
 
     by_admin = roles.all_changes(before.roles, (_, _, _) => tx.role >= admin_rank)
-    tx.guard_rule("only an admin gives or takes a role", by_admin)
+    kept_by_admin = tx.keeps_rule("only an admin gives or takes a role", by_admin)
+    proved require kept_by_admin
 
     by_producer = lists.all_changes(before.lists, ((program, _), _, _) => {
       may(role, :change_lists(producer_of(program)))
     })
 
-    tx.guard_rule("only its producer or an officer changes a list", by_producer)
+    kept_by_producer = tx.keeps_rule("only its producer or an officer changes a list", by_producer)
+    proved require kept_by_producer
 
     by_station =
       logs.all_changes(before.logs, ((_, station, _), _, _) => { may(role, :use_logs(station)) })
 
-    tx.guard_rule("only its station or an officer changes a log", by_station)
+    kept_by_station = tx.keeps_rule("only its station or an officer changes a log", by_station)
+    proved require kept_by_station
 
     past_is_fixed = before.revision <= revision
       and lists.all_changes(before.lists, ((_, given), _, _) => before.revision < given <= revision)
@@ -143,17 +156,22 @@ pub State is saved_state.Stored {
         before.logs,
         ((_, _, given), _, _) => before.revision < given <= revision,
       )
-    tx.guard_rule("an earlier revision never changes", past_is_fixed)
+    kept_past_is_fixed = tx.keeps_rule("an earlier revision never changes", past_is_fixed)
+    proved require kept_past_is_fixed
 
     by_officer = filings.all_changes(before.filings, (_, _, _) => may(role, :use_returns))
-    tx.guard_rule("only an officer files", by_officer)
-    tx.guard_rule("a filing never changes", filings.all_old_rows(before.filings, _ => false))
+    kept_by_officer = tx.keeps_rule("only an officer files", by_officer)
+    proved require kept_by_officer
+    kept_filings =
+      tx.keeps_rule("a filing never changes", filings.all_old_rows(before.filings, _ => false))
+    proved require kept_filings
 
     with_filing = pages.all_changes(before.pages, ((quarter, number, _), _, _) => {
       filings.has((quarter, number)) and not before.filings.has((quarter, number))
     })
 
-    tx.guard_rule("pages are only saved along with their filing", with_filing)
+    kept_with_filing = tx.keeps_rule("pages are only saved along with their filing", with_filing)
+    proved require kept_with_filing
 
     in_order = filings.all_changes(before.filings, ((quarter, number), _, added) => {
       earlier = before.filings_of(quarter)
@@ -163,6 +181,8 @@ pub State is saved_state.Stored {
         and earlier.all(each => each.revision < filing.revision)
     })
 
-    tx.guard_rule("a quarter's filings follow each other, at later and later revisions", in_order)
+    kept_in_order =
+      tx.keeps_rule("a quarter's filings follow each other, at later and later revisions", in_order)
+    proved require kept_in_order
   }
 }
