@@ -37,12 +37,7 @@ fn heard_on(
   edit rundowns: Rundowns,
 ) -> Heard {
   logs = state.logs_during(station, quarter.span(), revision)
-  playout.heard_during(
-    quarter.span(),
-    logs,
-    edit rundowns,
-    id => state.list_at(id, revision),
-  ) catch e {
+  playout.heard_during(quarter.span(), logs, edit rundowns, state.catalog(revision)) catch e {
     fail refusals.too_nested(e)
   }
 }

@@ -1,5 +1,6 @@
 // Expands a program's borrowed segments, and theirs in turn, into what sounds at each second.
 import ./calendar { seconds_per_day }
+import ./catalog { Catalog }
 import ./music { Cue, MusicList, Piece }
 import ./names { ProgramId }
 import ./timeline { Span }
@@ -21,20 +22,14 @@ pub data TooNested { program: ProgramId }
 const reach = Span { start: 0, end: 2 * seconds_per_day }
 
 // Whether `sound` is in `program` at `second`, through at most `depth` levels of segments.
-pub spec fn sounds(
-  list_of: fn(Str) -> Frozen<MusicList>?,
-  program: Str,
-  second: Int,
-  sound: Sound,
-  depth: Int,
-) -> Bool {
+pub spec fn sounds(catalog: Catalog, program: Str, second: Int, sound: Sound, depth: Int) -> Bool {
   decreases depth
 
-  list = list_of(program) else return sound is :unlisted(id) and id == program
+  list = catalog.listed(program) else return sound is :unlisted(id) and id == program
   is_own_sound(program, list, second, sound)
     or (depth > 0 and any segment in list.segments {
       segment.at <= second < segment.at + segment.seconds
-        and sounds(list_of, segment.program, second - segment.at + segment.from, sound, depth - 1)
+        and sounds(catalog, segment.program, second - segment.at + segment.from, sound, depth - 1)
     })
 }
 
@@ -57,21 +52,18 @@ pub spec fn has_sound(stretches: [Stretch], second: Int, sound: Sound) -> Bool {
   }
 }
 
-pub fn expand(
-  program: ProgramId,
-  list_of: pure fn(Str) -> Frozen<MusicList>? uses nothing,
-) -> List<Stretch> {
+pub fn expand(program: ProgramId, catalog: Catalog) -> List<Stretch> {
   claim if succeeds {
     every second in reach.start..reach.end {
       every sound: Sound {
-        has_sound(result, second, sound) == sounds(list_of, program, second, sound, max_nesting)
+        has_sound(result, second, sound) == sounds(catalog, program, second, sound, max_nesting)
       }
     }
   }
 
   // Every expansion has a stretch for the time after the program ends, which isn't a part of it.
   var parts_left = max_parts + 1
-  expand_within(program, reach, list_of, max_nesting, edit parts_left)
+  expand_within(program, reach, catalog, max_nesting, edit parts_left)
     else fail TooNested { program }
 }
 
@@ -79,18 +71,18 @@ pub fn expand(
 fn expand_within(
   program: ProgramId,
   window: Span,
-  list_of: pure fn(Str) -> Frozen<MusicList>? uses nothing,
+  catalog: Catalog,
   depth: Size,
   edit parts_left: Int,
 ) -> List<Stretch>? {
   claim if result is some(stretches) {
     every second: Int, sound: Sound {
       has_sound(stretches, second, sound)
-        == (window.start <= second < window.end and sounds(list_of, program, second, sound, depth))
+        == (window.start <= second < window.end and sounds(catalog, program, second, sound, depth))
     }
   }
 
-  list = list_of(program) else return [unlisted(program, window)]
+  list = catalog.list(program) else return [unlisted(program, window)]
   var found = own_stretches(program, list, window)
   parts_left -= found.size
   if parts_left < 0 { return none }
@@ -101,7 +93,7 @@ fn expand_within(
         == (window.start <= second < window.end
           and (is_own_sound(program, list, second, sound) or any inner in list.segments[..done] {
             inner.at <= second < inner.at + inner.seconds
-              and sounds(list_of, inner.program, second - inner.at + inner.from, sound, depth - 1)
+              and sounds(catalog, inner.program, second - inner.at + inner.from, sound, depth - 1)
           }))
     }
 
@@ -117,7 +109,7 @@ fn expand_within(
 
     // allow(may-not-terminate): `depth` falls at each level, and no call is made once it is 0.
     borrowed =
-      try expand_within(segment.program, part.shifted(-lead), list_of, depth - 1, edit parts_left)
+      try expand_within(segment.program, part.shifted(-lead), catalog, depth - 1, edit parts_left)
     add_shifted(edit found, borrowed, lead)
   }
 

@@ -1,4 +1,5 @@
 import ./music { Length, Position, Segment }
+import ./samples
 
 fn cue(title: Str, at: Position, seconds: Length) -> Cue {
   Cue { at, seconds, piece: Frozen.of(Piece { title }) }
@@ -14,7 +15,7 @@ fn list(cues: [Cue], segments: [Segment]) -> MusicList {
 
 // Describes the first list's expansion. The lists are those of p/0, p/1 and so on.
 fn expanded(lists: [MusicList]) -> List<Text> {
-  stretches = expand("p/0", id => Frozen.of(try lists.get(try id[2..].to_int())))
+  stretches = expand("p/0", samples.numbered(lists).catalog(1))
   stretches.filter(stretch => stretch.span.start < 100).map(stretch => {
     what = match stretch.sound {
       :music(piece) => "{piece.title}"

@@ -2,6 +2,7 @@
 import json { Json }
 import ./airtime { Broadcast, DayLog }
 import ./calendar { Instant }
+import ./catalog { Catalog }
 import ./expansion { expand }
 import ./music { MusicList, Piece }
 import ./names { ProgramId }
@@ -23,7 +24,7 @@ pub fn heard_during(
   period: Span,
   logs: [Frozen<DayLog>],
   edit rundowns: Rundowns,
-  list_of: pure fn(Str) -> Frozen<MusicList>? uses nothing,
+  catalog: Catalog,
 ) -> Heard {
   var aired = Map<Broadcast, List<Span>>(), interruptions = List<Span>()
   for log in logs {
@@ -38,7 +39,7 @@ pub fn heard_during(
   var heard = Heard {}
   for broadcast, spans in aired {
     program = broadcast.program
-    if not rundowns.has(program) { rundowns[program] = Rundown.of(expand(program, list_of)) }
+    if not rundowns.has(program) { rundowns[program] = Rundown.of(expand(program, catalog)) }
     heard.add(broadcast, rundowns[program], Timeline.of(spans), interrupted)
   }
 

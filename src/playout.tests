@@ -2,6 +2,7 @@
 import random
 import ./airtime { Airing, Interruption }
 import ./music { Cue, Segment }
+import ./samples
 
 // The lists are those of p/0 to p/2. Each borrows from later ones, and p/3 has none.
 fn random_lists(edit rng: random.Rng) -> List<MusicList> {
@@ -110,9 +111,12 @@ test "the calculation agrees with a listener" (seed: u64) {
   period = Span { start: rng.below(30), end: 170 + rng.below(70) }
 
   var rundowns = Rundowns(), found = Diary {}
-  heard = heard_during(period, logs.map(log => Frozen.of(log)), edit rundowns, id => {
-    Frozen.of(try lists.get(try id[2..].to_int()))
-  })
+  heard = heard_during(
+    period,
+    logs.map(log => Frozen.of(log)),
+    edit rundowns,
+    samples.numbered(lists).catalog(1),
+  )
 
   for play in heard.plays {
     found.plays[(play.cued_at.second, play.piece.title)] = play.seconds

@@ -29,7 +29,7 @@ fn upload(
     program = program_id(producer, name)
     access.permit(state, tx.user_id, :change_lists(producer))
     check_timings(list)
-    if state.list_at(program, state.revision)?.value != list {
+    if state.catalog(state.revision).list(program)?.value != list {
       state.revision += 1
       state.lists.insert((program, state.revision), Upload.of(list, tx))
     }
@@ -52,13 +52,14 @@ fn check_timings(list: MusicList) {
 
 // What would be flagged if the whole program were aired.
 fn flags_of(state: State, program: ProgramId, seconds: Int) -> List<Flag> {
-  rundown = Rundown.of(expand(program, id => state.list_at(id, state.revision)))
+  rundown = Rundown.of(expand(program, state.catalog(state.revision)))
   Set.of(rundown.flags.filter(flag => flag.span.start < seconds).map(flag => flag.what)).keys()
 }
 
 fn show(caller: SignedIn<Text>, producer: Name, name: Name, as_of: AsOf) -> UploadView<MusicList> {
   state = database.state()
   access.permit(state, caller.id, :read_lists)
-  (revision, found) = error.found(state.list_upload("{producer}/{name}", as_of.revision_in(state)))
+  (revision, found) =
+    error.found(state.catalog(as_of.revision_in(state)).upload(program_id(producer, name)))
   found.view(revision)
 }

@@ -10,6 +10,7 @@ import server/store
 import ./access { admin_rank, may, Role }
 import ./airtime { DayLog, days_reaching }
 import ./calendar { Quarter }
+import ./catalog { Catalog }
 import ./music { MusicList }
 import ./names { producer_of }
 import ./tally { Tally }
@@ -49,17 +50,9 @@ pub State is store.Tables
 
 pub const database = saved_state.Database<State>.new()
 
-// The program's latest upload at or before `revision`, with the revision that it was given.
-pub fn State.list_upload(self, program: Str, revision: Int) -> (Int, Upload<MusicList>)? {
-  latest = @lists.all().under(program).through((program, revision)).reversed().limit(1).to_list()
-  ((_, given), upload) = try latest.first()
-  (given, upload)
-}
+pub fn State.catalog(self, revision: Int) -> Catalog { Catalog { uploads: @lists, revision } }
 
-pub fn State.list_at(self, program: Str, revision: Int) -> Frozen<MusicList>? {
-  (try @list_upload(program, revision)).1.content
-}
-
+// The day's latest upload at or before `revision`, with the revision that it was given.
 pub fn State.log_upload(self, station: Str, day: Int, revision: Int) -> (Int, Upload<DayLog>)? {
   latest = @logs.all()
     .under((day, station))
