@@ -3,7 +3,7 @@ import ./calendar { seconds_per_day }
 import ./catalog { Catalog }
 import ./music { Cue, MusicList, Piece }
 import ./names { ProgramId }
-import ./timeline { Span }
+import ./timeline { Age, Span }
 
 // Programs may borrow from each other, and even from themselves, as long as the expansion ends.
 // These limits stop a segment that contains itself, and one that multiplies at every level.
@@ -21,43 +21,70 @@ pub data TooNested { program: ProgramId }
 // An airing may begin at any position and last a day, so it can't reach past this.
 const reach = Span { start: 0, end: 2 * seconds_per_day }
 
-// Whether `sound` is in `program` at `second`, through at most `depth` levels of segments.
-pub spec fn sounds(catalog: Catalog, program: Str, second: Int, sound: Sound, depth: Int) -> Bool {
+// Whether the lists put `sound` in `program` at `second`. With an age of 1, the same cue has to
+// hold the second before too, through the same segments.
+pub spec fn is_in_program(
+  catalog: Catalog,
+  program: Str,
+  second: Int,
+  age: Age,
+  sound: Sound,
+) -> Bool {
+  opaque
+
+  reach.start + age <= second < reach.end
+    and sounds(catalog, program, second, age, sound, max_nesting)
+}
+
+// The same, through at most `depth` levels of segments.
+pub spec fn sounds(
+  catalog: Catalog,
+  program: Str,
+  second: Int,
+  age: Age,
+  sound: Sound,
+  depth: Int,
+) -> Bool {
   decreases depth
 
   list = catalog.listed(program) else return sound is :unlisted(id) and id == program
-  is_own_sound(program, list, second, sound)
+  is_own_sound(program, list, second, age, sound)
     or (depth > 0 and any segment in list.segments {
-      segment.at <= second < segment.at + segment.seconds
-        and sounds(catalog, segment.program, second - segment.at + segment.from, sound, depth - 1)
+      segment.at + age <= second < segment.at + segment.seconds
+        and sounds(
+          catalog,
+          segment.program,
+          second - segment.at + segment.from,
+          age,
+          sound,
+          depth - 1,
+        )
     })
 }
 
-spec fn is_own_sound(program: Str, list: MusicList, second: Int, sound: Sound) -> Bool {
+spec fn is_own_sound(program: Str, list: MusicList, second: Int, age: Age, sound: Sound) -> Bool {
   match sound {
-    :music(piece) => is_cued(list.music, second, piece)
-    :unlisted(id) => id == program and second >= list.seconds
+    :music(piece) => is_cued(list.music, second, age, piece)
+    :unlisted(id) => id == program and second >= list.seconds + age
   }
 }
 
-spec fn is_cued(cues: [Cue], second: Int, piece: Frozen<Piece>) -> Bool {
+spec fn is_cued(cues: [Cue], second: Int, age: Age, piece: Frozen<Piece>) -> Bool {
   any cue in cues {
-    cue.piece == piece and cue.at <= second < cue.at + cue.seconds
+    cue.piece == piece and cue.at + age <= second < cue.at + cue.seconds
   }
 }
 
-pub spec fn has_sound(stretches: [Stretch], second: Int, sound: Sound) -> Bool {
+pub spec fn has_sound(stretches: [Stretch], second: Int, age: Age, sound: Sound) -> Bool {
   any stretch in stretches {
-    stretch.sound == sound and stretch.span.start <= second < stretch.span.end
+    stretch.sound == sound and stretch.span.start + age <= second < stretch.span.end
   }
 }
 
 pub fn expand(program: ProgramId, catalog: Catalog) -> List<Stretch> {
   claim if succeeds {
-    every second in reach.start..reach.end {
-      every sound: Sound {
-        has_sound(result, second, sound) == sounds(catalog, program, second, sound, max_nesting)
-      }
+    every second: Int, age: Age, sound: Sound {
+      has_sound(result, second, age, sound) == is_in_program(catalog, program, second, age, sound)
     }
   }
 
@@ -76,9 +103,10 @@ fn expand_within(
   edit parts_left: Int,
 ) -> List<Stretch>? {
   claim if result is some(stretches) {
-    every second: Int, sound: Sound {
-      has_sound(stretches, second, sound)
-        == (window.start <= second < window.end and sounds(catalog, program, second, sound, depth))
+    every second: Int, age: Age, sound: Sound {
+      has_sound(stretches, second, age, sound)
+        == (window.start + age <= second < window.end
+          and sounds(catalog, program, second, age, sound, depth))
     }
   }
 
@@ -88,13 +116,21 @@ fn expand_within(
   if parts_left < 0 { return none }
 
   for done, segment in list.segments {
-    invariant every second: Int, sound: Sound {
-      has_sound(found, second, sound)
-        == (window.start <= second < window.end
-          and (is_own_sound(program, list, second, sound) or any inner in list.segments[..done] {
-            inner.at <= second < inner.at + inner.seconds
-              and sounds(catalog, inner.program, second - inner.at + inner.from, sound, depth - 1)
-          }))
+    invariant every second: Int, age: Age, sound: Sound {
+      has_sound(found, second, age, sound)
+        == (window.start + age <= second < window.end
+          and (is_own_sound(program, list, second, age, sound)
+            or any inner in list.segments[..done] {
+              inner.at + age <= second < inner.at + inner.seconds
+                and sounds(
+                  catalog,
+                  inner.program,
+                  second - inner.at + inner.from,
+                  age,
+                  sound,
+                  depth - 1,
+                )
+            }))
     }
 
     invariant depth > 0
@@ -117,18 +153,19 @@ fn expand_within(
 }
 
 fn own_stretches(program: ProgramId, list: MusicList, window: Span) -> List<Stretch> {
-  claim every second: Int, sound: Sound {
-    has_sound(result, second, sound)
-      == (window.start <= second < window.end and is_own_sound(program, list, second, sound))
+  claim every second: Int, age: Age, sound: Sound {
+    has_sound(result, second, age, sound)
+      == (window.start + age <= second < window.end
+        and is_own_sound(program, list, second, age, sound))
   }
 
   var found = List<Stretch>()
   for done, cue in list.music {
-    invariant every second: Int, sound: Sound {
-      has_sound(found, second, sound)
-        == (window.start <= second < window.end
+    invariant every second: Int, age: Age, sound: Sound {
+      has_sound(found, second, age, sound)
+        == (window.start + age <= second < window.end
           and sound is :music(piece)
-          and is_cued(list.music[..done], second, piece))
+          and is_cued(list.music[..done], second, age, piece))
     }
 
     span = cue.span().overlap(window)
@@ -147,9 +184,9 @@ fn unlisted(program: ProgramId, span: Span) -> Stretch {
 }
 
 fn add_shifted(edit found: List<Stretch>, borrowed: [Stretch], by: Int) {
-  claim every second: Int, sound: Sound {
-    has_sound(found, second, sound)
-      == (has_sound(old found, second, sound) or has_sound(borrowed, second - by, sound))
+  claim every second: Int, age: Age, sound: Sound {
+    has_sound(found, second, age, sound)
+      == (has_sound(old found, second, age, sound) or has_sound(borrowed, second - by, age, sound))
   }
 
   for stretch in borrowed {

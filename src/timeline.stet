@@ -15,6 +15,14 @@ pub spec fn covers(spans: [Span], second: Int) -> Bool {
   any span in spans { span.start <= second < span.end }
 }
 
+// How long a span must have been running by some second. An age of 1 tells one span from two that
+// touch, and so one play from a play and its repeat.
+pub type Age = Int where 0 <= it <= 1
+
+pub spec fn holds(spans: [Span], second: Int, age: Age) -> Bool {
+  any span in spans { span.start + age <= second < span.end }
+}
+
 spec fn is_in_order(spans: [Span]) -> Bool {
   (every span in spans { span.start < span.end }) and every j in 0..spans.size {
     every i in 0..j { spans[i].end <= spans[j].start }
@@ -28,11 +36,16 @@ pub type Timeline { pub readonly spans: List<Span> }
 // Joins the spans that overlap. Those that only touch stay apart, as a piece and its repeat must.
 pub fn Timeline.of(spans: [Span]) -> Timeline {
   claim every second: Int { covers(result.spans, second) == covers(spans, second) }
+  claim every second: Int, age: Age {
+    holds(result.spans, second, age) == holds(spans, second, age)
+  }
 
   sorted = spans.sorted_by(span => span.start)
   var joined = List<Span>()
   for at, span in sorted {
-    invariant every second: Int { covers(joined, second) == covers(sorted[..at], second) }
+    invariant every second: Int, age: Age {
+      holds(joined, second, age) == holds(sorted[..at], second, age)
+    }
 
     add_latest(edit joined, span)
   }
@@ -43,8 +56,9 @@ pub fn Timeline.of(spans: [Span]) -> Timeline {
 fn add_latest(edit spans: List<Span>, span: Span) {
   proved require is_in_order(spans), every earlier in spans { earlier.start <= span.start }
   claim is_in_order(spans), every earlier in spans { earlier.start <= span.start }
-  claim every second: Int {
-    covers(spans, second) == (covers(old spans, second) or span.start <= second < span.end)
+  claim every second: Int, age: Age {
+    holds(spans, second, age)
+      == (holds(old spans, second, age) or span.start + age <= second < span.end)
   }
 
   if span.is_empty() { return }
