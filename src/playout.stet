@@ -3,7 +3,6 @@ import json { Json }
 import ./airtime { Broadcast, DayLog }
 import ./calendar { Instant }
 import ./catalog { Catalog }
-import ./expansion { expand }
 import ./music { MusicList, Piece }
 import ./names { ProgramId }
 import ./rundown { Flag, Rundown }
@@ -39,7 +38,7 @@ pub fn heard_during(
   var heard = Heard {}
   for broadcast, spans in aired {
     program = broadcast.program
-    if not rundowns.has(program) { rundowns[program] = Rundown.of(expand(program, catalog)) }
+    if not rundowns.has(program) { rundowns[program] = Rundown.of_program(program, catalog) }
     heard.add(broadcast, rundowns[program], Timeline.of(spans), interrupted)
   }
 

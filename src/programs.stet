@@ -4,7 +4,6 @@ import json { Json }
 import server/http { Request, Response, SignedIn }
 import server/verbs { Verbs }
 import ./access
-import ./expansion { expand }
 import ./music { MusicList }
 import ./names { Name, program_id, ProgramId }
 import ./refusals
@@ -52,7 +51,7 @@ fn check_timings(list: MusicList) {
 
 // What would be flagged if the whole program were aired.
 fn flags_of(state: State, program: ProgramId, seconds: Int) -> List<Flag> {
-  rundown = Rundown.of(expand(program, state.catalog(state.revision)))
+  rundown = Rundown.of_program(program, state.catalog(state.revision))
   Set.of(rundown.flags.filter(flag => flag.span.start < seconds).map(flag => flag.what)).keys()
 }
 

@@ -1,9 +1,10 @@
 // A program as it's heard: where each piece plays, and where something is missing from the lists.
 import json { Json }
-import ./expansion { Stretch }
+import ./catalog { Catalog }
+import ./expansion { expand, has_sound, is_in_program, Sound, Stretch }
 import ./music { Piece }
 import ./names { ProgramId }
-import ./timeline { Span, Timeline }
+import ./timeline { Age, holds, Span, Timeline }
 
 pub type Problem = no_composer | no_composer_name | no_composer_society | no_music_list
 pub Problem is Json
@@ -17,41 +18,187 @@ pub data Timed<T> { span: Span, what: T }
 // Both lists are in order of time.
 pub data Rundown { pieces: List<Timed<Frozen<Piece>>>, flags: List<Timed<Flag>> }
 
-pub fn Rundown.of(stretches: [Stretch]) -> Rundown {
-  var pieces = Map<Frozen<Piece>, List<Span>>(), flags = Map<Flag, List<Span>>()
-  for stretch in stretches {
-    if stretch.sound is :music(piece) { pieces.get_or_insert(piece, []).push(stretch.span) }
-    if flag_for(stretch) is some(flag) { flags.get_or_insert(flag, []).push(stretch.span) }
+pub spec fn has_item<T: Key + Copy + Owned>(
+  items: [Timed<T>],
+  what: T,
+  second: Int,
+  age: Age,
+) -> Bool {
+  any item in items {
+    item.what == what and item.span.start + age <= second < item.span.end
+  }
+}
+
+// No second is in two items for the same thing.
+pub spec fn are_apart<T: Key + Copy + Owned>(items: [Timed<T>]) -> Bool {
+  every i, first in items {
+    every j, other in items {
+      i == j
+        or first.what != other.what
+        or first.span.end <= other.span.start
+        or other.span.end <= first.span.start
+    }
+  }
+}
+
+pub spec fn needs_flag(sound: Sound) -> Bool {
+  opaque
+
+  match sound {
+    :music(piece) => not is_credited(piece)
+    :unlisted(_) => true
+  }
+}
+
+pub spec fn is_credited(piece: Piece) -> Bool {
+  piece.composers.size > 0 and every composer in piece.composers {
+    composer.name is not none and composer.society is not none
+  }
+}
+
+pub spec fn Flag.is_about(self, sound: Sound) -> Bool {
+  match sound {
+    :music(piece) => @piece == piece
+    :unlisted(program) => @problem is :no_music_list and @program == program
+  }
+}
+
+pub spec fn Rundown.is_flagged(self, sound: Sound, second: Int) -> Bool {
+  any item in @flags {
+    item.what.is_about(sound) and item.span.start <= second < item.span.end
+  }
+}
+
+// It has each piece just where the lists do, with one item for each unbroken run of its cues, and
+// has every flag that's needed.
+pub spec fn Rundown.follows(self, catalog: Catalog, program: Str) -> Bool {
+  opaque
+
+  are_apart(@pieces)
+    and (every piece: Frozen<Piece>, second: Int, age: Age {
+      has_item(@pieces, piece, second, age)
+        == is_in_program(catalog, program, second, age, :music(piece))
+    })
+    and every sound: Sound, second: Int {
+      if needs_flag(sound) and is_in_program(catalog, program, second, 0, sound) {
+        @is_flagged(sound, second)
+      }
+    }
+}
+
+pub fn Rundown.of_program(program: ProgramId, catalog: Catalog) -> Rundown {
+  claim if succeeds { result.follows(catalog, program) }
+
+  Rundown.of(expand(program, catalog))
+}
+
+fn Rundown.of(stretches: [Stretch]) -> Rundown {
+  claim are_apart(result.pieces)
+  claim every piece: Frozen<Piece>, second: Int, age: Age {
+    has_item(result.pieces, piece, second, age) == has_sound(stretches, second, age, :music(piece))
   }
 
-  Rundown { pieces: joined(pieces), flags: joined(flags) }
+  claim every sound: Sound, second: Int {
+    if needs_flag(sound) and has_sound(stretches, second, 0, sound) {
+      result.is_flagged(sound, second)
+    }
+  }
+
+  var pieces = List<Timed<Frozen<Piece>>>(), flags = List<Timed<Flag>>()
+  for done, stretch in stretches {
+    invariant every piece: Frozen<Piece>, second: Int, age: Age {
+      has_item(pieces, piece, second, age)
+        == has_sound(stretches[..done], second, age, :music(piece))
+    }
+
+    invariant every earlier in stretches[..done] {
+      if needs_flag(earlier.sound) {
+        any item in flags {
+          item.span == earlier.span and item.what.is_about(earlier.sound)
+        }
+      }
+    }
+
+    span = stretch.span
+    if stretch.sound is :music(piece) { pieces.push(Timed { span, what: piece }) }
+    if flag_for(stretch) is some(flag) { flags.push(Timed { span, what: flag }) }
+  }
+
+  rundown = Rundown { pieces: joined(pieces), flags: joined(flags) }
+  prove every item in flags {
+    every second in item.span.start..item.span.end { has_item(rundown.flags, item.what, second, 0) }
+  }
+
+  rundown
 }
 
 // A piece can be listed twice for the same seconds, as by its producer and in a borrowed segment.
 // It's still heard only once.
-fn joined<T: Key + Copy + Owned>(groups: Map<T, List<Span>>) -> List<Timed<T>> {
+fn joined<T: Key + Copy + Owned>(listed: [Timed<T>]) -> List<Timed<T>> {
+  claim are_apart(result)
+  claim every what: T, second: Int, age: Age {
+    has_item(result, what, second, age) == has_item(listed, what, second, age)
+  }
+
+  groups = grouped(listed)
   var items = List<Timed<T>>()
   for what, spans in groups {
-    for span in Timeline.of(spans).spans { items.push(Timed { span, what }) }
+    invariant are_apart(items), every item in items { not _rest.has(item.what) }
+    invariant every other: T, second: Int, age: Age {
+      has_item(items, other, second, age)
+        == (not _rest.has(other) and has_item(listed, other, second, age))
+    }
+
+    add_all(edit items, what, Timeline.of(spans))
   }
 
   items.sort_by(item => item.span.start)
   items
 }
 
+pub fn grouped<T: Key + Copy + Owned>(items: [Timed<T>]) -> Map<T, List<Span>> {
+  claim every what: T, second: Int, age: Age {
+    (result.get(what) is some(spans) and holds(spans, second, age))
+      == has_item(items, what, second, age)
+  }
+
+  var groups = Map<T, List<Span>>()
+  for done, item in items {
+    invariant every what: T, second: Int, age: Age {
+      (groups.get(what) is some(spans) and holds(spans, second, age))
+        == has_item(items[..done], what, second, age)
+    }
+
+    groups.get_or_insert(item.what, []).push(item.span)
+  }
+
+  groups
+}
+
+fn add_all<T: Key + Copy + Owned>(edit items: List<Timed<T>>, what: T, timeline: Timeline) {
+  proved require are_apart(items), every item in items { item.what != what }
+  claim are_apart(items), every item in items { item.what == what or (old items).has(item) }
+  claim every other: T, second: Int, age: Age {
+    has_item(items, other, second, age)
+      == (has_item(old items, other, second, age)
+        or (other == what and holds(timeline.spans, second, age)))
+  }
+
+  items.append(timeline.spans.map(span => Timed { span, what }))
+}
+
 fn flag_for(stretch: Stretch) -> Flag? {
-  program = stretch.source
+  claim (result is not none) == needs_flag(stretch.sound)
+  claim if result is some(flag) { flag.is_about(stretch.sound) }
+
   match stretch.sound {
-    :music(piece) => Flag { problem: try missing_detail(piece), program, piece }
-    :unlisted(_) => Flag { problem: :no_music_list, program, piece: none }
+    :music(piece) => Flag { problem: try missing_detail(piece), program: stretch.source, piece }
+    :unlisted(program) => Flag { problem: :no_music_list, program, piece: none }
   }
 }
 
 pub fn missing_detail(piece: Piece) -> Problem? {
-  claim (result is none)
-    == (piece.composers.size > 0 and every composer in piece.composers {
-      composer.name is not none and composer.society is not none
-    })
+  claim (result is none) == is_credited(piece)
 
   if piece.composers.is_empty() { return :no_composer }
   if piece.composers.any(composer => composer.name is none) { return :no_composer_name }
