@@ -50,11 +50,54 @@ pub fn days_reaching(period: Span) -> (Int, Int) {
   (period.start.floor_div(seconds_per_day) - 2, (period.end - 1).floor_div(seconds_per_day) + 1)
 }
 
+// They share a second, and disagree about which program was on then, or how far into it.
+pub spec fn Airing.clashes_with(self, other: Airing) -> Bool {
+  lead = other.starts_at.second - @starts_at.second
+  -other.seconds < lead < @seconds and (@program != other.program or @from + lead != other.from)
+}
+
+pub spec fn has_clash(logs: [Frozen<DayLog>]) -> Bool {
+  opaque
+
+  any first: Airing, other: Airing {
+    has_airing(logs, first) and has_airing(logs, other) and first.clashes_with(other)
+  }
+}
+
+pub spec fn has_airing(logs: [Frozen<DayLog>], airing: Airing) -> Bool {
+  any log in logs { log.airings.has(airing) }
+}
+
 // Finds two entries that put different broadcasts on the air at once.
-pub fn find_clash(airings: [Airing]) -> (Airing, Airing)? {
+pub fn find_clash_in(logs: [Frozen<DayLog>]) -> (Airing, Airing)? {
+  claim (result is not none) == has_clash(logs)
+
+  airings = logs.flat_map(log => log.airings)
+  prove every airing: Airing { airings.has(airing) == has_airing(logs, airing) }
+  find_clash(airings)
+}
+
+spec fn all_agree(airings: [Airing]) -> Bool {
+  every first in airings {
+    every other in airings { not first.clashes_with(other) }
+  }
+}
+
+fn find_clash(airings: [Airing]) -> (Airing, Airing)? {
+  claim if result is some((first, other)) {
+    airings.has(first) and airings.has(other) and first.clashes_with(other)
+  } else {
+    all_agree(airings)
+  }
+
   sorted = airings.sorted_by(airing => airing.starts_at.second)
   var latest = try sorted.first()
-  for airing in sorted {
+  for done, airing in sorted {
+    invariant sorted[..max(done, 1)].has(latest), all_agree(sorted[..done])
+    invariant every earlier in sorted[..done] {
+      earlier.starts_at.second + earlier.seconds <= latest.starts_at.second + latest.seconds
+    }
+
     if airing.span().start < latest.span().end and airing.broadcast() != latest.broadcast() {
       return (latest, airing)
     }

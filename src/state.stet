@@ -8,7 +8,7 @@ import server/http
 import server/saved_state { Tx }
 import server/store
 import ./access { admin_rank, may, Role }
-import ./airtime { DayLog, days_reaching }
+import ./airtime { Airing, DayLog, days_reaching, find_clash_in, reach_of }
 import ./calendar { Quarter }
 import ./catalog { Catalog }
 import ./music { MusicList }
@@ -77,6 +77,10 @@ pub fn State.logs_during(self, station: Str, period: Span, revision: Int) -> Lis
   }
 
   found
+}
+
+pub fn State.find_clash_near(self, station: Str, day: Int, revision: Int) -> (Airing, Airing)? {
+  find_clash_in(@logs_during(station, reach_of(day), revision))
 }
 
 // The stations that have ever sent a log which could speak of the period.

@@ -35,8 +35,7 @@ fn upload(
       state.logs.insert((day, station, state.revision), Upload.of(log, tx))
     }
 
-    nearby = state.logs_during(station, airtime.reach_of(day), state.revision)
-    if airtime.find_clash(nearby.flat_map(each => each.airings)) is some((first, second)) {
+    if state.find_clash_near(station, day, state.revision) is some((first, second)) {
       fail refusals.clash(first, second)
     }
 
