@@ -41,8 +41,15 @@ pub fn allowed_starts(day: Int) -> Span { days(day - 1, day + 2) }
 // All the seconds that the day's log could speak of, since an entry may last a day.
 pub fn reach_of(day: Int) -> Span { days(day - 1, day + 3) }
 
+pub spec fn first_day_reaching(period: Span) -> Int { period.start.floor_div(seconds_per_day) - 2 }
+
+pub spec fn last_day_reaching(period: Span) -> Int {
+  (period.end - 1).floor_div(seconds_per_day) + 1
+}
+
 // The first and last days whose logs could speak of this period.
 pub fn days_reaching(period: Span) -> (Int, Int) {
+  claim result.0 == first_day_reaching(period) and result.1 == last_day_reaching(period)
   claim every day: time.DayNumber {
     reach_of(day).overlap(period).is_empty() or result.0 <= day <= result.1
   }

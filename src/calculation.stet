@@ -11,7 +11,7 @@ pub data Calculation { tally: Tally, flags: Map<Flag, Int> }
 
 pub fn for_network(state: State, quarter: Quarter, revision: Int) -> Calculation {
   var tally = Tally(), flags = Map<Flag, Int>(), rundowns = Rundowns()
-  for station in state.stations_during(quarter.span()) {
+  for station in state.logbook(revision).stations_during(quarter.span()) {
     heard = heard_on(state, station, quarter, revision, edit rundowns)
     for play in heard.plays {
       tally.add(play.piece, station, Usage { plays: 1, seconds: play.seconds })
@@ -36,7 +36,7 @@ fn heard_on(
   revision: Int,
   edit rundowns: Rundowns,
 ) -> Heard {
-  logs = state.logs_during(station, quarter.span(), revision)
+  logs = state.logbook(revision).logs_during(station, quarter.span())
   playout.heard_during(quarter.span(), logs, edit rundowns, state.catalog(revision)) catch e {
     fail refusals.too_nested(e)
   }

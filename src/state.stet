@@ -11,10 +11,10 @@ import ./access { admin_rank, may, Role }
 import ./airtime { Airing, DayLog, days_reaching, find_clash_in, reach_of }
 import ./calendar { Quarter }
 import ./catalog { Catalog }
+import ./logbook { Logbook }
 import ./music { MusicList }
 import ./names { producer_of }
 import ./tally { Tally }
-import ./timeline { Span }
 
 pub data Upload<T: Owned> { content: Frozen<T>, by: Text, at: Moment }
 
@@ -52,42 +52,7 @@ pub const database = saved_state.Database<State>.new()
 
 pub fn State.catalog(self, revision: Int) -> Catalog { Catalog { uploads: @lists, revision } }
 
-// The day's latest upload at or before `revision`, with the revision that it was given.
-pub fn State.log_upload(self, station: Str, day: Int, revision: Int) -> (Int, Upload<DayLog>)? {
-  latest = @logs.all()
-    .under((day, station))
-    .through((day, station, revision))
-    .reversed()
-    .limit(1)
-    .to_list()
-  ((_, _, given), upload) = try latest.first()
-  (given, upload)
-}
-
-pub fn State.log_at(self, station: Str, day: Int, revision: Int) -> Frozen<DayLog>? {
-  (try @log_upload(station, day, revision)).1.content
-}
-
-// Each of the station's logs that could speak of the period.
-pub fn State.logs_during(self, station: Str, period: Span, revision: Int) -> List<Frozen<DayLog>> {
-  (first, last) = days_reaching(period)
-  var found = List<Frozen<DayLog>>()
-  for day in first..=last {
-    if @log_at(station, day, revision) is some(log) { found.push(log) }
-  }
-
-  found
-}
-
-pub fn State.find_clash_near(self, station: Str, day: Int, revision: Int) -> (Airing, Airing)? {
-  find_clash_in(@logs_during(station, reach_of(day), revision))
-}
-
-// The stations that have ever sent a log which could speak of the period.
-pub fn State.stations_during(self, period: Span) -> Set<Text> {
-  (first, last) = days_reaching(period)
-  Set.of(@logs.all().from(first).through(last).keys().map(((_, station, _)) => station))
-}
+pub fn State.logbook(self, revision: Int) -> Logbook { Logbook { uploads: @logs, revision } }
 
 pub fn State.filings_of(self, quarter: Quarter) -> List<Filing> {
   @filings.all().under(quarter).values()

@@ -30,12 +30,12 @@ fn upload(
     access.permit(state, tx.user_id, :use_logs(station))
     check_times("airings", log.airings.map(airing => airing.span()), day, tx.now)
     check_times("interruptions", log.interruptions.map(cut => cut.span()), day, tx.now)
-    if state.log_at(station, day, state.revision)?.value != log {
+    if state.logbook(state.revision).log(station, day)?.value != log {
       state.revision += 1
       state.logs.insert((day, station, state.revision), Upload.of(log, tx))
     }
 
-    if state.find_clash_near(station, day, state.revision) is some((first, second)) {
+    if state.logbook(state.revision).find_clash_near(station, day) is some((first, second)) {
       fail refusals.clash(first, second)
     }
 
@@ -59,6 +59,6 @@ fn show(caller: SignedIn<Text>, station: Name, date: Date, as_of: AsOf) -> Uploa
   state = database.state()
   access.permit(state, caller.id, :use_logs(station))
   (revision, found) =
-    error.found(state.log_upload(station, date.day_number(), as_of.revision_in(state)))
+    error.found(state.logbook(as_of.revision_in(state)).upload(station, date.day_number()))
   found.view(revision)
 }
