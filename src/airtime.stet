@@ -57,6 +57,33 @@ pub fn days_reaching(period: Span) -> (Int, Int) {
   (period.start.floor_div(seconds_per_day) - 2, (period.end - 1).floor_div(seconds_per_day) + 1)
 }
 
+// Whether every entry starts when this day's log may have it.
+pub fn DayLog.fits(self, day: Int) -> Bool {
+  allowed = allowed_starts(day)
+  @airings.all(airing => allowed.start <= airing.starts_at.second < allowed.end)
+    and @interruptions.all(cut => allowed.start <= cut.starts_at.second < allowed.end)
+}
+
+// Only the logs of nearby days are read, and this shows that no other has an entry in the period.
+pub proof fn distant_logs_are_silent(log: DayLog, day: time.DayNumber, period: Span) {
+  require log.fits(day), not first_day_reaching(period) <= day <= last_day_reaching(period)
+  claim every airing in log.airings { airing.span().overlap(period).is_empty() }
+  claim every cut in log.interruptions { cut.span().overlap(period).is_empty() }
+}
+
+// Nor does a search for a clash have to look more than three days away.
+pub proof fn distant_logs_never_clash(
+  log: DayLog,
+  day: time.DayNumber,
+  other: DayLog,
+  other_day: time.DayNumber,
+) {
+  require log.fits(day), other.fits(other_day), not day - 3 <= other_day <= day + 3
+  claim every first in log.airings {
+    every second in other.airings { not first.clashes_with(second) }
+  }
+}
+
 // They share a second, and disagree about which program was on then, or how far into it.
 pub spec fn Airing.clashes_with(self, other: Airing) -> Bool {
   lead = other.starts_at.second - @starts_at.second

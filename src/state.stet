@@ -112,6 +112,19 @@ pub State is saved_state.Stored {
     kept_by_station = tx.keeps_rule("only its station or an officer changes a log", by_station)
     proved require kept_by_station
 
+    on_their_days =
+      logs.all_changes(before.logs, ((day, _, _), _, added) => added?.content.fits(day) else true)
+    kept_on_their_days =
+      tx.keeps_rule("a log's entries start within a day of its date", on_their_days)
+    proved require kept_on_their_days
+
+    no_clash = logs.all_changes(before.logs, ((day, station, given), _, _) => {
+      after.logbook(given).find_clash_near(station, day) is none
+    })
+
+    kept_no_clash = tx.keeps_rule("a station's airings never clash", no_clash)
+    proved require kept_no_clash
+
     past_is_fixed = before.revision <= revision
       and lists.all_changes(before.lists, ((_, given), _, _) => before.revision < given <= revision)
       and logs.all_changes(

@@ -1,4 +1,6 @@
 // These tests break each of the store's rules on purpose, which no route does.
+import ./airtime { Airing, Interruption }
+import ./calendar { Instant }
 
 fn upload<T: Owned>(take content: T) -> Upload<T> {
   Upload { content: Frozen.of(content), by: "", at: Moment.epoch() }
@@ -57,6 +59,37 @@ test "only its producer or an officer changes a list" {
 test "only its station or an officer changes a log" {
   member = each("olga", "pat", "kim", "sam", "admin", "")
   expect is_allowed(member, add_log) == (member is "olga" | "sam")
+}
+
+fn air(edit state: State, day: Int, station: Str, program: Str, second: Int) {
+  airing = Airing { program: "acme/{program}", starts_at: Instant { second }, seconds: 86_400 }
+  state.revision += 1
+  state.logs.insert((day, station, state.revision), upload(DayLog {
+    airings: [airing],
+    interruptions: [],
+  }))
+}
+
+test "a log's entries start within a day of its date" {
+  (second, fits) = each((-86_401, false), (-86_400, true), (172_799, true), (172_800, false))
+  expect is_allowed("olga", state => air(edit state, 0, "wxyz", "show", second)) == fits
+
+  cut = Interruption { starts_at: Instant { second }, seconds: 1 }
+  log = upload(DayLog { airings: [], interruptions: [cut] })
+  expect fits == is_allowed("olga", state => {
+    state.revision += 1
+    state.logs.insert((0, "wxyz", state.revision), log)
+  })
+}
+
+test "a station's airings never clash, even from logs three days apart" {
+  (station, program) = (each("wxyz", "kabc"), each("show", "news"))
+  second = each(172_800, 259_198, 259_199)
+  is_apart = station == "kabc" or second == 259_199
+  expect is_apart == is_allowed("olga", state => {
+    air(edit state, 0, "wxyz", "show", 172_799)
+    air(edit state, 3, station, program, second)
+  })
 }
 
 test "an earlier revision never changes" {
