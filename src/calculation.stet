@@ -1,6 +1,7 @@
 // A quarter's usage, worked out afresh from the logs and lists as they stood at one revision.
+import ./airtime { find_clash_in }
 import ./calendar { Quarter }
-import ./playout { Heard, Rundowns }
+import ./playout { are_current, Heard, Rundowns }
 import ./refusals
 import ./rundown { Flag }
 import ./state { State }
@@ -29,6 +30,7 @@ pub fn for_station(state: State, station: Str, quarter: Quarter, revision: Int) 
 }
 
 // A program that can't be expanded stops the calculation, since going on would under-report.
+// So does a clash, which would count a second twice, though the store's rules let none be saved.
 fn heard_on(
   state: State,
   station: Str,
@@ -36,7 +38,11 @@ fn heard_on(
   revision: Int,
   edit rundowns: Rundowns,
 ) -> Heard {
+  proved require are_current(rundowns, state.catalog(revision))
+  claim are_current(rundowns, state.catalog(revision))
+
   logs = state.logbook(revision).logs_during(station, quarter.span())
+  if find_clash_in(logs) is some((first, second)) { fail refusals.clash(first, second) }
   playout.heard_during(quarter.span(), logs, edit rundowns, state.catalog(revision)) catch e {
     fail refusals.too_nested(e)
   }

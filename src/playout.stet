@@ -1,12 +1,17 @@
 // Lays programs' rundowns over a station's logs, to find what was heard.
+part proofs/playout
+
 import json { Json }
-import ./airtime { Broadcast, DayLog }
+import ./airtime { Airing, Broadcast, DayLog, has_airing, has_clash }
 import ./calendar { Instant }
 import ./catalog { Catalog }
+import ./expansion { is_in_program, Sound }
+import ./listener { airs, is_aired, is_interrupted, is_one_play, Listener }
 import ./music { MusicList, Piece }
 import ./names { ProgramId }
-import ./rundown { Flag, Rundown }
-import ./timeline { seconds_heard, Span, Timeline }
+import ./rundown { Flag, has_item, needs_flag, Rundown, Timed }
+import ./tally { Unit }
+import ./timeline { count_heard, covers, none_heard, seconds_heard, Span, Timeline }
 
 // One playing of a piece, however often it was interrupted. `cued_at` is where its cue begins,
 // even if the station joined later than that.
@@ -19,51 +24,170 @@ pub data Heard { plays: List<Play> = [], flags: Map<Flag, Int> = Map() }
 // Saves expanding a program for each airing. It's only good for one revision of the lists.
 pub type Rundowns = Map<ProgramId, Rundown>
 
+pub spec fn are_current(rundowns: Rundowns, catalog: Catalog) -> Bool {
+  every program, rundown in rundowns { rundown.follows(catalog, program) }
+}
+
+pub spec fn total_played(plays: [Play], piece: Frozen<Piece>, unit: Unit) -> Int {
+  plays.sum(play => if play.piece != piece { 0 } else if unit is :plays { 1 } else { play.seconds })
+}
+
+pub spec fn has_flag(flags: Map<Flag, Int>, sound: Sound) -> Bool {
+  any flag: Flag { flags.has(flag) and flag.is_about(sound) }
+}
+
 pub fn heard_during(
   period: Span,
   logs: [Frozen<DayLog>],
   edit rundowns: Rundowns,
   catalog: Catalog,
 ) -> Heard {
-  var aired = Map<Broadcast, List<Span>>(), interruptions = List<Span>()
-  for log in logs {
-    for interruption in log.interruptions { interruptions.push(interruption.span()) }
-    for airing in log.airings {
-      part = airing.span().overlap(period)
-      if not part.is_empty() { aired.get_or_insert(airing.broadcast(), []).push(part) }
+  proved require are_current(rundowns, catalog), not has_clash(logs)
+  spec listener = Listener { catalog, logs, period }
+  claim are_current(rundowns, catalog)
+  claim if succeeds {
+    every piece: Frozen<Piece>, unit: Unit {
+      total_played(result.plays, piece, unit) == listener.total(piece, unit)
     }
   }
 
-  interrupted = Timeline.of(interruptions)
-  var heard = Heard {}
-  for broadcast, spans in aired {
-    program = broadcast.program
-    if not rundowns.has(program) { rundowns[program] = Rundown.of_program(program, catalog) }
-    heard.add(broadcast, rundowns[program], Timeline.of(spans), interrupted)
+  claim if succeeds {
+    every broadcast: Broadcast, sound: Sound, second: Int {
+      if listener.hears(broadcast, sound, second) and needs_flag(sound) {
+        has_flag(result.flags, sound)
+      }
+    }
   }
 
-  heard.plays.sort_by_int(play => play.cued_at.second)
-  heard
+  (broadcasts, interrupted) = (broadcasts_in(logs, period), interruptions_in(logs))
+  var plays = List<Play>(), flags = Map<Flag, Int>()
+  spec var done = List<Broadcast>()
+  for broadcast, spans in broadcasts {
+    invariant are_current(rundowns, catalog)
+    invariant every other: Broadcast {
+      done.has(other) == (broadcasts.has(other) and not _rest.has(other))
+    }
+
+    invariant every piece: Frozen<Piece>, unit: Unit {
+      total_played(plays, piece, unit) == total_of(listener, done, piece, unit)
+    }
+
+    invariant every other: Broadcast, sound: Sound, second: Int {
+      if done.has(other) and listener.hears(other, sound, second) and needs_flag(sound) {
+        has_flag(flags, sound)
+      }
+    }
+
+    program = broadcast.program
+    if not rundowns.has(program) { rundowns[program] = Rundown.of_program(program, catalog) }
+    rundown = rundowns[program]
+    aired = Timeline.of(spans)
+    proof next_broadcast(listener, done, broadcast, rundown)
+    add_plays(edit plays, broadcast, rundown, aired, interrupted, proof_only(listener))
+    add_flags(edit flags, broadcast, rundown, aired, interrupted, proof_only(listener))
+    spec done = done + [broadcast]
+  }
+
+  proof all_broadcasts(listener, done)
+  plays.sort_by_int(play => play.cued_at.second)
+  Heard { plays, flags }
 }
 
-fn Heard.add(
-  edit self,
+fn broadcasts_in(logs: [Frozen<DayLog>], period: Span) -> Map<Broadcast, List<Span>> {
+  claim every broadcast: Broadcast, second: Int {
+    (result.get(broadcast) is some(spans) and covers(spans, second))
+      == (period.start <= second < period.end and is_aired(logs, broadcast, second))
+  }
+
+  var aired = Map<Broadcast, List<Span>>()
+  airings = logs.flat_map(log => log.airings)
+  for done, airing in airings {
+    invariant every broadcast: Broadcast, second: Int {
+      (aired.get(broadcast) is some(spans) and covers(spans, second))
+        == (period.start <= second < period.end
+          and any earlier in airings[..done] { airs(earlier, broadcast, second) })
+    }
+
+    part = airing.span().overlap(period)
+    if not part.is_empty() { aired.get_or_insert(airing.broadcast(), []).push(part) }
+  }
+
+  aired
+}
+
+fn interruptions_in(logs: [Frozen<DayLog>]) -> Timeline {
+  claim every second: Int { covers(result.spans, second) == is_interrupted(logs, second) }
+
+  Timeline.of(logs.flat_map(log => log.interruptions).map(cut => cut.span()))
+}
+
+fn add_plays(
+  edit plays: List<Play>,
   broadcast: Broadcast,
   rundown: Rundown,
   aired: Timeline,
   interrupted: Timeline,
+  listener: ProofOnly<Listener>,
 ) {
-  for item in rundown.pieces {
+  proved require rundown.follows(listener.catalog, broadcast.program)
+  proved require is_tuned_in(listener, broadcast, aired.spans, interrupted.spans)
+  claim every piece: Frozen<Piece>, unit: Unit {
+    total_played(plays, piece, unit)
+      == total_played(old plays, piece, unit)
+        + total_in(listener, broadcast, rundown.pieces, piece, unit, listener.period.end)
+  }
+
+  for at, item in rundown.pieces {
+    invariant every piece: Frozen<Piece>, unit: Unit {
+      total_played(plays, piece, unit)
+        == total_played(old plays, piece, unit)
+          + total_in(listener, broadcast, rundown.pieces[..at], piece, unit, listener.period.end)
+    }
+
+    proof next_item(listener, broadcast, rundown, at, aired.spans, interrupted.spans)
     span = item.span.shifted(broadcast.origin)
     seconds = seconds_heard(span, aired, interrupted)
     if seconds > 0 {
       cued_at = Instant { second: span.start }
-      @plays.push(Play { cued_at, program: broadcast.program, piece: item.what, seconds })
+      plays.push(Play { cued_at, program: broadcast.program, piece: item.what, seconds })
     }
   }
+}
 
-  for item in rundown.flags {
+fn add_flags(
+  edit flags: Map<Flag, Int>,
+  broadcast: Broadcast,
+  rundown: Rundown,
+  aired: Timeline,
+  interrupted: Timeline,
+  listener: ProofOnly<Listener>,
+) {
+  proved require rundown.follows(listener.catalog, broadcast.program)
+  proved require is_tuned_in(listener, broadcast, aired.spans, interrupted.spans)
+  claim every flag: Flag {
+    if (old flags).has(flag) { flags.has(flag) }
+  }
+
+  claim every sound: Sound, second: Int {
+    if listener.hears(broadcast, sound, second) and needs_flag(sound) { has_flag(flags, sound) }
+  }
+
+  for at, item in rundown.flags {
+    invariant every flag: Flag {
+      if (old flags).has(flag) { flags.has(flag) }
+    }
+
+    invariant every earlier in rundown.flags[..at] {
+      every second: Int {
+        if earlier.span.start <= second - broadcast.origin < earlier.span.end
+            and covers(aired.spans, second)
+            and not covers(interrupted.spans, second) {
+          flags.has(earlier.what)
+        }
+      }
+    }
+
     seconds = seconds_heard(item.span.shifted(broadcast.origin), aired, interrupted)
-    if seconds > 0 { @flags.get_or_insert(item.what, 0) += seconds }
+    if seconds > 0 { flags.get_or_insert(item.what, 0) += seconds }
   }
 }

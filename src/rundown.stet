@@ -156,7 +156,7 @@ fn joined<T: Key + Copy + Owned>(listed: [Timed<T>]) -> List<Timed<T>> {
   items
 }
 
-pub fn grouped<T: Key + Copy + Owned>(items: [Timed<T>]) -> Map<T, List<Span>> {
+fn grouped<T: Key + Copy + Owned>(items: [Timed<T>]) -> Map<T, List<Span>> {
   claim every what: T, second: Int, age: Age {
     (result.get(what) is some(spans) and holds(spans, second, age))
       == has_item(items, what, second, age)

@@ -5,6 +5,8 @@ import ./music { Piece }
 
 pub data Usage { plays: Int = 0, seconds: Int = 0 }
 
+pub type Unit = plays | seconds
+
 // It's grouped by piece, so that a piece's details are stored once however many stations play it.
 pub type Tally { pub readonly pieces: Map<Frozen<Piece>, Map<Text, Usage>> = Map() }
   // A tally has no empty lines, so a difference lists only what differs.

@@ -104,6 +104,9 @@ fn Timeline.seconds_outside(self, window: Span) -> Int {
 // The seconds from `start` to `end` that were aired and not interrupted, counted one by one.
 pub spec fn count_heard(start: Int, end: Int, aired: [Span], interrupted: [Span]) -> Int {
   decreases end - start
+  claim result >= 0
+  claim (result > 0)
+    == any second in start..end { covers(aired, second) and not covers(interrupted, second) }
 
   if end <= start { return 0 }
   is_heard = covers(aired, end - 1) and not covers(interrupted, end - 1)
@@ -142,7 +145,7 @@ spec fn has_reached(reached: Int, spans: [Span], done: Int, window: Span) -> Boo
   }
 }
 
-proof fn none_heard(start: Int, middle: Int, end: Int, aired: [Span], cut: [Span]) {
+pub proof fn none_heard(start: Int, middle: Int, end: Int, aired: [Span], cut: [Span]) {
   require start <= middle <= end
   require every second in middle..end { not covers(aired, second) or covers(cut, second) }
   decreases end - middle
