@@ -6,7 +6,7 @@ import ./airtime { Airing, Broadcast, DayLog, has_airing, has_clash }
 import ./calendar { Instant }
 import ./catalog { Catalog }
 import ./expansion { is_in_program, Sound }
-import ./listener { airs, is_aired, is_interrupted, is_one_play, Listener }
+import ./listener { airs, is_aired, is_interrupted, is_one_play, Listener, one_at_a_time }
 import ./music { MusicList, Piece }
 import ./names { ProgramId }
 import ./rundown { Flag, has_item, needs_flag, Rundown, Timed }

@@ -194,20 +194,6 @@ proof fn next_item(
   }
 }
 
-// This is where a clash would count a second twice.
-proof fn one_at_a_time(
-  logs: [Frozen<DayLog>],
-  broadcast: Broadcast,
-  other: Broadcast,
-  second: Int,
-) {
-  require is_aired(logs, broadcast, second), is_aired(logs, other, second), not has_clash(logs)
-  claim broadcast == other
-
-  prove any airing: Airing { has_airing(logs, airing) and airs(airing, broadcast, second) }
-  prove any airing: Airing { has_airing(logs, airing) and airs(airing, other, second) }
-}
-
 proof fn broadcast_until(
   listener: Listener,
   done: [Broadcast],
