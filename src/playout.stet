@@ -36,6 +36,19 @@ pub spec fn has_flag(flags: Map<Flag, Int>, sound: Sound) -> Bool {
   any flag: Flag { flags.has(flag) and flag.is_about(sound) }
 }
 
+// Whatever the listener hears that lacks a list or a composer's details has a flag.
+pub spec fn flags_all(flags: Map<Flag, Int>, listener: Listener) -> Bool {
+  every broadcast: Broadcast, sound: Sound, second: Int {
+    if listener.hears(broadcast, sound, second) and needs_flag(sound) { has_flag(flags, sound) }
+  }
+}
+
+pub spec fn Heard.agrees_with(self, listener: Listener) -> Bool {
+  flags_all(@flags, listener) and every piece: Frozen<Piece>, unit: Unit {
+    total_played(@plays, piece, unit) == listener.total(piece, unit)
+  }
+}
+
 pub fn heard_during(
   period: Span,
   logs: [Frozen<DayLog>],
@@ -45,19 +58,7 @@ pub fn heard_during(
   proved require are_current(rundowns, catalog), not has_clash(logs)
   spec listener = Listener { catalog, logs, period }
   claim are_current(rundowns, catalog)
-  claim if succeeds {
-    every piece: Frozen<Piece>, unit: Unit {
-      total_played(result.plays, piece, unit) == listener.total(piece, unit)
-    }
-  }
-
-  claim if succeeds {
-    every broadcast: Broadcast, sound: Sound, second: Int {
-      if listener.hears(broadcast, sound, second) and needs_flag(sound) {
-        has_flag(result.flags, sound)
-      }
-    }
-  }
+  claim if succeeds { result.agrees_with(listener) }
 
   (broadcasts, interrupted) = (broadcasts_in(logs, period), interruptions_in(logs))
   var plays = List<Play>(), flags = Map<Flag, Int>()

@@ -42,7 +42,7 @@ data DraftView is Json {
 fn show_draft(caller: SignedIn<Text>, request: Request, quarter: Quarter) -> DraftView {
   database.read(request, state => {
     access.permit(state, caller.id, :use_returns)
-    fresh = calculation.for_network(state, quarter, state.revision)
+    fresh = calculation.for_network(state, quarter.span(), state.revision)
     number = state.filings_of(quarter).size
     unfiled = still_to_file(fresh.tally, state.filed_before(quarter, number))
     DraftView {
@@ -93,7 +93,7 @@ fn accept(
   // revision and on the filings before this one, and those never change.
   pages = database.read(request, state => {
     check_acceptance(state, caller.id, quarter, number, revision)
-    fresh = calculation.for_network(state, quarter, revision)
+    fresh = calculation.for_network(state, quarter.span(), revision)
     still_to_file(fresh.tally, state.filed_before(quarter, number)).pages(pieces_per_page)
   })
 
@@ -169,7 +169,7 @@ fn audit(caller: SignedIn<Text>, request: Request, quarter: Quarter) -> AuditVie
     access.permit(state, caller.id, :use_returns)
     filings = state.filings_of(quarter)
     revision = error.found(filings.last()?.revision)
-    fresh = calculation.for_network(state, quarter, revision).tally
+    fresh = calculation.for_network(state, quarter.span(), revision).tally
     unfiled = still_to_file(fresh, state.filed_before(quarter, filings.size))
     AuditView {
       revision,
@@ -192,7 +192,7 @@ fn show_plays(
   database.read(request, state => {
     access.permit(state, caller.id, :use_logs(station))
     revision = as_of.revision_in(state)
-    heard = calculation.for_station(state, station, quarter, revision)
+    heard = calculation.for_station(state, station, quarter.span(), revision)
     PlaysView { revision, plays: heard.plays, flags: flag_lines(heard.flags) }
   })
 }

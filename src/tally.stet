@@ -27,6 +27,11 @@ pub fn Tally.usage(self, piece: Frozen<Piece>, station: Str) -> Usage {
   stations.get(station) else Usage {}
 }
 
+pub spec fn Tally.amount(self, piece: Frozen<Piece>, station: Str, unit: Unit) -> Int {
+  usage = @usage(piece, station)
+  if unit is :plays { usage.plays } else { usage.seconds }
+}
+
 pub spec fn is_sum(total: Usage, first: Usage, second: Usage) -> Bool {
   total.plays == first.plays + second.plays and total.seconds == first.seconds + second.seconds
 }
