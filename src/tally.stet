@@ -32,6 +32,21 @@ pub spec fn Tally.amount(self, piece: Frozen<Piece>, station: Str, unit: Unit) -
   if unit is :plays { usage.plays } else { usage.seconds }
 }
 
+pub spec fn amount_in(
+  pages: [Frozen<Tally>],
+  piece: Frozen<Piece>,
+  station: Str,
+  unit: Unit,
+) -> Int {
+  pages.sum(page => page.amount(piece, station, unit))
+}
+
+pub spec fn Tally.is_part_of(self, whole: Tally) -> Bool {
+  every piece: Frozen<Piece>, at: Text {
+    not @pieces.has(piece) or @usage(piece, at) == whole.usage(piece, at)
+  }
+}
+
 pub spec fn is_sum(total: Usage, first: Usage, second: Usage) -> Bool {
   total.plays == first.plays + second.plays and total.seconds == first.seconds + second.seconds
 }
@@ -87,14 +102,9 @@ fn Tally.subtract_piece(edit self, piece: Frozen<Piece>, stations: Map<Text, Usa
 
 // What has to be filed next, for the filings to add up to a fresh calculation.
 pub fn still_to_file(fresh: Tally, filed: [Frozen<Tally>]) -> Tally {
-  claim every piece: Frozen<Piece>, at: Text {
-    filed.sum(each => each.usage(piece, at).seconds) + result.usage(piece, at).seconds
-      == fresh.usage(piece, at).seconds
-  }
-
-  claim every piece: Frozen<Piece>, at: Text {
-    filed.sum(each => each.usage(piece, at).plays) + result.usage(piece, at).plays
-      == fresh.usage(piece, at).plays
+  claim every piece: Frozen<Piece>, at: Text, unit: Unit {
+    amount_in(filed, piece, at, unit) + result.amount(piece, at, unit)
+      == fresh.amount(piece, at, unit)
   }
 
   var left = copy fresh
@@ -106,9 +116,25 @@ pub fn still_to_file(fresh: Tally, filed: [Frozen<Tally>]) -> Tally {
 // Divides the pieces, in order, among tallies that have at most `size` each.
 pub fn Tally.pages(self, size: Size) -> List<Frozen<Tally>> {
   require size > 0
+  claim every page in result { 1 <= page.pieces.size <= size }
+  claim every piece: Frozen<Piece>, at: Text, unit: Unit {
+    amount_in(result, piece, at, unit) == @amount(piece, at, unit)
+  }
+
+  // No line is divided between pages, or made up of lines that cancel out.
+  claim every page in result { page.is_part_of(self) }
 
   var pages = List<Frozen<Tally>>(), page = Tally()
   for piece, stations in @pieces {
+    invariant page.pieces.size < size,
+      every each: Frozen<Piece> { not (page.pieces.has(each) and _rest.has(each)) }
+    invariant page.is_part_of(self),
+      every full in pages { 1 <= full.pieces.size <= size and full.is_part_of(self) }
+    invariant every each: Frozen<Piece>, at: Text, unit: Unit {
+      amount_in(pages, each, at, unit) + page.amount(each, at, unit)
+        == if _rest.has(each) { 0 } else { @amount(each, at, unit) }
+    }
+
     page.pieces[piece] = stations
     if page.pieces.size == size { pages.push(Frozen.of(replace(edit page, Tally()))) }
   }
