@@ -15,7 +15,7 @@ fn list(cues: [Cue], segments: [Segment]) -> MusicList {
 
 // Describes the first list's expansion. The lists are those of p/0, p/1 and so on.
 fn expanded(lists: [MusicList]) -> List<Text> {
-  stretches = expand("p/0", samples.numbered(lists).catalog(1))
+  stretches = expand("p/0", Catalog { uploads: samples.numbered(lists), revision: 1 })
   stretches.filter(stretch => stretch.span.start < 100).map(stretch => {
     what = match stretch.sound {
       :music(piece) => "{piece.title}"

@@ -111,12 +111,10 @@ test "the calculation agrees with a listener" (seed: u64) {
   period = Span { start: rng.below(30), end: 170 + rng.below(70) }
 
   var rundowns = Rundowns(), found = Diary {}
-  heard = heard_during(
-    period,
-    logs.map(log => Frozen.of(log)),
-    edit rundowns,
-    samples.numbered(lists).catalog(1),
-  )
+  heard = heard_during(period, logs.map(log => Frozen.of(log)), edit rundowns, Catalog {
+    uploads: samples.numbered(lists),
+    revision: 1,
+  })
 
   for play in heard.plays {
     found.plays[(play.cued_at.second, play.piece.title)] = play.seconds

@@ -4,10 +4,12 @@ import error
 import format { Flat }
 import json { Json }
 import server/http { Request, Response, SignedIn }
+import server/saved_state { Tx }
 import server/verbs { Verbs }
 import ./access
 import ./calculation
 import ./calendar { Quarter }
+import ./drafts { Draft, Submission }
 import ./names { Name }
 import ./playout { Play }
 import ./reports { flag_lines, FlagLine, piece_lines, PieceLine }
@@ -42,16 +44,15 @@ data DraftView is Json {
 fn show_draft(caller: SignedIn<Text>, request: Request, quarter: Quarter) -> DraftView {
   database.read(request, state => {
     access.permit(state, caller.id, :use_returns)
-    fresh = calculation.for_network(state, quarter.span(), state.revision)
     number = state.filings_of(quarter).size
-    unfiled = still_to_file(fresh.tally, state.filed_before(quarter, number))
+    Draft { unfiled, flags } = take Draft.of(state, quarter, number, state.revision)
     DraftView {
       quarter,
       number,
       kind: kind_of(number),
       revision: state.revision,
       pieces: piece_lines([Frozen.of(unfiled)]),
-      flags: flag_lines(fresh.flags),
+      flags: flag_lines(flags),
     }
   })
 }
@@ -76,8 +77,6 @@ fn heading(quarter: Quarter, number: Int, filing: Filing) -> Heading {
   }
 }
 
-const pieces_per_page = 100
-
 data Acceptance is Json { revision: Int }
 
 fn accept(
@@ -87,37 +86,35 @@ fn accept(
   number: Size,
   body: Acceptance,
 ) -> Response {
-  revision = body.revision
-
   // This is too slow to do inside the change. It can't go stale, since it only depends on that
   // revision and on the filings before this one, and those never change.
-  pages = database.read(request, state => {
-    check_acceptance(state, caller.id, quarter, number, revision)
-    fresh = calculation.for_network(state, quarter.span(), revision)
-    still_to_file(fresh.tally, state.filed_before(quarter, number)).pages(pieces_per_page)
+  submission = database.read(request, state => {
+    check_acceptance(state, caller.id, quarter, number, body.revision)
+    Submission.of(state, quarter, number, body.revision)
   })
 
-  database.write(request, caller, (state, tx) => {
-    check_acceptance(state, tx.user_id, quarter, number, revision)
-    if state.filings.get((quarter, number)) is some(same) {
-      return http.json_of(200, heading(quarter, number, same))
-    }
+  database.write(request, caller, (state, tx) => file_once(edit state, tx, submission))
+}
 
-    if tx.now.seconds() < quarter.span().end {
-      fail error.conflict("The quarter hasn't ended.", code: "quarter_not_over")
-    }
+fn file_once(edit state: State, tx: Tx, submission: Submission) -> Response {
+  Submission { quarter, number, revision, pages, .. } = submission
+  check_acceptance(state, tx.user_id, quarter, number, revision)
+  if state.filings.get((quarter, number)) is some(same) {
+    return http.json_of(200, heading(quarter, number, same))
+  }
 
-    is_filed = state.filings_of(quarter).any(earlier => earlier.revision == revision)
-    if is_filed or (number > 0 and pages.is_empty()) {
-      fail error.conflict("Nothing differs from what's filed.", code: "nothing_to_file")
-    }
+  if tx.now.seconds() < quarter.span().end {
+    fail error.conflict("The quarter hasn't ended.", code: "quarter_not_over")
+  }
 
-    officer = tx.members.get(tx.user_id) else panic("the caller is a member")
-    filing = Filing { revision, by: officer.name, at: tx.now }
-    state.filings.insert((quarter, number), filing)
-    state.add_pages(quarter, number, pages)
-    http.json_of(201, heading(quarter, number, filing))
-  })
+  is_filed = state.filings_of(quarter).any(earlier => earlier.revision == revision)
+  if is_filed or (number > 0 and pages.is_empty()) {
+    fail error.conflict("Nothing differs from what's filed.", code: "nothing_to_file")
+  }
+
+  officer = tx.members.get(tx.user_id) else panic("the caller is a member")
+  filing = state.file(submission, officer.name, tx.now)
+  http.json_of(201, heading(quarter, number, filing))
 }
 
 // Passes the quarter's next filing, and a repeat of an acceptance that has already been made.
@@ -154,7 +151,7 @@ fn show_filing(
     filing = error.found(state.filings.get((quarter, number)))
     FilingView {
       heading: Flat(heading(quarter, number, filing)),
-      pieces: piece_lines(state.pages.all().under((quarter, number)).values()),
+      pieces: piece_lines(state.pages_of(quarter, number)),
     }
   })
 }
@@ -170,7 +167,7 @@ fn audit(caller: SignedIn<Text>, request: Request, quarter: Quarter) -> AuditVie
     filings = state.filings_of(quarter)
     revision = error.found(filings.last()?.revision)
     fresh = calculation.for_network(state, quarter.span(), revision).tally
-    unfiled = still_to_file(fresh, state.filed_before(quarter, filings.size))
+    unfiled = still_to_file(fresh, state.pages_before(quarter, filings.size))
     AuditView {
       revision,
       balanced: unfiled.pieces.is_empty(),

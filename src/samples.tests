@@ -1,14 +1,18 @@
 // Data that several modules' tests share.
+import server/store
 import ./music { MusicList }
-import ./state { State, Upload }
+import ./state { Upload }
 
-// The lists are those of p/0, p/1 and so on.
-pub fn numbered(lists: [MusicList]) -> State {
-  var state = State { revision: 1 }
+// Uploads these as the lists of p/0, p/1 and so on, at revision 1.
+pub fn numbered(lists: [MusicList]) -> store.Table<(Text, Int), Upload<MusicList>> {
+  var uploads = store.Table<(Text, Int), Upload<MusicList>>()
   for number, list in lists {
-    upload = Upload { content: Frozen.of(list), by: "", at: Moment.epoch() }
-    state.lists.insert(("p/{number}", 1), upload)
+    uploads.insert(("p/{number}", 1), Upload {
+      content: Frozen.of(list),
+      by: "",
+      at: Moment.epoch(),
+    })
   }
 
-  state
+  uploads
 }

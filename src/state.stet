@@ -2,6 +2,8 @@
 //
 // An upload never replaces a row. It's saved under the next revision, so the logs and lists can
 // always be read as they stood at any revision.
+part filings
+
 import error
 import json { Json }
 import server/http
@@ -11,6 +13,7 @@ import ./access { admin_rank, may, Role }
 import ./airtime { Airing, DayLog, days_reaching, find_clash_in, reach_of }
 import ./calendar { Quarter }
 import ./catalog { Catalog }
+import ./drafts { Submission }
 import ./logbook { Logbook }
 import ./music { MusicList }
 import ./names { producer_of }
@@ -41,9 +44,9 @@ pub type State {
   // by day, station and revision
   pub logs: store.Table<(Int, Text, Int), Upload<DayLog>> = store.Table(),
   // by quarter and number
-  pub filings: store.Table<(Quarter, Int), Filing> = store.Table(),
+  pub readonly filings: store.Table<(Quarter, Int), Filing> = store.Table(),
   // A filing's lines, by quarter, number and page. A large network's wouldn't fit in one row.
-  pub pages: store.Table<(Quarter, Int, Int), Frozen<Tally>> = store.Table(),
+  pub readonly pages: store.Table<(Quarter, Int, Int), Frozen<Tally>> = store.Table(),
 }
 
 pub State is store.Tables
@@ -53,25 +56,6 @@ pub const database = saved_state.Database<State>.new()
 pub fn State.catalog(self, revision: Int) -> Catalog { Catalog { uploads: @lists, revision } }
 
 pub fn State.logbook(self, revision: Int) -> Logbook { Logbook { uploads: @logs, revision } }
-
-pub fn State.filings_of(self, quarter: Quarter) -> List<Filing> {
-  @filings.all().under(quarter).values()
-}
-
-// The pages of the quarter's filings that come before this one.
-pub fn State.filed_before(self, quarter: Quarter, number: Int) -> List<Frozen<Tally>> {
-  @pages.all().under(quarter).before((quarter, number, 0)).values()
-}
-
-pub fn State.add_pages(edit self, quarter: Quarter, number: Int, pages: [Frozen<Tally>]) {
-  for index, page in pages {
-    invariant every key: (Quarter, Int, Int) {
-      (key.0 == quarter and key.1 == number) or identical(@pages.row(key), (old @pages).row(key))
-    }
-
-    @pages.insert((quarter, number, index), page)
-  }
-}
 
 // Reads ?revision=N, which is the latest if it's left out.
 pub data AsOf is http.Query { revision: Int? }

@@ -1,0 +1,82 @@
+// What has to be filed next for a quarter.
+import ./calculation { listener_of }
+import ./calendar { Quarter }
+import ./music { Piece }
+import ./playout { flags_all }
+import ./rundown { Flag }
+import ./state { State }
+import ./tally { amount_in, still_to_file, Tally, Unit }
+
+const pieces_per_page = 100
+
+// What was heard in the quarter by the logs at this revision, less what the earlier filings report.
+pub spec fn owed(
+  state: State,
+  quarter: Quarter,
+  number: Int,
+  revision: Int,
+  piece: Frozen<Piece>,
+  station: Str,
+  unit: Unit,
+) -> Int {
+  listener_of(state, station, quarter.span(), revision).total(piece, unit)
+    - amount_in(state.filed_before(quarter, number), piece, station, unit)
+}
+
+// `flags` covers the whole quarter, filed or not.
+pub data Draft { unfiled: Tally, flags: Map<Flag, Int> }
+
+pub fn Draft.of(state: State, quarter: Quarter, number: Size, revision: Int) -> Draft {
+  claim if succeeds {
+    every piece: Frozen<Piece>, at: Text, unit: Unit {
+      result.unfiled.amount(piece, at, unit)
+        == owed(state, quarter, number, revision, piece, at, unit)
+    }
+  }
+
+  claim if succeeds {
+    every at: Text {
+      flags_all(result.flags, listener_of(state, at, quarter.span(), revision))
+    }
+  }
+
+  fresh = calculation.for_network(state, quarter.span(), revision)
+  Draft {
+    unfiled: still_to_file(fresh.tally, state.pages_before(quarter, number)),
+    flags: fresh.flags,
+  }
+}
+
+// A draft that's ready to save. Nothing else can be filed, and only this module can make one.
+// `basis` is the data that it was worked out from.
+pub type Submission {
+  pub readonly quarter: Quarter,
+  pub readonly number: Size,
+  pub readonly revision: Int,
+  pub readonly pages: List<Frozen<Tally>>,
+  pub readonly basis: ProofOnly<State>,
+}
+  claim @basis.can_follow(@quarter, @number, @revision)
+  claim every piece: Frozen<Piece>, at: Text, unit: Unit {
+    amount_in(@pages, piece, at, unit)
+      == owed(@basis, @quarter, @number, @revision, piece, at, unit)
+  }
+  // Each line is the whole of a difference, so there's none for what hasn't changed.
+  claim every page in @pages {
+    every piece: Frozen<Piece>, at: Text, unit: Unit {
+      not page.pieces.has(piece)
+        or page.amount(piece, at, unit) == amount_in(@pages, piece, at, unit)
+    }
+  }
+  claim every page in @pages { page.pieces.size > 0 }
+
+pub fn Submission.of(state: State, quarter: Quarter, number: Size, revision: Int) -> Submission {
+  require state.can_follow(quarter, number, revision)
+  claim if succeeds {
+    (result.quarter, result.number, result.revision) == (quarter, number, revision)
+      and identical(result.basis, state)
+  }
+
+  pages = Draft.of(state, quarter, number, revision).unfiled.pages(pieces_per_page)
+  Submission { quarter, number, revision, pages, basis: proof_only(state) }
+}
