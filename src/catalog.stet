@@ -53,3 +53,16 @@ proof fn Catalog.looks_past_gaps(self, program: Str, given: Int, revision: Int) 
 
   if given < revision { @looks_past_gaps(program, given, revision - 1) }
 }
+
+// Later uploads make no difference to a catalog.
+pub proof fn Catalog.has_same_lists(self, other: Catalog, revision: Int) {
+  require every key: (Text, Int) {
+    key.1 > revision or @uploads.row(key) == other.uploads.row(key)
+  }
+
+  claim every program: Text {
+    @look_back(program, revision) == other.look_back(program, revision)
+  }
+
+  if revision > 0 { @has_same_lists(other, revision - 1) }
+}

@@ -193,3 +193,46 @@ fn add_shifted(edit found: List<Stretch>, borrowed: [Stretch], by: Int) {
     found.push(Stretch { ..stretch, span: stretch.span.shifted(by) })
   }
 }
+
+pub proof fn same_programs(catalog: Catalog, other: Catalog) {
+  require every id: Text { catalog.listed(id) == other.listed(id) }
+  claim every program: Text, second: Int, age: Age, sound: Sound {
+    is_in_program(catalog, program, second, age, sound)
+      == is_in_program(other, program, second, age, sound)
+  } by {
+    same_sounds(catalog, other, program, second, age, sound, max_nesting)
+  }
+}
+
+proof fn same_sounds(
+  catalog: Catalog,
+  other: Catalog,
+  program: Str,
+  second: Int,
+  age: Age,
+  sound: Sound,
+  depth: Int,
+) {
+  require every id: Text { catalog.listed(id) == other.listed(id) }
+  decreases depth
+  claim sounds(catalog, program, second, age, sound, depth)
+    == sounds(other, program, second, age, sound, depth)
+
+  if depth > 0 and catalog.listed(program) is some(list) {
+    prove every segment in list.segments {
+      inner = second - segment.at + segment.from
+      sounds(catalog, segment.program, inner, age, sound, depth - 1)
+        == sounds(other, segment.program, inner, age, sound, depth - 1)
+    } by {
+      same_sounds(
+        catalog,
+        other,
+        segment.program,
+        second - segment.at + segment.from,
+        age,
+        sound,
+        depth - 1,
+      )
+    }
+  }
+}

@@ -55,10 +55,21 @@ pub fn State.can_follow(self, quarter: Quarter, number: Int, revision: Int) -> B
 }
 
 pub fn State.file(edit self, submission: Submission, by: Str, at: Moment) -> Filing {
+  // That a change continues what was read before it rests on the store, and on `State.rules`.
+  claim if (old self).adds_up() and (old self).continues(submission.basis) { @adds_up() }
+  claim @filings.row((submission.quarter, submission.number))?.revision == submission.revision
+
   (quarter, number) = (submission.quarter, submission.number)
   filing = Filing { revision: submission.revision, by, at }
   @filings.insert((quarter, number), filing)
   @add_pages(quarter, number, submission.pages)
+  prove if (old self).adds_up() and (old self).continues(submission.basis) { @adds_up() } by {
+    old_filings_stand(old self, self)
+    history_carries_on(submission.basis, old self, self)
+    pages_read_back(self, submission, 0)
+    submission_balances(self, submission)
+  }
+
   filing
 }
 

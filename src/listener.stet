@@ -2,7 +2,7 @@
 // None of this runs. The calculation is proved to agree with it, and shares no code with it.
 import ./airtime { Airing, Broadcast, DayLog, has_airing, has_clash, Interruption }
 import ./catalog { Catalog }
-import ./expansion { is_in_program, Sound }
+import ./expansion { is_in_program, same_programs, Sound }
 import ./music { Piece }
 import ./tally { Unit }
 import ./timeline { Span }
@@ -199,4 +199,23 @@ pub proof fn one_at_a_time(
 
   prove any airing: Airing { has_airing(logs, airing) and airs(airing, broadcast, second) }
   prove any airing: Airing { has_airing(logs, airing) and airs(airing, other, second) }
+}
+
+pub proof fn only_the_lists_matter(
+  before: Listener,
+  catalog: Catalog,
+  piece: Frozen<Piece>,
+  unit: Unit,
+) {
+  require every program: Text { catalog.listed(program) == before.catalog.listed(program) }
+
+  spec after = Listener { ..before, catalog }
+  claim after.total(piece, unit) == before.total(piece, unit)
+
+  same_programs(catalog, before.catalog)
+  count_same(
+    range_list(before.period.start, before.period.end),
+    second => after.counts_any(piece, unit, second),
+    second => before.counts_any(piece, unit, second),
+  )
 }

@@ -133,3 +133,29 @@ pub fn Logbook.find_clash_near(self, station: Str, day: Int) -> (Airing, Airing)
 
   find_clash_in(@logs_during(station, reach_of(day)))
 }
+
+// Later uploads make no difference to a logbook.
+pub proof fn Logbook.has_same_logs(self, other: Logbook, station: Str, first: Int, last: Int) {
+  require @revision == other.revision
+  require every key: (Int, Text, Int) {
+    key.2 > @revision or @uploads.row(key) == other.uploads.row(key)
+  }
+
+  decreases last - first + 1
+  claim @logged_between(station, first, last) == other.logged_between(station, first, last)
+
+  if first <= last {
+    @has_same_logs(other, station, first, last - 1)
+    @has_same_log(other, station, last, @revision)
+  }
+}
+
+proof fn Logbook.has_same_log(self, other: Logbook, station: Str, day: Int, revision: Int) {
+  require every key: (Int, Text, Int) {
+    key.2 > revision or @uploads.row(key) == other.uploads.row(key)
+  }
+
+  claim @look_back(station, day, revision) == other.look_back(station, day, revision)
+
+  if revision > 0 { @has_same_log(other, station, day, revision - 1) }
+}

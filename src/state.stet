@@ -2,7 +2,7 @@
 //
 // An upload never replaces a row. It's saved under the next revision, so the logs and lists can
 // always be read as they stood at any revision.
-part filings
+part balance, filings
 
 import error
 import json { Json }
@@ -10,14 +10,16 @@ import server/http
 import server/saved_state { Tx }
 import server/store
 import ./access { admin_rank, may, Role }
-import ./airtime { Airing, DayLog, days_reaching, find_clash_in, reach_of }
+import ./airtime { DayLog, first_day_reaching, last_day_reaching }
+import ./calculation { listener_of }
 import ./calendar { Quarter }
 import ./catalog { Catalog }
-import ./drafts { Submission }
+import ./drafts { owed, Submission }
+import ./listener { only_the_lists_matter }
 import ./logbook { Logbook }
-import ./music { MusicList }
+import ./music { MusicList, Piece }
 import ./names { producer_of }
-import ./tally { Tally }
+import ./tally { Tally, Unit }
 
 pub data Upload<T: Owned> { content: Frozen<T>, by: Text, at: Moment }
 
@@ -143,5 +145,10 @@ pub State is saved_state.Stored {
     kept_in_order =
       tx.keeps_rule("a quarter's filings follow each other, at later and later revisions", in_order)
     proved require kept_in_order
+
+    // The proof that filings add up rests on this (balance.stet).
+    if not tx.skips_proof {
+      proved require after.continues(before)
+    }
   }
 }
