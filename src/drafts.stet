@@ -5,7 +5,7 @@ import ./music { Piece }
 import ./playout { flags_all }
 import ./rundown { Flag }
 import ./state { State }
-import ./tally { amount_in, still_to_file, Tally, Unit }
+import ./tally { amount_in, still_to_file, Tally, Unit, Usage }
 
 const pieces_per_page = 100
 
@@ -23,8 +23,8 @@ pub spec fn owed(
     - amount_in(state.filed_before(quarter, number), piece, station, unit)
 }
 
-// `flags` covers the whole quarter, filed or not.
-pub data Draft { unfiled: Tally, flags: Map<Flag, Int> }
+// `flags` and `total` cover the whole quarter, filed or not.
+pub data Draft { unfiled: Tally, flags: Map<Flag, Int>, total: Usage }
 
 pub fn Draft.of(state: State, quarter: Quarter, number: Size, revision: Int) -> Draft {
   claim if succeeds {
@@ -44,6 +44,7 @@ pub fn Draft.of(state: State, quarter: Quarter, number: Size, revision: Int) -> 
   Draft {
     unfiled: still_to_file(fresh.tally, state.pages_before(quarter, number)),
     flags: fresh.flags,
+    total: fresh.tally.total(),
   }
 }
 
@@ -54,6 +55,7 @@ pub type Submission {
   pub readonly number: Size,
   pub readonly revision: Int,
   pub readonly pages: List<Frozen<Tally>>,
+  pub readonly total: Usage,
   pub readonly basis: ProofOnly<State>,
 }
   claim @basis.can_follow(@quarter, @number, @revision)
@@ -77,6 +79,7 @@ pub fn Submission.of(state: State, quarter: Quarter, number: Size, revision: Int
       and identical(result.basis, state)
   }
 
-  pages = Draft.of(state, quarter, number, revision).unfiled.pages(pieces_per_page)
-  Submission { quarter, number, revision, pages, basis: proof_only(state) }
+  draft = Draft.of(state, quarter, number, revision)
+  pages = draft.unfiled.pages(pieces_per_page)
+  Submission { quarter, number, revision, pages, total: draft.total, basis: proof_only(state) }
 }

@@ -45,7 +45,7 @@ fn show_draft(caller: SignedIn<Text>, request: Request, quarter: Quarter) -> Dra
   database.read(request, state => {
     access.permit(state, caller.id, :use_returns)
     number = state.filings_of(quarter).size
-    Draft { unfiled, flags } = take Draft.of(state, quarter, number, state.revision)
+    Draft { unfiled, flags, total: _ } = take Draft.of(state, quarter, number, state.revision)
     DraftView {
       quarter,
       number,

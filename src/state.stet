@@ -19,7 +19,7 @@ import ./listener { only_the_lists_matter }
 import ./logbook { Logbook }
 import ./music { MusicList, Piece }
 import ./names { producer_of }
-import ./tally { Tally, Unit }
+import ./tally { Tally, Unit, Usage }
 
 pub data Upload<T: Owned> { content: Frozen<T>, by: Text, at: Moment }
 
@@ -35,8 +35,9 @@ pub fn Upload.view(self, revision: Int) -> UploadView<T> {
 }
 
 // A quarter's original return, which is number 0, or one of its supplements. `revision` is that of
-// the logs and lists which the officer accepted.
-pub data Filing { revision: Int, by: Text, at: Moment }
+// the logs and lists which the officer accepted. `total` is all that the calculation found in the
+// quarter, and is none in a filing that was made before totals were kept.
+pub data Filing { revision: Int, by: Text, at: Moment, total: Usage? = none }
 
 pub type State {
   pub roles: store.Table<Text, Role> = store.Table(),  // by member's id
@@ -133,6 +134,34 @@ pub State is saved_state.Stored {
 
     kept_with_filing = tx.keeps_rule("pages are only saved along with their filing", with_filing)
     proved require kept_with_filing
+
+    no_gaps = pages.all_changes(before.pages, ((quarter, number, index), _, added) => {
+      added is some(page)
+        and page.pieces.size > 0
+        and (index == 0 or (index > 0 and pages.has((quarter, number, index - 1))))
+    })
+
+    kept_no_gaps = tx.keeps_rule("a filing's pages follow each other, and none is blank", no_gaps)
+    proved require kept_no_gaps
+
+    has_lines = filings.all_changes(before.filings, ((quarter, number), _, _) => {
+      number == 0 or pages.has((quarter, number, 0))
+    })
+
+    kept_has_lines = tx.keeps_rule("a supplement is never empty", has_lines)
+    proved require kept_has_lines
+
+    // Checking each line would take a calculation, which is too slow for a change, so the lines are
+    // proved instead (`State.file`). This checks what was really saved.
+    on_total = filings.all_changes(before.filings, ((quarter, _), _, added) => {
+      totals = pages.all().under(quarter).values().map(page => page.total())
+      added?.total == Usage {
+        plays: totals.sum(each => each.plays),
+        seconds: totals.sum(each => each.seconds),
+      }
+    })
+
+    tx.guard_rule("a quarter's pages hold the plays and seconds that were calculated", on_total)
 
     in_order = filings.all_changes(before.filings, ((quarter, number), _, added) => {
       earlier = before.filings_of(quarter)

@@ -18,8 +18,24 @@ fn add_log(edit state: State) {
 
 const autumn = Quarter { year: 2026, number: 4 }
 
+fn page_of(usage: Usage) -> Frozen<Tally> {
+  var page = Tally()
+  page.add(Frozen.of(Piece { title: "Aria" }), "wxyz", usage)
+  Frozen.of(page)
+}
+
+const one_play = Usage { plays: 1, seconds: 60 }
+
+// Adds just the row of a filing, whose calculation found one more play than has been filed.
+fn begin_filing(edit state: State, number: Int, revision: Int) {
+  plays = state.pages.size() + 1
+  total = Usage { plays, seconds: plays * 60 }
+  state.filings.put((autumn, number), Filing { revision, by: "", at: Moment.epoch(), total })
+}
+
 fn file(edit state: State, number: Int, revision: Int) {
-  state.filings.put((autumn, number), Filing { revision, by: "", at: Moment.epoch() })
+  begin_filing(edit state, number, revision)
+  state.pages.put((autumn, number, state.pages.count_under((autumn, number))), page_of(one_play))
 }
 
 fn network() -> State {
@@ -32,7 +48,6 @@ fn network() -> State {
   add_list(edit state)
   add_log(edit state)
   file(edit state, 0, 1)
-  state.pages.put((autumn, 0, 0), Frozen.of(Tally()))
   state
 }
 
@@ -115,8 +130,30 @@ test "filings are only added, and in order" {
 test "pages are only saved along with their filing" {
   expect not is_allowed("olga", state => state.pages.remove((autumn, 0, 0)))
   (number, page) = each((0, 1), (1, 0))
-  expect not is_allowed(
-    "olga",
-    state => state.pages.put((autumn, number, page), Frozen.of(Tally())),
-  )
+  expect not is_allowed("olga", state => state.pages.put((autumn, number, page), page_of(one_play)))
+}
+
+// Whether a supplement that should add one play may have these pages.
+fn may_file(pages: [(Int, Usage)]) -> Bool {
+  is_allowed("olga", state => {
+    begin_filing(edit state, 1, 2)
+    for (index, usage) in pages { state.pages.put((autumn, 1, index), page_of(usage)) }
+  })
+}
+
+test "a filing's pages follow each other, and none is blank" {
+  (most, rest) = (Usage { plays: 1, seconds: 50 }, Usage { seconds: 10 })
+  expect may_file([(0, most), (1, rest)])
+  expect not may_file([(0, most), (each(-1, 2), rest)])
+  expect not may_file([(0, one_play), (1, Usage {})])
+}
+
+test "a quarter's pages hold the plays and seconds that were calculated" {
+  (plays, seconds) = each((1, 59), (1, 61), (0, 60), (2, 120))
+  expect not may_file([(0, Usage { plays, seconds })])
+}
+
+test "a supplement is never empty" {
+  filing = Filing { revision: 2, by: "", at: Moment.epoch(), total: one_play }
+  expect not is_allowed("olga", state => state.filings.put((autumn, 1), filing))
 }

@@ -27,6 +27,19 @@ pub fn Tally.usage(self, piece: Frozen<Piece>, station: Str) -> Usage {
   stations.get(station) else Usage {}
 }
 
+// The plays and seconds of all its pieces, at all stations.
+pub fn Tally.total(self) -> Usage {
+  var total = Usage {}
+  for _, stations in @pieces {
+    for _, usage in stations {
+      total.plays += usage.plays
+      total.seconds += usage.seconds
+    }
+  }
+
+  total
+}
+
 pub spec fn Tally.amount(self, piece: Frozen<Piece>, station: Str, unit: Unit) -> Int {
   usage = @usage(piece, station)
   if unit is :plays { usage.plays } else { usage.seconds }
