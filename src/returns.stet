@@ -7,6 +7,7 @@ import server/http { Request, Response, SignedIn }
 import server/saved_state { Tx }
 import server/verbs { Verbs }
 import ./access
+import ./audits { Audit }
 import ./calculation
 import ./calendar { Quarter }
 import ./drafts { Draft, Submission }
@@ -156,8 +157,7 @@ fn show_filing(
   })
 }
 
-// `pieces` is the fresh calculation. `balanced` is false only if the data is damaged, or if a later
-// release counts differently.
+// `pieces` is the fresh calculation.
 data AuditView is Json { revision: Int, balanced: Bool, pieces: List<PieceLine> }
 
 // Calculates the quarter again from the logs that were last accepted, and compares the filings.
@@ -166,13 +166,8 @@ fn audit(caller: SignedIn<Text>, request: Request, quarter: Quarter) -> AuditVie
     access.permit(state, caller.id, :use_returns)
     filings = state.filings_of(quarter)
     revision = error.found(filings.last()?.revision)
-    fresh = calculation.for_network(state, quarter.span(), revision).tally
-    unfiled = still_to_file(fresh, state.pages_before(quarter, filings.size))
-    AuditView {
-      revision,
-      balanced: unfiled.pieces.is_empty(),
-      pieces: piece_lines([Frozen.of(fresh)]),
-    }
+    Audit { fresh, is_balanced } = take Audit.of(state, quarter, filings.size, revision)
+    AuditView { revision, balanced: is_balanced, pieces: piece_lines([Frozen.of(fresh)]) }
   })
 }
 

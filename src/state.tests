@@ -1,5 +1,6 @@
 // These tests break each of the store's rules on purpose, which no route does.
 import ./airtime { Airing, Interruption }
+import ./audits { Audit }
 import ./calendar { Instant }
 
 fn upload<T: Owned>(take content: T) -> Upload<T> {
@@ -156,4 +157,11 @@ test "a quarter's pages hold the plays and seconds that were calculated" {
 test "a supplement is never empty" {
   filing = Filing { revision: 2, by: "", at: Moment.epoch(), total: one_play }
   expect not is_allowed("olga", state => state.filings.put((autumn, 1), filing))
+}
+
+test "an audit notices a filing that the logs don't bear out" {
+  var state = network()
+  expect not Audit.of(state, autumn, 1, 1).is_balanced
+  state.pages.put((autumn, 1, 0), page_of(Usage { plays: -1, seconds: -60 }))
+  expect Audit.of(state, autumn, 2, 2).is_balanced
 }

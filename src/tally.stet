@@ -27,6 +27,18 @@ pub fn Tally.usage(self, piece: Frozen<Piece>, station: Str) -> Usage {
   stations.get(station) else Usage {}
 }
 
+pub fn Tally.is_empty(self) -> Bool {
+  claim result == every piece: Frozen<Piece>, at: Text, unit: Unit { @amount(piece, at, unit) == 0 }
+
+  proof {
+    if @pieces.entry_list().first() is some(line) and line.value.entry_list().first() is some(at) {
+      prove @amount(line.key, at.key, :plays) != 0 or @amount(line.key, at.key, :seconds) != 0
+    }
+  }
+
+  @pieces.is_empty()
+}
+
 // The plays and seconds of all its pieces, at all stations.
 pub fn Tally.total(self) -> Usage {
   var total = Usage {}
