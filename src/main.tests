@@ -6,6 +6,7 @@ import server/request_search
 import server/scenarios {
   Reply, TestClient, anonymous, as_user, checkpoint, kill, move_clock, start,
 }
+import server/two_worlds
 import ./airtime { Airing, DayLog, Interruption }
 import ./calendar { Instant }
 import ./model { Cut, Day, Entry, Lines, Network, Season, Sheet, Station }
@@ -688,4 +689,21 @@ fn set_up_station(name: Str) -> Customer {
 test "no sequence of requests breaks a rule or panics" (seed: request_search.Seed) {
   set_time_limit(5m)
   request_search.run(with_server, seed, set_up_station)
+}
+
+test "no other station or producer can tell what is in a station's log" {
+  set_time_limit(5m)
+  two_worlds.run(with_server, worlds => {
+    _ = officer_with_lists()
+    (sam, kim) = (station(), appoint("kim", `{"station":"kabc"}`))
+    _ = worlds.secretly_either(
+      owner: sam,
+      outsiders: [kim, producer(), enter("/join", "stranger"), anonymous()],
+      () => sam.put(monday, log([airing("magazine", "2026-10-05T09:00", 1800)])),
+      () => sam.put(monday, log([], [interruption("2026-10-05T09:00", 300)])),
+    )
+
+    _ = kim.put("/stations/kabc/logs/2026-10-05", log([airing("concert", "2026-10-05T09:00", 600)]))
+    worlds.also_get([monday, draft, "/stations/wxyz/plays/2026-Q4", "/stations/kabc/plays/2026-Q4"])
+  })
 }
