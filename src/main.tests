@@ -154,6 +154,18 @@ test "two broadcasts at once are refused, even in different days' logs" {
   })
 }
 
+test "when clashing logs arrive at once, just one is saved" {
+  with_server(() => {
+    (sam, paths) = (station(), [monday, tuesday])
+    statuses = simulate(only: [], () => tasks.map_index(2, task => {
+      sam.put(paths[task], log([airing("show-{task}", "2026-10-05T23:30", 3600)])).status()
+    }))
+
+    saved = paths.map(path => sam.get(path).status())
+    expect (statuses + saved) is [200, 409, 200, 404] | [409, 200, 404, 200]
+  })
+}
+
 // Returns an officer, who has uploaded the magazine's list and the concert's.
 fn officer_with_lists() -> TestClient {
   olga = appoint("olga", `"officer"`)

@@ -165,3 +165,14 @@ test "an audit notices a filing that the logs don't bear out" {
   state.pages.put((autumn, 1, 0), page_of(Usage { plays: -1, seconds: -60 }))
   expect Audit.of(state, autumn, 2, 2).is_balanced
 }
+
+test "a clash that got past the rules stops the calculation" {
+  var state = network()
+  air(edit state, 0, "wxyz", "show", 0)
+  expect calculation.for_network(state, calendar.days(0, 1), state.revision) succeeds
+  air(edit state, 1, "wxyz", "show", 30)
+  expect calculation.for_network(state, calendar.days(0, 1), state.revision) fails error.Error {
+    status: 409,
+    ..,
+  }
+}
