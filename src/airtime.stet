@@ -107,7 +107,6 @@ pub fn find_clash_in(logs: [Frozen<DayLog>]) -> (Airing, Airing)? {
   claim (result is not none) == has_clash(logs)
 
   airings = logs.flat_map(log => log.airings)
-  prove every airing: Airing { airings.has(airing) == has_airing(logs, airing) }
   find_clash(airings)
 }
 

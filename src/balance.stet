@@ -108,20 +108,7 @@ proof fn same_filings(past: State, now: State, quarter: Quarter, number: Int) {
   require every earlier in 0..number { past.filings.row((quarter, earlier)) is not none }
   claim identical(now.filed_before(quarter, number), past.filed_before(quarter, number))
 
-  if number > 0 {
-    same_filings(past, now, quarter, number - 1)
-    same_pages(past, now, quarter, number - 1, 0)
-  }
-}
-
-proof fn same_pages(past: State, now: State, quarter: Quarter, number: Int, index: Int) {
-  require now.continues(past),
-    0 <= number <= Int.max_value(),
-    past.filings.row((quarter, number)) is not none
-  decreases Int.max_value() - index
-  claim identical(now.filed_in(quarter, number, index), past.filed_in(quarter, number, index))
-
-  if index < Int.max_value() { same_pages(past, now, quarter, number, index + 1) }
+  if number > 0 { same_filings(past, now, quarter, number - 1) }
 }
 
 proof fn pages_read_back(state: State, submission: Submission, index: Int) {

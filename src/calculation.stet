@@ -40,7 +40,6 @@ pub fn for_network(state: State, period: Span, revision: Int) -> Calculation {
   var tally = Tally(), flags = Map<Flag, Int>(), rundowns = Rundowns()
   stations = state.logbook(revision).stations_during(period)
   for station in stations {
-    invariant are_current(rundowns, state.catalog(revision))
     invariant every other: Text, piece: Frozen<Piece>, unit: Unit {
       tally.amount(piece, other, unit)
         == if stations.has(other) and not _rest.has(other) {
@@ -88,13 +87,7 @@ fn add_plays(edit tally: Tally, station: Str, plays: [Play]) {
         + if other == station { total_played(plays, piece, unit) } else { 0 }
   }
 
-  for done, play in plays {
-    invariant every other: Text, piece: Frozen<Piece>, unit: Unit {
-      tally.amount(piece, other, unit)
-        == (old tally).amount(piece, other, unit)
-          + if other == station { total_played(plays[..done], piece, unit) } else { 0 }
-    }
-
+  for play in plays {
     tally.add(play.piece, station, Usage { plays: 1, seconds: play.seconds })
   }
 }

@@ -24,14 +24,7 @@ pub fn State.pages_of(self, quarter: Quarter, number: Size) -> List<Frozen<Tally
   claim identical(result, @filed_in(quarter, number, 0))
 
   var found = List<Frozen<Tally>>()
-  while @pages.get((quarter, number, found.size)) is some(page) {
-    invariant identical(
-      found + @filed_in(quarter, number, found.size),
-      @filed_in(quarter, number, 0),
-    )
-
-    found.push(page)
-  }
+  while @pages.get((quarter, number, found.size)) is some(page) { found.push(page) }
 
   found
 }

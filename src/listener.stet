@@ -154,6 +154,7 @@ pub proof fn repeat_adds_a_play(
 
   claim after.total(piece, :plays) > before.total(piece, :plays)
 
+  // Go back to the first second of the repeat in which the piece is heard.
   seconds = range_list(before.period.start, before.period.end)
   if range_list(before.period.start, heard_at)
         .first_where(second => after.hears(repeat, :music(piece), second))
@@ -167,6 +168,8 @@ pub proof fn repeat_adds_a_play(
     }
 
     prove after.counts(repeat, piece, :plays, heard_at)
+
+    // Nothing else was on the air then, so this second didn't begin a play before.
     prove every other: Broadcast { not before.counts(other, piece, :plays, heard_at) } by {
       if is_aired(logs, other, heard_at) { one_at_a_time(logs, repeat, other, heard_at) }
     }
@@ -181,9 +184,6 @@ pub proof fn repeat_adds_a_play(
       second => after.counts_any(piece, :plays, second),
       second => second != heard_at and after.counts_any(piece, :plays, second),
     )
-
-    prove seconds.count(second => before.counts_any(piece, :plays, second))
-      <= seconds.count(second => second != heard_at and after.counts_any(piece, :plays, second))
   }
 }
 
@@ -196,9 +196,6 @@ pub proof fn one_at_a_time(
 ) {
   require is_aired(logs, broadcast, second), is_aired(logs, other, second), not has_clash(logs)
   claim broadcast == other
-
-  prove any airing: Airing { has_airing(logs, airing) and airs(airing, broadcast, second) }
-  prove any airing: Airing { has_airing(logs, airing) and airs(airing, other, second) }
 }
 
 pub proof fn only_the_lists_matter(

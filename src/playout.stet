@@ -174,10 +174,6 @@ fn add_flags(
   }
 
   for at, item in rundown.flags {
-    invariant every flag: Flag {
-      if (old flags).has(flag) { flags.has(flag) }
-    }
-
     invariant every earlier in rundown.flags[..at] {
       every second: Int {
         if earlier.span.start <= second - broadcast.origin < earlier.span.end

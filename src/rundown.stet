@@ -111,23 +111,12 @@ fn Rundown.of(stretches: [Stretch]) -> Rundown {
         == has_sound(stretches[..done], second, age, :music(piece))
     }
 
-    invariant every earlier in stretches[..done] {
-      if needs_flag(earlier.sound) {
-        any item in flags {
-          item.span == earlier.span and item.what.is_about(earlier.sound)
-        }
-      }
-    }
-
     span = stretch.span
     if stretch.sound is :music(piece) { pieces.push(Timed { span, what: piece }) }
     if flag_for(stretch) is some(flag) { flags.push(Timed { span, what: flag }) }
   }
 
   rundown = Rundown { pieces: joined(pieces), flags: joined(flags) }
-  prove every item in flags {
-    every second in item.span.start..item.span.end { has_item(rundown.flags, item.what, second, 0) }
-  }
 
   rundown
 }

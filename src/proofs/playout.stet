@@ -55,38 +55,6 @@ spec fn total_in(
   total_in(listener, broadcast, items, piece, unit, end - 1) + Int(counts)
 }
 
-// A play reaches back to the start of its item in the rundown, and no further.
-proof fn item_is_one_play(
-  catalog: Catalog,
-  broadcast: Broadcast,
-  rundown: Rundown,
-  at: Int,
-  first: Int,
-  last: Int,
-) {
-  require rundown.follows(catalog, broadcast.program), 0 <= at < rundown.pieces.size
-  require rundown.pieces[at].span.start <= last - broadcast.origin < rundown.pieces[at].span.end
-  claim is_in_program(
-    catalog,
-    broadcast.program,
-    last - broadcast.origin,
-    0,
-    :music(rundown.pieces[at].what),
-  )
-  claim is_one_play(catalog, broadcast, rundown.pieces[at].what, first, last)
-    == (rundown.pieces[at].span.start <= first - broadcast.origin)
-
-  item = rundown.pieces[at]
-  prove has_item(rundown.pieces, item.what, last - broadcast.origin, 0)
-  prove not has_item(rundown.pieces, item.what, item.span.start, 1)
-  prove not is_in_program(catalog, broadcast.program, item.span.start, 1, :music(item.what))
-  prove every position in item.span.start + 1..item.span.end {
-    is_in_program(catalog, broadcast.program, position, 1, :music(item.what))
-  } by {
-    prove has_item(rundown.pieces, item.what, position, 1)
-  }
-}
-
 // A second of an item counts by as much as it raises the item's amount.
 proof fn second_of_item(
   listener: Listener,
@@ -110,21 +78,11 @@ proof fn second_of_item(
   piece = rundown.pieces[at].what
   prove every now in start..second + 1 {
     listener.hears(broadcast, :music(piece), now) == (covers(aired, now) and not covers(cut, now))
-  } by {
-    item_is_one_play(listener.catalog, broadcast, rundown, at, now, now)
   }
 
   prove every earlier: Int {
     is_one_play(listener.catalog, broadcast, piece, earlier, second) == (start <= earlier)
-  } by {
-    item_is_one_play(listener.catalog, broadcast, rundown, at, earlier, second)
   }
-
-  prove (count_heard(start, second, aired, cut) > 0)
-    == any earlier in listener.period.start..second {
-      listener.hears(broadcast, :music(piece), earlier)
-        and is_one_play(listener.catalog, broadcast, piece, earlier, second)
-    }
 }
 
 proof fn item_until(
@@ -153,18 +111,11 @@ proof fn item_until(
     == total_in(listener, broadcast, rundown.pieces[..at], piece, unit, end)
       + if item.what == piece { amount(heard, unit) } else { 0 }
 
-  if end <= listener.period.start {
-    prove heard == 0
-  } else {
+  if end > listener.period.start {
     item_until(listener, broadcast, rundown, at, aired, cut, piece, unit, end - 1)
     position = end - 1 - broadcast.origin
     if item.what == piece and item.span.start <= position < item.span.end {
       second_of_item(listener, broadcast, rundown, at, aired, cut, unit, end - 1)
-      prove has_item(rundown.pieces[..at + 1], piece, position, 0)
-      prove not has_item(rundown.pieces[..at], piece, position, 0)
-    } else {
-      prove has_item(rundown.pieces[..at + 1], piece, position, 0)
-        == has_item(rundown.pieces[..at], piece, position, 0)
     }
   }
 }
@@ -214,11 +165,7 @@ proof fn broadcast_until(
 
   if end > listener.period.start {
     broadcast_until(listener, done, broadcast, rundown, piece, unit, end - 1)
-    prove counts_among(listener, done + [broadcast], piece, unit, end - 1)
-      == (counts_among(listener, done, piece, unit, end - 1)
-        or listener.counts(broadcast, piece, unit, end - 1))
     if listener.counts(broadcast, piece, unit, end - 1) {
-      prove has_item(rundown.pieces, piece, end - 1 - broadcast.origin, 0)
       prove every other in done { not listener.counts(other, piece, unit, end - 1) } by {
         if is_aired(listener.logs, other, end - 1) {
           one_at_a_time(listener.logs, broadcast, other, end - 1)
