@@ -21,6 +21,7 @@
    changes that producer's lists.
 7. Music that lacks composer details is reported and flagged. Airtime that no music list covers
    is flagged too.
+8. A station's logs never put two different broadcasts on the air in the same second.
 
 ## Other rules
 Music lists
@@ -50,6 +51,7 @@ Returns
 - A play that crosses the end of a quarter counts in both, each with its own seconds.
 - A quarter can be accepted once it has ended. The original may be empty, but a supplement may not.
 - A change to a piece's details is filed as minus the old piece and plus the new one.
+- Revisions are numbered across the network, so a member can tell how many uploads others have made.
 - A draft flags only what was heard, and names the program whose list needs correcting.
 
 Accounts

@@ -69,23 +69,51 @@ All data is held in memory too. A quarter of 400 stations, each airing 24 progra
 
 ## How it's checked
 
-**Proved,** for every input:
-- When a program's expansion succeeds, it has a piece at a second exactly if the program's list, or
-  a segment nested in it, does. The same goes for seconds that no list covers.
-- Joining duplicate or overlapping stretches of time neither adds a second nor loses one.
-- The seconds counted for a cue are exactly those inside the airings and outside the interruptions
-  that it's given, each once.
-- For each piece and station, a supplement plus the filings that it's given equals the fresh
-  calculation, in plays and in seconds. It has no line where both are unchanged.
-- A piece's details are found lacking exactly if it has no composer, or one without a name or a
-  society.
+src/listener.stet says what a return should hold, as a listener would count it. A second counts for
+a piece if a logged airing covers it, no interruption does, and the lists put the piece there,
+through up to 32 levels of segments. It counts as a play too if it's the first that was heard of
+that cue in that airing. Overlapping cues of one piece are one cue.
 
-**Checked on every change to the data:** who may upload, file or give a role, that filings follow
-each other in order, and that no filing or earlier revision is altered.
+**Proved of the calculation,** whenever it gives an answer:
+- Each piece, at each station, has exactly the seconds and plays that the listener counts, by the
+  latest lists and logs at the revision asked for. Only nearby days' logs are read, and no log that
+  the store accepts for another day could have an entry in the period.
+- That count is the same however often an entry is logged, and however an airing is divided into
+  entries. A further airing in which a piece is heard adds at least one play of it.
+- Every piece that's heard and lacks composer details has a flag, and so does every program with
+  airtime that no list covers.
+- A draft is that count less the earlier filings, and has no line where nothing differs. The pages
+  that are made for filing hold just those differences.
+- An audit is balanced exactly if the saved pages add up to the listener's count.
 
-**Only tested:** all that connects the proved parts. That is finding the right logs, lists and
-filings, telling repeats from duplicates, refusing airings that clash, dividing quarters, adding up
-plays and flags, storing and showing a filing, and who may read what. The tests compare the
-calculation with a second-by-second listener, and the server with a small model. They also try
-crashes, disk faults and officers who accept at once, and test/run.stet takes the built server
-through a quarter.
+**Proved for every route,** and checked on every change too:
+- Only a station or an officer changes its logs, and only a producer or an officer its lists. Only
+  an officer files, and only the admin gives roles.
+- No filing, page or earlier revision is altered. Filings follow each other at later and later
+  revisions, their pages have no gaps, and no supplement is empty.
+- A saved log's entries start within a day of its date, and its airings clash with none of the
+  station's others. A clash is found exactly if two entries disagree about some second.
+
+**Proved, given that a change starts from data no older than what was read before it:**
+- A return and its supplements add up to the listener's count at the revision last accepted. That's
+  true of a new server, and stays true through any upload and through `State.file`, which is the
+  only way that a route can save a filing.
+- A draft's number and revision fix its plays and seconds, whatever is uploaded or filed later.
+
+The proofs take the store's word for how its tables behave.
+
+**Checked on every filing:** the quarter's saved pages come to the calculation's total plays and
+seconds.
+
+**Only tested:**
+- That valid requests succeed, and the limits on times, levels and parts.
+- Where a quarter begins and ends, and when it may first be accepted.
+- That a route passes on the quarter, number, revision and upload that it was sent, and how it turns
+  the result into a reply.
+- Each single play's time, program and share of the seconds. A flag's seconds, which composer detail
+  it names and in whose list, and that nothing is flagged without cause.
+- Signing in, who may read what, and that other stations and producers can't tell what's in a log.
+
+The tests compare the calculation with a listener of their own, and the server with a model of two
+stations and two quarters. They also try crashes, disk faults, and officers or stations that act at
+once, and test/run.stet takes the built server through a quarter.
