@@ -1,36 +1,11 @@
 // Takes the built server through a whole quarter of a network's logs, a crash and a supplement.
 import exec
 import json
-import settings
 import time
-import web
+import ./support/built { officer, put, repeated, start }
 
 const stations = 20
 const days = 92
-
-fn start() -> exec.Child {
-  program = settings.program("PROGRAM") else panic("PROGRAM isn't set")
-  options = exec.Start {
-    output: :pipe,
-    env: [
-      exec.Variable { name: "ADMIN_NAME", value: "root" },
-      exec.Variable { name: "ADMIN_PASSWORD", value: "a long passphrase" },
-    ],
-    overrides: exec.any_environment(),
-  }
-
-  :started(server) = exec.start(program, options) else panic("the server didn't start")
-  if Exec.stream(server, :output)?.next() is none { panic("the server didn't start") }
-  server
-}
-
-fn put(body: Str) -> web.Request {
-  web.Request { method: "PUT", body: :bytes("application/json", body.bytes) }
-}
-
-fn repeated(count: Size, item: fn(Int) -> Text) -> Text {
-  "[" + List.filled_by(count, item).join(",") + "]"
-}
 
 // The most cues that a list may have, each of 80 seconds.
 fn longest_list() -> Text {
@@ -63,11 +38,8 @@ fn total_seconds(report: json.Doc) -> Int {
 }
 
 fn main() {
-  url = settings.url("URL") else panic("URL isn't set")
-  var api = web.Client { site: web.site(url), timeout: 2m }, server = start()
-  login = api.post_json<json.Tree>("/login", `{"name":"root","password":"a long passphrase"}`)
-  api.auth = web.bearer_from_secret(copy login.at("token").text(), url)
-  _ = api.request("/members/root/role", put(`{"role":"officer"}`))
+  var server = start()
+  api = officer()
   _ = api.request("/programs/acme/studies", put(longest_list()))
 
   // The first station's logs are as long as they may be.

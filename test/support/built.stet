@@ -1,0 +1,39 @@
+// Starts and calls the built server, for the scripts in test/ and slow/.
+import exec
+import json
+import settings
+import web
+
+pub fn start() -> exec.Child {
+  program = settings.program("PROGRAM") else panic("PROGRAM isn't set")
+  options = exec.Start {
+    output: :pipe,
+    env: [
+      exec.Variable { name: "ADMIN_NAME", value: "root" },
+      exec.Variable { name: "ADMIN_PASSWORD", value: "a long passphrase" },
+    ],
+    overrides: exec.any_environment(),
+  }
+
+  :started(server) = exec.start(program, options) else panic("the server didn't start")
+  if Exec.stream(server, :output)?.next() is none { panic("the server didn't start") }
+  server
+}
+
+// Signs in as the admin, and makes them an officer.
+pub fn officer() -> web.Client {
+  url = settings.url("URL") else panic("URL isn't set")
+  var api = web.Client { site: web.site(url), timeout: 2m }
+  login = api.post_json<json.Tree>("/login", `{"name":"root","password":"a long passphrase"}`)
+  api.auth = web.bearer_from_secret(copy login.at("token").text(), url)
+  _ = api.request("/members/root/role", put(`{"role":"officer"}`))
+  api
+}
+
+pub fn put(body: Str) -> web.Request {
+  web.Request { method: "PUT", body: :bytes("application/json", body.bytes) }
+}
+
+pub fn repeated(count: Size, item: fn(Int) -> Text) -> Text {
+  "[" + List.filled_by(count, item).join(",") + "]"
+}
