@@ -117,3 +117,8 @@ seconds.
 The tests compare the calculation with a listener of their own, and the server with a model of two
 stations and two quarters. They also try crashes, disk faults, and officers or stations that act at
 once, and test/run.stet takes the built server through a quarter.
+
+slow/network.stet files the returns of 400 stations. It takes several minutes, so run it by hand:
+
+    stet build
+    DATA=$(mktemp -d) PORT=8091 URL=http://127.0.0.1:8091 PROGRAM=tmp/main stet run slow/network.stet
