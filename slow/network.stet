@@ -1,6 +1,6 @@
 // Takes the built server through a quarter of a large network. README.md says how to run it.
 import exec
-import json { Json }
+import json
 import system
 import time
 import web
@@ -13,10 +13,11 @@ const cues = 12
 const cue_seconds = 280
 
 // Every station airs every hour's program, and no two cues are of the same piece.
-const pieces = days * 24 * cues
+const shows = days * 24
+const pieces = shows * cues
 
 fn upload_lists(api: web.Client, composers: Str) {
-  for show in 0..days * 24 {
+  for show in 0..shows {
     music = repeated(cues, index => {
       piece = "\{\"title\":\"Symphony {show}, movement {index}\",\"composers\":{composers}}"
       "\{\"at\":{index * 300},\"seconds\":{cue_seconds},\"piece\":{piece}}"
@@ -36,46 +37,49 @@ fn upload_logs(api: web.Client) {
 
     log = `{"airings":` + airings + `,"interruptions":[]}`
     for station in 0..stations {
-      _ = api.request("/stations/s{station}/logs/{date}", put(log))
+      _ = api.request("/stations/public-radio-fm-{station}/logs/{date}", put(log))
     }
   }
 }
 
-data Line { plays: Int, seconds: Int }
-data Report is Json { revision: Int, pieces: List<Line> }
-
-fn report(api: web.Client, path: Url) -> Report {
-  json.decode<Report>(api.request(path, web.Request { max_body: system.no_limit }).body)
+// Checks that a reply reports this many pieces at every station, and takes back this many. It may
+// be too large for the JSON library, so this searches its text.
+fn check_report(api: web.Client, path: Url, added: Int, withdrawn: Int) {
+  reply = api.request(path, web.Request { max_body: system.no_limit })
+  report = reply.body.utf8() else panic("a reply isn't text")
+  if report.contains(`"balanced":false`) { panic("the filings don't add up") }
+  if report.count(`"stations":`) != added + withdrawn
+      or report.count(totals(stations)) != added
+      or report.count(totals(-stations)) != withdrawn {
+    panic("a reply has the wrong lines")
+  }
 }
 
-// Reviews and accepts a filing that reports this many pieces, and takes back this many.
+fn totals(plays: Int) -> Text { "\"plays\":{plays},\"seconds\":{plays * cue_seconds}," }
+
+// Does all that an officer can with a filing: reviews it, accepts it, reads it and audits it.
 fn file(api: web.Client, number: Int, added: Int, withdrawn: Int) {
-  draft = report(api, "/returns/2024-Q4/draft")
-  if not draft.has_lines(added, withdrawn) { panic("the draft is wrong") }
-
-  acceptance = json.object().put("revision", draft.revision).finish()
+  check_report(api, "/returns/2024-Q4/draft", added, withdrawn)
+  revision = stations * days + (number + 1) * shows
+  acceptance = json.object().put("revision", revision).finish()
   _ = api.request("/returns/2024-Q4/filings/{number}", put(acceptance))
-}
-
-fn Report.has_lines(self, added: Int, withdrawn: Int) -> Bool {
-  @pieces.size == added + withdrawn
-    and @count_of(stations) == added
-    and @count_of(-stations) == withdrawn
-}
-
-fn Report.count_of(self, plays: Int) -> Int {
-  @pieces.count(line => line == Line { plays, seconds: plays * cue_seconds })
+  check_report(api, "/returns/2024-Q4/filings/{number}", added, withdrawn)
+  check_report(api, "/returns/2024-Q4/audit", added: pieces, withdrawn: 0)
 }
 
 fn main() {
-  server = start()
+  var server = start()
   api = web.Client { ..officer(), timeout: 5m }
   upload_lists(api, composers: "[]")
   upload_logs(api)
   file(api, 0, added: pieces, withdrawn: 0)
 
-  // The composers follow in a supplement, which replaces every line.
+  // The composers follow in a supplement, which replaces every line, and so is twice as large.
   upload_lists(api, composers: `[{"name":"A. Writer","society":"BMI"}]`)
   file(api, 1, added: pieces, withdrawn: pieces)
+
+  _ = exec.stop(server, :kill, 0s)
+  server = start()
+  check_report(api, "/returns/2024-Q4/draft", added: 0, withdrawn: 0)
   if exec.stop(server, :term, 30s) is not :exited(0) { panic("the server didn't stop cleanly") }
 }
