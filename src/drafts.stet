@@ -1,5 +1,5 @@
 // What has to be filed next for a quarter.
-import ./calculation { listener_of }
+import ./calculation { Calculation, listener_of }
 import ./calendar { Quarter }
 import ./music { Piece }
 import ./playout { flags_all }
@@ -40,12 +40,9 @@ pub fn Draft.of(state: State, quarter: Quarter, number: Size, revision: Int) -> 
     }
   }
 
-  fresh = calculation.for_network(state, quarter.span(), revision)
-  Draft {
-    unfiled: still_to_file(fresh.tally, state.pages_before(quarter, number)),
-    flags: fresh.flags,
-    total: fresh.tally.total(),
-  }
+  Calculation { tally, flags } = take calculation.for_network(state, quarter.span(), revision)
+  total = tally.total()
+  Draft { unfiled: still_to_file(tally, state.pages_before(quarter, number)), flags, total }
 }
 
 // A draft that's ready to save. Nothing else can be filed, and only this module can make one.

@@ -16,8 +16,8 @@ import ./returns
 import ./state { database }
 import ./stations
 
-// A return is saved in one change, and that of 400 stations is over the usual 64 MiB.
-const store_options = saved_state.Options { max_change_bytes: 512 << 20 }
+// A filing is saved in one change, and grows with the network. `max_body` limits the other changes.
+const store_options = saved_state.Options { max_change_bytes: system.no_limit }
 
 fn add_routes(edit router: http.Router<Text>) {
   accounts.add_routes(edit router)

@@ -3,6 +3,7 @@
 import error
 import format { Flat }
 import json { Json }
+import system
 import server/http { Request, Response, SignedIn }
 import server/saved_state { Tx }
 import server/verbs { Verbs }
@@ -18,11 +19,15 @@ import ./state { AsOf, database, Filing, State }
 import ./tally { still_to_file }
 
 pub fn add_routes(edit router: http.Router<Text>) {
-  router.read("GET /returns/:quarter/draft", show_draft)
-  router.write("PUT /returns/:quarter/filings/:number", accept)
-  router.read("GET /returns/:quarter/filings", list_filings)
-  router.read("GET /returns/:quarter/filings/:number", show_filing)
-  router.read("GET /returns/:quarter/audit", audit)
+  // An officer can't ask for less than a whole return, so only the process's memory limits these.
+  router.with(http.Options { memory: system.no_limit }, group => {
+    group.read("GET /returns/:quarter/draft", show_draft)
+    group.write("PUT /returns/:quarter/filings/:number", accept)
+    group.read("GET /returns/:quarter/filings", list_filings)
+    group.read("GET /returns/:quarter/filings/:number", show_filing)
+    group.read("GET /returns/:quarter/audit", audit)
+  })
+
   router.read("GET /stations/:station/plays/:quarter", show_plays)
 }
 

@@ -126,13 +126,13 @@ fn Tally.subtract_piece(edit self, piece: Frozen<Piece>, stations: Map<Text, Usa
 }
 
 // What has to be filed next, for the filings to add up to a fresh calculation.
-pub fn still_to_file(fresh: Tally, filed: [Frozen<Tally>]) -> Tally {
+pub fn still_to_file(take fresh: Tally, filed: [Frozen<Tally>]) -> Tally {
   claim every piece: Frozen<Piece>, at: Text, unit: Unit {
     amount_in(filed, piece, at, unit) + result.amount(piece, at, unit)
       == fresh.amount(piece, at, unit)
   }
 
-  var left = copy fresh
+  var left = take fresh
   for filing in filed { left.subtract(filing) }
 
   left
