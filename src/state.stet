@@ -54,6 +54,8 @@ pub type State {
 
 pub State is store.Tables
 
+pub fn State.new() -> State { State {} }
+
 pub const database = saved_state.Database<State>.new()
 
 pub fn State.catalog(self, revision: Int) -> Catalog { Catalog { uploads: @lists, revision } }
