@@ -1,7 +1,7 @@
 import tasks
 import ./airtime { Airing, DayLog }
 import ./calendar { days, Instant, seconds_per_day }
-import ./music { Cue, MusicList }
+import ./music { Cue, MusicList, Segment }
 import ./samples
 import ./state { Upload }
 
@@ -45,4 +45,22 @@ fn total_in_little_memory(state: State) -> Usage {
 test "a station's many plays don't use up the memory for the network's return" {
   state = airing([collage(1_000)], day_count: 1, times: 400)
   expect total_in_little_memory(state) == Usage { plays: 400_000, seconds: 400_000 }
+}
+
+type Borrowings = Int where 1 <= it <= 80
+type DayCount = Int where 1 <= it <= 92
+
+test "memory doesn't grow with the plays, whether segments, airings or days repeat them" (
+  borrowings: Borrowings,
+  day_count: DayCount,
+) {
+  set_time_limit(120s)
+  pieces = 400 / borrowings
+  times = 150_000.ceil_div(pieces * borrowings * day_count)
+  segments = List.filled_by(borrowings, at => Segment { at, seconds: 1, program: "p/1" })
+  state =
+    airing([MusicList { seconds: 80, music: [], segments }, collage(pieces)], day_count, times)
+
+  plays = pieces * borrowings * times * day_count
+  expect total_in_little_memory(state) == Usage { plays, seconds: plays }
 }
