@@ -4,7 +4,8 @@ import ./calendar { Quarter }
 import ./expansion { Sound }
 import ./listener { Listener }
 import ./music { Piece }
-import ./playout { are_current, flags_all, has_flag, Heard, Play, Rundowns, total_played }
+import ./notebook { Notebook, Playlist, Totals }
+import ./playout { are_current, flags_all, has_flag, Heard, Rundowns }
 import ./refusals
 import ./rundown { Flag, needs_flag }
 import ./state { State }
@@ -55,8 +56,8 @@ pub fn for_network(state: State, period: Span, revision: Int) -> Calculation {
       }
     }
 
-    heard = heard_on(state, station, period, revision, edit rundowns)
-    add_plays(edit tally, station, heard.plays)
+    heard = heard_on<Totals>(state, station, period, revision, edit rundowns)
+    add_totals(edit tally, station, heard.notebook)
     add_flags(edit flags, heard.flags)
   }
 
@@ -80,15 +81,21 @@ proof fn no_logs_no_music(listener: Listener, piece: Frozen<Piece>, unit: Unit) 
   }
 }
 
-fn add_plays(edit tally: Tally, station: Str, plays: [Play]) {
+fn add_totals(edit tally: Tally, station: Str, totals: Totals) {
   claim every other: Text, piece: Frozen<Piece>, unit: Unit {
     tally.amount(piece, other, unit)
       == (old tally).amount(piece, other, unit)
-        + if other == station { total_played(plays, piece, unit) } else { 0 }
+        + if other == station { totals.amount(piece, unit) } else { 0 }
   }
 
-  for play in plays {
-    tally.add(play.piece, station, Usage { plays: 1, seconds: play.seconds })
+  for played, usage in totals.pieces {
+    invariant every other: Text, piece: Frozen<Piece>, unit: Unit {
+      tally.amount(piece, other, unit)
+        == (old tally).amount(piece, other, unit)
+          + if other == station and not _rest.has(piece) { totals.amount(piece, unit) } else { 0 }
+    }
+
+    tally.add(played, station, usage)
   }
 }
 
@@ -106,24 +113,26 @@ fn add_flags(edit flags: Map<Flag, Int>, more: Map<Flag, Int>) {
   }
 }
 
-pub fn for_station(state: State, station: Str, period: Span, revision: Int) -> Heard {
+pub fn for_station(state: State, station: Str, period: Span, revision: Int) -> Heard<Playlist> {
   claim if succeeds {
     result.agrees_with(listener_of(state, station, period, revision))
   }
 
   var rundowns = Rundowns()
-  heard_on(state, station, period, revision, edit rundowns)
+  var heard = heard_on<Playlist>(state, station, period, revision, edit rundowns)
+  heard.notebook.plays.sort_by_int(play => play.cued_at.second)
+  heard
 }
 
 // A program that can't be expanded stops the calculation, since going on would under-report.
 // So does a clash, which would count a second twice, though the store's rules let none be saved.
-fn heard_on(
+fn heard_on<N: Notebook>(
   state: State,
   station: Str,
   period: Span,
   revision: Int,
   edit rundowns: Rundowns,
-) -> Heard {
+) -> Heard<N> {
   proved require are_current(rundowns, state.catalog(revision))
   claim are_current(rundowns, state.catalog(revision))
   claim if succeeds {
@@ -132,7 +141,7 @@ fn heard_on(
 
   logs = state.logbook(revision).logs_during(station, period)
   if find_clash_in(logs) is some((first, second)) { fail refusals.clash(first, second) }
-  playout.heard_during(period, logs, edit rundowns, state.catalog(revision)) catch e {
+  playout.heard_during<N>(period, logs, edit rundowns, state.catalog(revision)) catch e {
     fail refusals.too_nested(e)
   }
 }

@@ -1,7 +1,6 @@
 // Lays programs' rundowns over a station's logs, to find what was heard.
 part proofs/playout
 
-import json { Json }
 import ./airtime { Airing, Broadcast, DayLog, has_airing, has_clash }
 import ./calendar { Instant }
 import ./catalog { Catalog }
@@ -9,27 +8,19 @@ import ./expansion { is_in_program, Sound }
 import ./listener { airs, is_aired, is_interrupted, is_one_play, Listener, one_at_a_time }
 import ./music { MusicList, Piece }
 import ./names { ProgramId }
+import ./notebook { Notebook, Play }
 import ./rundown { Flag, has_item, needs_flag, Rundown, Timed }
 import ./tally { Unit }
 import ./timeline { count_heard, covers, none_heard, seconds_heard, Span, Timeline }
 
-// One playing of a piece, however often it was interrupted. `cued_at` is where its cue begins,
-// even if the station joined later than that.
-pub data Play { cued_at: Instant, program: ProgramId, piece: Frozen<Piece>, seconds: Int }
-pub Play is Json
-
 // `flags` has the seconds for which each was on the air.
-pub data Heard { plays: List<Play> = [], flags: Map<Flag, Int> = Map() }
+pub data Heard<N: Notebook> { notebook: N, flags: Map<Flag, Int> }
 
 // Saves expanding a program for each airing. It's only good for one revision of the lists.
 pub type Rundowns = Map<ProgramId, Rundown>
 
 pub spec fn are_current(rundowns: Rundowns, catalog: Catalog) -> Bool {
   every program, rundown in rundowns { rundown.follows(catalog, program) }
-}
-
-pub spec fn total_played(plays: [Play], piece: Frozen<Piece>, unit: Unit) -> Int {
-  plays.sum(play => if play.piece != piece { 0 } else if unit is :plays { 1 } else { play.seconds })
 }
 
 pub spec fn has_flag(flags: Map<Flag, Int>, sound: Sound) -> Bool {
@@ -45,23 +36,23 @@ pub spec fn flags_all(flags: Map<Flag, Int>, listener: Listener) -> Bool {
 
 pub spec fn Heard.agrees_with(self, listener: Listener) -> Bool {
   flags_all(@flags, listener) and every piece: Frozen<Piece>, unit: Unit {
-    total_played(@plays, piece, unit) == listener.total(piece, unit)
+    @notebook.amount(piece, unit) == listener.total(piece, unit)
   }
 }
 
-pub fn heard_during(
+pub fn heard_during<N: Notebook>(
   period: Span,
   logs: [Frozen<DayLog>],
   edit rundowns: Rundowns,
   catalog: Catalog,
-) -> Heard {
+) -> Heard<N> {
   proved require are_current(rundowns, catalog), not has_clash(logs)
   spec listener = Listener { catalog, logs, period }
   claim are_current(rundowns, catalog)
   claim if succeeds { result.agrees_with(listener) }
 
   (broadcasts, interrupted) = (broadcasts_in(logs, period), interruptions_in(logs))
-  var plays = List<Play>(), flags = Map<Flag, Int>()
+  var notebook = N.blank(), flags = Map<Flag, Int>()
   spec var done = List<Broadcast>()
   for broadcast, spans in broadcasts {
     invariant are_current(rundowns, catalog)
@@ -70,7 +61,7 @@ pub fn heard_during(
     }
 
     invariant every piece: Frozen<Piece>, unit: Unit {
-      total_played(plays, piece, unit) == total_of(listener, done, piece, unit)
+      notebook.amount(piece, unit) == total_of(listener, done, piece, unit)
     }
 
     invariant every other: Broadcast, sound: Sound, second: Int {
@@ -84,14 +75,13 @@ pub fn heard_during(
     rundown = rundowns[program]
     aired = Timeline.of(spans)
     proof next_broadcast(listener, done, broadcast, rundown)
-    add_plays(edit plays, broadcast, rundown, aired, interrupted, proof_only(listener))
+    add_plays(edit notebook, broadcast, rundown, aired, interrupted, proof_only(listener))
     add_flags(edit flags, broadcast, rundown, aired, interrupted, proof_only(listener))
     spec done = done + [broadcast]
   }
 
   proof all_broadcasts(listener, done)
-  plays.sort_by_int(play => play.cued_at.second)
-  Heard { plays, flags }
+  Heard { notebook, flags }
 }
 
 fn broadcasts_in(logs: [Frozen<DayLog>], period: Span) -> Map<Broadcast, List<Span>> {
@@ -123,7 +113,7 @@ fn interruptions_in(logs: [Frozen<DayLog>]) -> Timeline {
 }
 
 fn add_plays(
-  edit plays: List<Play>,
+  edit notebook: any Notebook,
   broadcast: Broadcast,
   rundown: Rundown,
   aired: Timeline,
@@ -133,15 +123,15 @@ fn add_plays(
   proved require rundown.follows(listener.catalog, broadcast.program)
   proved require is_tuned_in(listener, broadcast, aired.spans, interrupted.spans)
   claim every piece: Frozen<Piece>, unit: Unit {
-    total_played(plays, piece, unit)
-      == total_played(old plays, piece, unit)
+    notebook.amount(piece, unit)
+      == (old notebook).amount(piece, unit)
         + total_in(listener, broadcast, rundown.pieces, piece, unit, listener.period.end)
   }
 
   for at, item in rundown.pieces {
     invariant every piece: Frozen<Piece>, unit: Unit {
-      total_played(plays, piece, unit)
-        == total_played(old plays, piece, unit)
+      notebook.amount(piece, unit)
+        == (old notebook).amount(piece, unit)
           + total_in(listener, broadcast, rundown.pieces[..at], piece, unit, listener.period.end)
     }
 
@@ -150,7 +140,7 @@ fn add_plays(
     seconds = seconds_heard(span, aired, interrupted)
     if seconds > 0 {
       cued_at = Instant { second: span.start }
-      plays.push(Play { cued_at, program: broadcast.program, piece: item.what, seconds })
+      notebook.note(Play { cued_at, program: broadcast.program, piece: item.what, seconds })
     }
   }
 }

@@ -2,6 +2,7 @@
 import random
 import ./airtime { Airing, Interruption }
 import ./music { Cue, Segment }
+import ./notebook { Playlist }
 import ./samples
 
 // The lists are those of p/0 to p/2. Each borrows from later ones, and p/3 has none.
@@ -111,12 +112,12 @@ test "the calculation agrees with a listener" (seed: u64) {
   period = Span { start: rng.below(30), end: 170 + rng.below(70) }
 
   var rundowns = Rundowns(), found = Diary {}
-  heard = heard_during(period, logs.map(log => Frozen.of(log)), edit rundowns, Catalog {
+  heard = heard_during<Playlist>(period, logs.map(log => Frozen.of(log)), edit rundowns, Catalog {
     uploads: samples.numbered(lists),
     revision: 1,
   })
 
-  for play in heard.plays {
+  for play in heard.notebook.plays {
     found.plays[(play.cued_at.second, play.piece.title)] = play.seconds
   }
 
@@ -124,6 +125,6 @@ test "the calculation agrees with a listener" (seed: u64) {
     found.flags[(flag.program, flag.piece?.title else "")] = seconds
   }
 
-  expect found.plays.size == heard.plays.size
+  expect found.plays.size == heard.notebook.plays.size
   expect found == listen(lists, logs, period.start, period.end)
 }

@@ -13,7 +13,7 @@ import ./calculation
 import ./calendar { Quarter }
 import ./drafts { Draft, Submission }
 import ./names { Name }
-import ./playout { Play }
+import ./notebook { Play }
 import ./reports { flag_lines, FlagLine, piece_lines, PieceLine }
 import ./state { AsOf, database, Filing, State }
 import ./tally { still_to_file }
@@ -190,6 +190,6 @@ fn show_plays(
     access.permit(state, caller.id, :use_logs(station))
     revision = as_of.revision_in(state)
     heard = calculation.for_station(state, station, quarter.span(), revision)
-    PlaysView { revision, plays: heard.plays, flags: flag_lines(heard.flags) }
+    PlaysView { revision, plays: heard.notebook.plays, flags: flag_lines(heard.flags) }
   })
 }
