@@ -1,0 +1,26 @@
+import tasks
+
+const versions = 30_000
+
+fn upload_of<T: Owned>(take content: T) -> Upload<T> {
+  Upload { content: Frozen.of(content), by: "", at: Moment.epoch() }
+}
+
+// wxyz's log for day 0 has a version at each even revision.
+fn much_corrected() -> store.Table<(Int, Text, Int), Upload<DayLog>> {
+  var uploads = store.Table<(Int, Text, Int), Upload<DayLog>>()
+  log = upload_of(DayLog { airings: [], interruptions: [] })
+  for version in 1..=versions { uploads.insert((0, "wxyz", 2 * version), log) }
+  uploads
+}
+
+// That's enough for 1,000 lookups, unless they read every version.
+const brief = tasks.Limits { cpu: :total(250ms) }
+
+test "a much corrected log doesn't slow the check that other writers wait for" {
+  uploads = much_corrected()
+  expect tasks.isolated(limits: brief, () => {
+    logbook = Logbook { uploads, revision: 2 * versions }
+    List.filled_by(1_000, _ => logbook.find_clash_near("wxyz", 0)).all(clash => clash is none)
+  })
+}
