@@ -1,4 +1,6 @@
 import tasks
+import ./catalog { Catalog }
+import ./music { MusicList }
 
 const versions = 30_000
 
@@ -23,4 +25,24 @@ test "a much corrected log doesn't slow the check that other writers wait for" {
     logbook = Logbook { uploads, revision: 2 * versions }
     List.filled_by(1_000, _ => logbook.find_clash_near("wxyz", 0)).all(clash => clash is none)
   })
+}
+
+type Revision = Int where 0 <= it <= 2 * versions + 1
+
+test "a log or a list is found quickly at any revision, however many versions it has" (
+  revision: Revision,
+) {
+  set_time_limit(120s)
+  logs = much_corrected()
+  var lists = store.Table<(Text, Int), Upload<MusicList>>()
+  list = upload_of(MusicList { seconds: 1, music: [] })
+  for version in 1..=versions { lists.insert(("acme/show", 2 * version), list) }
+
+  latest = if revision < 2 { none } else { some(revision - revision % 2) }
+  found = tasks.isolated(limits: brief, () => {
+    (logbook, catalog) = (Logbook { uploads: logs, revision }, Catalog { uploads: lists, revision })
+    List.filled_by(1_000, _ => (logbook.upload("wxyz", 0)?.0, catalog.upload("acme/show")?.0))
+  })
+
+  expect found.all(pair => pair == (latest, latest))
 }
