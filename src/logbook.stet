@@ -53,10 +53,43 @@ pub fn Logbook.upload(self, station: Str, day: Int) -> (Int, Upload<DayLog>)? {
     if (result?.0 else 0) < later <= @revision { @uploads.row((day, station, later)) is none }
   }
 
-  // Proofs can follow `under` on these keys, but not `through`.
-  revisions = @uploads.all().under((day, station)).keys().map(key => key.2)
-  latest = try revisions.filter(given => 0 < given <= @revision).max()
-  (latest, @uploads.get((day, station, latest)) else panic("its key was just found"))
+  versions = @uploads.all().under((day, station)).through(bound(day, station, @revision))
+  prove versions.plan.is_exact
+  prove every key: (Int, Text, Int) {
+    if versions.plan.rows.get(key) is not none {
+      identical(versions.plan.rows.get(key), @uploads.row(key))
+        and key.0 == day
+        and key.1 == station
+    }
+  }
+
+  prove every key: (Int, Text, Int) {
+    if @uploads.row(key) is not none and key.0 == day and key.1 == station and key.2 <= @revision {
+      versions.plan.rows.get(key) is not none
+    }
+  } by {
+    bound_admits(day, station, @revision, key.2)
+  }
+
+  // The first row settles it. Testing that row's revision saves proving that the bound excludes
+  // any.
+  for row in versions.reversed() {
+    given = row.key().2
+    if 0 < given <= @revision { return (given, row.value()) }
+  }
+
+  none
+}
+
+fn bound(day: Int, station: Text, revision: Int) -> store.Prefix<(Int, Text, Int)> {
+  (day, station, revision)
+}
+
+proof fn bound_admits(day: Int, station: Text, revision: Int, given: Int) {
+  require Int.min_value() <= given <= revision <= Int.max_value()
+  require Int.min_value() <= day <= Int.max_value()
+  claim if given < revision { bound(day, station, revision).follows((day, station, given)) }
+  claim if given == revision { bound(day, station, revision).covers((day, station, given)) }
 }
 
 pub fn Logbook.log(self, station: Str, day: Int) -> Frozen<DayLog>? {
