@@ -1,4 +1,5 @@
 // Expands a program's borrowed segments, and theirs in turn, into what sounds at each second.
+import ./airtime { Airing }
 import ./calendar { seconds_per_day }
 import ./catalog { Catalog }
 import ./music { Cue, MusicList, Piece }
@@ -88,6 +89,17 @@ pub fn expand(program: ProgramId, catalog: Catalog) -> List<Stretch> {
     }
   }
 
+  // `is_in_program` shares `reach` and `max_nesting` with this code. Neither hides anything: this
+  // holds as far as any airing can go, and however many more levels are followed.
+  claim if succeeds {
+    every airing: Airing, second: Int, age: Age, sound: Sound, more: Size {
+      if age <= second < airing.from + airing.seconds {
+        has_sound(result, second, age, sound)
+          == sounds(catalog, program, second, age, sound, max_nesting + more)
+      }
+    }
+  }
+
   // Every expansion has a stretch for the time after the program ends, which isn't a part of it.
   var parts_left = max_parts + 1
   expand_within(program, reach, catalog, max_nesting, edit parts_left)
@@ -103,10 +115,10 @@ fn expand_within(
   edit parts_left: Int,
 ) -> List<Stretch>? {
   claim if result is some(stretches) {
-    every second: Int, age: Age, sound: Sound {
+    every second: Int, age: Age, sound: Sound, more: Size {
       has_sound(stretches, second, age, sound)
         == (window.start + age <= second < window.end
-          and sounds(catalog, program, second, age, sound, depth))
+          and sounds(catalog, program, second, age, sound, depth + more))
     }
   }
 
@@ -116,7 +128,7 @@ fn expand_within(
   if parts_left < 0 { return none }
 
   for done, segment in list.segments {
-    invariant every second: Int, age: Age, sound: Sound {
+    invariant every second: Int, age: Age, sound: Sound, more: Size {
       has_sound(found, second, age, sound)
         == (window.start + age <= second < window.end
           and (is_own_sound(program, list, second, age, sound)
@@ -128,7 +140,7 @@ fn expand_within(
                   second - inner.at + inner.from,
                   age,
                   sound,
-                  depth - 1,
+                  depth - 1 + more,
                 )
             }))
     }

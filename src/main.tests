@@ -234,6 +234,16 @@ test "airtime that no list covers is flagged" {
   })
 }
 
+test "the longest excerpt from the latest position is flagged to its end" {
+  with_server(() => {
+    olga = officer_with_lists()
+    excerpt = airing("concert", "2026-10-05T00:00", 86_400, from: 86_399)
+    expect olga.put(monday, log([excerpt])).status() == 200
+    expect olga.get(draft).json_at("flags")
+      == `[{"problem":"no_music_list","program":"acme/concert","seconds":86400}]`
+  })
+}
+
 test "a list that makes its borrower too large stops the draft until it's corrected" {
   with_server(() => {
     olga = officer_with_lists()
