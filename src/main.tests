@@ -645,6 +645,30 @@ test "whatever fails, an acknowledged filing is kept and a retry doesn't file it
   })
 }
 
+// The proof that filings add up assumes that a change never starts from older data than a read saw.
+test "a filing adds up even if the upload that it accepts is lost, and its revision reused" {
+  set_time_limit(5m)
+  with_server(() => {
+    (olga, sam) = (officer_with_lists(), station())
+    (first, second) = (
+      log([airing("magazine", "2026-10-05T09:00", 30)]),
+      log([airing("magazine", "2026-10-05T09:00", 50)]),
+    )
+
+    _ = simulate(() => tasks.map_index(3, task => match task {
+      0 => sam.put(monday, first)
+      1 => accept(olga, 0, 3)
+      else => sam.put(monday, second)
+    }))
+
+    _ = air_magazine(sam, 40)
+    was_filed = olga.get(filings).int_at("filings.size") == 1
+    expect accept(olga, 0, 3).status() == if was_filed { 200 } else { 201 }
+    seconds = sam.get("{monday}?revision=3").int_at("content.airings.0.seconds")
+    expect lines(olga.get("{filings}/0")) == ["Theme wxyz 1 {seconds}"]
+  })
+}
+
 test "each role reaches just its own routes" {
   with_server(() => {
     olga = officer_with_lists()
