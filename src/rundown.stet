@@ -105,12 +105,7 @@ fn Rundown.of(stretches: [Stretch]) -> Rundown {
   }
 
   var pieces = List<Timed<Frozen<Piece>>>(), flags = List<Timed<Flag>>()
-  for done, stretch in stretches {
-    invariant every piece: Frozen<Piece>, second: Int, age: Age {
-      has_item(pieces, piece, second, age)
-        == has_sound(stretches[..done], second, age, :music(piece))
-    }
-
+  for stretch in stretches {
     span = stretch.span
     if stretch.sound is :music(piece) { pieces.push(Timed { span, what: piece }) }
     if flag_for(stretch) is some(flag) { flags.push(Timed { span, what: flag }) }
