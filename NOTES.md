@@ -9,6 +9,22 @@
 - **Should a flag stop a return?** It doesn't, so that one slow producer can't make the network
   miss its deadline. The missing details follow in a supplement.
 - **Which composer details are needed?** At least one composer, each with a name and a society.
+  Any text that isn't blank will do, so "unknown" or a NUL isn't flagged. A blank one gets the whole
+  list refused. The alternative is to flag both, by a list of placeholders or of societies.
+- **Should a program that's too nested stop the whole network's return?** It does, until a list is
+  corrected, even if another producer's upload caused it, or the nested part was never aired. The
+  alternatives are to flag its airtime and file the rest, or to refuse the lender's upload, which
+  would let a borrower block the lender's corrections.
+- **How much may one producer or station cost?** There's no quota, so they're trusted. One can fill
+  the memory with versions, which are never removed, and filings then get 507. One can also hold up
+  other writers, or send lists so dense that a quarter can't be calculated in its five minutes.
+  A quota needs the size of the largest real member.
+- **Does the society pay by the play?** If so, check these, whose seconds aren't in doubt. A piece
+  is two plays if its program was paused, or if two adjoining segments borrow it. It's one if it
+  fades into its own repeat.
+- **Must an officer have opened a draft to accept it?** No. An original can be filed at any
+  revision, and a supplement at any since the last filing, so a mistyped one is filed for good, and
+  takes a supplement to correct. The alternative is to ask for a digest of the draft.
 
 ## Rules that must always hold
 1. We report exactly the seconds in which a piece was on the air: through any borrowed segments,
@@ -30,6 +46,7 @@ Music lists
 - A cue or a segment has to end within its program, which lasts a day at most.
 - A list or a log may name a program that has no list yet, or run past the end of one. That time is
   flagged `no_music_list`. A program with no music needs a list that says so.
+- An upload replaces the whole list, so one that leaves out `segments` no longer borrows any.
 - Correcting a list corrects every airing of it, and every program that borrows from it.
 - A list has up to 1,000 cues and 1,000 segments, in 4 MiB. It's refused if a segment contains
   itself, or if it expands to over 32 levels or 5,000 parts. Each cue and segment that's reached is
@@ -42,6 +59,7 @@ Logs
   ended, and starts on the log's date in UTC, the day before or the day after.
 - Entries are of the same airing if they put the same position of a program at the same time, even
   in different days' logs. Any other overlap of one station's airings is refused with 409.
+- To move an airing that's in two days' logs, first take it out of one, or the two would clash.
 - An interruption silences all that its station logged for that time, and the program runs on
   unheard. A program that was paused, or gave way to another that has music, is logged as excerpts.
 
@@ -56,3 +74,5 @@ Returns
 
 Accounts
 - A member has one role at a time. The admin has none until they give themselves one.
+- A password can't be changed or reset. The member joins under a new name, and the admin moves
+  their role to it.

@@ -64,8 +64,11 @@ its program, is an excerpt. A piece may have a `performer`, and an interruption 
 `problem` is `no_composer`, `no_composer_name`, `no_composer_society` or `no_music_list`.
 NOTES.md has the finer rules and the limits.
 
-All data is held in memory too. A quarter of 400 stations, each airing 24 programs a day, took about
-15 seconds to calculate and 2.5 GB in all.
+All data is held in memory too, up to `STET_MEMORY` or else the machine's. A return that doesn't fit
+is refused until the server has more. For 400 stations that each air 26,000 different pieces in a
+quarter, a calculation takes about 20 seconds, and the original return holds 1 GB from then on.
+A supplement that replaces all of its lines holds 2 GB more. Filing and auditing both worked with
+`STET_MEMORY=12G`, and the last audit didn't with 8G.
 
 ## How it's checked
 
@@ -78,6 +81,7 @@ that cue in that airing. Overlapping cues of one piece are one cue.
 - Each piece, at each station, has exactly the seconds and plays that the listener counts, by the
   latest lists and logs at the revision asked for. Only nearby days' logs are read, and no log that
   the store accepts for another day could have an entry in the period.
+- No list has anything that an airing could reach, at any depth, beyond what was expanded.
 - That count is the same however often an entry is logged, and however an airing is divided into
   entries. A further airing in which a piece is heard adds at least one play of it.
 - Every piece that's heard and lacks composer details has a flag, and so does every program with
@@ -107,6 +111,8 @@ seconds.
 
 **Only tested:**
 - That valid requests succeed, and the limits on times, levels and parts.
+- That a return's memory doesn't grow with its plays, nor the time to find a log or a list with its
+  versions.
 - Where a quarter begins and ends, and when it may first be accepted.
 - That a route passes on the quarter, number, revision and upload that it was sent, and how it turns
   the result into a reply.
@@ -118,7 +124,8 @@ The tests compare the calculation with a listener of their own, and the server w
 stations and two quarters. They also try crashes, disk faults, and officers or stations that act at
 once, and test/run.stet takes the built server through a quarter.
 
-slow/network.stet files the returns of 400 stations. It takes several minutes, so run it by hand:
+slow/network.stet files the returns of 400 stations. It takes several minutes and a machine with
+about 24 GB, so run it by hand:
 
     stet build
     DATA=$(mktemp -d) PORT=8091 URL=http://127.0.0.1:8091 PROGRAM=tmp/main stet run slow/network.stet

@@ -1,5 +1,6 @@
 // What a return should say, in the words of someone who listens to a station second by second.
-// None of this runs. The calculation is proved to agree with it, and shares no code with it.
+// None of this runs. The calculation is proved to agree with it. The two share only the
+// expansion's limits, which `expand` proves to hide nothing.
 import ./airtime { Airing, Broadcast, DayLog, has_airing, has_clash, Interruption }
 import ./catalog { Catalog }
 import ./expansion { is_in_program, same_programs, Sound }
