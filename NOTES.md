@@ -1,36 +1,14 @@
 # Notes
 
 ## Open questions for the owner
-- **Which clock do quarters follow?** They are calendar quarters in UTC. If the rights society
-  goes by local time, settle that before the first return is accepted.
-- **What are "the accepted logs"?** Here they are the logs and music lists as they stood at the
-  revision that the officer last accepted for that quarter. A later upload shows in the draft, and
-  changes nothing that's filed until an officer accepts it as a supplement.
-- **Should a flag stop a return?** It doesn't, so that one slow producer can't make the network
-  miss its deadline. The missing details follow in a supplement.
-- **Which composer details are needed?** At least one composer, each with a name and a society.
-  Any text that isn't blank will do, so "unknown" or a NUL isn't flagged. A blank one gets the whole
-  list refused. The alternative is to flag both, by a list of placeholders or of societies.
-- **Should a program that's too nested stop the whole network's return?** It does, until a list is
-  corrected, even if another producer's upload caused it, or the nested part was never aired. The
-  alternatives are to flag its airtime and file the rest, or to refuse the lender's upload, which
-  would let a borrower block the lender's corrections.
-- **How much may one producer or station cost?** There's no quota, so they're trusted. One can fill
-  the memory with versions, which are never removed, and filings then get 507. One can also hold up
-  other writers, or send lists so dense that a quarter can't be calculated in its five minutes.
-  A quota needs the size of the largest real member.
-- **Does the society pay by the play?** If so, check these, whose seconds aren't in doubt. A piece
-  is two plays if its program was paused, or if two adjoining segments borrow it. It's one if it
-  fades into its own repeat.
-- **Must an officer have opened a draft to accept it?** No. An original can be filed at any
-  revision, and a supplement at any since the last filing, so a mistyped one is filed for good, and
-  takes a supplement to correct. The alternative is to ask for a digest of the draft.
+None.
 
 ## Rules that must always hold
 1. We report exactly the seconds in which a piece was on the air: through any borrowed segments,
    only the part that was aired, and nothing that was interrupted.
 2. Every repeat is counted, and nothing is counted twice because it was logged twice.
 3. The original return plus its supplements equals a fresh calculation from the accepted logs.
+   Those are the logs and lists of the revision that was last accepted for the quarter.
 4. A supplement holds only what has changed.
 5. What's filed is what an officer reviewed, and neither it nor the uploads behind it ever change.
 6. Only a station or an officer changes that station's logs, and only a producer or an officer
@@ -42,6 +20,7 @@
 ## Other rules
 Music lists
 - Cues are of the same piece only if the title, performer and composers match exactly, in order.
+- A piece needs a composer, and each composer a name and a society.
 - Different pieces that overlap each count in full. A piece that overlaps itself counts once.
 - A cue or a segment has to end within its program, which lasts a day at most.
 - A list or a log may name a program that has no list yet, or run past the end of one. That time is
@@ -52,7 +31,8 @@ Music lists
   itself, or if it expands to over 32 levels or 5,000 parts. Each cue and segment that's reached is
   a part, and so is a segment's overrun past the end of the list that it borrows from.
 - If a list pushes one of its borrowers over those limits, a quarter that aired the borrower gets
-  409 `too_nested` until a list is corrected, and isn't under-reported.
+  409 `too_nested` until a list is corrected, and isn't under-reported. That's so even if the
+  nested part was never aired. An officer can correct any list.
 
 Logs
 - A log has up to 1,000 airings and 1,000 interruptions. Each lasts a day at most, has already
@@ -64,15 +44,19 @@ Logs
   unheard. A program that was paused, or gave way to another that has music, is logged as excerpts.
 
 Returns
+- Quarters are calendar quarters in UTC.
 - A play is one cue in one airing, of which at least a second was heard. An interruption doesn't
-  make it two, but borrowing it in two segments does.
+  make it two, but pausing its program or borrowing it in two segments does. A piece that fades
+  into its own repeat is one play.
 - A play that crosses the end of a quarter counts in both, each with its own seconds.
 - A quarter can be accepted once it has ended. The original may be empty, but a supplement may not.
 - A change to a piece's details is filed as minus the old piece and plus the new one.
 - Revisions are numbered across the network, so a member can tell how many uploads others have made.
 - A draft flags only what was heard, and names the program whose list needs correcting.
+- A flag doesn't stop a return. The missing details follow in a supplement.
 
 Accounts
 - A member has one role at a time. The admin has none until they give themselves one.
+- Members are trusted, and have no quota.
 - A password can't be changed or reset. The member joins under a new name, and the admin moves
   their role to it.
