@@ -753,3 +753,39 @@ test "no other station or producer can tell what is in a station's log" {
     worlds.also_get([monday, draft, "/stations/wxyz/plays/2026-Q4", "/stations/kabc/plays/2026-Q4"])
   })
 }
+
+const summer = "/returns/2026-Q3"
+
+// A list that's all one cue of the piece, which is given as JSON.
+fn one_cue(seconds: Int, piece: Str) -> Text {
+  "\{\"seconds\":{seconds},\"music\":[\{\"at\":0,\"seconds\":{seconds},\"piece\":{piece}}]}"
+}
+
+fn air_concert(officer: TestClient, date: Str) -> Int {
+  day = log([airing("concert", "{date}T09:00", 600)])
+  officer.put("/stations/wxyz/logs/{date}", day).int_at("revision")
+}
+
+// Returns an officer, who has uploaded a concert and two airings of it in July, as revisions 1
+// to 3.
+fn officer_with_summer() -> TestClient {
+  olga = appoint("olga", `"officer"`)
+  aria = `{"title":"Aria","composers":[{"name":"A. Writer","society":"BMI"}]}`
+  expect olga.put("/programs/acme/concert", one_cue(600, aria)).int_at("revision") == 1
+  expect air_concert(olga, "2026-07-06") == 2 and air_concert(olga, "2026-07-07") == 3
+  olga
+}
+
+test "a draft has the same digest whenever it's read" {
+  with_server(() => {
+    olga = officer_with_summer()
+    shown = olga.get("{summer}/draft")
+    expect shown.int_at("number") == 0 and shown.int_at("revision") == 3
+    expect lines(shown) == ["Aria wxyz 2 1200"]
+    expect olga.get("{summer}/draft").text_at("digest") == shown.text_at("digest")
+
+    kill()
+    start([])
+    expect olga.get("{summer}/draft").text_at("digest") == shown.text_at("digest")
+  })
+}

@@ -3,7 +3,7 @@ import json { Json }
 import ./music { Piece }
 import ./names { ProgramId }
 import ./rundown { Flag, missing_detail, Problem }
-import ./tally { Tally }
+import ./tally { Tally, Usage }
 
 pub data StationLine { station: Text, plays: Int, seconds: Int }
 
@@ -19,28 +19,27 @@ pub PieceLine is Json
 
 // In order of title, and then of station.
 pub fn piece_lines(pages: [Frozen<Tally>]) -> List<PieceLine> {
-  var lines = pages.flat_map(page => lines_of(page))
+  var lines =
+    pages.flat_map(page => page.pieces.map((piece, usages) => PieceLine.of(piece, usages)))
   lines.sort_by(line => line.piece.title[..])
   lines
 }
 
-fn lines_of(tally: Tally) -> List<PieceLine> {
-  tally.pieces.map((piece, usages) => {
-    var stations = usages.map((station, usage) => StationLine {
-      station,
-      plays: usage.plays,
-      seconds: usage.seconds,
-    })
-
-    stations.sort_by(line => line.station[..])
-    PieceLine {
-      piece,
-      problem: missing_detail(piece),
-      plays: stations.sum(line => line.plays),
-      seconds: stations.sum(line => line.seconds),
-      stations,
-    }
+pub fn PieceLine.of(piece: Frozen<Piece>, usages: Map<Text, Usage>) -> PieceLine {
+  var stations = usages.map((station, usage) => StationLine {
+    station,
+    plays: usage.plays,
+    seconds: usage.seconds,
   })
+
+  stations.sort_by(line => line.station[..])
+  PieceLine {
+    piece,
+    problem: missing_detail(piece),
+    plays: stations.sum(line => line.plays),
+    seconds: stations.sum(line => line.seconds),
+    stations,
+  }
 }
 
 pub data FlagLine { problem: Problem, program: ProgramId, piece: Frozen<Piece>?, seconds: Int }

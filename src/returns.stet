@@ -11,6 +11,7 @@ import ./access
 import ./audits { Audit }
 import ./calculation
 import ./calendar { Quarter }
+import ./digests { digest_of }
 import ./drafts { Draft, Submission }
 import ./names { Name }
 import ./notebook { Play }
@@ -43,6 +44,7 @@ data DraftView is Json {
   number: Int,
   kind: Kind,
   revision: Int,
+  digest: Text,
   pieces: List<PieceLine>,
   flags: List<FlagLine>,
 }
@@ -57,6 +59,7 @@ fn show_draft(caller: SignedIn<Text>, request: Request, quarter: Quarter) -> Dra
       number,
       kind: kind_of(number),
       revision: state.revision,
+      digest: digest_of(quarter, number, state.revision, unfiled),
       pieces: piece_lines([Frozen.of(unfiled)]),
       flags: flag_lines(flags),
     }
