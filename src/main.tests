@@ -789,3 +789,13 @@ test "a draft has the same digest whenever it's read" {
     expect olga.get("{summer}/draft").text_at("digest") == shown.text_at("digest")
   })
 }
+
+test "a mistyped revision or quarter files nothing" {
+  (quarter, body) = each(("2026-Q3", `{"revision":2}`), ("2026-Q2", `{"revision":3}`))
+  with_server(() => {
+    olga = officer_with_summer()
+    reply = olga.put("/returns/{quarter}/filings/0", body)
+    expect olga.get("/returns/{quarter}/filings").int_at("filings.size") == 0
+    expect reply.status() == 400
+  })
+}
