@@ -4,7 +4,7 @@ import json
 import system
 import time
 import web
-import /test/support/built { officer, put, repeated, start }
+import /test/support/built { acceptance, officer, put, repeated, start }
 
 const stations = 400
 const first_day = time.Date { year: 2024, month: 10, day: 1 }
@@ -42,11 +42,14 @@ fn upload_logs(api: web.Client) {
   }
 }
 
+fn fetch(api: web.Client, path: Url) -> List<u8> {
+  api.request(path, web.Request { max_body: system.no_limit }).body
+}
+
 // Checks that a reply reports this many pieces at every station, and takes back this many. It may
 // be too large for the JSON library, so this searches its text.
-fn check_report(api: web.Client, path: Url, added: Int, withdrawn: Int) {
-  reply = api.request(path, web.Request { max_body: system.no_limit })
-  report = reply.body.utf8() else panic("a reply isn't text")
+fn check_report(reply: [u8], added: Int, withdrawn: Int) {
+  report = reply.utf8() else panic("a reply isn't text")
   if report.contains(`"balanced":false`) { panic("the filings don't add up") }
   if report.count(`"stations":`) != added + withdrawn
       or report.count(totals(stations)) != added
@@ -59,12 +62,12 @@ fn totals(plays: Int) -> Text { "\"plays\":{plays},\"seconds\":{plays * cue_seco
 
 // Does all that an officer can with a filing: reviews it, accepts it, reads it and audits it.
 fn file(api: web.Client, number: Int, added: Int, withdrawn: Int) {
-  check_report(api, "/returns/2024-Q4/draft", added, withdrawn)
+  draft = fetch(api, "/returns/2024-Q4/draft")
+  check_report(draft, added, withdrawn)
   revision = stations * days + (number + 1) * shows
-  acceptance = json.object().put("revision", revision).finish()
-  _ = api.request("/returns/2024-Q4/filings/{number}", put(acceptance))
-  check_report(api, "/returns/2024-Q4/filings/{number}", added, withdrawn)
-  check_report(api, "/returns/2024-Q4/audit", added: pieces, withdrawn: 0)
+  _ = api.request("/returns/2024-Q4/filings/{number}", put(acceptance(revision, draft)))
+  check_report(fetch(api, "/returns/2024-Q4/filings/{number}"), added, withdrawn)
+  check_report(fetch(api, "/returns/2024-Q4/audit"), added: pieces, withdrawn: 0)
 }
 
 fn main() {
@@ -80,6 +83,6 @@ fn main() {
 
   _ = exec.stop(server, :kill, 0s)
   server = start()
-  check_report(api, "/returns/2024-Q4/draft", added: 0, withdrawn: 0)
+  check_report(fetch(api, "/returns/2024-Q4/draft"), added: 0, withdrawn: 0)
   if exec.stop(server, :term, 30s) is not :exited(0) { panic("the server didn't stop cleanly") }
 }

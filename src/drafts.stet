@@ -1,6 +1,7 @@
 // What has to be filed next for a quarter.
 import ./calculation { Calculation, listener_of }
 import ./calendar { Quarter }
+import ./digests { digest_of }
 import ./music { Piece }
 import ./playout { flags_all }
 import ./rundown { Flag }
@@ -46,15 +47,21 @@ pub fn Draft.of(state: State, quarter: Quarter, number: Size, revision: Int) -> 
 }
 
 // A draft that's ready to save. Nothing else can be filed, and only this module can make one.
-// `basis` is the data that it was worked out from.
+// `basis` is the data that it was worked out from, and `lines` is what its digest covers.
 pub type Submission {
   pub readonly quarter: Quarter,
   pub readonly number: Size,
   pub readonly revision: Int,
+  pub readonly digest: Text,
   pub readonly pages: List<Frozen<Tally>>,
   pub readonly total: Usage,
   pub readonly basis: ProofOnly<State>,
+  lines: ProofOnly<Tally>,
 }
+  claim @digest == digest_of(@quarter, @number, @revision, @lines)
+  claim every piece: Frozen<Piece>, at: Text, unit: Unit {
+    amount_in(@pages, piece, at, unit) == @lines.amount(piece, at, unit)
+  }
   claim @basis.can_follow(@quarter, @number, @revision)
   claim every piece: Frozen<Piece>, at: Text, unit: Unit {
     amount_in(@pages, piece, at, unit)
@@ -77,6 +84,14 @@ pub fn Submission.of(state: State, quarter: Quarter, number: Size, revision: Int
   }
 
   draft = Draft.of(state, quarter, number, revision)
-  pages = draft.unfiled.pages(pieces_per_page)
-  Submission { quarter, number, revision, pages, total: draft.total, basis: proof_only(state) }
+  Submission {
+    quarter,
+    number,
+    revision,
+    digest: digest_of(quarter, number, revision, draft.unfiled),
+    pages: draft.unfiled.pages(pieces_per_page),
+    total: draft.total,
+    basis: proof_only(state),
+    lines: proof_only(draft.unfiled),
+  }
 }

@@ -13,11 +13,14 @@ import ./accounts
 import ./programs
 import ./refusals
 import ./returns
-import ./state { database }
+import ./state { database, State }
 import ./stations
 
 // A filing is saved in one change, and grows with the network. `max_body` limits the other changes.
 const store_options = saved_state.Options { max_change_bytes: system.no_limit }
+
+// So whatever is filed has to meet `accept`'s claim that it was reviewed.
+claim never uses State.file except [returns.accept]
 
 fn add_routes(edit router: http.Router<Text>) {
   accounts.add_routes(edit router)

@@ -8,10 +8,12 @@ import server/scenarios {
 }
 import server/two_worlds
 import ./airtime { Airing, DayLog, Interruption }
-import ./calendar { Instant }
+import ./calendar { Instant, Quarter }
+import ./digests { digest_of }
 import ./model { Cut, Day, Entry, Lines, Network, Season, Sheet, Station }
 import ./music { MusicList, Segment }
 import ./reports { PieceLine }
+import ./tally { Tally, Usage }
 
 with scenarios
 
@@ -264,8 +266,21 @@ fn borrowing(name: Str, copies: Size) -> Text {
 
 const filings = "/returns/2026-Q4/filings"
 
-fn accept(officer: TestClient, number: Int, revision: Int) -> Reply {
-  officer.put("{filings}/{number}", json.object().put("revision", revision).finish())
+// All that an officer sends to accept a draft.
+data Acceptance is json.Json { quarter: Text, number: Int, revision: Int, digest: Text }
+
+fn Acceptance.of(shown: Reply) -> Acceptance { json.decode<Acceptance>(shown.body) }
+
+fn Acceptance.body(self) -> Text {
+  json.object().put("revision", @revision).put("digest", @digest).finish()
+}
+
+fn review(officer: TestClient, quarter: Str = "2026-Q4") -> Acceptance {
+  Acceptance.of(officer.get("/returns/{quarter}/draft"))
+}
+
+fn accept(officer: TestClient, sent: Acceptance) -> Reply {
+  officer.put("/returns/{sent.quarter}/filings/{sent.number}", sent.body())
 }
 
 // Logs one airing of the magazine's first `seconds` as all of Monday, and returns the revision.
@@ -273,24 +288,29 @@ fn air_magazine(client: TestClient, seconds: Int) -> Int {
   client.put(monday, log([airing("magazine", "2026-10-05T09:00", seconds)])).int_at("revision")
 }
 
+fn air_and_review(officer: TestClient, seconds: Int) -> Acceptance {
+  _ = air_magazine(officer, seconds)
+  review(officer)
+}
+
 test "late corrections are filed as supplements, which hold only the differences" {
   with_server(() => {
     olga = officer_with_lists()
-    expect accept(olga, 0, air_magazine(olga, 1800)).status() == 201
+    expect accept(olga, air_and_review(olga, 1800)).status() == 201
     original = olga.get("{filings}/0")
     expect lines(original) == ["Aria wxyz 1 300", "Theme wxyz 1 60"]
     expect original.text_at("kind") == "original" and original.text_at("accepted_by") == "olga"
     expect lines(olga.get(draft)).is_empty()
 
-    shortened = air_magazine(olga, 700)
+    shortened = air_and_review(olga, 700)
     expect lines(olga.get(draft)) == ["Aria wxyz 0 -200"] and olga.get(draft).int_at("number") == 1
-    expect accept(olga, 1, shortened).text_at("kind") == "supplement"
+    expect accept(olga, shortened).text_at("kind") == "supplement"
     expect lines(olga.get("{filings}/1")) == ["Aria wxyz 0 -200"]
 
     // New details take back the old line, and report the piece again.
     credited = concert.replace(`"Aria"`, `"Aria","composers":[{"name":"Bach","society":"PD"}]`)
-    expect accept(olga, 2, olga.put("/programs/acme/concert", credited).int_at("revision")).status()
-      == 201
+    expect olga.put("/programs/acme/concert", credited).status() == 200
+    expect accept(olga, review(olga)).status() == 201
     expect lines(olga.get("{filings}/2")) == ["Aria wxyz 1 100", "Aria wxyz -1 -100"]
     expect olga.get(draft).int_at("flags.size") == 0
 
@@ -307,7 +327,7 @@ test "an upload that arrives during the review isn't filed unseen" {
     reviewed = olga.get(draft)
     _ = air_magazine(station(), 30)
 
-    expect accept(olga, reviewed.int_at("number"), reviewed.int_at("revision")).status() == 201
+    expect accept(olga, Acceptance.of(reviewed)).status() == 201
     expect olga.get("{filings}/0").json_at("pieces") == reviewed.json_at("pieces")
     expect lines(olga.get(draft)) == ["Aria wxyz -1 -300", "Theme wxyz 0 -30"]
   })
@@ -316,19 +336,19 @@ test "an upload that arrives during the review isn't filed unseen" {
 test "a filing can't be early, out of turn, made twice or an empty supplement" {
   with_server(() => {
     olga = officer_with_lists()
-    expect olga.put("/returns/2027-Q1/filings/0", `{"revision":2}`).text_at("error")
-      == "quarter_not_over"
-    expect olga.put("/returns/2026-Q3/filings/0", `{"revision":2}`).status() == 201
+    expect accept(olga, review(olga, "2027-Q1")).text_at("error") == "quarter_not_over"
+    expect accept(olga, review(olga, "2026-Q3")).status() == 201
 
-    (first, second) = (air_magazine(olga, 30), air_magazine(olga, 1800))
-    expect accept(olga, 0, second + 1).text_at("error") == "unknown_revision"
-    expect accept(olga, 1, second).text_at("error") == "stale_draft"
-    expect accept(olga, 0, second).status() == 201
-    expect accept(olga, 0, second).status() == 200
-    expect accept(olga, 0, first).text_at("error") == "stale_draft"
-    expect accept(olga, 1, first).text_at("error") == "stale_draft"
-    expect accept(olga, 1, second).text_at("error") == "nothing_to_file"
-    expect accept(olga, 1, air_magazine(olga, 1700)).text_at("error") == "nothing_to_file"
+    (first, second) = (air_and_review(olga, 30), air_and_review(olga, 1800))
+    ahead = Acceptance { ..second, revision: second.revision + 1 }
+    expect accept(olga, ahead).text_at("error") == "unknown_revision"
+    expect accept(olga, Acceptance { ..second, number: 1 }).text_at("error") == "stale_draft"
+    expect accept(olga, second).status() == 201
+    expect accept(olga, second).status() == 200
+    expect accept(olga, first).text_at("error") == "stale_draft"
+    expect accept(olga, Acceptance { ..first, number: 1 }).text_at("error") == "stale_draft"
+    expect accept(olga, review(olga)).text_at("error") == "nothing_to_file"
+    expect accept(olga, air_and_review(olga, 1700)).text_at("error") == "nothing_to_file"
     expect olga.get(filings).int_at("filings.size") == 1
   })
 }
@@ -344,7 +364,7 @@ test "a quarter can be accepted from the second that it ends" {
     set_clock("2027-03-31T23:00", 0)
     olga = officer_with_lists()
     set_clock("2027-04-01T00:00", second)
-    reply = olga.put("/returns/2027-Q1/filings/0", `{"revision":2}`)
+    reply = accept(olga, review(olga, "2027-Q1"))
     if second < 0 {
       expect reply.text_at("error") == "quarter_not_over"
     } else {
@@ -371,10 +391,10 @@ test "an entry can be logged from the second that it ends" {
 test "when officers accept different drafts at once, just one is filed" {
   with_server(() => {
     (olga, omar) = (officer_with_lists(), appoint("omar", `"officer"`))
-    (short, long) = (air_magazine(olga, 30), air_magazine(olga, 50))
+    (short, long) = (air_and_review(olga, 30), air_and_review(olga, 50))
     statuses = simulate(only: [], () => tasks.map_index(3, task => match task {
-      0 => accept(olga, 0, short).status()
-      1 => accept(omar, 0, long).status()
+      0 => accept(olga, short).status()
+      1 => accept(omar, long).status()
       else => omar.put(monday, log([])).status()
     }))
 
@@ -440,7 +460,7 @@ test "the filings always add up to what the accepted logs say" (steps: Steps) {
         :retitle => world.title = if world.title == "Aria" { "Air" } else { "Aria" }
         :file => {
           has_changed = world.totals() != accepted
-          status = accept(olga, filed, olga.get(draft).int_at("revision")).status()
+          status = accept(olga, Acceptance { ..review(olga), number: filed }).status()
           expect status == if has_changed { 201 } else { 409 }
           accepted = world.totals()
           if has_changed { filed += 1 }
@@ -465,16 +485,9 @@ test "the filings always add up to what the accepted logs say" (steps: Steps) {
 
 // Accepts the quarter's draft, and returns the lines that were filed.
 fn file_draft(officer: TestClient, quarter: Str) -> List<Text> {
-  next = officer.get("/returns/{quarter}/draft")
-  expect accept_draft(officer, next).status() == 201
-  lines(officer.get("/returns/{quarter}/filings/{next.int_at("number")}"))
-}
-
-fn accept_draft(officer: TestClient, reviewed: Reply) -> Reply {
-  officer.put(
-    "/returns/{reviewed.text_at("quarter")}/filings/{reviewed.int_at("number")}",
-    json.object().put("revision", reviewed.int_at("revision")).finish(),
-  )
+  next = review(officer, quarter)
+  expect accept(officer, next).status() == 201
+  lines(officer.get("/returns/{quarter}/filings/{next.number}"))
 }
 
 test "correcting a play that crosses two filed quarters gives each its own supplement" {
@@ -570,7 +583,7 @@ fn Books.review(self, officer: TestClient, network: Network, season: Season) -> 
 fn Books.file(edit self, officer: TestClient, network: Network, season: Season) {
   (reply, usage) = @reviewed.take() else @review(officer, network, season)
   is_due = @filed.is_empty() or usage != @accepted
-  expect accept_draft(officer, reply).status() == if is_due { 201 } else { 409 }
+  expect accept(officer, Acceptance.of(reply)).status() == if is_due { 201 } else { 409 }
   if is_due {
     @filed.push(model.difference(usage, replace(edit @accepted, usage)))
   }
@@ -636,18 +649,27 @@ test "two stations' logs and two quarters' returns agree with a plain model" (ev
 test "whatever fails, an acknowledged filing is kept and a retry doesn't file it twice" {
   with_server(() => {
     olga = officer_with_lists()
-    revision = air_magazine(olga, 30)
-    first = simulate(() => accept(olga, 0, revision))
-    retry = accept(olga, 0, revision).status()
+    reviewed = air_and_review(olga, 30)
+    first = simulate(() => accept(olga, reviewed))
+    retry = accept(olga, reviewed).status()
     expect retry == 200 or (retry == 201 and first.end is not :status(201))
     expect olga.get(filings).int_at("filings.size") == 1
     expect lines(olga.get("{filings}/0")) == ["Theme wxyz 1 30"]
   })
 }
 
+// What an officer would send, if the original's draft at revision 3 had this much of the theme.
+fn theme_acceptance(seconds: Int) -> Acceptance {
+  var theme = Tally()
+  theme.add(json.decode<MusicList>(magazine).music[0].piece, "wxyz", Usage { plays: 1, seconds })
+  digest = digest_of(Quarter { year: 2026, number: 4 }, 0, 3, theme)
+  Acceptance { quarter: "2026-Q4", number: 0, revision: 3, digest }
+}
+
 // The proof that filings add up assumes that a change never starts from older data than a read saw.
 test "a filing adds up even if the upload that it accepts is lost, and its revision reused" {
   set_time_limit(5m)
+  reviewed = each(30, 50)
   with_server(() => {
     (olga, sam) = (officer_with_lists(), station())
     (first, second) = (
@@ -657,14 +679,15 @@ test "a filing adds up even if the upload that it accepts is lost, and its revis
 
     _ = simulate(() => tasks.map_index(3, task => match task {
       0 => sam.put(monday, first)
-      1 => accept(olga, 0, 3)
+      1 => accept(olga, theme_acceptance(reviewed))
       else => sam.put(monday, second)
     }))
 
     _ = air_magazine(sam, 40)
     was_filed = olga.get(filings).int_at("filings.size") == 1
-    expect accept(olga, 0, 3).status() == if was_filed { 200 } else { 201 }
     seconds = sam.get("{monday}?revision=3").int_at("content.airings.0.seconds")
+    expect not was_filed or seconds == reviewed
+    expect accept(olga, theme_acceptance(seconds)).status() == if was_filed { 200 } else { 201 }
     expect lines(olga.get("{filings}/0")) == ["Theme wxyz 1 {seconds}"]
   })
 }
@@ -672,7 +695,8 @@ test "a filing adds up even if the upload that it accepts is lost, and its revis
 test "each role reaches just its own routes" {
   with_server(() => {
     olga = officer_with_lists()
-    expect accept(olga, 0, air_magazine(olga, 30)).status() == 201
+    reviewed = air_and_review(olga, 30)
+    expect accept(olga, reviewed).status() == 201
     clients = [
       olga,
       producer(),
@@ -692,7 +716,7 @@ test "each role reaches just its own routes" {
       ("GET", monday, "", "olga sam"),
       ("GET", "/stations/wxyz/plays/2026-Q4", "", "olga sam"),
       ("GET", draft, "", "olga"),
-      ("PUT", "{filings}/0", `{"revision":3}`, "olga"),
+      ("PUT", "{filings}/0", reviewed.body(), "olga"),
       ("GET", "{filings}/0", "", "olga"),
       ("GET", filings, "", "olga"),
       ("GET", "/returns/2026-Q4/audit", "", "olga"),
@@ -721,8 +745,7 @@ fn set_up_station(name: Str) -> Customer {
       [interruption("2026-10-05T09:00", 5)],
     )
     _ = clerk.put("/stations/{name}/logs/2026-10-05", day.replace("acme", name))
-    next = officer.get(draft)
-    expect accept(officer, next.int_at("number"), next.int_at("revision")).status() == 201
+    expect accept(officer, review(officer)).status() == 201
   }
 
   _ = appoint("{name}-former", `"officer"`)
@@ -797,5 +820,106 @@ test "a mistyped revision or quarter files nothing" {
     reply = olga.put("/returns/{quarter}/filings/0", body)
     expect olga.get("/returns/{quarter}/filings").int_at("filings.size") == 0
     expect reply.status() == 400
+  })
+}
+
+// The status, and the code of a refusal.
+fn outcome(reply: Reply) -> Text {
+  if reply.status() < 400 { return "{reply.status()}" }
+  "{reply.status()} {reply.text_at("error")}"
+}
+
+test "an acceptance needs its own draft's digest, which outlasts uploads and restarts" {
+  with_server(() => {
+    olga = officer_with_summer()
+    shown = review(olga, "2026-Q3")
+    expect olga.put("{summer}/filings/0", `{"revision":3}`).status() == 400
+    expect outcome(accept(olga, Acceptance { ..shown, revision: 2 })) == "409 not_reviewed"
+    expect outcome(accept(olga, Acceptance { ..shown, quarter: "2026-Q2" })) == "409 not_reviewed"
+    expect olga.get("{summer}/filings").int_at("filings.size") == 0
+    expect olga.get("/returns/2026-Q2/filings").int_at("filings.size") == 0
+
+    expect air_concert(olga, "2026-07-08") == 4
+    kill()
+    start([])
+    expect outcome(accept(olga, Acceptance { ..shown, revision: 4 })) == "409 not_reviewed"
+    expect accept(olga, shown).status() == 201
+    expect lines(olga.get("{summer}/filings/0")) == ["Aria wxyz 2 1200"]
+    expect accept(olga, shown).status() == 200
+    expect outcome(accept(olga, Acceptance { ..shown, digest: "0" })) == "409 not_reviewed"
+
+    next = review(olga, "2026-Q3")
+    expect next.number == 1 and next.revision == 4 and next.digest != shown.digest
+    expect lines(olga.get("{summer}/draft")) == ["Aria wxyz 1 600"]
+    expect accept(olga, next).status() == 201
+    audit = olga.get("{summer}/audit")
+    expect audit.json_at("balanced") == "true" and lines(audit) == ["Aria wxyz 3 1800"]
+    expect accept(olga, shown).status() == 200
+  })
+}
+
+test "every other refusal comes before that of a wrong digest" {
+  with_server(() => {
+    olga = officer_with_summer()
+    shown = review(olga, "2026-Q3")
+    expect outcome(accept(station(), Acceptance { ..shown, digest: "0" })) == "403 not_allowed"
+    expect outcome(accept(olga, Acceptance { ..shown, number: 1 })) == "409 stale_draft"
+    expect outcome(accept(olga, Acceptance { ..shown, revision: 99 })) == "400 unknown_revision"
+    early = Acceptance { ..shown, quarter: "2027-Q1" }
+    expect outcome(accept(olga, early)) == "409 quarter_not_over"
+
+    expect accept(olga, shown).status() == 201
+    expect outcome(accept(olga, Acceptance { ..shown, number: 1 })) == "409 nothing_to_file"
+  })
+}
+
+// Stations are taken in the order of their first days' logs, even those of a later revision.
+test "a digest outlasts an upload that changes the order of the calculation" {
+  with_server(() => {
+    olga = officer_with_lists()
+    _ = air_magazine(olga, 1800)
+    day = log([airing("concert", "2026-10-06T09:00", 600)])
+    expect olga.put("/stations/kabc/logs/2026-10-06", day).status() == 200
+    shown = review(olga)
+
+    expect olga.put("/stations/kabc/logs/2026-10-01", log([])).status() == 200
+    expect accept(olga, shown).status() == 201
+  })
+}
+
+// An acceptance that takes each of its parts from any of the drafts that were shown.
+type Pick = Int where 0 <= it < 4
+data Mix { quarter: Pick, number: Pick, revision: Pick, digest: Pick }
+type Attempt = faithful(Pick) | mixed(Mix)
+type Attempts = List<Attempt> where it.size <= 8
+
+test "however an officer mixes drafts up, only one that was shown is filed" (attempts: Attempts) {
+  set_time_limit(5m)
+  with_server(() => {
+    olga = officer_with_lists()
+    var shown = List<Reply>(), filed = Set<Acceptance>()
+    for round, attempt in [Attempt.faithful(0)] + attempts {
+      _ = air_magazine(olga, 10 + round)
+      shown.append([olga.get(draft), olga.get("{summer}/draft")])
+      recent = List.filled_by(4, age => Acceptance.of(shown[max(shown.size - 1 - age, 0)]))
+      sent = match attempt {
+        :faithful(pick) => copy recent[pick]
+        :mixed(mix) => Acceptance {
+          quarter: recent[mix.quarter].quarter,
+          number: recent[mix.number].number,
+          revision: recent[mix.revision].revision,
+          digest: recent[mix.digest].digest,
+        }
+      }
+
+      if accept(olga, sent).status() < 400 {
+        filing = olga.get("/returns/{sent.quarter}/filings/{sent.number}")
+        expect shown.any(reply => Acceptance.of(reply) == sent and lines(reply) == lines(filing))
+        filed.add(sent)
+      }
+
+      lists = [olga.get(filings), olga.get("{summer}/filings")]
+      expect lists.sum(list => list.int_at("filings.size")) == filed.size
+    }
   })
 }

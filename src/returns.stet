@@ -86,7 +86,7 @@ fn heading(quarter: Quarter, number: Int, filing: Filing) -> Heading {
   }
 }
 
-data Acceptance is Json { revision: Int }
+data Acceptance is Json { revision: Int, digest: Text }
 
 fn accept(
   caller: SignedIn<Text>,
@@ -95,6 +95,9 @@ fn accept(
   number: Size,
   body: Acceptance,
 ) -> Response {
+  // Nothing is filed but the draft whose digest the officer sent.
+  claim before State.file(_, filed, _, _) { filed.digest == body.digest }
+
   // This is too slow to do inside the change. It can't go stale, since it only depends on that
   // revision and on the filings before this one, and those never change.
   submission = database.read(request, state => {

@@ -2,7 +2,7 @@
 import exec
 import json
 import time
-import ./support/built { officer, put, repeated, start }
+import ./support/built { acceptance, officer, put, repeated, start }
 
 const stations = 20
 const days = 92
@@ -54,10 +54,8 @@ fn main() {
   }
 
   revision = 1 + stations * days
-  _ = api.request(
-    "/returns/2024-Q4/filings/0",
-    put(json.object().put("revision", revision).finish()),
-  )
+  draft = api.get("/returns/2024-Q4/draft")
+  _ = api.request("/returns/2024-Q4/filings/0", put(acceptance(revision, draft.body)))
   _ = exec.stop(server, :kill, 0s)
   server = start()
 
@@ -66,10 +64,8 @@ fn main() {
   if total_seconds(json.parse(original.body)) != expected { panic("the return is wrong") }
 
   _ = api.request("/stations/s1/logs/{first}", put(log(first, 48)))
-  _ = api.request(
-    "/returns/2024-Q4/filings/1",
-    put(json.object().put("revision", revision + 1).finish()),
-  )
+  corrected = api.get("/returns/2024-Q4/draft")
+  _ = api.request("/returns/2024-Q4/filings/1", put(acceptance(revision + 1, corrected.body)))
   supplement = api.get("/returns/2024-Q4/filings/1")
   if total_seconds(json.parse(supplement.body)) != -150 { panic("the supplement is wrong") }
 

@@ -34,6 +34,13 @@ pub fn put(body: Str) -> web.Request {
   web.Request { method: "PUT", body: :bytes("application/json", body.bytes) }
 }
 
+// A draft may be too large for the JSON library, so this searches its text for the digest.
+pub fn acceptance(revision: Int, draft: [u8]) -> Text {
+  rest = draft.cut_bytes(`"digest":"`).1 else panic("a draft has no digest")
+  digest = rest.cut('"').0.utf8_lossy()
+  json.object().put("revision", revision).put("digest", digest).finish()
+}
+
 pub fn repeated(count: Size, item: fn(Int) -> Text) -> Text {
   "[" + List.filled_by(count, item).join(",") + "]"
 }
