@@ -10,7 +10,8 @@ None.
 3. The original return plus its supplements equals a fresh calculation from the accepted logs.
    Those are the logs and lists of the revision that was last accepted for the quarter.
 4. A supplement holds only what has changed.
-5. What's filed is what an officer reviewed, and neither it nor the uploads behind it ever change.
+5. Nothing is filed except the lines of the very draft whose digest the officer sent. Neither a
+   filing nor the uploads behind it ever change.
 6. Only a station or an officer changes that station's logs, and only a producer or an officer
    changes that producer's lists.
 7. Music that lacks composer details is reported and flagged. Airtime that no music list covers
@@ -50,6 +51,8 @@ Returns
   into its own repeat is one play.
 - A play that crosses the end of a quarter counts in both, each with its own seconds.
 - A quarter can be accepted once it has ended. The original may be empty, but a supplement may not.
+- An acceptance gets `not_reviewed` only if nothing else refuses it. An empty or malformed digest is
+  just a wrong one.
 - A change to a piece's details is filed as minus the old piece and plus the new one.
 - Revisions are numbered across the network, so a member can tell how many uploads others have made.
 - A draft flags only what was heard, and names the program whose list needs correcting.

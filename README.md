@@ -18,6 +18,7 @@ token=$(curl -s 127.0.0.1:8080/login --json '{"name":"root","password":"a long p
   sed 's/.*"token":"\([^"]*\)".*/\1/')
 get() { curl -s -w '\n' -H "Authorization: Bearer $token" "127.0.0.1:8080$1"; }
 put() { curl -s -w '\n' -H "Authorization: Bearer $token" -X PUT "127.0.0.1:8080$1" --json "$2"; }
+digest() { sed 's/.*"digest":"\([^"]*\)".*/\1/' tmp/draft.json; }
 put /members/root/role '{"role":"officer"}'
 
 # The magazine borrows five minutes of the concert, and an alert cuts 45 seconds out of them.
@@ -29,13 +30,13 @@ airing='{"program":"acme/magazine", "starts_at":"2026-07-06T09:00:00Z", "seconds
 put /stations/wxyz/logs/2026-07-06 '{"airings":['"$airing"'],
   "interruptions":[{"starts_at":"2026-07-06T09:12:00Z", "seconds":45}]}'
 
-get /returns/2026-Q3/draft                       # number 0, revision 3: 1 play, 255 seconds
-put /returns/2026-Q3/filings/0 '{"revision":3}'
+get /returns/2026-Q3/draft | tee tmp/draft.json  # number 0, revision 3: 1 play, 255 seconds
+put /returns/2026-Q3/filings/0 '{"revision":3, "digest":"'"$(digest)"'"}'
 
 # The alert never went out after all.
 put /stations/wxyz/logs/2026-07-06 '{"airings":['"$airing"'], "interruptions":[]}'
-get /returns/2026-Q3/draft                       # number 1, revision 4: 0 plays, 45 seconds
-put /returns/2026-Q3/filings/1 '{"revision":4}'
+get /returns/2026-Q3/draft | tee tmp/draft.json  # number 1, revision 4: 0 plays, 45 seconds
+put /returns/2026-Q3/filings/1 '{"revision":4, "digest":"'"$(digest)"'"}'
 get /returns/2026-Q3/audit                       # balanced: 1 play, 300 seconds
 ```
 
@@ -50,14 +51,18 @@ get /returns/2026-Q3/audit                       # balanced: 1 play, 300 seconds
 | `GET /programs/:producer/:name` | any role | Shows the list |
 | `PUT`, `GET /stations/:station/logs/:date` | that station, officers | Uploads, replaces or shows a whole day's log |
 | `GET /stations/:station/plays/:quarter` | that station, officers | Lists each single play, and the station's flags |
-| `GET /returns/:quarter/draft` | officers | Shows what would be filed next, and all the quarter's flags |
-| `PUT /returns/:quarter/filings/:number` | officers | Accepts the draft that had this `number` and `revision`. It's safe to repeat |
+| `GET /returns/:quarter/draft` | officers | Shows what would be filed next, its `digest`, and all the quarter's flags |
+| `PUT /returns/:quarter/filings/:number` | officers | Accepts the draft that had this `number`, `revision` and `digest`. It's safe to repeat |
 | `GET /returns/:quarter/filings`, `…/:number` | officers | Lists or shows the original (number 0) and its supplements |
 | `GET /returns/:quarter/audit` | officers | Calculates afresh from the accepted logs, and says whether the filings add up to that |
 | `GET /healthz` | anyone | Says that the server is up |
 
 Each upload that changes something gets the next *revision*, and every version is kept. Add
 `?revision=N` to see a list, a log or a station's plays as they stood then.
+
+A draft's `digest` is 64 letters and digits, which stand for its quarter, number, revision and lines.
+It stays good through later uploads and restarts. An acceptance without one gets 400. One with any
+other digest gets 409 `not_reviewed`, even if it's a repeat, and files nothing.
 
 `at` and `from` are seconds into a program. An airing with a `from`, or with fewer `seconds` than
 its program, is an excerpt. A piece may have a `performer`, and an interruption a `reason`. A flag's
@@ -98,6 +103,9 @@ that cue in that airing. Overlapping cues of one piece are one cue.
 - A saved log's entries start within a day of its date, and its airings clash with none of the
   station's others. A clash is found exactly if two entries disagree about some second.
 
+**Proved of accepting:** only the accepting route files, and the quarter, number, revision and lines
+that it files have the digest that the officer sent.
+
 **Proved, given that a change starts from data no older than what was read before it:**
 - A return and its supplements add up to the listener's count at the revision last accepted. That's
   true of a new server, and stays true through any upload and through `State.file`, which is the
@@ -113,6 +121,8 @@ seconds.
 - That valid requests succeed, and the limits on times, levels and parts.
 - That a return's memory doesn't grow with its plays, nor the time to find a log or a list with its
   versions.
+- That different drafts have different digests, which rests on SHA-256, and that the digest shown
+  with a draft is that draft's, and stays good.
 - Where a quarter begins and ends, and when it may first be accepted.
 - That a route passes on the quarter, number, revision and upload that it was sent, and how it turns
   the result into a reply.

@@ -1,5 +1,6 @@
 // The routes for a quarter's return. An officer reviews a draft, and accepts it by its number and
-// its revision. Those two fix its contents, so stations can go on uploading in the meantime.
+// its revision. Those two fix its contents, so stations can go on uploading in the meantime. Its
+// digest shows that they name the draft that was reviewed.
 import error
 import format { Flat }
 import json { Json }
@@ -105,13 +106,14 @@ fn accept(
     Submission.of(state, quarter, number, body.revision)
   })
 
-  database.write(request, caller, (state, tx) => file_once(edit state, tx, submission))
+  database.write(request, caller, (state, tx) => file_once(edit state, tx, submission, body.digest))
 }
 
-fn file_once(edit state: State, tx: Tx, submission: Submission) -> Response {
+fn file_once(edit state: State, tx: Tx, submission: Submission, digest: Str) -> Response {
   Submission { quarter, number, revision, pages, .. } = submission
   check_acceptance(state, tx.user_id, quarter, number, revision)
   if state.filings.get((quarter, number)) is some(same) {
+    check_reviewed(submission, digest)
     return http.json_of(200, heading(quarter, number, same))
   }
 
@@ -124,6 +126,7 @@ fn file_once(edit state: State, tx: Tx, submission: Submission) -> Response {
     fail error.conflict("Nothing differs from what's filed.", code: "nothing_to_file")
   }
 
+  check_reviewed(submission, digest)
   officer = tx.members.get(tx.user_id) else panic("the caller is a member")
   filing = state.file(submission, officer.name, tx.now)
   http.json_of(201, heading(quarter, number, filing))
@@ -138,6 +141,12 @@ fn check_acceptance(state: State, member: Str, quarter: Quarter, number: Size, r
   is_repeat = state.filings.get((quarter, number))?.revision == revision
   if not is_next and not is_repeat {
     fail error.conflict("That isn't the next filing. Review a new draft.", code: "stale_draft")
+  }
+}
+
+fn check_reviewed(submission: Submission, digest: Str) {
+  if digest != submission.digest {
+    fail error.conflict("That digest isn't this draft's. Review the draft.", code: "not_reviewed")
   }
 }
 
