@@ -923,3 +923,29 @@ test "however an officer mixes drafts up, only one that was shown is filed" (att
     }
   })
 }
+
+test "a blank detail is taken as left out, and its music is reported and flagged" {
+  with_server(() => {
+    (olga, path) = (officer_with_summer(), "/programs/acme/blank")
+    expect air_concert(olga, "2026-07-08") == 4
+    expect file_draft(olga, "2026-Q3") == ["Aria wxyz 3 1800"]
+
+    blank = `{"title":"Bed","performer":"","composers":[{"name":"B. Writer","society":"  "}]}`
+    plain = `{"title":"Bed","composers":[{"name":"B. Writer"}]}`
+    flag = `{"problem":"no_composer_society","program":"acme/blank","piece":` + plain
+    receipt = olga.put(path, one_cue(60, blank))
+    expect receipt.status() == 200 and receipt.int_at("revision") == 5
+    expect receipt.json_at("flags") == "[{flag}}]"
+    expect olga.put(path, one_cue(60, plain)).int_at("revision") == 5
+    expect olga.put(path, one_cue(60, plain.replace("Bed", " "))).status() == 400
+
+    thursday = "/stations/wxyz/logs/2026-07-09"
+    aired = `{"program":"acme/blank","starts_at":"2026-07-09T09:00:00Z","seconds":60}`
+    cut = `{"starts_at":"2026-07-09T09:00:10Z","seconds":15,"reason":""}`
+    expect olga.put(thursday, "\{\"airings\":[{aired}],\"interruptions\":[{cut}]}").status() == 200
+    expect olga.get(thursday).json_at("content.interruptions.0") == cut.replace(`,"reason":""`, "")
+
+    next = olga.get("{summer}/draft")
+    expect lines(next) == ["Bed wxyz 1 45"] and next.json_at("flags") == "[{flag},\"seconds\":45}]"
+  })
+}
