@@ -949,3 +949,60 @@ test "a blank detail is taken as left out, and its music is reported and flagged
     expect lines(next) == ["Bed wxyz 1 45"] and next.json_at("flags") == "[{flag},\"seconds\":45}]"
   })
 }
+
+type Space = Int where 0 <= it < 8
+type Spaces = List<Space> where it.size <= 100
+
+const spaces: List<Text> = [
+  " ",
+  "\t",
+  "\r\n",
+  "\u{b}",
+  "\u{a0}",
+  "\u{200b}",
+  "\u{3000}",
+  "\u{feff}",
+]
+
+// Each optional text of an upload: its path, its name, and a body with @ where that field goes.
+fn optional_texts() -> List<(Text, Text, Text)> {
+  (list, composer) = ("/programs/acme/bed", `{"title":"Bed","composers":[{},{@}]}`)
+  cut = `{"starts_at":"2026-10-05T09:00:00Z","seconds":5,@}`
+  [
+    (list, "performer", one_cue(60, `{"title":"Bed",@}`)),
+    (list, "name", one_cue(60, composer.replace("@", `"society":"BMI",@`))),
+    (list, "society", one_cue(60, composer.replace("@", `"name":"B. Writer",@`))),
+    (monday, "reason", `{"airings":[],"interruptions":[` + cut + "]}"),
+  ]
+}
+
+test "any optional text is left out if it's blank, and else kept as sent" (picks: Spaces) {
+  set_time_limit(120s)
+  blank = picks.map(pick => copy spaces[pick]).join("")
+  with_server(() => {
+    olga = appoint("olga", `"officer"`)
+    for (path, name, body) in optional_texts() {
+      for text in [copy blank, " ".repeat(300)] {
+        receipt = olga.put(path, body.replace("@", "\"{name}\":{json.quote(text)}"))
+        expect receipt.status() == 200 and not olga.get(path).body.contains("\"{name}\"")
+        expect olga.put(path, body.replace(",@", "")).body == receipt.body
+      }
+
+      filled = "\"{name}\":{json.quote("{blank.first_bytes(298)}x ")}"
+      expect olga.put(path, body.replace("@", filled)).status() == 200
+      expect olga.get(path).body.contains(filled)
+    }
+  })
+}
+
+test "a text of over 300 bytes is refused, even if it's blank" {
+  text = each(" ".repeat(301), "\u{3000}".repeat(101), "x".repeat(301))
+  with_server(() => {
+    olga = appoint("olga", `"officer"`)
+    title: (Text, Text, Text) = ("/programs/acme/bed", "title", one_cue(60, "\{@}"))
+    for (path, name, body) in optional_texts() + [title] {
+      refusal = olga.put(path, body.replace("@", "\"{name}\":{json.quote(text)}"))
+      expect refusal.status() == 400 and refusal.text_at("field").ends_with(".{name}")
+    }
+  })
+}
