@@ -22,6 +22,8 @@ None.
 Music lists
 - Cues are of the same piece only if the title, performer and composers match exactly, in order.
 - A piece needs a composer, and each composer a name and a society.
+- White space is Unicode's, with the zero-width characters U+200B to U+200D, U+2060 and U+FEFF.
+  It counts toward a text's 300 bytes, even if there's nothing else.
 - Different pieces that overlap each count in full. A piece that overlaps itself counts once.
 - A cue or a segment has to end within its program, which lasts a day at most.
 - A list or a log may name a program that has no list yet, or run past the end of one. That time is

@@ -15,8 +15,7 @@ pub data Interruption { starts_at: Instant, seconds: Length, reason: Label? = no
 pub type Airings = List<Airing> where it.size <= 1_000
 pub type Interruptions = List<Interruption> where it.size <= 1_000
 
-// One station's day. An upload replaces it, so neither list has a default: leaving one out by
-// mistake would erase it.
+// One station's day.
 pub data DayLog { airings: Airings, interruptions: Interruptions }
 pub DayLog is Json
 

@@ -1006,3 +1006,22 @@ test "a text of over 300 bytes is refused, even if it's blank" {
     }
   })
 }
+
+test "an upload may have just as many composers, cues and interruptions as can be stored" {
+  with_server(() => {
+    (olga, list) = (appoint("olga", `"officer"`), "/programs/acme/bed")
+    cue = `{"at":0,"seconds":60,"piece":{"title":"Bed"}}`
+    cut = `{"starts_at":"2026-10-05T09:00:00Z","seconds":5}`
+    limits: List<(Text, Text, Text, Size)> = [
+      (list, one_cue(60, `{"title":"Bed","composers":[@]}`), `{}`, 50),
+      (list, `{"seconds":60,"music":[@]}`, cue, 1_000),
+      (monday, `{"airings":[],"interruptions":[@]}`, cut, 1_000),
+    ]
+
+    for (path, body, item, limit) in limits {
+      items = List.filled(limit, item).join(",")
+      expect olga.put(path, body.replace("@", items)).status() == 200
+      expect olga.put(path, body.replace("@", "{items},{item}")).status() == 400
+    }
+  })
+}

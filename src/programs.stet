@@ -9,6 +9,7 @@ import ./names { Name, program_id, ProgramId }
 import ./refusals
 import ./rundown { Flag, Rundown }
 import ./state { AsOf, database, State, Upload, UploadView }
+import ./uploads { SentList }
 
 pub fn add_routes(edit router: http.Router<Text>) {
   router.write("PUT /programs/:producer/:name", upload)
@@ -22,8 +23,9 @@ fn upload(
   request: Request,
   producer: Name,
   name: Name,
-  list: MusicList,
+  sent: SentList,
 ) -> Response {
+  list = sent.without_blanks()
   database.write(request, caller, (state, tx) => {
     program = program_id(producer, name)
     access.permit(state, tx.user_id, :change_lists(producer))

@@ -10,6 +10,7 @@ import ./names { Name }
 import ./refusals
 import ./state { AsOf, database, Upload, UploadView }
 import ./timeline { Span }
+import ./uploads { SentLog }
 
 pub fn add_routes(edit router: http.Router<Text>) {
   router.write("PUT /stations/:station/logs/:date", upload)
@@ -23,8 +24,9 @@ fn upload(
   request: Request,
   station: Name,
   date: Date,
-  log: DayLog,
+  sent: SentLog,
 ) -> Response {
+  log = sent.without_blanks()
   day = date.day_number()
   database.write(request, caller, (state, tx) => {
     access.permit(state, tx.user_id, :use_logs(station))
