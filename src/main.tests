@@ -11,15 +11,16 @@ import ./airtime { Airing, DayLog, Interruption }
 import ./calendar { Instant, Quarter }
 import ./digests { digest_of }
 import ./model { Cut, Day, Entry, Lines, Network, Season, Sheet, Station }
-import ./music { MusicList, Segment }
+import ./music { Composer, MusicList, Piece, Segment }
 import ./reports { PieceLine }
+import ./rundown { Flag }
 import ./tally { Tally, Usage }
 
 with scenarios
 
-fn with_server(scene: fn()) {
-  scenarios.run(main, settings: ["ADMIN_NAME=root", "ADMIN_PASSWORD=root passphrase"], scene)
-}
+const admin_settings: [Str] = ["ADMIN_NAME=root", "ADMIN_PASSWORD=root passphrase"]
+
+fn with_server(scene: fn()) { scenarios.run(main, settings: admin_settings, scene) }
 
 fn enter(path: Str, name: Str) -> TestClient {
   as_user(name).with_login(anonymous().post(path, "name={name}&password={name}+passphrase", :form))
@@ -1023,5 +1024,51 @@ test "an upload may have just as many composers, cues and interruptions as can b
       expect olga.put(path, body.replace("@", items)).status() == 200
       expect olga.put(path, body.replace("@", "{items},{item}")).status() == 400
     }
+  })
+}
+
+// Uploads a list that has this one composer, and returns the problems that it's flagged for.
+fn problems_of(client: TestClient, name: Str, society: Str) -> List<Text> {
+  piece = json.encode(Piece { title: "Bed", composers: [Composer { name, society }] })
+  receipt = client.put("/programs/acme/bed", one_cue(60, piece))
+  expect client.get("/programs/acme/bed").json_at("content.music.0.piece") == piece
+  json.decode<List<Flag>>(receipt.json_at("flags")).map(flag => "{flag.problem.name}")
+}
+
+test "a placeholder for a composer's name or society is flagged, and kept as sent" {
+  with_server(() => {
+    pat = producer()
+    for name in ["Unknown", " tBd ", "N/A", "?", "- -", "\u{0}"] {
+      expect problems_of(pat, name, "BMI") == ["no_composer_name"]
+    }
+
+    for name in ["Unknown Mortal Orchestra", "Traditional", "X", "3", "坂本龍一"] {
+      expect problems_of(pat, name, "BMI").is_empty()
+    }
+
+    expect problems_of(pat, "A. Writer", "TBC") == ["no_composer_society"]
+    expect problems_of(pat, "Unknown", "?") == ["no_composer_name"]
+  })
+}
+
+// A build that had no digests, and flagged no placeholders, saved this. It has the same uploads as
+// `officer_with_summer`, but by "Unknown" of "?", and the original return at revision 3.
+const old_data = embed "../test/support/old_data/"
+
+test "a placeholder that an earlier build filed is flagged, and needs no supplement" {
+  paths = old_data.map(((name, _)) => "data/{name}")
+  files = List.filled_by(paths.size, index => (paths[index][..], old_data[index].1))
+  scenarios.run(main, settings: admin_settings, files: files, () => {
+    olga = appoint("olga", `"officer"`)
+    original = olga.get("{summer}/filings/0")
+    expect lines(original) == ["Aria wxyz 2 1200"]
+    expect original.json_at("pieces.0.piece.composers") == `[{"name":"Unknown","society":"?"}]`
+    expect olga.get("{summer}/audit").json_at("balanced") == "true"
+
+    next = olga.get("{summer}/draft")
+    expect lines(next).is_empty() and next.int_at("flags.size") == 1
+    expect next.text_at("flags.0.problem") == "no_composer_name"
+    expect next.int_at("flags.0.seconds") == 1200
+    expect original.text_at("pieces.0.problem") == "no_composer_name"
   })
 }
