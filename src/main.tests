@@ -1072,3 +1072,30 @@ test "a placeholder that an earlier build filed is flagged, and needs no supplem
     expect original.text_at("pieces.0.problem") == "no_composer_name"
   })
 }
+
+test "music with a placeholder is reported in full, and flagged wherever a blank would be" {
+  (composers, problem) = each(
+    (
+      `[{"name":"A. Writer","society":"BMI"},{"name":"B. Writer","society":"@"}]`,
+      "no_composer_society",
+    ),
+    (`[{"name":"A. Writer"},{"name":"@","society":"BMI"}]`, "no_composer_name"),
+    (`[{"name":"A. Writer","society":"@"},{"society":"BMI"}]`, "no_composer_name"),
+  )
+
+  piece = `{"title":"Aria","composers":` + composers.replace("@", each("", "n/a")) + "}"
+  with_server(() => {
+    olga = officer_with_lists()
+    expect olga.put("/programs/acme/concert", one_cue(600, piece)).status() == 200
+    expect olga.put("/programs/acme/magazine", magazine).text_at("flags.0.problem") == problem
+    _ = air_magazine(olga, 1800)
+    for reply in [olga.get(draft), olga.get("/stations/wxyz/plays/2026-Q4")] {
+      expect reply.int_at("flags.size") == 1 and reply.int_at("flags.0.seconds") == 300
+      expect reply.text_at("flags.0.problem") == problem
+    }
+
+    expect file_draft(olga, "2026-Q4") == ["Aria wxyz 1 300", "Theme wxyz 1 60"]
+    expect olga.get("{filings}/0").text_at("pieces.0.problem") == problem
+    expect olga.get("/returns/2026-Q4/audit").text_at("pieces.0.problem") == problem
+  })
+}

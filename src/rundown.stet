@@ -2,8 +2,9 @@
 import json { Json }
 import ./catalog { Catalog }
 import ./expansion { expand, has_sound, is_in_program, Sound, Stretch }
-import ./music { Piece }
+import ./music { Label, Piece }
 import ./names { ProgramId }
+import ./placeholders { names_nobody }
 import ./timeline { Age, holds, Span, Timeline }
 
 pub type Problem = no_composer | no_composer_name | no_composer_society | no_music_list
@@ -51,9 +52,12 @@ pub spec fn needs_flag(sound: Sound) -> Bool {
 }
 
 pub spec fn is_credited(piece: Piece) -> Bool {
-  piece.composers.size > 0 and every composer in piece.composers {
-    composer.name is not none and composer.society is not none
-  }
+  piece.composers.size > 0
+    and every composer in piece.composers { is_given(composer.name) and is_given(composer.society) }
+}
+
+pub spec fn is_given(detail: Label?) -> Bool {
+  detail is some(text) and not names_nobody(text.chars.remaining())
 }
 
 pub spec fn Flag.is_about(self, sound: Sound) -> Bool {
@@ -183,6 +187,10 @@ fn flag_for(stretch: Stretch) -> Flag? {
 
 pub fn missing_detail(piece: Piece) -> Problem? {
   claim (result is none) == is_credited(piece)
+  claim (result is some(:no_composer)) == piece.composers.is_empty()
+  claim (result is some(:no_composer_name))
+    == any composer in piece.composers { not is_given(composer.name) }
+  claim result is not some(:no_music_list)
 
   if piece.composers.is_empty() { return :no_composer }
   if piece.composers.any(composer => composer.name is none) { return :no_composer_name }
