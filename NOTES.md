@@ -14,16 +14,19 @@ None.
    filing nor the uploads behind it ever change.
 6. Only a station or an officer changes that station's logs, and only a producer or an officer
    changes that producer's lists.
-7. Music that lacks composer details is reported and flagged. Airtime that no music list covers
-   is flagged too.
+7. Music that's heard with a composer detail that's left out, blank or a placeholder is reported in
+   full, and flagged. Airtime that no music list covers is flagged too.
 8. A station's logs never put two different broadcasts on the air in the same second.
+9. Data that an earlier release saved still opens, and its returns still add up.
 
 ## Other rules
 Music lists
 - Cues are of the same piece only if the title, performer and composers match exactly, in order.
-- A piece needs a composer, and each composer a name and a society.
+- A piece needs a composer, and each composer a name and a society. It has one flag at most, and a
+  missing name comes before a missing society, whichever composers lack them.
 - White space is Unicode's, with the zero-width characters U+200B to U+200D, U+2060 and U+FEFF.
   It counts toward a text's 300 bytes, even if there's nothing else.
+- In a placeholder, ASCII punctuation includes symbols such as `$` and `+`.
 - Different pieces that overlap each count in full. A piece that overlaps itself counts once.
 - A cue or a segment has to end within its program, which lasts a day at most.
 - A list or a log may name a program that has no list yet, or run past the end of one. That time is

@@ -60,9 +60,9 @@ get /returns/2026-Q3/audit                       # balanced: 1 play, 300 seconds
 Each upload that changes something gets the next *revision*, and every version is kept. Add
 `?revision=N` to see a list, a log or a station's plays as they stood then.
 
-A draft's `digest` is 64 letters and digits, which stand for its quarter, number, revision and lines.
-It stays good through later uploads and restarts. An acceptance without one gets 400. One with any
-other digest gets 409 `not_reviewed`, even if it's a repeat, and files nothing.
+A draft's `digest` is 64 letters and digits, which stand for its quarter, number, revision and
+lines. It stays good through later uploads and restarts. An acceptance without one gets 400. One
+with any other digest gets 409 `not_reviewed`, even if it's a repeat, and files nothing.
 
 `at` and `from` are seconds into a program. An airing with a `from`, or with fewer `seconds` than
 its program, is an excerpt. A piece may have a `performer`, and an interruption a `reason`. Either of
@@ -70,6 +70,14 @@ those, or a composer's `name` or `society`, is taken as left out if it's empty o
 A blank `title` is refused, and so is any text of over 300 bytes.
 
 A flag's `problem` is `no_composer`, `no_composer_name`, `no_composer_society` or `no_music_list`.
+A name or a society is flagged if it's left out, or if it's a placeholder, which is either:
+- nothing but white space, control characters and ASCII punctuation, such as `?` or `- -`
+- `unknown`, `n/a`, `tba`, `tbc` or `tbd`, in any mix of cases, with any white space at its ends
+
+A placeholder is kept as sent, and its music is reported in full. The rule covers lists that are
+already saved, and a line that's already filed shows the `problem`. Nothing else is guessed at, so
+`Unknown?`, `Traditional`, `X` or a society that doesn't exist gets no flag.
+
 NOTES.md has the finer rules and the limits.
 
 All data is held in memory too, up to `STET_MEMORY` or else the machine's. A return that doesn't fit
@@ -92,8 +100,8 @@ that cue in that airing. Overlapping cues of one piece are one cue.
 - No list has anything that an airing could reach, at any depth, beyond what was expanded.
 - That count is the same however often an entry is logged, and however an airing is divided into
   entries. A further airing in which a piece is heard adds at least one play of it.
-- Every piece that's heard and lacks composer details has a flag, and so does every program with
-  airtime that no list covers.
+- Every piece that's heard and lacks a composer detail, or has a placeholder for one, has a flag. So
+  does every program with airtime that no list covers.
 - A draft is that count less the earlier filings, and has no line where nothing differs. The pages
   that are made for filing hold just those differences.
 - An audit is balanced exactly if the saved pages add up to the listener's count.
@@ -127,6 +135,7 @@ seconds.
 - That different drafts have different digests, which rests on SHA-256, and that the digest shown
   with a draft is that draft's, and stays good.
 - Where a quarter begins and ends, and when it may first be accepted.
+- That an upload's blank texts are dropped, and all the rest is kept as sent.
 - That a route passes on the quarter, number, revision and upload that it was sent, and how it turns
   the result into a reply.
 - Each single play's time, program and share of the seconds. A flag's seconds, which composer detail

@@ -23,3 +23,36 @@ spec fn is_white(char: Char) -> Bool { is_blank_char(Int(char)) }
 spec fn is_control(char: Char) -> Bool { Int(char) <= 0x1f or 0x7f <= Int(char) <= 0x9f }
 
 spec fn is_punctuation(char: Char) -> Bool { char is '!'..='/' | ':'..='@' | '['..='`' | '{'..='~' }
+
+pub fn is_placeholder(text: Str) -> Bool {
+  claim result == names_nobody(text.chars.remaining())
+
+  chars = text.char_list()
+  if not chars.any(could_spell_a_name) { return true }
+
+  start = chars.find_where(is_visible) else panic("some character is visible")
+  last = chars.find_last_where(is_visible) else panic("some character is visible")
+  is_word = words.has(chars[start..last + 1].map(char => char.lower_ascii()))
+  prove is_word == is_lone_word(chars, start, last + 1)
+  prove every from: Int, to: Int {
+    if is_lone_word(chars, from, to) { from == start and to == last + 1 }
+  } by {
+    if is_lone_word(chars, from, to) { word_is_visible(chars[from..to]) }
+  }
+
+  is_word
+}
+
+proof fn word_is_visible(chars: [Char]) {
+  require words.has(chars.map(char => char.lower_ascii()))
+  claim chars.size > 0 and not is_white(chars[0]) and not is_white(chars[chars.size - 1])
+}
+
+fn could_spell_a_name(char: Char) -> Bool {
+  char is '0'..='9' | 'A'..='Z' | 'a'..='z' or (char > '\u{9f}' and is_visible(char))
+}
+
+// It's false for the same characters that `Str.is_blank` allows.
+fn is_visible(char: Char) -> Bool {
+  not char.is_space() and char is not '\u{200b}'..='\u{200d}' | '\u{2060}' | '\u{feff}'
+}

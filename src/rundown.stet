@@ -4,7 +4,7 @@ import ./catalog { Catalog }
 import ./expansion { expand, has_sound, is_in_program, Sound, Stretch }
 import ./music { Label, Piece }
 import ./names { ProgramId }
-import ./placeholders { names_nobody }
+import ./placeholders { is_placeholder, names_nobody }
 import ./timeline { Age, holds, Span, Timeline }
 
 pub type Problem = no_composer | no_composer_name | no_composer_society | no_music_list
@@ -193,7 +193,9 @@ pub fn missing_detail(piece: Piece) -> Problem? {
   claim result is not some(:no_music_list)
 
   if piece.composers.is_empty() { return :no_composer }
-  if piece.composers.any(composer => composer.name is none) { return :no_composer_name }
-  if piece.composers.any(composer => composer.society is none) { return :no_composer_society }
+  if piece.composers.any(composer => is_missing(composer.name)) { return :no_composer_name }
+  if piece.composers.any(composer => is_missing(composer.society)) { return :no_composer_society }
   none
 }
+
+fn is_missing(detail: Label?) -> Bool { is_placeholder(detail else return true) }
