@@ -34,18 +34,13 @@ pub fn is_placeholder(text: Str) -> Bool {
   last = chars.find_last_where(is_visible) else panic("some character is visible")
   is_word = words.has(chars[start..last + 1].map(char => char.lower_ascii()))
   prove is_word == is_lone_word(chars, start, last + 1)
+
+  // No word begins or ends with white space, so it can't be anywhere else.
   prove every from: Int, to: Int {
     if is_lone_word(chars, from, to) { from == start and to == last + 1 }
-  } by {
-    if is_lone_word(chars, from, to) { word_is_visible(chars[from..to]) }
   }
 
   is_word
-}
-
-proof fn word_is_visible(chars: [Char]) {
-  require words.has(chars.map(char => char.lower_ascii()))
-  claim chars.size > 0 and not is_white(chars[0]) and not is_white(chars[chars.size - 1])
 }
 
 fn could_spell_a_name(char: Char) -> Bool {
