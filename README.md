@@ -65,9 +65,9 @@ lines. It stays good through later uploads and restarts. An acceptance without o
 with any other digest gets 409 `not_reviewed`, even if it's a repeat, and files nothing.
 
 `at` and `from` are seconds into a program. An airing with a `from`, or with fewer `seconds` than
-its program, is an excerpt. A piece may have a `performer`, and an interruption a `reason`. Either of
-those, or a composer's `name` or `society`, is taken as left out if it's empty or only white space.
-A blank `title` is refused, and so is any text of over 300 bytes.
+its program, is an excerpt. A piece may have a `performer`, and an interruption a `reason`. Either
+of those, or a composer's `name` or `society`, is taken as left out if it's empty or only white
+space. A blank `title` is refused, and so is any text of over 300 bytes.
 
 A flag's `problem` is `no_composer`, `no_composer_name`, `no_composer_society` or `no_music_list`.
 A name or a society is flagged if it's left out, or if it's a placeholder, which is either:

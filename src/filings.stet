@@ -52,6 +52,17 @@ pub fn State.file(edit self, submission: Submission, by: Str, at: Moment) -> Fil
   claim if (old self).adds_up() and (old self).continues(submission.basis) { @adds_up() }
   claim @filings.row((submission.quarter, submission.number))?.revision == submission.revision
 
+  // It saves just the pages that the submission's digest stands for.
+  claim every key: (Quarter, Int, Int) {
+    is_added = key.0 == submission.quarter
+      and key.1 == submission.number
+      and 0 <= key.2 < submission.pages.size
+    identical(
+      @pages.row(key),
+      if is_added { some(submission.pages[key.2]) } else { (old @pages).row(key) },
+    )
+  }
+
   (quarter, number) = (submission.quarter, submission.number)
   filing = Filing { revision: submission.revision, by, at, total: submission.total }
   @filings.insert((quarter, number), filing)
