@@ -14,16 +14,25 @@ None.
    filing nor the uploads behind it ever change.
 6. Only a station or an officer changes that station's logs, and only a producer or an officer
    changes that producer's lists.
-7. Music that's heard with a composer detail that's left out, blank or a placeholder is reported in
-   full, and flagged. Airtime that no music list covers is flagged too.
+7. Music that's heard with a composer detail that's left out, blank or a placeholder, or with bad
+   shares, is reported in full, and flagged. Airtime that no music list covers is flagged too.
 8. A station's logs never put two different broadcasts on the air in the same second.
 9. Data that an earlier release saved still opens, and its returns still add up.
+10. Every second is credited exactly once: for each piece and station in a filing, the societies'
+    credits add up to its seconds.
+11. A society's filed statements never change, and add up to its share of a fresh calculation from
+    the accepted logs.
+12. A society's member changes no list, log or return, and sees no line but those of its own filed
+    statements.
 
 ## Other rules
 Music lists
 - Cues are of the same piece only if the title, performer and composers match exactly, in order.
+  That includes their shares, so a piece with none differs from one with equal shares written out.
 - A piece needs a composer, and each composer a name and a society. It has one flag at most, and a
-  missing name comes before a missing society, whichever composers lack them.
+  missing name comes before a missing society, whichever composers lack them. Bad shares come last.
+- A share is ASCII digits, and perhaps a point and one or two more. So `050` is 50, and `.5`, `50.`,
+  `+50`, `5e1`, `50.000` and a number with white space around it are refused.
 - White space is Unicode's, with the zero-width characters U+200B to U+200D, U+2060 and U+FEFF.
   It counts toward a text's 300 bytes, even if there's nothing else.
 - In a placeholder, ASCII punctuation includes symbols such as `$` and `+`.
@@ -62,6 +71,15 @@ Returns
 - Revisions are numbered across the network, so a member can tell how many uploads others have made.
 - A draft flags only what was heard, and names the program whose list needs correcting.
 - A flag doesn't stop a return. The missing details follow in a supplement.
+
+Statements
+- A society is in the list of statements if it has a line, even if its credit comes to zero.
+- Asking for `unknown` gets `UNKNOWN`'s statement. Any other placeholder gets an empty one.
+- `format=json` and an empty `format` get 400 too. The list of statements ignores `format`.
+- A missing `society` or a bad `format` gets 400 before the role is checked, as any bad input does.
+  Another society's statement gets 403 whether or not its filing exists.
+- In CSV, a performer that's left out is an empty field, and so are the composers of a piece that
+  has none.
 
 Accounts
 - A member has one role at a time. The admin has none until they give themselves one.
