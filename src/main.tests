@@ -1055,10 +1055,14 @@ test "a placeholder for a composer's name or society is flagged, and kept as sen
 // `officer_with_summer`, but by "Unknown" of "?", and the original return at revision 3.
 const old_data = embed "../test/support/old_data/"
 
+fn with_saved_data(saved: [(Str, [u8])], scene: fn()) {
+  paths = saved.map(((name, _)) => "data/{name}")
+  files = List.filled_by(paths.size, index => (paths[index][..], saved[index].1))
+  scenarios.run(main, settings: admin_settings, files: files, scene)
+}
+
 test "a placeholder that an earlier build filed is flagged, and needs no supplement" {
-  paths = old_data.map(((name, _)) => "data/{name}")
-  files = List.filled_by(paths.size, index => (paths[index][..], old_data[index].1))
-  scenarios.run(main, settings: admin_settings, files: files, () => {
+  with_saved_data(old_data, () => {
     olga = appoint("olga", `"officer"`)
     original = olga.get("{summer}/filings/0")
     expect lines(original) == ["Aria wxyz 2 1200"]
@@ -1097,5 +1101,26 @@ test "music with a placeholder is reported in full, and flagged wherever a blank
     expect file_draft(olga, "2026-Q4") == ["Aria wxyz 1 300", "Theme wxyz 1 60"]
     expect olga.get("{filings}/0").text_at("pieces.0.problem") == problem
     expect olga.get("/returns/2026-Q4/audit").text_at("pieces.0.problem") == problem
+  })
+}
+
+// A build that had no shares saved this. The original return has two airings of "Aria", by
+// "A. Writer" of "BMI" and "Unknown" of "?". That build showed this draft for a third.
+const before_shares = embed "../test/support/before_shares/"
+
+const noted_draft = Acceptance {
+  quarter: "2026-Q3",
+  number: 1,
+  revision: 4,
+  digest: "884e18ae170975b6bc609604f23dcb09ae25f5fba87fd16edf724d706869b4bb",
+}
+
+test "a digest that was noted before there were shares is still good" {
+  with_saved_data(before_shares, () => {
+    olga = appoint("olga", `"officer"`)
+    expect lines(olga.get("{summer}/filings/0")) == ["Aria wxyz 2 1200"]
+    expect review(olga, "2026-Q3") == noted_draft
+    expect accept(olga, noted_draft).status() == 201
+    expect olga.get("{summer}/audit").json_at("balanced") == "true"
   })
 }
