@@ -1124,3 +1124,43 @@ test "a digest that was noted before there were shares is still good" {
     expect olga.get("{summer}/audit").json_at("balanced") == "true"
   })
 }
+
+// A piece by three composers of ASCAP, BMI and PRS, with these shares, which are given as JSON.
+fn co_written(shares: [Str]) -> Text {
+  composers = List.filled_by(3, index => {
+    share = if shares.get(index) is some(given) { ",\"share\":{given}" } else { "" }
+    "\{\"name\":\"Writer {index}\",\"society\":\"{["ASCAP", "BMI", "PRS"][index]}\"{share}}"
+  })
+
+  `{"title":"Test","composers":[` + composers.join(",") + "]}"
+}
+
+fn send_shares(client: TestClient, shares: [Str]) -> Reply {
+  client.put("/programs/acme/test", one_cue(100, co_written(shares)))
+}
+
+test "a piece is shown with just the shares that were sent, and a new share is a correction" {
+  with_server(() => {
+    (pat, piece) = (producer(), "content.music.0.piece")
+    expect send_shares(pat, [`"50"`, `"49.5"`, `"\u00a0"`]).int_at("revision") == 1
+    expect pat.get("/programs/acme/test").json_at(piece) == co_written([`"50.00"`, `"49.50"`])
+    expect send_shares(pat, [`"50.0"`, `"49.50"`]).int_at("revision") == 1
+
+    expect send_shares(pat, [`"50"`, `"49.5"`, `"0"`]).int_at("revision") == 2
+    expect send_shares(pat, [`""`, `" "`, `""`]).int_at("revision") == 3
+    expect pat.get("/programs/acme/test").json_at(piece) == co_written([])
+  })
+}
+
+test "a share that isn't a percentage, as text with up to two decimals, is refused" {
+  with_server(() => {
+    (pat, too_long) = (producer(), json.quote(" ".repeat(301)))
+    for share in [`"100.01"`, `"-1"`, `"33.333"`, `"50%"`, `50`, `" 50"`, too_long] {
+      refusal = send_shares(pat, [`"0"`, share])
+      expect refusal.status() == 400
+      expect refusal.text_at("field") == "music[0].piece.composers[1].share"
+    }
+
+    expect pat.get("/programs/acme/test").status() == 404
+  })
+}

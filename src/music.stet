@@ -2,6 +2,7 @@
 import json { Json }
 import ./calendar { seconds_per_day }
 import ./names { ProgramId }
+import ./shares { Share }
 import ./timeline { Span }
 
 pub type Position = Int where 0 <= it < seconds_per_day
@@ -10,8 +11,8 @@ pub type Length = Int where 1 <= it <= seconds_per_day
 pub type Label = Text
   where not it.is_blank() and it.size <= 300, "must be 1 to 300 bytes, and not blank"
 
-// `society` is the rights society that collects for them.
-pub data Composer { name: Label? = none, society: Label? = none }
+// `society` is the rights society that collects for them, and `share` is only what was sent.
+pub data Composer { name: Label? = none, society: Label? = none, share: Share? = none }
 pub type Composers = List<Composer> where it.size <= 50
 
 // Two cues are of the same piece if all of these are equal.

@@ -4,10 +4,14 @@ import json { Json }
 import ./airtime { Airings, DayLog, Interruption }
 import ./calendar { Instant }
 import ./music { Composer, Cue, Label, Length, MusicList, Piece, Position, Segments }
+import ./shares { Share }
 
 type Cell = Text where it.size <= 300, "must be at most 300 bytes"
 
-data SentComposer { name: Cell? = none, society: Cell? = none }
+type ShareCell = Cell
+  where it.is_blank() or Share.read(it) is not none, "must be 0 to 100, with up to two decimals"
+
+data SentComposer { name: Cell? = none, society: Cell? = none, share: ShareCell? = none }
 type SentComposers = List<SentComposer> where it.size <= 50
 data SentPiece { title: Label, performer: Cell? = none, composers: SentComposers = [] }
 data SentCue { at: Position, seconds: Length, piece: SentPiece }
@@ -38,6 +42,7 @@ fn SentPiece.without_blanks(self) -> Piece {
   composers = @composers.map(composer => Composer {
     name: label_in(composer.name),
     society: label_in(composer.society),
+    share: share_in(composer.share),
   })
 
   Piece { title: @title, performer: label_in(@performer), composers }
@@ -58,3 +63,6 @@ fn label_in(cell: Cell?) -> Label? {
 
   Label.of(try cell)
 }
+
+// The only cell that isn't a share is a blank one.
+fn share_in(cell: ShareCell?) -> Share? { Share.read(try cell) }
