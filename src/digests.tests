@@ -1,4 +1,5 @@
 import ./music { Composer, Piece }
+import ./shares { Share }
 import ./tally { Usage }
 
 const autumn = Quarter { year: 2026, number: 4 }
@@ -10,9 +11,10 @@ const pieces: List<Piece> = [
   Piece { title: "Aria", performer: "X" },
   Piece { title: "Aria", composers: [Composer { name: "X" }] },
   Piece { title: "Aria", composers: [Composer { society: "X" }] },
+  Piece { title: "Aria", composers: [Composer { society: "X", share: Share { hundredths: 0 } }] },
 ]
 
-type Choice = Int where 0 <= it < 5
+type Choice = Int where 0 <= it < 6
 type Amount = Int where -2 <= it <= 2
 data Line { piece: Choice, station: Choice, plays: Amount, seconds: Amount }
 

@@ -1164,3 +1164,27 @@ test "a share that isn't a percentage, as text with up to two decimals, is refus
     expect pat.get("/programs/acme/test").status() == 404
   })
 }
+
+test "bad shares are flagged wherever a problem is shown, unless a detail is missing too" {
+  (name, problem) = each(("Writer 1", "bad_shares"), ("tba", "no_composer_name"))
+  piece = co_written([`"50.00"`, `"50.00"`]).replace("Writer 1", name)
+  with_server(() => {
+    olga = officer_with_lists()
+    _ = air_magazine(olga, 1800)
+    receipts = [
+      olga.put("/programs/acme/concert", one_cue(600, piece)),
+      olga.put("/programs/acme/magazine", magazine),
+    ]
+
+    for reply in receipts[..] + [olga.get(draft), olga.get("/stations/wxyz/plays/2026-Q4")] {
+      expect reply.int_at("flags.size") == 1 and reply.text_at("flags.0.problem") == problem
+      expect reply.json_at("flags.0.piece") == piece
+    }
+
+    shown = olga.get(draft)
+    expect file_draft(olga, "2026-Q4") == ["Test wxyz 1 300", "Theme wxyz 1 60"]
+    for reply in [shown, olga.get("{filings}/0"), olga.get("/returns/2026-Q4/audit")] {
+      expect reply.text_at("pieces.0.problem") == problem
+    }
+  })
+}

@@ -2,7 +2,7 @@
 import json { Json }
 import ./music { Piece }
 import ./names { ProgramId }
-import ./rundown { Flag, missing_detail, Problem }
+import ./rundown { Flag, Problem, problem_of }
 import ./tally { Tally, Usage }
 
 pub data StationLine { station: Text, plays: Int, seconds: Int }
@@ -35,7 +35,7 @@ pub fn PieceLine.of(piece: Frozen<Piece>, usages: Map<Text, Usage>) -> PieceLine
   stations.sort_by(line => line.station[..])
   PieceLine {
     piece,
-    problem: missing_detail(piece),
+    problem: problem_of(piece),
     plays: stations.sum(line => line.plays),
     seconds: stations.sum(line => line.seconds),
     stations,

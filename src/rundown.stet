@@ -1,13 +1,14 @@
 // A program as it's heard: where each piece plays, and where something is missing from the lists.
 import json { Json }
 import ./catalog { Catalog }
+import ./division { are_good_shares, divide }
 import ./expansion { expand, has_sound, is_in_program, Sound, Stretch }
 import ./music { Label, Piece }
 import ./names { ProgramId }
 import ./placeholders { is_placeholder, names_nobody }
 import ./timeline { Age, holds, Span, Timeline }
 
-pub type Problem = no_composer | no_composer_name | no_composer_society | no_music_list
+pub type Problem = no_composer | no_composer_name | no_composer_society | bad_shares | no_music_list
 pub Problem is Json
 
 // `program` is the one whose list needs correcting.
@@ -46,7 +47,7 @@ pub spec fn needs_flag(sound: Sound) -> Bool {
   opaque
 
   match sound {
-    :music(piece) => not is_credited(piece)
+    :music(piece) => not is_credited(piece) or not are_good_shares(piece.composers)
     :unlisted(_) => true
   }
 }
@@ -180,13 +181,15 @@ fn flag_for(stretch: Stretch) -> Flag? {
   claim if result is some(flag) { flag.is_about(stretch.sound) }
 
   match stretch.sound {
-    :music(piece) => Flag { problem: try missing_detail(piece), program: stretch.source, piece }
+    :music(piece) => Flag { problem: try problem_of(piece), program: stretch.source, piece }
     :unlisted(program) => Flag { problem: :no_music_list, program, piece: none }
   }
 }
 
-pub fn missing_detail(piece: Piece) -> Problem? {
-  claim (result is none) == is_credited(piece)
+pub fn problem_of(piece: Piece) -> Problem? {
+  claim (result is none) == (is_credited(piece) and are_good_shares(piece.composers))
+  claim (result is some(:bad_shares))
+    == (is_credited(piece) and not are_good_shares(piece.composers))
   claim (result is some(:no_composer)) == piece.composers.is_empty()
   claim (result is some(:no_composer_name))
     == any composer in piece.composers { not is_given(composer.name) }
@@ -195,6 +198,7 @@ pub fn missing_detail(piece: Piece) -> Problem? {
   if piece.composers.is_empty() { return :no_composer }
   if piece.composers.any(composer => is_missing(composer.name)) { return :no_composer_name }
   if piece.composers.any(composer => is_missing(composer.society)) { return :no_composer_society }
+  if divide(piece.composers) is none { return :bad_shares }
   none
 }
 
