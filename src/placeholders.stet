@@ -48,6 +48,6 @@ fn could_spell_a_name(char: Char) -> Bool {
 }
 
 // It's false for the same characters that `Str.is_blank` allows.
-fn is_visible(char: Char) -> Bool {
+pub fn is_visible(char: Char) -> Bool {
   not char.is_space() and char is not '\u{200b}'..='\u{200d}' | '\u{2060}' | '\u{feff}'
 }

@@ -1,0 +1,39 @@
+// The rights societies, and the share of a piece that each collects.
+import ./division { divide }
+import ./music { Composer, Piece }
+import ./placeholders { is_placeholder, is_visible }
+import ./shares { Share, whole }
+
+// Its name has one spelling, so `==` compares societies.
+pub type Society { pub readonly name: Text }
+
+// It gets what no real society can be given. Its name is a placeholder, so none of them has it.
+pub const unknown = Society { name: "UNKNOWN" }
+
+pub fn Society.named(text: Str) -> Society {
+  chars = text.char_list()
+  start = chars.find_where(is_visible) else return Society { name: "" }
+  last = chars.find_last_where(is_visible) else panic("some character is visible")
+  Society { name: Text.from_chars(chars[start..last + 1]).upper_ascii() }
+}
+
+fn Society.of(composer: Composer) -> Society {
+  name = composer.society else return unknown
+  if is_placeholder(name) { unknown } else { Society.named(name) }
+}
+
+// Has just the societies whose share is above zero.
+pub fn shares_of(piece: Piece) -> Map<Society, Share> {
+  var shares = Map<Society, Share>()
+  if not piece.composers.is_empty() and divide(piece.composers) is some(parts) {
+    for index, part in parts {
+      if part == 0 { continue }
+      society = Society.of(piece.composers[index])
+      shares.get_or_insert(society, Share { hundredths: 0 }).hundredths += part
+    }
+  } else {
+    shares[unknown] = Share { hundredths: whole }
+  }
+
+  shares
+}
