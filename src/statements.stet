@@ -1,0 +1,89 @@
+// What a filing or a draft credits to each society. Statements aren't saved, but worked out from
+// its lines.
+import json { Json }
+import ./music { Piece }
+import ./reports { piece_lines, PieceLine }
+import ./rundown { Problem }
+import ./shares { Share }
+import ./societies { shares_of, Society }
+import ./tally { Tally }
+
+type Seconds = Decimal(4)
+
+// A share of some seconds, in ten-thousandths of a second, so that nothing is rounded.
+pub data Credit { units: Int }
+
+pub Credit is Shown {
+  fn text(self) -> Text { Seconds.units(@units).text() }
+}
+
+pub Credit is FromText {
+  fn read(text: Str) -> Credit? { Credit { units: (try Seconds.read(text)).units } }
+}
+
+fn Credit.of(share: Share, seconds: Int) -> Credit { Credit { units: share.hundredths * seconds } }
+
+pub data CreditedStation { station: Text, plays: Int, seconds: Int, credit: Credit }
+
+// A `PieceLine`, with one society's share of it.
+pub data CreditedLine {
+  piece: Frozen<Piece>,
+  problem: Problem?,
+  plays: Int,
+  seconds: Int,
+  stations: List<CreditedStation>,
+  share: Share,
+  credit: Credit,
+}
+
+fn CreditedLine.of(line: PieceLine, share: Share) -> CreditedLine {
+  PieceLine { piece, problem, plays, seconds, stations } = line
+  CreditedLine {
+    piece,
+    problem,
+    plays,
+    seconds,
+    stations: stations.map(at => CreditedStation {
+      station: at.station,
+      plays: at.plays,
+      seconds: at.seconds,
+      credit: Credit.of(share, at.seconds),
+    }),
+    share,
+    credit: Credit.of(share, seconds),
+  }
+}
+
+pub data Statement { society: Text, credit: Credit, pieces: List<CreditedLine> }
+pub Statement is Json
+
+pub fn Statement.of(society: Society, pages: [Frozen<Tally>]) -> Statement {
+  var pieces = List<CreditedLine>()
+  for line in take piece_lines(pages) {
+    share = shares_of(line.piece).get(society) else continue
+    pieces.push(CreditedLine.of(line, share))
+  }
+
+  credit = Credit { units: pieces.sum(line => line.credit.units) }
+  Statement { society: society.name, credit, pieces }
+}
+
+pub data SocietyTotal { society: Text, credit: Credit }
+pub SocietyTotal is Json
+
+// Each society that has a line, in order of name.
+pub fn society_totals(pages: [Frozen<Tally>]) -> List<SocietyTotal> {
+  var credits = Map<Society, Int>()
+  for line in piece_lines(pages) {
+    for society, share in shares_of(line.piece) {
+      credits.get_or_insert(society, 0) += Credit.of(share, line.seconds).units
+    }
+  }
+
+  totals = credits.map((society, units) => SocietyTotal {
+    society: society.name,
+    credit: Credit { units },
+  })
+
+  totals.sorted_by(total => total.society[..])
+}
