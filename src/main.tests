@@ -14,6 +14,7 @@ import ./model { Cut, Day, Entry, Lines, Network, Season, Sheet, Station }
 import ./music { Composer, MusicList, Piece, Segment }
 import ./reports { PieceLine }
 import ./rundown { Flag }
+import ./statements { SocietyTotal, Statement }
 import ./tally { Tally, Usage }
 
 with scenarios
@@ -721,6 +722,10 @@ test "each role reaches just its own routes" {
       ("GET", "{filings}/0", "", "olga"),
       ("GET", filings, "", "olga"),
       ("GET", "/returns/2026-Q4/audit", "", "olga"),
+      ("GET", "{filings}/0/statement?society=BMI", "", "olga"),
+      ("GET", "{filings}/0/statements", "", "olga"),
+      ("GET", "{draft}/statement?society=BMI", "", "olga"),
+      ("GET", "{draft}/statements", "", "olga"),
     ]
 
     for (method, path, body, allowed) in requests {
@@ -761,14 +766,23 @@ test "no sequence of requests breaks a rule or panics" (seed: request_search.See
   request_search.run(with_server, seed, set_up_station)
 }
 
-test "no other station or producer can tell what is in a station's log" {
-  set_time_limit(5m)
+type Outsider = other_station | producer | roleless | guest
+
+// Each outsider has a test of their own, as one run can't record all their requests together.
+fn expect_log_is_hidden_from(outsider: Outsider) {
   two_worlds.run(with_server, worlds => {
     _ = officer_with_lists()
     (sam, kim) = (station(), appoint("kim", `{"station":"kabc"}`))
+    client = match outsider {
+      :other_station => kim
+      :producer => producer()
+      :roleless => enter("/join", "stranger")
+      :guest => anonymous()
+    }
+
     _ = worlds.secretly_either(
       owner: sam,
-      outsiders: [kim, producer(), enter("/join", "stranger"), anonymous()],
+      outsiders: [client],
       () => sam.put(monday, log([airing("magazine", "2026-10-05T09:00", 1800)])),
       () => sam.put(monday, log([], [interruption("2026-10-05T09:00", 300)])),
     )
@@ -776,6 +790,26 @@ test "no other station or producer can tell what is in a station's log" {
     _ = kim.put("/stations/kabc/logs/2026-10-05", log([airing("concert", "2026-10-05T09:00", 600)]))
     worlds.also_get([monday, draft, "/stations/wxyz/plays/2026-Q4", "/stations/kabc/plays/2026-Q4"])
   })
+}
+
+test "another station can't tell what is in a station's log" {
+  set_time_limit(5m)
+  expect_log_is_hidden_from(:other_station)
+}
+
+test "a producer can't tell what is in a station's log" {
+  set_time_limit(5m)
+  expect_log_is_hidden_from(:producer)
+}
+
+test "a member with no role can't tell what is in a station's log" {
+  set_time_limit(5m)
+  expect_log_is_hidden_from(:roleless)
+}
+
+test "a guest can't tell what is in a station's log" {
+  set_time_limit(5m)
+  expect_log_is_hidden_from(:guest)
 }
 
 const summer = "/returns/2026-Q3"
@@ -1115,12 +1149,14 @@ const noted_draft = Acceptance {
   digest: "884e18ae170975b6bc609604f23dcb09ae25f5fba87fd16edf724d706869b4bb",
 }
 
-test "a digest that was noted before there were shares is still good" {
+test "a return from before there were shares has statements, and its draft's digest is good" {
   with_saved_data(before_shares, () => {
     olga = appoint("olga", `"officer"`)
     expect lines(olga.get("{summer}/filings/0")) == ["Aria wxyz 2 1200"]
+    expect credits(olga, "{summer}/filings/0") == ["BMI 600.0000", "UNKNOWN 600.0000"]
     expect review(olga, "2026-Q3") == noted_draft
     expect accept(olga, noted_draft).status() == 201
+    expect credits(olga, "{summer}/filings/1") == ["BMI 300.0000", "UNKNOWN 300.0000"]
     expect olga.get("{summer}/audit").json_at("balanced") == "true"
   })
 }
@@ -1185,6 +1221,184 @@ test "bad shares are flagged wherever a problem is shown, unless a detail is mis
     expect file_draft(olga, "2026-Q4") == ["Test wxyz 1 300", "Theme wxyz 1 60"]
     for reply in [shown, olga.get("{filings}/0"), olga.get("/returns/2026-Q4/audit")] {
       expect reply.text_at("pieces.0.problem") == problem
+    }
+  })
+}
+
+const recital = `{"seconds":600,"music":[`
+  + `{"at":0,"seconds":300,"piece":{"title":"Aria, \"No. 1\"","composers":[`
+  + `{"name":"Ann","society":"BMI","share":"50"},{"name":"Bo","society":" prs","share":"25"},`
+  + `{"name":"Cy","society":"bmi","share":"25"}]}},`
+  + `{"at":300,"seconds":200,"piece":{"title":"Trio","performer":"The Three","composers":[`
+  + `{"name":"Di","society":"ASCAP"},{"name":"Ed","society":"BMI"},`
+  + `{"name":"Flo","society":"PRS"}]}},`
+  + `{"at":500,"seconds":100,"piece":{"title":"Bed","composers":[`
+  + `{"name":"Gus","society":"BMI"},{"name":"Hal","society":"TBC"}]}}]}`
+
+fn air_excerpt(officer: TestClient, seconds: Int) -> Int {
+  day = log([airing("concert", "2026-07-06T09:00", seconds, from: 200)])
+  officer.put("/stations/kabc/logs/2026-07-06", day).int_at("revision")
+}
+
+// Returns an officer, who has uploaded the recital and two stations' airings of it in July.
+fn officer_with_recital() -> TestClient {
+  olga = appoint("olga", `"officer"`)
+  expect olga.put("/programs/acme/concert", recital).int_at("revision") == 1
+  day = log([airing("concert", "2026-07-06T09:00", 600)], [interruption("2026-07-06T09:01", 45)])
+  expect olga.put("/stations/wxyz/logs/2026-07-06", day).int_at("revision") == 2
+  expect air_excerpt(olga, 201) == 3
+  olga
+}
+
+// Gives Hal a society, and takes a second off the excerpt.
+fn correct_recital(officer: TestClient) {
+  expect officer.put("/programs/acme/concert", recital.replace("TBC", "PRS")).int_at("revision")
+    == 4
+  expect air_excerpt(officer, 200) == 5
+}
+
+// Each society's credit in the filing or the draft at this path.
+fn credits(client: TestClient, path: Str) -> List<Text> {
+  totals = json.decode<List<SocietyTotal>>(client.get("{path}/statements").json_at("statements"))
+  totals.map(total => "{total.society} {total.credit}")
+}
+
+// Each line has a title, the share, the plays, the seconds and the credit.
+fn credited_lines(reply: Reply) -> List<Text> {
+  json.decode<Statement>(reply.body).pieces
+    .map(line => "{line.piece.title} {line.share} {line.plays} {line.seconds} {line.credit}")
+}
+
+const first_credits: List<Text> = [
+  "ASCAP 100.3534",
+  "BMI 416.5733",
+  "PRS 189.0733",
+  "UNKNOWN 50.0000",
+]
+
+test "a draft has statements, and its filing has the same ones" {
+  with_server(() => {
+    olga = officer_with_recital()
+    expect add_up([olga.get("{summer}/draft")]).values().sum(total => total.1) == 756
+    expect credits(olga, "{summer}/draft") == first_credits
+
+    routes = ["statements", "statement?society=PRS"]
+    drafted = routes.map(route => olga.get("{summer}/draft/{route}").body)
+    expect routes.all(route => olga.get("{summer}/filings/0/{route}").status() == 404)
+    expect accept(olga, review(olga, "2026-Q3")).status() == 201
+    expect routes.map(route => olga.get("{summer}/filings/0/{route}").body) == drafted
+
+    heading = `{"quarter":"2026-Q3","number":0,"kind":"original","revision":3,`
+    expect drafted.all(body => body.starts_with(heading) and not body.contains("digest"))
+    expect olga.get("{summer}/draft/statements").body
+      == `{"quarter":"2026-Q3","number":1,"kind":"supplement","revision":3,"statements":[]}`
+  })
+}
+
+test "a statement has its society's lines, with its share and credit of each" {
+  with_server(() => {
+    (olga, path) = (officer_with_recital(), "{summer}/filings/0/statement")
+    _ = file_draft(olga, "2026-Q3")
+    reply = olga.get("{path}?society=bmi")
+    expect reply.text_at("society") == "BMI" and reply.json_at("credit") == `"416.5733"`
+    expect credited_lines(reply) == [
+      `Aria, "No. 1" 75.00 2 355 266.2500`,
+      "Bed 50.00 1 100 50.0000",
+      "Trio 33.33 2 301 100.3233",
+    ]
+
+    expect reply.json_at("pieces.0.stations")
+      == `[{"station":"kabc","plays":1,"seconds":100,"credit":"75.0000"},`
+        + `{"station":"wxyz","plays":1,"seconds":255,"credit":"191.2500"}]`
+    expect reply.text_at("pieces.1.problem") == "no_composer_society"
+    expect olga.get("{path}?society=%C2%A0Bmi+").body == reply.body
+    expect olga.get("{path}?society=unknown").text_at("credit") == "50.0000"
+
+    for society in ["SESAC", "TBC"] {
+      empty = olga.get("{path}?society={society}")
+      expect empty.text_at("society") == society and empty.text_at("credit") == "0.0000"
+      expect empty.status() == 200 and empty.json_at("pieces") == "[]"
+    }
+
+    for query in ["", "?society=", "?society=+%E2%80%8B"] {
+      expect olga.get("{path}{query}").status() == 400
+      expect olga.get("{summer}/draft/statement{query}").status() == 400
+    }
+  })
+}
+
+test "a supplement's statements hold the differences, and the original's stay as they were" {
+  with_server(() => {
+    olga = officer_with_recital()
+    _ = file_draft(olga, "2026-Q3")
+    original = olga.get("{summer}/filings/0/statement?society=BMI")
+    respelled = recital.replace(`"share":"50"`, `"share":"50.0"`)
+    expect olga.put("/programs/acme/concert", respelled).int_at("revision") == 3
+
+    correct_recital(olga)
+    _ = file_draft(olga, "2026-Q3")
+    supplement = olga.get("{summer}/filings/1/statement?society=BMI")
+    kill()
+    start([])
+    expect credits(olga, "{summer}/filings/1")
+      == ["ASCAP -0.3334", "BMI -0.3333", "PRS 49.6667", "UNKNOWN -50.0000"]
+
+    reply = olga.get("{summer}/filings/1/statement?society=BMI")
+    expect credited_lines(reply)
+      == ["Bed 50.00 1 100 50.0000", "Bed 50.00 -1 -100 -50.0000", "Trio 33.33 0 -1 -0.3333"]
+    expect lines(reply) == lines(olga.get("{summer}/filings/1")) and reply.body == supplement.body
+
+    expect credits(olga, "{summer}/filings/0") == first_credits
+    expect olga.get("{summer}/filings/0/statement?society=BMI").body == original.body
+    audit = olga.get("{summer}/audit")
+    expect audit.json_at("balanced") == "true"
+    expect add_up([audit]).values().sum(total => total.1) == 755
+  })
+}
+
+test "shares that nearly add up are made whole, and bad ones go to UNKNOWN" {
+  thirds = "ASCAP 33.3400, BMI 33.3300, PRS 33.3300"
+  cases: List<(List<Str>, Str, Str)> = [
+    ([`"33.33"`, `"33.33"`, `"33.33"`], "", thirds),
+    ([`"20"`, `"40.03"`, `"40.02"`], "", "ASCAP 20.0000, BMI 39.9800, PRS 40.0200"),
+    ([`"0"`, `"100"`, `"0"`], "", "BMI 100.0000"),
+    ([`""`, `" "`, `""`], "", thirds),
+    ([`"20"`, `"40.03"`, `"40.03"`], "bad_shares", "UNKNOWN 100.0000"),
+    ([`"50"`, `"50"`], "bad_shares", "UNKNOWN 100.0000"),
+  ]
+
+  with_server(() => {
+    olga = appoint("olga", `"officer"`)
+    day = log([airing("test", "2026-04-06T09:00", 100)])
+    expect olga.put("/stations/wxyz/logs/2026-04-06", day).status() == 200
+    for (shares, problem, credited) in cases {
+      flags = json.decode<List<Flag>>(send_shares(olga, shares).json_at("flags"))
+      expect flags.map(flag => "{flag.problem.name}").join(" ") == problem
+      expect credits(olga, "/returns/2026-Q2/draft").join(", ") == credited
+    }
+  })
+}
+
+test "a statement comes as CSV, and in no other format that's asked for" {
+  rows: List<Text> = [
+    "quarter,number,society,title,performer,composers,share,station,plays,seconds,credit",
+    `2026-Q3,0,PRS,"Aria, ""No. 1""",,Ann (BMI); Bo ( prs); Cy (bmi),25.00,kabc,1,100,25.0000`,
+    `2026-Q3,0,PRS,"Aria, ""No. 1""",,Ann (BMI); Bo ( prs); Cy (bmi),25.00,wxyz,1,255,63.7500`,
+    "2026-Q3,0,PRS,Trio,The Three,Di (ASCAP); Ed (BMI); Flo (PRS),33.33,kabc,1,101,33.6633",
+    "2026-Q3,0,PRS,Trio,The Three,Di (ASCAP); Ed (BMI); Flo (PRS),33.33,wxyz,1,200,66.6600",
+  ]
+
+  source = each("draft", "filings/0")
+  with_server(() => {
+    (olga, path) = (officer_with_recital(), "{summer}/{source}/statement")
+    if source != "draft" { _ = file_draft(olga, "2026-Q3") }
+
+    reply = olga.get("{path}?society=PRS&format=csv")
+    expect reply.body == rows.join("\r\n") + "\r\n"
+    expect reply.header("content-type") == "text/csv; charset=utf-8"
+    expect olga.get("{path}?society=SESAC&format=csv").body == "{rows[0]}\r\n"
+    for format in ["xml", "json", "CSV", ""] {
+      expect olga.get("{path}?society=PRS&format={format}").status() == 400
     }
   })
 }

@@ -18,6 +18,7 @@ import ./names { Name }
 import ./notebook { Play }
 import ./reports { flag_lines, FlagLine, piece_lines, PieceLine }
 import ./state { AsOf, database, Filing, State }
+import ./statement_routes
 import ./tally { still_to_file }
 
 pub fn add_routes(edit router: http.Router<Text>) {
@@ -28,14 +29,15 @@ pub fn add_routes(edit router: http.Router<Text>) {
     group.read("GET /returns/:quarter/filings", list_filings)
     group.read("GET /returns/:quarter/filings/:number", show_filing)
     group.read("GET /returns/:quarter/audit", audit)
+    statement_routes.add_routes(edit group)
   })
 
   router.read("GET /stations/:station/plays/:quarter", show_plays)
 }
 
-type Kind = original | supplement
+pub type Kind = original | supplement
 
-fn kind_of(number: Int) -> Kind {
+pub fn kind_of(number: Int) -> Kind {
   if number == 0 { :original } else { :supplement }
 }
 
