@@ -1,16 +1,25 @@
 // Who may do what. Anyone can join, but can do nothing until an admin gives them a role.
 import error
 import json { Json }
+import ./music { Label }
 import ./names { Name }
+import ./societies { Society }
 import ./state { State }
 
 // The rank that server/members gives to the admin who is named in the settings.
 pub const admin_rank = 1
 
-pub type Role = officer | producer(Name) | station(Name)
+// A society's name is kept as the admin sent it.
+pub type Role = officer | producer(Name) | station(Name) | society(Label)
 pub Role is Json
 
-pub type Action = read_lists | change_lists(Text) | use_logs(Text) | use_returns
+pub type Action =
+  | read_lists
+  | change_lists(Text)
+  | use_logs(Text)
+  | use_returns
+  | list_filings
+  | read_filed_statement(Society)
 
 pub fn may(role: Role?, action: Action) -> Bool {
   // The routes and the store's rules both ask this, so only these claims would notice a slip in it.
@@ -23,14 +32,24 @@ pub fn may(role: Role?, action: Action) -> Bool {
   }
 
   claim if action is :use_returns { result == (role is some(:officer)) }
-  claim if action is :read_lists { result == (role is not none) }
+  claim if action is :read_lists {
+    result == (role is some(:officer) | some(:producer(_)) | some(:station(_)))
+  }
+
+  claim if action is :list_filings { result == (role is some(:officer) | some(:society(_))) }
+  claim if action is :read_filed_statement(society) {
+    result
+      == (role is some(:officer) or (role is some(:society(own)) and Society.named(own) == society))
+  }
 
   held = role else return false
   held is :officer or match action {
-    :read_lists => true
+    :read_lists => held is :producer(_) | :station(_)
     :change_lists(producer) => held is :producer(own) and own == producer
     :use_logs(station) => held is :station(own) and own == station
     :use_returns => false
+    :list_filings => held is :society(_)
+    :read_filed_statement(society) => held is :society(own) and Society.named(own) == society
   }
 }
 

@@ -5,6 +5,8 @@ import server/http { Anyone, NoLimit, Request, Response, SignedIn, Staff }
 import server/members
 import server/verbs { Verbs }
 import ./access { Role }
+import ./placeholders { is_placeholder }
+import ./refusals
 import ./state { database }
 
 pub fn add_routes(edit router: http.Router<Text>) {
@@ -34,6 +36,11 @@ fn log_out(caller: SignedIn<Text>, request: Request) -> Response {
 data Appointment is Json { role: Role }
 
 fn give_role(admin: Staff<Text>, request: Request, name: Str, body: Appointment) -> Response {
+  // This also keeps UNKNOWN's statements to the officers.
+  if body.role is :society(society) and is_placeholder(society) {
+    fail refusals.placeholder("role.society")
+  }
+
   database.write(request, admin, (state, tx) => {
     member = error.found(tx.members.by_name(name))
     state.roles.put(member.id, body.role)

@@ -705,6 +705,9 @@ test "each role reaches just its own routes" {
       station(),
       appoint("rival", `{"producer":"wxyz"}`),
       appoint("kim", `{"station":"acme"}`),
+      appoint("bea", `{"society":"BMI"}`),
+      appoint("acme", `{"society":"acme"}`),
+      appoint("wxyz", `{"society":"wxyz"}`),
       appoint("former", `"officer"`),
       enter("/join", "stranger"),
       admin(),
@@ -720,9 +723,13 @@ test "each role reaches just its own routes" {
       ("GET", draft, "", "olga"),
       ("PUT", "{filings}/0", reviewed.body(), "olga"),
       ("GET", "{filings}/0", "", "olga"),
-      ("GET", filings, "", "olga"),
+      ("GET", filings, "", "olga bea acme wxyz"),
       ("GET", "/returns/2026-Q4/audit", "", "olga"),
-      ("GET", "{filings}/0/statement?society=BMI", "", "olga"),
+      ("GET", "{filings}/0/statement?society=BMI", "", "olga bea"),
+      ("GET", "{filings}/0/statement?society=BMI&format=csv", "", "olga bea"),
+      ("GET", "{filings}/0/statement?society=acme", "", "olga acme"),
+      ("GET", "{filings}/0/statement?society=wxyz", "", "olga wxyz"),
+      ("GET", "{filings}/0/statement?society=UNKNOWN", "", "olga"),
       ("GET", "{filings}/0/statements", "", "olga"),
       ("GET", "{draft}/statement?society=BMI", "", "olga"),
       ("GET", "{draft}/statements", "", "olga"),
@@ -758,7 +765,9 @@ fn set_up_station(name: Str) -> Customer {
   _ = admin().delete("/members/{name}-former/role")
   _ = clerk.get("/stations/{name}/plays/2026-Q4")
   _ = officer.get("/returns/2026-Q4/audit")
-  Customer { people: [officer, maker, clerk], staff: [admin()] }
+  collector = appoint("{name}-collector", `{"society":"BMI"}`)
+  _ = collector.get("{filings}/0/statement?society=BMI&format=csv")
+  Customer { people: [officer, maker, clerk, collector], staff: [admin()] }
 }
 
 test "no sequence of requests breaks a rule or panics" (seed: request_search.Seed) {
@@ -766,7 +775,7 @@ test "no sequence of requests breaks a rule or panics" (seed: request_search.See
   request_search.run(with_server, seed, set_up_station)
 }
 
-type Outsider = other_station | producer | roleless | guest
+type Outsider = other_station | producer | society | roleless | guest
 
 // Each outsider has a test of their own, as one run can't record all their requests together.
 fn expect_log_is_hidden_from(outsider: Outsider) {
@@ -776,6 +785,7 @@ fn expect_log_is_hidden_from(outsider: Outsider) {
     client = match outsider {
       :other_station => kim
       :producer => producer()
+      :society => appoint("bea", `{"society":"BMI"}`)
       :roleless => enter("/join", "stranger")
       :guest => anonymous()
     }
@@ -800,6 +810,11 @@ test "another station can't tell what is in a station's log" {
 test "a producer can't tell what is in a station's log" {
   set_time_limit(5m)
   expect_log_is_hidden_from(:producer)
+}
+
+test "a society can't tell what is in a station's log before it's filed" {
+  set_time_limit(5m)
+  expect_log_is_hidden_from(:society)
 }
 
 test "a member with no role can't tell what is in a station's log" {
@@ -1400,5 +1415,65 @@ test "a statement comes as CSV, and in no other format that's asked for" {
     for format in ["xml", "json", "CSV", ""] {
       expect olga.get("{path}?society=PRS&format={format}").status() == 400
     }
+  })
+}
+
+fn give_society(name: Str, society: Str) -> Int {
+  role = json.object().object("role", json.object().put("society", society))
+  admin().put("/members/{name}/role", role.finish()).status()
+}
+
+test "a society's role can't be blank, a placeholder or over 300 bytes" {
+  with_server(() => {
+    bea = enter("/join", "bea")
+    too_long = "BMI{" ".repeat(298)}"
+    for society in ["", " \u{200b}", "tbc", " Unknown", "?", too_long] {
+      expect give_society("bea", society) == 400
+    }
+
+    expect bea.get(filings).status() == 403
+    expect give_society("bea", "\u{2014}") == 204 and give_society("bea", "x".repeat(300)) == 204
+    expect bea.get(filings).status() == 200
+  })
+}
+
+test "a society's member reads its own filed statements, and nothing else" {
+  with_server(() => {
+    (olga, bea) = (officer_with_recital(), appoint("bea", `{"society":" bmi"}`))
+    _ = file_draft(olga, "2026-Q3")
+    correct_recital(olga)
+    _ = file_draft(olga, "2026-Q3")
+    kill()
+    start([])
+
+    expect bea.get("{summer}/filings").int_at("filings.size") == 2
+    for number in 0..2 {
+      for query in ["society=BMI", "society=bmi+&format=csv"] {
+        path = "{summer}/filings/{number}/statement?{query}"
+        expect bea.get(path).status() == 200 and bea.get(path).body == olga.get(path).body
+      }
+    }
+
+    expect bea.get("{summer}/filings/2/statement?society=BMI").status() == 404
+    expect bea.get("{summer}/filings/0/statement?society=BMI&society=PRS").status() == 400
+    for path in [
+      "{summer}/filings/0/statement?society=PRS",
+      "{summer}/filings/0/statement?society=UNKNOWN&format=csv",
+      "{summer}/filings/2/statement?society=PRS",
+      "{summer}/filings/0/statements",
+      "{summer}/filings/0",
+      "{summer}/draft",
+      "{summer}/draft/statement?society=BMI",
+      "{summer}/audit",
+      "/programs/acme/concert",
+      "/stations/wxyz/logs/2026-07-06",
+      "/stations/wxyz/plays/2026-Q3",
+    ] {
+      expect outcome(bea.get(path)) == "403 not_allowed"
+    }
+
+    own = "{summer}/filings/0/statement?society=BMI"
+    expect station().get(own).status() == 403
+    expect give_society("bea", "PRS") == 204 and bea.get(own).status() == 403
   })
 }

@@ -36,6 +36,10 @@ pub fn in_the_future(field: Str) -> error.Error {
   error.with_field(error.bad_request("hasn't ended yet"), field)
 }
 
+pub fn placeholder(field: Str) -> error.Error {
+  error.with_field(error.bad_request("is a placeholder"), field)
+}
+
 pub fn clash(first: Airing, second: Airing) -> error.Error {
   error.with_sentence(
     error.conflict(code: "airings_clash"),

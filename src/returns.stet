@@ -156,7 +156,7 @@ data FilingsView is Json { filings: List<Heading> }
 
 fn list_filings(caller: SignedIn<Text>, quarter: Quarter) -> FilingsView {
   state = database.state()
-  access.permit(state, caller.id, :use_returns)
+  access.permit(state, caller.id, :list_filings)
   rows = state.filings.all().under(quarter).to_list()
   FilingsView { filings: rows.map((((_, number), filing)) => heading(quarter, number, filing)) }
 }

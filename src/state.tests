@@ -46,6 +46,8 @@ fn network() -> State {
   state.roles.put("rival", :producer("zenith"))
   state.roles.put("sam", :station("wxyz"))
   state.roles.put("kim", :station("kabc"))
+  state.roles.put("bea", :society("acme"))
+  state.roles.put("ben", :society("wxyz"))
   add_list(edit state)
   add_log(edit state)
   file(edit state, 0, 1)
@@ -68,12 +70,12 @@ test "only an admin gives a role" {
 }
 
 test "only its producer or an officer changes a list" {
-  member = each("olga", "pat", "rival", "sam", "admin", "")
+  member = each("olga", "pat", "rival", "sam", "bea", "admin", "")
   expect is_allowed(member, add_list) == (member is "olga" | "pat")
 }
 
 test "only its station or an officer changes a log" {
-  member = each("olga", "pat", "kim", "sam", "admin", "")
+  member = each("olga", "pat", "kim", "sam", "ben", "admin", "")
   expect is_allowed(member, add_log) == (member is "olga" | "sam")
 }
 
@@ -118,7 +120,7 @@ test "an earlier revision never changes" {
 }
 
 test "only an officer files" {
-  member = each("olga", "pat", "sam", "admin", "")
+  member = each("olga", "pat", "sam", "bea", "admin", "")
   expect is_allowed(member, state => file(edit state, 1, 2)) == (member == "olga")
 }
 

@@ -54,9 +54,10 @@ fn show_filed(
   number: Size,
   wanted: Wanted,
 ) -> Response {
+  society = Society.named(wanted.society)
   database.read(request, state => {
-    access.permit(state, caller.id, :use_returns)
-    Source.filed(state, quarter, number).statement(Society.named(wanted.society), wanted.format)
+    access.permit(state, caller.id, :read_filed_statement(society))
+    Source.filed(state, quarter, number).statement(society, wanted.format)
   })
 }
 
