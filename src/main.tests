@@ -10,7 +10,7 @@ import server/two_worlds
 import ./airtime { Airing, DayLog, Interruption }
 import ./calendar { Instant, Quarter }
 import ./digests { digest_of }
-import ./model { Cut, Day, Entry, Lines, Network, Season, Sheet, Station }
+import ./model { Credits, Cut, Day, Entry, Lines, Network, Season, Sheet, Station }
 import ./music { Composer, MusicList, Piece, Segment }
 import ./reports { PieceLine }
 import ./rundown { Flag }
@@ -1475,5 +1475,105 @@ test "a society's member reads its own filed statements, and nothing else" {
     own = "{summer}/filings/0/statement?society=BMI"
     expect station().get(own).status() == 403
     expect give_society("bea", "PRS") == 204 and bea.get(own).status() == 403
+  })
+}
+
+type Heard = Int where 1 <= it <= 600
+type Amendment = credit(Credits) | air(Station, Heard)
+type Amendments = List<Amendment> where it.size <= 6
+
+fn send_credits(officer: TestClient, credits: Credits) {
+  shares = credits.sent()
+  composers = List.filled_by(shares.size, index => {
+    share = if shares[index] is some(sent) { "{sent / 100}.{(sent % 100).zero_pad(2)}" } else { "" }
+    society = credits.writers[index].affiliation.sent
+    json.object().put("society", society).put("share", share).finish()
+  })
+
+  piece = `{"title":"Aria","composers":[` + composers.join(",") + "]}"
+  expect officer.put("/programs/acme/concert", one_cue(600, piece)).status() == 200
+}
+
+// Reads all of a filing's statements, and checks that they credit each of its seconds just once.
+fn read_statements(officer: TestClient, number: Int) -> List<Statement> {
+  var uncredited = Map<(Frozen<Piece>, Text), Int>()
+  for line in json.decode<List<PieceLine>>(officer.get("{filings}/{number}").json_at("pieces")) {
+    for at in line.stations { uncredited[(line.piece, at.station)] = at.seconds * 10_000 }
+  }
+
+  found = ["ASCAP", "BMI", "PRS", "UNKNOWN"].map(society => {
+    json.decode<Statement>(officer.get("{filings}/{number}/statement?society={society}").body)
+  })
+
+  for statement in found {
+    expect statement.credit.units == statement.pieces.sum(line => line.credit.units)
+    for line in statement.pieces {
+      expect line.credit.units == line.stations.sum(at => at.credit.units)
+      for at in line.stations {
+        edit left = uncredited.get((line.piece, at.station)) else panic("it isn't in the filing")
+        left -= at.credit.units
+      }
+    }
+  }
+
+  expect uncredited.all((_, left) => left == 0)
+  listed = found.filter(statement => not statement.pieces.is_empty())
+  expect credits(officer, "{filings}/{number}")
+    == listed.map(statement => "{statement.society} {statement.credit}")
+  found
+}
+
+test "a society's statements never change, and add up to its share by a plain model" (
+  first: Credits,
+  amendments: Amendments,
+) {
+  set_time_limit(5m)
+  with_server(() => {
+    olga = appoint("olga", `"officer"`)
+    var credited = copy first, heard = Map<Station, Int>(), filed = List<List<Statement>>()
+    for amendment in [Amendment.air(:wxyz, 599)] + amendments {
+      match amendment {
+        :credit(corrected) => credited = corrected
+        :air(at, seconds) => {
+          heard[at] = seconds
+          day = log([airing("concert", "2026-10-05T09:00", seconds)])
+          expect olga.put("/stations/{at.name}/logs/2026-10-05", day).status() == 200
+        }
+      }
+
+      send_credits(olga, credited)
+      if accept(olga, review(olga)).status() == 201 {
+        filed.push(read_statements(olga, filed.size))
+      }
+
+      for society in ["ASCAP", "BMI", "PRS", "UNKNOWN"] {
+        own = filed.flat_map(each => each.filter(statement => statement.society == society))
+        share = credited.split().get(society) else 0
+        expect own.sum(statement => statement.credit.units) == share * heard.values().sum()
+      }
+    }
+
+    kill()
+    start([])
+    expect List.filled_by(filed.size, number => read_statements(olga, number)) == filed
+  })
+}
+
+test "a statement that's read during an acceptance and an upload is true to its heading" {
+  with_server(() => {
+    (olga, bea) = (officer_with_recital(), appoint("bea", `{"society":"BMI"}`))
+    reviewed = review(olga, "2026-Q3")
+    replies = simulate(only: [], () => tasks.map_index(4, task => match task {
+      0 => olga.get("{summer}/draft/statement?society=BMI")
+      1 => bea.get("{summer}/filings/0/statement?society=BMI")
+      2 => accept(olga, reviewed)
+      else => olga.put("/stations/kabc/logs/2026-07-06", log([]))
+    }))
+
+    (drafted, filed) = (replies[0], replies[1])
+    seen = "{drafted.int_at("number")} {drafted.int_at("revision")} {drafted.text_at("credit")}"
+    expect seen is "0 3 416.5733" | "0 4 307.9100" | "1 3 0.0000" | "1 4 -108.6633"
+    expect filed.status() == 404 or filed.text_at("credit") == "416.5733"
+    expect replies[2].status() == 201 and replies[3].status() == 200
   })
 }

@@ -1,3 +1,4 @@
+import ./model { Credits }
 import ./music { Label }
 
 test "a society's name loses the white space at its ends, and its ASCII letters are capitals" {
@@ -38,4 +39,19 @@ test "UNKNOWN has all of a piece with no composer, or with bad shares" {
   expect split([]) == ["UNKNOWN 100.00"]
   expect split([member("BMI", "100"), member("BMI")]) == ["UNKNOWN 100.00"]
   expect split([member("BMI", "50")]) == ["UNKNOWN 100.00"]
+}
+
+test "a piece is split as a plain model splits it" (credits: Credits) {
+  sent = credits.sent()
+  composers = List.filled_by(sent.size, index => Composer {
+    society: Label.of(credits.writers[index].affiliation.sent),
+    share: sent[index].map(hundredths => Share { hundredths }),
+  })
+
+  var found = Map<Text, Int>()
+  for society, share in shares_of(Piece { title: "Aria", composers }) {
+    found[society.name] = share.hundredths
+  }
+
+  expect found == credits.split()
 }
