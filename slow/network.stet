@@ -60,6 +60,19 @@ fn check_report(reply: [u8], added: Int, withdrawn: Int) {
 
 fn totals(plays: Int) -> Text { "\"plays\":{plays},\"seconds\":{plays * cue_seconds}," }
 
+// Checks the statement of a society that has the whole of every piece.
+fn check_statement(api: web.Client, number: Int, society: Str) {
+  credit = "\"society\":\"{society}\",\"credit\":\"{pieces * stations * cue_seconds}.0000\""
+  if not fetch(api, "/returns/2024-Q4/filings/{number}/statements").contains(credit)
+      or not fetch(api, "/returns/2024-Q4/filings/{number}/statement?society={society}")
+        .contains(credit) {
+    panic("a statement has the wrong credit")
+  }
+
+  csv = fetch(api, "/returns/2024-Q4/filings/{number}/statement?society={society}&format=csv")
+  if csv.count(byte => byte == '\n') != 1 + pieces * stations { panic("a row is missing") }
+}
+
 // Does all that an officer can with a filing: reviews it, accepts it, reads it and audits it.
 fn file(api: web.Client, number: Int, added: Int, withdrawn: Int) {
   draft = fetch(api, "/returns/2024-Q4/draft")
@@ -76,10 +89,12 @@ fn main() {
   upload_lists(api, composers: "[]")
   upload_logs(api)
   file(api, 0, added: pieces, withdrawn: 0)
+  check_statement(api, 0, "UNKNOWN")
 
   // The composers follow in a supplement, which replaces every line, and so is twice as large.
   upload_lists(api, composers: `[{"name":"A. Writer","society":"BMI"}]`)
   file(api, 1, added: pieces, withdrawn: pieces)
+  check_statement(api, 1, "BMI")
 
   _ = exec.stop(server, :kill, 0s)
   server = start()

@@ -2,16 +2,27 @@
 import exec
 import json
 import time
+import web
 import ./support/built { acceptance, officer, put, repeated, start }
 
 const stations = 20
 const days = 92
+const societies = 50
 
-// The most cues that a list may have, each of 80 seconds.
+// The most cues that a list may have, each of 80 seconds. Each has the most composers too, who all
+// belong to different societies.
 fn longest_list() -> Text {
+  composers = repeated(societies, index => {
+    json.object()
+      .put("name", "Writer {index}")
+      .put("society", "s{index}")
+      .put("share", "2")
+      .finish()
+  })
+
   cues = repeated(1_000, index => {
-    piece = json.object().put("title", "Study {index}")
-    json.object().put("at", index * 80).put("seconds", 80).object("piece", piece).finish()
+    piece = "\{\"title\":\"Study {index}\",\"composers\":{composers}}"
+    "\{\"at\":{index * 80},\"seconds\":80,\"piece\":{piece}}"
   })
 
   `{"seconds":80000,"music":` + cues + "}"
@@ -35,6 +46,22 @@ fn total_seconds(report: json.Doc) -> Int {
   var total = 0
   for line in report.at("pieces").items() { total += line.at("seconds").int() }
   total
+}
+
+// Every society has an equal share of the filing's seconds.
+fn check_statements(api: web.Client, number: Int, seconds: Int, rows: Int) {
+  credit = "{seconds / societies}.0000"
+  totals = json.parse(api.get("/returns/2024-Q4/filings/{number}/statements").body)
+  listed = totals.at("statements").items().map(total => copy total.at("credit").text())
+  if listed != List.filled(societies, credit) { panic("the statements are wrong") }
+
+  statement = json.parse(api.get("/returns/2024-Q4/filings/{number}/statement?society=s7").body)
+  if statement.at("credit").text() != credit or total_seconds(statement) != seconds {
+    panic("a statement is wrong")
+  }
+
+  csv = api.get("/returns/2024-Q4/filings/{number}/statement?society=s7&format=csv").body
+  if csv.count(byte => byte == '\n') != 1 + rows { panic("a statement has the wrong rows") }
 }
 
 fn main() {
@@ -62,12 +89,14 @@ fn main() {
   expected = days * (1_000 + (stations - 1) * 50) * 75
   original = api.get("/returns/2024-Q4/filings/0")
   if total_seconds(json.parse(original.body)) != expected { panic("the return is wrong") }
+  check_statements(api, 0, expected, rows: 1_000 + (stations - 1) * 50)
 
   _ = api.request("/stations/s1/logs/{first}", put(log(first, 48)))
   corrected = api.get("/returns/2024-Q4/draft")
   _ = api.request("/returns/2024-Q4/filings/1", put(acceptance(revision + 1, corrected.body)))
   supplement = api.get("/returns/2024-Q4/filings/1")
   if total_seconds(json.parse(supplement.body)) != -150 { panic("the supplement is wrong") }
+  check_statements(api, 1, -150, rows: 2)
 
   audit = api.get("/returns/2024-Q4/audit")
   if not json.parse(audit.body).at("balanced").bool() { panic("the filings don't add up") }
