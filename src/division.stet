@@ -10,12 +10,46 @@ const tolerance = 5
 pub spec fn are_good_shares(composers: [Composer]) -> Bool {
   (every composer in composers { composer.share is none })
     or ((every composer in composers { composer.share is not none })
-      and 9_995 <= composers.sum(composer => composer.share?.hundredths else 0) <= 10_005)
+      and 9_995 <= composers.sum(composer => sent_by(composer)) <= 10_005)
 }
+
+spec fn sent_by(composer: Composer) -> Int { composer.share?.hundredths else 0 }
 
 // Returns the composers' shares in the order that they're listed, or none if they're bad.
 pub fn divide(composers: Composers) -> List<Hundredths>? {
   claim (result is not none) == are_good_shares(composers)
+
+  // Nothing is left over, and nothing is handed out twice.
+  claim if result is some(parts) {
+    parts.size == composers.size and (parts.is_empty() or parts.sum() == 10_000)
+  }
+
+  // Nobody gains or loses more than 0.05 by it, and a share of zero stays zero.
+  claim if result is some(parts) {
+    every index, composer in composers {
+      if composer.share is some(sent) {
+        (parts[index] - sent.hundredths).abs() <= if sent.hundredths == 0 { 0 } else { 5 }
+      }
+    }
+  }
+
+  // Only the first of the largest can differ from what was sent.
+  claim if result is some(parts) {
+    every index, composer in composers {
+      if composer.share is some(sent) and parts[index] != sent.hundredths {
+        every at, other in composers {
+          sent_by(other) < sent.hundredths or (sent_by(other) == sent.hundredths and at >= index)
+        }
+      }
+    }
+  }
+
+  // Without shares, nobody gets more than a hundredth over another, or less than a later one.
+  claim if result is some(parts) and every composer in composers { composer.share is none } {
+    every first in 0..parts.size {
+      every later in first..parts.size { 0 <= parts[first] - parts[later] <= 1 }
+    }
+  }
 
   if composers.all(composer => composer.share is none) { return equal_shares(composers.size) }
 

@@ -1,5 +1,5 @@
 // The rights societies, and the share of a piece that each collects.
-import ./division { divide }
+import ./division { are_good_shares, divide }
 import ./music { Composer, Piece }
 import ./placeholders { is_placeholder, is_visible }
 import ./shares { Share, whole }
@@ -24,6 +24,18 @@ fn Society.of(composer: Composer) -> Society {
 
 // Has just the societies whose share is above zero.
 pub fn shares_of(piece: Piece) -> Map<Society, Share> {
+  claim result.values().sum(share => share.hundredths) == 10_000
+  claim every _, share in result { share.hundredths > 0 }
+
+  // No society gets any of a piece unless one of its own members wrote it.
+  claim every society, _ in result {
+    society == unknown or any composer in piece.composers { Society.of(composer) == society }
+  }
+
+  claim if piece.composers.is_empty() or not are_good_shares(piece.composers) {
+    result.get(unknown)?.hundredths == 10_000
+  }
+
   var shares = Map<Society, Share>()
   if not piece.composers.is_empty() and divide(piece.composers) is some(parts) {
     for index, part in parts {
