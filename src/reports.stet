@@ -3,7 +3,7 @@ import json { Json }
 import ./music { Piece }
 import ./names { ProgramId }
 import ./rundown { Flag, Problem, problem_of }
-import ./tally { Tally, Usage }
+import ./tally { amount_in, Tally, Usage }
 
 pub data StationLine { station: Text, plays: Int, seconds: Int }
 
@@ -17,15 +17,56 @@ pub data PieceLine {
 
 pub PieceLine is Json
 
+pub spec fn PieceLine.seconds_of(self, piece: Frozen<Piece>, station: Str) -> Int {
+  opaque
+
+  if @piece != piece { return 0 }
+  @stations.sum(at => if at.station == station { at.seconds } else { 0 })
+}
+
 // In order of title, and then of station.
 pub fn piece_lines(pages: [Frozen<Tally>]) -> List<PieceLine> {
-  var lines =
-    pages.flat_map(page => page.pieces.map((piece, usages) => PieceLine.of(piece, usages)))
+  claim every piece: Frozen<Piece>, at: Text {
+    result.sum(line => line.seconds_of(piece, at)) == amount_in(pages, piece, at, :seconds)
+  }
+
+  var lines = List<PieceLine>()
+  for done, page in pages {
+    invariant every piece: Frozen<Piece>, at: Text {
+      lines.sum(line => line.seconds_of(piece, at)) == amount_in(pages[..done], piece, at, :seconds)
+    }
+
+    lines.append(lines_on(page))
+  }
+
   lines.sort_by(line => line.piece.title[..])
   lines
 }
 
+fn lines_on(page: Tally) -> List<PieceLine> {
+  claim every piece: Frozen<Piece>, at: Text {
+    result.sum(line => line.seconds_of(piece, at)) == page.amount(piece, at, :seconds)
+  }
+
+  var lines = List<PieceLine>()
+  for listed, usages in page.pieces {
+    invariant every piece: Frozen<Piece>, at: Text {
+      lines.sum(line => line.seconds_of(piece, at))
+        == if _rest.has(piece) { 0 } else { page.amount(piece, at, :seconds) }
+    }
+
+    lines.push(PieceLine.of(listed, usages))
+  }
+
+  lines
+}
+
 pub fn PieceLine.of(piece: Frozen<Piece>, usages: Map<Text, Usage>) -> PieceLine {
+  claim result.piece == piece
+  claim every at: Text {
+    result.seconds_of(piece, at) == (usages.get(at)?.seconds else 0)
+  }
+
   var stations = usages.map((station, usage) => StationLine {
     station,
     plays: usage.plays,

@@ -54,6 +54,11 @@ fn show_filed(
   number: Size,
   wanted: Wanted,
 ) -> Response {
+  // It's the only route by which a society's member sees any lines.
+  claim before Statement.of(shown, _) {
+    access.permit(member: caller.id, action: :read_filed_statement(shown)) returned _
+  }
+
   society = Society.named(wanted.society)
   database.read(request, state => {
     access.permit(state, caller.id, :read_filed_statement(society))

@@ -6,7 +6,7 @@ import ./reports { piece_lines, PieceLine }
 import ./rundown { Problem }
 import ./shares { Share }
 import ./societies { shares_of, Society }
-import ./tally { Tally }
+import ./tally { amount_in, Tally }
 
 type Seconds = Decimal(4)
 
@@ -36,7 +36,26 @@ pub data CreditedLine {
   credit: Credit,
 }
 
+spec fn CreditedLine.credit_for(self, piece: Frozen<Piece>, station: Str) -> Int {
+  opaque
+
+  if @piece != piece { return 0 }
+  @stations.sum(at => if at.station == station { at.credit.units } else { 0 })
+}
+
 fn CreditedLine.of(line: PieceLine, share: Share) -> CreditedLine {
+  claim result.piece == line.piece
+  claim every piece: Frozen<Piece>, at: Text {
+    result.credit_for(piece, at) == share.hundredths * line.seconds_of(piece, at)
+  } by {
+    sum_scaled(
+      line.stations,
+      share.hundredths,
+      each => if each.station == at { each.seconds } else { 0 },
+      each => if each.station == at { share.hundredths * each.seconds } else { 0 },
+    )
+  }
+
   PieceLine { piece, problem, plays, seconds, stations } = line
   CreditedLine {
     piece,
@@ -58,8 +77,24 @@ pub data Statement { society: Text, credit: Credit, pieces: List<CreditedLine> }
 pub Statement is Json
 
 pub fn Statement.of(society: Society, pages: [Frozen<Tally>]) -> Statement {
+  // For each piece and station, it credits just the society's share of the seconds in the pages.
+  claim every piece: Frozen<Piece>, at: Text {
+    result.pieces.sum(line => line.credit_for(piece, at))
+      == (shares_of(piece).get(society)?.hundredths else 0) * amount_in(pages, piece, at, :seconds)
+  }
+
+  // It shows nothing that's wholly other societies'.
+  claim every line in result.pieces { shares_of(line.piece).has(society) }
+
   var pieces = List<CreditedLine>()
-  for line in take piece_lines(pages) {
+  lines = piece_lines(pages)
+  for done, line in lines {
+    invariant every piece: Frozen<Piece>, at: Text {
+      pieces.sum(each => each.credit_for(piece, at))
+        == (shares_of(piece).get(society)?.hundredths else 0)
+          * lines[..done].sum(each => each.seconds_of(piece, at))
+    }
+
     share = shares_of(line.piece).get(society) else continue
     pieces.push(CreditedLine.of(line, share))
   }
