@@ -172,6 +172,7 @@ pub proof fn repeat_adds_a_play(
 
     // Nothing else was on the air then, so this second didn't begin a play before.
     prove every other: Broadcast { not before.counts(other, piece, :plays, heard_at) } by {
+      // This is why the logs mustn't clash.
       if is_aired(logs, other, heard_at) { one_at_a_time(logs, repeat, other, heard_at) }
     }
 
