@@ -3,7 +3,7 @@
 An HTTP service that combines producers' music lists with stations' airing logs, to report what
 was really heard. It expands borrowed segments, cuts out interruptions and flags missing composer
 details. A rights officer accepts each quarter's return, and late corrections become supplements
-that hold only the differences.
+that hold only the differences. Each rights society gets a statement of its own members' shares.
 
 ## Running it
 
@@ -38,6 +38,7 @@ put /stations/wxyz/logs/2026-07-06 '{"airings":['"$airing"'], "interruptions":[]
 get /returns/2026-Q3/draft | tee tmp/draft.json  # number 1, revision 4: 0 plays, 45 seconds
 put /returns/2026-Q3/filings/1 '{"revision":4, "digest":"'"$(digest)"'"}'
 get /returns/2026-Q3/audit                       # balanced: 1 play, 300 seconds
+get '/returns/2026-Q3/filings/1/statement?society=BMI&format=csv'  # a credit of 45.0000
 ```
 
 ## Routes
@@ -46,14 +47,18 @@ get /returns/2026-Q3/audit                       # balanced: 1 play, 300 seconds
 |-|-|-|
 | `POST /join`, `POST /login` | anyone | Takes `name` and `password`, and returns a bearer `token`. A new member has no role, and can see nothing |
 | `POST /logout` | a member | Ends the session |
-| `PUT`, `DELETE /members/:name/role` | the admin | `role` is `"officer"`, `{"producer":"acme"}` or `{"station":"wxyz"}` |
+| `PUT`, `DELETE /members/:name/role` | the admin | `role` is `"officer"`, `{"producer":"acme"}`, `{"station":"wxyz"}` or `{"society":"BMI"}` |
 | `PUT /programs/:producer/:name` | that producer, officers | Uploads or replaces a music list, and returns its flags |
-| `GET /programs/:producer/:name` | any role | Shows the list |
+| `GET /programs/:producer/:name` | producers, stations, officers | Shows the list |
 | `PUT`, `GET /stations/:station/logs/:date` | that station, officers | Uploads, replaces or shows a whole day's log |
 | `GET /stations/:station/plays/:quarter` | that station, officers | Lists each single play, and the station's flags |
 | `GET /returns/:quarter/draft` | officers | Shows what would be filed next, its `digest`, and all the quarter's flags |
 | `PUT /returns/:quarter/filings/:number` | officers | Accepts the draft that had this `number`, `revision` and `digest`. It's safe to repeat |
-| `GET /returns/:quarter/filings`, `…/:number` | officers | Lists or shows the original (number 0) and its supplements |
+| `GET /returns/:quarter/filings` | officers, societies | Lists the original (number 0) and its supplements |
+| `GET /returns/:quarter/filings/:number` | officers | Shows one of them |
+| `GET /returns/:quarter/filings/:number/statement?society=BMI` | that society, officers | Shows the society's lines and credits. Add `&format=csv` for CSV |
+| `GET /returns/:quarter/filings/:number/statements` | officers | Lists each society that has a line, with its credit |
+| `GET /returns/:quarter/draft/statement?society=BMI`, `…/statements` | officers | The same two, for the draft |
 | `GET /returns/:quarter/audit` | officers | Calculates afresh from the accepted logs, and says whether the filings add up to that |
 | `GET /healthz` | anyone | Says that the server is up |
 
@@ -66,11 +71,12 @@ with any other digest gets 409 `not_reviewed`, even if it's a repeat, and files 
 
 `at` and `from` are seconds into a program. An airing with a `from`, or with fewer `seconds` than
 its program, is an excerpt. A piece may have a `performer`, and an interruption a `reason`. Either
-of those, or a composer's `name` or `society`, is taken as left out if it's empty or only white
-space. A blank `title` is refused, and so is any text of over 300 bytes.
+of those, or a composer's `name`, `society` or `share`, is taken as left out if it's empty or only
+white space. A blank `title` is refused, and so is any text of over 300 bytes.
 
-A flag's `problem` is `no_composer`, `no_composer_name`, `no_composer_society` or `no_music_list`.
-A name or a society is flagged if it's left out, or if it's a placeholder, which is either:
+A flag's `problem` is `no_composer`, `no_composer_name`, `no_composer_society`, `bad_shares` or
+`no_music_list`. A name or a society is flagged if it's left out, or if it's a placeholder, which is
+either:
 - nothing but white space, control characters and ASCII punctuation, such as `?` or `- -`
 - `unknown`, `n/a`, `tba`, `tbc` or `tbd`, in any mix of cases, with any white space at its ends
 
@@ -78,13 +84,42 @@ A placeholder is kept as sent, and its music is reported in full. The rule cover
 already saved, and a line that's already filed shows the `problem`. Nothing else is guessed at, so
 `Unknown?`, `Traditional`, `X` or a society that doesn't exist gets no flag.
 
+## Shares and statements
+
+A composer's `share` is a percentage from 0 to 100, sent as text with up to two decimals, such as
+`"33.33"`. A piece is shown with just the shares that were sent, and is divided like this:
+- If no composer has one, they get equal shares, rounded down to a hundredth. The hundredths left
+  over go one each to those listed first.
+- If all have one, and the total is within 0.05 of 100, the largest takes up the difference. On a
+  tie, that's the first listed.
+- Any other shares are kept, and flagged `bad_shares` unless the piece has another problem.
+
+A society's share is the sum of its composers'. Its name is compared and shown without the white
+space at its ends, and with ASCII letters in capitals. `UNKNOWN` gets the share of a composer whose
+society is left out or a placeholder, and all of a piece that has no composer or has bad shares.
+A society's role can't be a placeholder, so only officers read `UNKNOWN`'s statements.
+
+A statement has the lines in which its society has a share above zero, as the filing or draft shows
+them, with that `share` and a `credit`. A credit is that share of the seconds, exactly, as text with
+four decimals, and may be negative. Each station has one too, and so does the whole statement.
+
+The CSV has a row for each line and station, under this header:
+
+    quarter,number,society,title,performer,composers,share,station,plays,seconds,credit
+
+Its texts are as the producer sent them, so a spreadsheet may take one that starts with `=` for a
+formula. Import those columns as text.
+
+## Limits
+
 NOTES.md has the finer rules and the limits.
 
 All data is held in memory too, up to `STET_MEMORY` or else the machine's. A return that doesn't fit
 is refused until the server has more. For 400 stations that each air 26,000 different pieces in a
 quarter, a calculation takes about 20 seconds, and the original return holds 1 GB from then on.
 A supplement that replaces all of its lines holds 2 GB more. Filing and auditing both worked with
-`STET_MEMORY=12G`, and the last audit didn't with 8G.
+`STET_MEMORY=12G`, and the last audit didn't with 8G. A statement is made in memory too. For a
+society with a share in every piece it's about 1 GB, and a filed one takes a few seconds.
 
 ## How it's checked
 
@@ -100,11 +135,21 @@ that cue in that airing. Overlapping cues of one piece are one cue.
 - No list has anything that an airing could reach, at any depth, beyond what was expanded.
 - That count is the same however often an entry is logged, and however an airing is divided into
   entries. A further airing in which a piece is heard adds at least one play of it.
-- Every piece that's heard and lacks a composer detail, or has a placeholder for one, has a flag. So
-  does every program with airtime that no list covers.
+- Every piece that's heard and lacks a composer detail, has a placeholder for one or has bad shares,
+  has a flag. So does every program with airtime that no list covers.
 - A draft is that count less the earlier filings, and has no line where nothing differs. The pages
   that are made for filing hold just those differences.
 - An audit is balanced exactly if the saved pages add up to the listener's count.
+
+**Proved of shares and statements,** whenever they give an answer:
+- The societies' shares of any piece come to exactly 100. A society gets none unless one of its own
+  members is a composer, and `UNKNOWN` gets all of a piece with no composer or with bad shares.
+- Good shares are used as sent, except that the first of the largest may move by up to 0.05. Equal
+  shares differ by a hundredth at most, in favor of those listed first.
+- For each piece and station, a statement credits exactly its society's share of the seconds in the
+  pages that it's made from. So all the statements together credit each second once.
+- A statement has no line in which its society has no share. The route for a filed statement makes
+  one only after checking the caller's role for that same society.
 
 **Proved for every route,** and checked on every change too:
 - Only a station or an officer changes its logs, and only a producer or an officer its lists. Only
@@ -136,15 +181,20 @@ seconds.
   with a draft is that draft's, and stays good.
 - Where a quarter begins and ends, and when it may first be accepted.
 - That an upload's blank texts are dropped, and all the rest is kept as sent.
+- How a share is read, how a society's name is matched, and that a society's share is the sum of its
+  composers'.
+- A line's and a statement's total credit, the list of statements, their order and their CSV.
+- That a society's filed statements stay the same, and add up to its share of a fresh calculation.
 - That a route passes on the quarter, number, revision and upload that it was sent, and how it turns
   the result into a reply.
 - Each single play's time, program and share of the seconds. A flag's seconds, which composer detail
   it names and in whose list, and that nothing is flagged without cause.
-- Signing in, who may read what, and that other stations and producers can't tell what's in a log.
+- Signing in, who may read what, and that other stations, producers and societies can't tell what's
+  in a log, beyond a society's own filed statements.
 
 The tests compare the calculation with a listener of their own, and the server with a model of two
-stations and two quarters. They also try crashes, disk faults, and officers or stations that act at
-once, and test/run.stet takes the built server through a quarter.
+stations and two quarters, and with a model of shares. They also try crashes, disk faults, and
+members who act at once, and test/run.stet takes the built server through a quarter.
 
 slow/network.stet files the returns of 400 stations. It takes several minutes and a machine with
 about 24 GB, so run it by hand:
