@@ -142,8 +142,8 @@ that cue in that airing. Overlapping cues of one piece are one cue.
 - An audit is balanced exactly if the saved pages add up to the listener's count.
 
 **Proved of shares and statements,** whenever they give an answer:
-- The societies' shares of any piece come to exactly 100. A society gets none unless one of its own
-  members is a composer, and `UNKNOWN` gets all of a piece with no composer or with bad shares.
+- The societies' shares of any piece come to exactly 100. A real society gets none unless a
+  composer is its member, and `UNKNOWN` gets all of a piece with no composer or with bad shares.
 - Good shares are used as sent, except that the first of the largest may move by up to 0.05. Equal
   shares differ by a hundredth at most, in favor of those listed first.
 - For each piece and station, a statement credits exactly its society's share of the seconds in the
@@ -181,8 +181,8 @@ seconds.
   with a draft is that draft's, and stays good.
 - Where a quarter begins and ends, and when it may first be accepted.
 - That an upload's blank texts are dropped, and all the rest is kept as sent.
-- How a share is read, how a society's name is matched, and that a society's share is the sum of its
-  composers'.
+- How a share is read, which society a composer is taken to belong to, and that a society's share is
+  the sum of its composers'.
 - A line's and a statement's total credit, the list of statements, their order and their CSV.
 - That a society's filed statements stay the same, and add up to its share of a fresh calculation.
 - That a route passes on the quarter, number, revision and upload that it was sent, and how it turns
