@@ -18,6 +18,7 @@ pub type Action =
   | change_lists(Text)
   | use_logs(Text)
   | use_returns
+  | use_aliases
   | list_filings
   | read_filed_statement(Society)
 
@@ -31,7 +32,7 @@ pub fn may(role: Role?, action: Action) -> Bool {
     result == (role is some(:officer) or (role is some(:station(own)) and own == station))
   }
 
-  claim if action is :use_returns { result == (role is some(:officer)) }
+  claim if action is :use_returns | :use_aliases { result == (role is some(:officer)) }
   claim if action is :read_lists {
     result == (role is some(:officer) | some(:producer(_)) | some(:station(_)))
   }
@@ -47,7 +48,7 @@ pub fn may(role: Role?, action: Action) -> Bool {
     :read_lists => held is :producer(_) | :station(_)
     :change_lists(producer) => held is :producer(own) and own == producer
     :use_logs(station) => held is :station(own) and own == station
-    :use_returns => false
+    :use_returns | :use_aliases => false
     :list_filings => held is :society(_)
     :read_filed_statement(society) => held is :society(own) and Society.named(own) == society
   }

@@ -10,6 +10,7 @@ import server/members
 import server/saved_state
 import ./access { admin_rank }
 import ./accounts
+import ./alias_routes
 import ./programs
 import ./refusals
 import ./returns
@@ -27,6 +28,7 @@ fn add_routes(edit router: http.Router<Text>) {
   router.with(http.Options { max_body: 4 << 20 }, group => {
     programs.add_routes(edit group)
     stations.add_routes(edit group)
+    alias_routes.add_routes(edit group)
   })
 
   // These work through a whole quarter of the network's logs.

@@ -733,6 +733,8 @@ test "each role reaches just its own routes" {
       ("GET", "{filings}/0/statements", "", "olga"),
       ("GET", "{draft}/statement?society=BMI", "", "olga"),
       ("GET", "{draft}/statements", "", "olga"),
+      ("PUT", aliases_path, alias_table(prs_names), "olga"),
+      ("GET", aliases_path, "", "olga"),
     ]
 
     for (method, path, body, allowed) in requests {
@@ -765,6 +767,7 @@ fn set_up_station(name: Str) -> Customer {
   _ = admin().delete("/members/{name}-former/role")
   _ = clerk.get("/stations/{name}/plays/2026-Q4")
   _ = officer.get("/returns/2026-Q4/audit")
+  set_aliases(officer, [("B.M.I.", "BMI")])
   collector = appoint("{name}-collector", `{"society":"BMI"}`)
   _ = collector.get("{filings}/0/statement?society=BMI&format=csv")
   Customer { people: [officer, maker, clerk, collector], staff: [admin()] }
@@ -1575,5 +1578,82 @@ test "a statement that's read during an acceptance and an upload is true to its 
     expect seen is "0 3 416.5733" | "0 4 307.9100" | "1 3 0.0000" | "1 4 -108.6633"
     expect filed.status() == 404 or filed.text_at("credit") == "416.5733"
     expect replies[2].status() == 201 and replies[3].status() == 200
+  })
+}
+
+const aliases_path = "/societies/aliases"
+
+// Each entry is a name and its society.
+fn alias_table(entries: [(Text, Text)]) -> Text {
+  listed = entries.map(((name, society)) => {
+    json.object().put("name", name).put("society", society).finish()
+  })
+
+  `{"aliases":[` + listed.join(",") + "]}"
+}
+
+fn set_aliases(officer: TestClient, entries: [(Text, Text)]) {
+  expect officer.put(aliases_path, alias_table(entries)).status() == 200
+}
+
+const prs_names: List<(Text, Text)> = [(" prs for music", "prs"), ("P.R.S.", "PRS")]
+
+const prs_names_shown =
+  `{"aliases":[{"name":"P.R.S.","society":"PRS"},{"name":"PRS FOR MUSIC","society":"PRS"}]}`
+
+test "the aliases are replaced whole, shown tidy and in order, and revised only by a change" {
+  with_server(() => {
+    olga = appoint("olga", `"officer"`)
+    expect olga.get(aliases_path).body == `{"aliases":[]}`
+    set_aliases(olga, [])
+    expect review(olga).revision == 0
+
+    expect olga.put(aliases_path, alias_table(prs_names)).body == prs_names_shown
+    expect olga.get(aliases_path).body == prs_names_shown
+    expect olga.put(aliases_path, prs_names_shown).body == prs_names_shown
+    expect review(olga).revision == 1
+
+    set_aliases(olga, [("é", "x"), ("É", "x"), ("_a", "y\u{200b}"), ("z", "x")])
+    expect olga.get(aliases_path).body
+      == alias_table([("Z", "X"), ("_A", "Y"), ("É", "X"), ("é", "X")])
+    set_aliases(olga, [])
+    expect olga.get(aliases_path).body == `{"aliases":[]}` and review(olga).revision == 3
+  })
+}
+
+test "a bad table of aliases is refused, and changes nothing" {
+  var tables: List<(Text, Text)> = [
+    (alias_table([("prs", "PRS")]), "aliases[0].society"),
+    (alias_table([("P.R.S.", "PRS"), ("p.r.s. ", "PRS")]), "aliases[1].name"),
+    (alias_table([("P.R.S.", "PRS for Music"), ("PRS for Music", "PRS")]), "aliases[0].society"),
+    (alias_table([("PRS for Music", "PRS"), ("P.R.S.", "prs for music")]), "aliases[1].society"),
+    (`{"aliases":[{"society":"PRS"}]}`, "aliases[0].name"),
+    (`{"aliases":[{"name":"P.R.S."}]}`, "aliases[0].society"),
+    (`{}`, "aliases"),
+  ]
+
+  for bad in ["", " ", "TBC", "unknown", "\u{feff}Unknown ", "- -", "X{" ".repeat(300)}"] {
+    tables.push((alias_table([(bad, "PRS")]), "aliases[0].name"))
+    tables.push((alias_table([("P.R.S.", bad)]), "aliases[0].society"))
+  }
+
+  with_server(() => {
+    olga = appoint("olga", `"officer"`)
+    set_aliases(olga, prs_names)
+    for (body, field) in tables {
+      refusal = olga.put(aliases_path, body)
+      expect refusal.status() == 400 and refusal.text_at("field") == field
+      expect olga.get(aliases_path).body == prs_names_shown and review(olga).revision == 1
+    }
+  })
+}
+
+test "a table has up to 1,000 aliases" {
+  entries: List<(Text, Text)> = List.filled_by(1_001, index => ("name {index}", "PRS"))
+  with_server(() => {
+    olga = appoint("olga", `"officer"`)
+    set_aliases(olga, entries[..1_000])
+    expect olga.put(aliases_path, alias_table(entries)).status() == 400
+    expect olga.get(aliases_path).int_at("aliases.size") == 1_000
   })
 }

@@ -40,6 +40,14 @@ pub fn placeholder(field: Str) -> error.Error {
   error.with_field(error.bad_request("is a placeholder"), field)
 }
 
+pub fn listed_twice(field: Str) -> error.Error {
+  error.with_field(error.bad_request("is listed twice"), field)
+}
+
+pub fn also_a_name(field: Str) -> error.Error {
+  error.with_field(error.bad_request("is also a name in the table"), field)
+}
+
 pub fn clash(first: Airing, second: Airing) -> error.Error {
   error.with_sentence(
     error.conflict(code: "airings_clash"),

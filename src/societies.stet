@@ -1,4 +1,5 @@
 // The rights societies, and the share of a piece that each collects.
+import server/store
 import ./division { are_good_shares, divide }
 import ./music { Composer, Piece }
 import ./placeholders { is_placeholder, is_visible }
@@ -6,6 +7,7 @@ import ./shares { Share, whole }
 
 // Its name has one spelling, so `==` compares societies.
 pub type Society { pub readonly name: Text }
+pub Society is store.Row
 
 // It gets what no real society can be given. Its name is a placeholder, so none of them has it.
 pub const unknown = Society { name: "UNKNOWN" }

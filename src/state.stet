@@ -1,8 +1,8 @@
 // The stored data, and the rules that every change to it has to pass.
 //
-// An upload never replaces a row. It's saved under the next revision, so the logs and lists can
-// always be read as they stood at any revision.
-part balance, filings
+// An upload never replaces a row. It's saved under the next revision, so the logs, lists and
+// aliases can always be read as they stood at any revision.
+part alias_history, balance, filings
 
 import error
 import json { Json }
@@ -11,6 +11,7 @@ import server/saved_state { Tx }
 import server/store
 import ./access { admin_rank, may, Role }
 import ./airtime { DayLog, first_day_reaching, last_day_reaching }
+import ./aliases { Aliases }
 import ./calculation { listener_of }
 import ./calendar { Quarter }
 import ./catalog { Catalog }
@@ -46,6 +47,8 @@ pub type State {
   pub lists: store.Table<(Text, Int), Upload<MusicList>> = store.Table(),
   // by day, station and revision
   pub logs: store.Table<(Int, Text, Int), Upload<DayLog>> = store.Table(),
+  // by revision
+  pub aliases: store.Table<Int, Upload<Aliases>> = store.Table(),
   // by quarter and number
   pub readonly filings: store.Table<(Quarter, Int), Filing> = store.Table(),
   // A filing's lines, by quarter, number and page. A large network's wouldn't fit in one row.
@@ -81,7 +84,7 @@ pub State is saved_state.Stored {
   keeps_members = true
 
   fn rules(before: State, after: State, edit tx: Tx) {
-    State { roles, revision, lists, logs, filings, pages } = after
+    State { roles, revision, lists, logs, aliases, filings, pages } = after
     role = before.roles.get(tx.user_id)
 
     by_admin = roles.all_changes(before.roles, (_, _, _) => tx.role >= admin_rank)
@@ -114,12 +117,17 @@ pub State is saved_state.Stored {
     kept_no_clash = tx.keeps_rule("a station's airings never clash", no_clash)
     proved require kept_no_clash
 
+    aliased_by_officer = aliases.all_changes(before.aliases, (_, _, _) => may(role, :use_aliases))
+    kept_aliases = tx.keeps_rule("only an officer changes the aliases", aliased_by_officer)
+    proved require kept_aliases
+
     past_is_fixed = before.revision <= revision
       and lists.all_changes(before.lists, ((_, given), _, _) => before.revision < given <= revision)
       and logs.all_changes(
         before.logs,
         ((_, _, given), _, _) => before.revision < given <= revision,
       )
+      and aliases.all_changes(before.aliases, (given, _, _) => before.revision < given <= revision)
     kept_past_is_fixed = tx.keeps_rule("an earlier revision never changes", past_is_fixed)
     proved require kept_past_is_fixed
 

@@ -79,6 +79,16 @@ test "only its station or an officer changes a log" {
   expect is_allowed(member, add_log) == (member is "olga" | "sam")
 }
 
+fn add_aliases(edit state: State) {
+  state.revision += 1
+  state.aliases.insert(state.revision, upload(Aliases()))
+}
+
+test "only an officer changes the aliases" {
+  member = each("olga", "pat", "sam", "bea", "admin", "")
+  expect is_allowed(member, add_aliases) == (member == "olga")
+}
+
 fn air(edit state: State, day: Int, station: Str, program: Str, second: Int) {
   airing = Airing { program: "acme/{program}", starts_at: Instant { second }, seconds: 86_400 }
   state.revision += 1
@@ -116,6 +126,7 @@ test "an earlier revision never changes" {
   expect not is_allowed("olga", state => state.lists.put(("acme/backdated", 1), other))
   expect not is_allowed("olga", state => state.lists.remove(("acme/show", 1)))
   expect not is_allowed("olga", state => state.logs.remove((0, "wxyz", 2)))
+  expect not is_allowed("olga", state => state.aliases.put(2, upload(Aliases())))
   expect not is_allowed("olga", state => state.revision = 0)
 }
 
