@@ -14,6 +14,9 @@ pub Aliases is store.Row
 
 pub fn Aliases.new() -> Aliases { Aliases {} }
 
+// The society that's credited for a composer whose list gives this name.
+pub fn Aliases.society_for(self, name: Society) -> Society { @societies.get(name) else name }
+
 pub data Alias { name: Label, society: Label }
 pub type AliasList = List<Alias> where it.size <= 1_000
 

@@ -1657,3 +1657,100 @@ test "a table has up to 1,000 aliases" {
     expect olga.get(aliases_path).int_at("aliases.size") == 1_000
   })
 }
+
+const duo = `{"seconds":300,"music":[`
+  + `{"at":0,"seconds":200,"piece":{"title":"Duet","composers":[`
+  + `{"name":"Ann","society":"PRS","share":"50"},`
+  + `{"name":"Bo","society":"PRS for Music","share":"30"},`
+  + `{"name":"Cy","society":"BMI","share":"20"}]}},`
+  + `{"at":200,"seconds":100,"piece":{"title":"Solo","composers":[`
+  + `{"name":"Di","society":"p.r.s."}]}}]}`
+
+fn air_duo(officer: TestClient, seconds: Int, date: Str = "2026-07-06") {
+  day = log([airing("duo", "{date}T09:00", seconds)])
+  expect officer.put("/stations/wxyz/logs/{date}", day).status() == 200
+}
+
+// Returns an officer, who has uploaded the duo and an airing of it in July, as revisions 1 and 2.
+fn officer_with_duo() -> TestClient {
+  olga = appoint("olga", `"officer"`)
+  expect olga.put("/programs/acme/duo", duo).status() == 200
+  air_duo(olga, 300)
+  olga
+}
+
+const duo_as_spelled: List<Text> = [
+  "BMI 40.0000",
+  "P.R.S. 100.0000",
+  "PRS 100.0000",
+  "PRS FOR MUSIC 60.0000",
+]
+
+const duo_merged: List<Text> = ["BMI 40.0000", "PRS 260.0000"]
+
+test "a draft credits a listed name to its society, and keeps its lines" {
+  with_server(() => {
+    (olga, path) = (officer_with_duo(), "{summer}/draft")
+    before = olga.get(path)
+    expect credits(olga, path) == duo_as_spelled
+
+    set_aliases(olga, prs_names)
+    expect ["pieces", "flags"].all(part => olga.get(path).json_at(part) == before.json_at(part))
+    expect credits(olga, path) == duo_merged
+    expect credited_lines(olga.get("{path}/statement?society=PRS"))
+      == ["Duet 80.00 1 200 160.0000", "Solo 100.00 1 100 100.0000"]
+    unused = olga.get("{path}/statement?society=P.R.S.")
+    expect unused.json_at("pieces") == "[]" and unused.text_at("credit") == "0.0000"
+
+    set_aliases(olga, [("PRS for Music", "PRS")])
+    expect credits(olga, path) == ["BMI 40.0000", "P.R.S. 100.0000", "PRS 160.0000"]
+  })
+}
+
+test "a society's member reads what was filed under its other names, which a supplement corrects" {
+  rows: List<Text> = [
+    "quarter,number,society,title,performer,composers,share,station,plays,seconds,credit",
+    "2026-Q3,0,PRS,Duet,,Ann (PRS); Bo (PRS for Music); Cy (BMI),80.00,wxyz,1,200,160.0000",
+    "2026-Q3,0,PRS,Solo,,Di (p.r.s.),100.00,wxyz,1,100,100.0000",
+  ]
+
+  with_server(() => {
+    olga = officer_with_duo()
+    set_aliases(olga, prs_names)
+    _ = file_draft(olga, "2026-Q3")
+    kill()
+    start([])
+    expect olga.get(aliases_path).body == prs_names_shown
+
+    (pia, path) = (appoint("pia", `{"society":"PRS"}`), "{summer}/filings/0/statement")
+    expect pia.get("{path}?society=PRS&format=csv").body == rows.join("\r\n") + "\r\n"
+    expect pia.get("{path}?society=P.R.S.").status() == 403
+    expect appoint("dot", `{"society":"P.R.S."}`).get("{path}?society=PRS").status() == 403
+    for client in [pia, producer(), station()] {
+      expect client.get(aliases_path).status() == 403
+      expect client.put(aliases_path, alias_table([])).status() == 403
+    }
+
+    expect olga.get(aliases_path).body == prs_names_shown
+    air_duo(olga, 150)
+    _ = file_draft(olga, "2026-Q3")
+    expect credits(olga, "{summer}/filings/1") == ["BMI -10.0000", "PRS -140.0000"]
+    audit = olga.get("{summer}/audit")
+    expect audit.json_at("balanced") == "true" and lines(audit) == ["Duet wxyz 1 150"]
+  })
+}
+
+test "a filing has the aliases that it was reviewed with, whatever is sent later" {
+  with_server(() => {
+    olga = officer_with_duo()
+    set_aliases(olga, prs_names)
+    routes = ["statements", "statement?society=PRS", "statement?society=BMI&format=csv"]
+    drafted = routes.map(route => olga.get("{summer}/draft/{route}").body)
+    reviewed = review(olga, "2026-Q3")
+
+    set_aliases(olga, [])
+    expect accept(olga, reviewed).status() == 201
+    set_aliases(olga, [("P.R.S.", "BMI")])
+    expect routes.map(route => olga.get("{summer}/filings/0/{route}").body) == drafted
+  })
+}

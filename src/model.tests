@@ -107,6 +107,19 @@ pub table Affiliation | sent: Str      | society: Str {
   blank               | ""             | "UNKNOWN"
 }
 
+// The officer's table of aliases.
+pub type Renaming = nothing | bmi_to_prs | prs_to_bmi | all_to_ascap | ascap_to_sesac
+
+pub fn Renaming.entries(self) -> List<(Text, Text)> {
+  match self {
+    :nothing => []
+    :bmi_to_prs => [("BMI", "PRS")]
+    :prs_to_bmi => [("PRS", "BMI")]
+    :all_to_ascap => [("BMI", "ASCAP"), ("PRS", "ASCAP")]
+    :ascap_to_sesac => [("ASCAP", "SESAC")]
+  }
+}
+
 pub type Weight = Int where 0 <= it <= 3
 pub data Writer { affiliation: Affiliation, weight: Weight }
 pub type Writers = List<Writer> where it.size <= 50
@@ -131,7 +144,7 @@ pub fn Credits.sent(self) -> List<Int?> {
 }
 
 // Each society's share, which is handed out a hundredth at a time.
-pub fn Credits.split(self) -> Map<Text, Int> {
+pub fn Credits.split(self, aliases: [(Text, Text)] = []) -> Map<Text, Int> {
   var shares = @sent().filter_map(share => share)
   if shares.is_empty() and not @writers.is_empty() {
     shares = List.filled(@writers.size, 0)
@@ -152,7 +165,9 @@ pub fn Credits.split(self) -> Map<Text, Int> {
 
   var split = Map<Text, Int>()
   for index, writer in @writers {
-    for _ in 0..shares[index] { split.increment(writer.affiliation.society) }
+    written = writer.affiliation.society
+    society: Text = aliases.first_where(alias => alias.0 == written)?.1 else written
+    for _ in 0..shares[index] { split.increment(society) }
   }
 
   split

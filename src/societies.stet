@@ -1,5 +1,6 @@
 // The rights societies, and the share of a piece that each collects.
 import server/store
+import ./aliases { Aliases }
 import ./division { are_good_shares, divide }
 import ./music { Composer, Piece }
 import ./placeholders { is_placeholder, is_visible }
@@ -25,13 +26,14 @@ fn Society.of(composer: Composer) -> Society {
 }
 
 // Has just the societies whose share is above zero.
-pub fn shares_of(piece: Piece) -> Map<Society, Share> {
+pub fn shares_of(piece: Piece, aliases: Aliases) -> Map<Society, Share> {
   claim result.values().sum(share => share.hundredths) == 10_000
   claim every _, share in result { share.hundredths > 0 }
 
   // No society gets any of a piece unless one of its own members wrote it.
   claim every society, _ in result {
-    society == unknown or any composer in piece.composers { Society.of(composer) == society }
+    society == unknown
+      or any composer in piece.composers { aliases.society_for(Society.of(composer)) == society }
   }
 
   claim if piece.composers.is_empty() or not are_good_shares(piece.composers) {
@@ -42,7 +44,7 @@ pub fn shares_of(piece: Piece) -> Map<Society, Share> {
   if not piece.composers.is_empty() and divide(piece.composers) is some(parts) {
     for index, part in parts {
       if part == 0 { continue }
-      society = Society.of(piece.composers[index])
+      society = aliases.society_for(Society.of(piece.composers[index]))
       shares.get_or_insert(society, Share { hundredths: 0 }).hundredths += part
     }
   } else {

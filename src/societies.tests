@@ -1,4 +1,5 @@
-import ./model { Credits }
+import ./aliases { Alias, AliasTable }
+import ./model { Credits, Renaming }
 import ./music { Label }
 
 test "a society's name loses the white space at its ends, and its ASCII letters are capitals" {
@@ -18,7 +19,7 @@ fn member(society: Label?, share: Str = "") -> Composer {
 }
 
 fn split(composers: [Composer]) -> List<Text> {
-  shares = shares_of(Piece { title: "Aria", composers: copy composers })
+  shares = shares_of(Piece { title: "Aria", composers: copy composers }, Aliases())
   shares.map((society, share) => "{society.name} {share}").sorted()
 }
 
@@ -41,7 +42,9 @@ test "UNKNOWN has all of a piece with no composer, or with bad shares" {
   expect split([member("BMI", "50")]) == ["UNKNOWN 100.00"]
 }
 
-test "a piece is split as a plain model splits it" (credits: Credits) {
+test "a piece is split as a plain model splits it" (credits: Credits, renaming: Renaming) {
+  listed = renaming.entries().map(((name, society)) => Alias { name, society })
+  aliases = Aliases.of(AliasTable { aliases: listed })
   sent = credits.sent()
   composers = List.filled_by(sent.size, index => Composer {
     society: Label.of(credits.writers[index].affiliation.sent),
@@ -49,9 +52,9 @@ test "a piece is split as a plain model splits it" (credits: Credits) {
   })
 
   var found = Map<Text, Int>()
-  for society, share in shares_of(Piece { title: "Aria", composers }) {
+  for society, share in shares_of(Piece { title: "Aria", composers }, aliases) {
     found[society.name] = share.hundredths
   }
 
-  expect found == credits.split()
+  expect found == credits.split(renaming.entries())
 }

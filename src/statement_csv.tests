@@ -1,4 +1,5 @@
 import csv
+import ./aliases { Aliases }
 import ./music { Label, Piece }
 import ./societies { Society }
 import ./tally { Tally, Usage }
@@ -7,7 +8,7 @@ import ./tally { Tally, Usage }
 fn rows_for(piece: Piece, society: Str) -> Text {
   var tally = Tally()
   tally.add(Frozen.of(piece), "wxyz", Usage { plays: -1, seconds: -3 })
-  statement = Statement.of(Society.named(society), [Frozen.of(tally)])
+  statement = Statement.of(Society.named(society), [Frozen.of(tally)], Aliases())
   csv_of(Quarter { year: 2026, number: 3 }, 1, statement).trim_prefix("{header}\r\n")
 }
 

@@ -5,6 +5,7 @@ import json { Json }
 import server/http { Request, Response, SignedIn }
 import server/verbs { Verbs }
 import ./access
+import ./aliases { Aliases }
 import ./calendar { Quarter }
 import ./drafts { Draft }
 import ./returns { Kind, kind_of }
@@ -24,18 +25,19 @@ pub fn add_routes(edit router: http.Router<Text>) {
 data Heading is Json { quarter: Quarter, number: Int, kind: Kind, revision: Int }
 
 // The filing or the draft that a statement is taken from.
-data Source { heading: Heading, pages: List<Frozen<Tally>> }
+data Source { heading: Heading, pages: List<Frozen<Tally>>, aliases: Aliases }
 
 fn Source.filed(state: State, quarter: Quarter, number: Size) -> Source {
   revision = error.found(state.filings.get((quarter, number))).revision
   heading = Heading { quarter, number, kind: kind_of(number), revision }
-  Source { heading, pages: state.pages_of(quarter, number) }
+  Source { heading, pages: state.pages_of(quarter, number), aliases: state.aliases_at(revision) }
 }
 
 fn Source.drafted(state: State, quarter: Quarter) -> Source {
   (number, revision) = (state.filings_of(quarter).size, state.revision)
   heading = Heading { quarter, number, kind: kind_of(number), revision }
-  Source { heading, pages: [Frozen.of(Draft.of(state, quarter, number, revision).unfiled)] }
+  page = Frozen.of(Draft.of(state, quarter, number, revision).unfiled)
+  Source { heading, pages: [page], aliases: state.aliases_at(revision) }
 }
 
 type SocietyName = Text where not it.is_blank(), "can't be blank"
@@ -79,7 +81,7 @@ fn show_drafted(
 }
 
 fn Source.statement(self, society: Society, format: Format?) -> Response {
-  statement = Statement.of(society, @pages)
+  statement = Statement.of(society, @pages, @aliases)
   if format is some(:csv) {
     csv = csv_of(@heading.quarter, @heading.number, statement)
     return http.bytes(200, "text/csv; charset=utf-8", csv.into_bytes())
@@ -110,5 +112,5 @@ fn list_drafted(caller: SignedIn<Text>, request: Request, quarter: Quarter) -> T
 }
 
 fn Source.totals(self) -> TotalsView {
-  TotalsView { heading: Flat(@heading), statements: society_totals(@pages) }
+  TotalsView { heading: Flat(@heading), statements: society_totals(@pages, @aliases) }
 }

@@ -13,15 +13,16 @@ fn page(lines: [(Str, Str, Str, Int, Int)]) -> Frozen<Tally> {
 }
 
 fn totals(pages: [Frozen<Tally>]) -> List<Text> {
-  society_totals(pages).map(total => "{total.society} {total.credit}")
+  society_totals(pages, Aliases()).map(total => "{total.society} {total.credit}")
 }
 
 test "a statement has its society's lines in the filing's order, with exact credits" {
-  statement = Statement.of(Society.named("bmi"), [
+  pages = [
     page([("Trio", "ASCAP BMI PRS", "wxyz", 0, -1), ("Solo", "PRS", "wxyz", 1, 9)]),
     page([("Duet", "BMI PRS", "wxyz", 2, 7), ("Duet", "BMI PRS", "kabc", 1, 0)]),
-  ])
+  ]
 
+  statement = Statement.of(Society.named("bmi"), pages, Aliases())
   expect statement.society == "BMI" and "{statement.credit}" == "3.1667"
   expect statement.pieces.map(line => "{line.piece.title} {line.share} {line.credit}")
     == ["Duet 50.00 3.5000", "Trio 33.33 -0.3333"]
