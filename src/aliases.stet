@@ -17,6 +17,17 @@ pub fn Aliases.new() -> Aliases { Aliases {} }
 // The society that's credited for a composer whose list gives this name.
 pub fn Aliases.society_for(self, name: Society) -> Society { @societies.get(name) else name }
 
+// Gives these names the societies that they had in an earlier table.
+pub fn Aliases.restore(edit self, names: Set<Society>, earlier: Aliases) {
+  for name in names {
+    if earlier.societies.get(name) is some(society) {
+      @societies[name] = society
+    } else {
+      _ = @societies.swap_remove(name)
+    }
+  }
+}
+
 pub data Alias { name: Label, society: Label }
 pub type AliasList = List<Alias> where it.size <= 1_000
 

@@ -1754,3 +1754,68 @@ test "a filing has the aliases that it was reviewed with, whatever is sent later
     expect routes.map(route => olga.get("{summer}/filings/0/{route}").body) == drafted
   })
 }
+
+test "a supplement takes credit back from the society that was given it" {
+  is_added = each(true, false)
+  with_server(() => {
+    olga = officer_with_duo()
+    if not is_added { set_aliases(olga, prs_names) }
+    _ = file_draft(olga, "2026-Q3")
+
+    set_aliases(olga, if is_added { prs_names } else { [] })
+    expect credits(olga, "{summer}/draft").is_empty()
+    expect outcome(accept(olga, review(olga, "2026-Q3"))) == "409 nothing_to_file"
+
+    // It was really aired in the next quarter, which has filed nothing.
+    expect olga.put("/stations/wxyz/logs/2026-07-06", log([])).status() == 200
+    air_duo(olga, 300, "2026-10-05")
+    expect credits(olga, draft) == if is_added { duo_merged } else { duo_as_spelled }
+
+    given = if is_added { duo_as_spelled } else { duo_merged }
+    taken_back = given.map(total => {
+      (society, credit) = total.cut_last(' ')
+      "{society} -{credit else panic("it has a credit")}"
+    })
+
+    expect credits(olga, "{summer}/draft") == taken_back
+    _ = file_draft(olga, "2026-Q3")
+    expect credits(olga, "{summer}/filings/0") == given
+    expect credits(olga, "{summer}/filings/1") == taken_back
+  })
+}
+
+test "a supplement uses a new alias for a name that its quarter hasn't credited" {
+  with_server(() => {
+    // The solo isn't heard, and the duet's shares are bad.
+    olga = officer_with_duo()
+    air_duo(olga, 200)
+    expect olga.put("/programs/acme/duo", duo.replace(`"30"`, `"3"`)).status() == 200
+    _ = file_draft(olga, "2026-Q3")
+
+    set_aliases(olga, prs_names)
+    air_duo(olga, 300)
+    expect olga.put("/programs/acme/duo", duo).status() == 200
+    _ = file_draft(olga, "2026-Q3")
+    expect credits(olga, "{summer}/filings/1") == duo_merged + ["UNKNOWN -200.0000"]
+
+    set_aliases(olga, [("P.R.S.", "BMI"), ("PRS", "BMI")])
+    air_duo(olga, 150)
+    _ = file_draft(olga, "2026-Q3")
+    expect credits(olga, "{summer}/filings/2") == ["BMI -10.0000", "PRS -140.0000"]
+    air_duo(olga, 300)
+    expect credits(olga, "{summer}/draft") == ["BMI 10.0000", "PRS 140.0000"]
+  })
+}
+
+test "an alias leaves alone a return from before there were any" {
+  with_saved_data(before_shares, () => {
+    olga = appoint("olga", `"officer"`)
+    expect olga.get(aliases_path).body == `{"aliases":[]}`
+    set_aliases(olga, [("BMI", "PRS")])
+    expect credits(olga, "{summer}/filings/0") == ["BMI 600.0000", "UNKNOWN 600.0000"]
+    expect credits(olga, "{summer}/draft") == ["BMI 300.0000", "UNKNOWN 300.0000"]
+
+    _ = air_concert(olga, "2026-10-05")
+    expect credits(olga, draft) == ["PRS 300.0000", "UNKNOWN 300.0000"]
+  })
+}

@@ -20,6 +20,7 @@ import ./listener { only_the_lists_matter }
 import ./logbook { Logbook }
 import ./music { MusicList, Piece }
 import ./names { producer_of }
+import ./societies { shares_of, Society }
 import ./tally { Tally, Unit, Usage }
 
 pub data Upload<T: Owned> { content: Frozen<T>, by: Text, at: Moment }

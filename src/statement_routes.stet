@@ -30,14 +30,15 @@ data Source { heading: Heading, pages: List<Frozen<Tally>>, aliases: Aliases }
 fn Source.filed(state: State, quarter: Quarter, number: Size) -> Source {
   revision = error.found(state.filings.get((quarter, number))).revision
   heading = Heading { quarter, number, kind: kind_of(number), revision }
-  Source { heading, pages: state.pages_of(quarter, number), aliases: state.aliases_at(revision) }
+  pages = state.pages_of(quarter, number)
+  Source { heading, pages, aliases: state.aliases_for(quarter, number, revision) }
 }
 
 fn Source.drafted(state: State, quarter: Quarter) -> Source {
   (number, revision) = (state.filings_of(quarter).size, state.revision)
   heading = Heading { quarter, number, kind: kind_of(number), revision }
   page = Frozen.of(Draft.of(state, quarter, number, revision).unfiled)
-  Source { heading, pages: [page], aliases: state.aliases_at(revision) }
+  Source { heading, pages: [page], aliases: state.aliases_for(quarter, number, revision) }
 }
 
 type SocietyName = Text where not it.is_blank(), "can't be blank"
