@@ -10,7 +10,7 @@ import server/two_worlds
 import ./airtime { Airing, DayLog, Interruption }
 import ./calendar { Instant, Quarter }
 import ./digests { digest_of }
-import ./model { Credits, Cut, Day, Entry, Lines, Network, Season, Sheet, Station }
+import ./model { Credits, Cut, Day, Entry, Lines, Network, Renaming, Season, Sheet, Station }
 import ./music { Composer, MusicList, Piece, Segment }
 import ./reports { PieceLine }
 import ./rundown { Flag }
@@ -1482,8 +1482,10 @@ test "a society's member reads its own filed statements, and nothing else" {
 }
 
 type Heard = Int where 1 <= it <= 600
-type Amendment = credit(Credits) | air(Station, Heard)
-type Amendments = List<Amendment> where it.size <= 6
+type Amendment = credit(Credits) | air(Station, Heard) | rename(Renaming)
+type Amendments = List<Amendment> where it.size <= 9
+
+const modeled_societies: List<Text> = ["ASCAP", "BMI", "PRS", "SESAC", "UNKNOWN"]
 
 fn send_credits(officer: TestClient, credits: Credits) {
   shares = credits.sent()
@@ -1504,7 +1506,7 @@ fn read_statements(officer: TestClient, number: Int) -> List<Statement> {
     for at in line.stations { uncredited[(line.piece, at.station)] = at.seconds * 10_000 }
   }
 
-  found = ["ASCAP", "BMI", "PRS", "UNKNOWN"].map(society => {
+  found = modeled_societies.map(society => {
     json.decode<Statement>(officer.get("{filings}/{number}/statement?society={society}").body)
   })
 
@@ -1534,9 +1536,14 @@ test "a society's statements never change, and add up to its share by a plain mo
   with_server(() => {
     olga = appoint("olga", `"officer"`)
     var credited = copy first, heard = Map<Station, Int>(), filed = List<List<Statement>>()
+    var aliases = Renaming.nothing.entries(), first_filed = List<(Text, Text)>()
     for amendment in [Amendment.air(:wxyz, 599)] + amendments {
       match amendment {
         :credit(corrected) => credited = corrected
+        :rename(renaming) => {
+          aliases = renaming.entries()
+          set_aliases(olga, aliases)
+        }
         :air(at, seconds) => {
           heard[at] = seconds
           day = log([airing("concert", "2026-10-05T09:00", seconds)])
@@ -1547,11 +1554,12 @@ test "a society's statements never change, and add up to its share by a plain mo
       send_credits(olga, credited)
       if accept(olga, review(olga)).status() == 201 {
         filed.push(read_statements(olga, filed.size))
+        for name, _ in credited.split() { first_filed.push((name, model.look_up(name, aliases))) }
       }
 
-      for society in ["ASCAP", "BMI", "PRS", "UNKNOWN"] {
+      for society in modeled_societies {
         own = filed.flat_map(each => each.filter(statement => statement.society == society))
-        share = credited.split().get(society) else 0
+        share = credited.split(first_filed).get(society) else 0
         expect own.sum(statement => statement.credit.units) == share * heard.values().sum()
       }
     }
@@ -1817,5 +1825,38 @@ test "an alias leaves alone a return from before there were any" {
 
     _ = air_concert(olga, "2026-10-05")
     expect credits(olga, draft) == ["PRS 300.0000", "UNKNOWN 300.0000"]
+  })
+}
+
+test "when officers send aliases during an acceptance, each statement has one whole table" {
+  with_server(() => {
+    (olga, omar) = (officer_with_duo(), appoint("omar", `"officer"`))
+    reviewed = review(olga, "2026-Q3")
+    replies = simulate(only: [], () => tasks.map_index(4, task => match task {
+      0 => olga.put(aliases_path, alias_table(prs_names))
+      1 => omar.put(aliases_path, alias_table([("BMI", "PRS")]))
+      2 => accept(olga, reviewed)
+      else => omar.get("{summer}/draft/statement?society=PRS")
+    }))
+
+    expect replies.map(reply => reply.status()) == [200, 200, 201, 200]
+    expect credits(olga, "{summer}/filings/0") == duo_as_spelled
+
+    kept = olga.get(aliases_path).body
+    expect kept == replies[0].body or kept == replies[1].body
+    by_revision = if kept == prs_names_shown { [100, 140, 260] } else { [100, 260, 140] }
+    (number, revision) = (replies[3].int_at("number"), replies[3].int_at("revision"))
+    credit = if number == 0 { by_revision[revision - 2] } else { 0 }
+    expect replies[3].text_at("credit") == "{credit}.0000"
+  })
+}
+
+test "whatever fails, the aliases are the old table or the new, and an acknowledged one is kept" {
+  with_server(() => {
+    olga = appoint("olga", `"officer"`)
+    former = olga.put(aliases_path, alias_table([("B.M.I.", "BMI")])).body
+    reply = simulate(() => olga.put(aliases_path, alias_table(prs_names)))
+    kept = olga.get(aliases_path).body
+    expect kept == prs_names_shown or (kept == former and reply.end is not :status(200))
   })
 }

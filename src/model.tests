@@ -120,6 +120,11 @@ pub fn Renaming.entries(self) -> List<(Text, Text)> {
   }
 }
 
+// If a name has several entries, the first counts.
+pub fn look_up(name: Str, aliases: [(Text, Text)]) -> Text {
+  aliases.first_where(alias => alias.0 == name)?.1 else name
+}
+
 pub type Weight = Int where 0 <= it <= 3
 pub data Writer { affiliation: Affiliation, weight: Weight }
 pub type Writers = List<Writer> where it.size <= 50
@@ -165,8 +170,7 @@ pub fn Credits.split(self, aliases: [(Text, Text)] = []) -> Map<Text, Int> {
 
   var split = Map<Text, Int>()
   for index, writer in @writers {
-    written = writer.affiliation.society
-    society: Text = aliases.first_where(alias => alias.0 == written)?.1 else written
+    society = look_up(writer.affiliation.society, aliases)
     for _ in 0..shares[index] { split.increment(society) }
   }
 
