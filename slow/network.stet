@@ -4,7 +4,7 @@ import json
 import system
 import time
 import web
-import /test/support/built { acceptance, officer, put, repeated, start }
+import /test/support/built { acceptance, officer, put, put_aliases, repeated, start }
 
 const stations = 400
 const first_day = time.Date { year: 2024, month: 10, day: 1 }
@@ -77,7 +77,7 @@ fn check_statement(api: web.Client, number: Int, society: Str) {
 fn file(api: web.Client, number: Int, added: Int, withdrawn: Int) {
   draft = fetch(api, "/returns/2024-Q4/draft")
   check_report(draft, added, withdrawn)
-  revision = stations * days + (number + 1) * shows
+  revision = stations * days + shows + number * (shows + 1)
   _ = api.request("/returns/2024-Q4/filings/{number}", put(acceptance(revision, draft)))
   check_report(fetch(api, "/returns/2024-Q4/filings/{number}"), added, withdrawn)
   check_report(fetch(api, "/returns/2024-Q4/audit"), added: pieces, withdrawn: 0)
@@ -92,7 +92,8 @@ fn main() {
   check_statement(api, 0, "UNKNOWN")
 
   // The composers follow in a supplement, which replaces every line, and so is twice as large.
-  upload_lists(api, composers: `[{"name":"A. Writer","society":"BMI"}]`)
+  upload_lists(api, composers: `[{"name":"A. Writer","society":"B.M.I."}]`)
+  put_aliases(api, [("B.M.I.", "BMI")])
   file(api, 1, added: pieces, withdrawn: pieces)
   check_statement(api, 1, "BMI")
 

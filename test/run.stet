@@ -3,7 +3,7 @@ import exec
 import json
 import time
 import web
-import ./support/built { acceptance, officer, put, repeated, start }
+import ./support/built { acceptance, officer, put, put_aliases, repeated, start }
 
 const stations = 20
 const days = 92
@@ -64,6 +64,30 @@ fn check_statements(api: web.Client, number: Int, seconds: Int, rows: Int) {
   if csv.count(byte => byte == '\n') != 1 + rows { panic("a statement has the wrong rows") }
 }
 
+// Sends the most aliases, with the longest texts, nearly all of which JSON has to escape.
+fn check_longest_aliases(api: web.Client) {
+  padding = "\u{1}".repeat(296)
+  put_aliases(api, List.filled_by(1_000, index => {
+    ("N{index.zero_pad(3)}{padding}", "S{index.zero_pad(3)}{padding}")
+  }))
+
+  shown = json.parse(api.get("/societies/aliases").body)
+  if shown.at("aliases").item(999).at("society").text() != "S999{padding}" {
+    panic("the aliases are wrong")
+  }
+}
+
+// Makes all the societies one, which only a quarter that hasn't filed them should notice.
+fn merge_societies(api: web.Client) {
+  put_aliases(api, List.filled_by(1_000, index => ("s{index}", "all")))
+  date = time.Date { year: 2025, month: 1, day: 1 }
+  _ = api.request("/stations/s0/logs/{date}", put(log(date, 1_000)))
+  totals = api.get("/returns/2025-Q1/draft/statements").body
+  if not totals.contains(`[{"society":"ALL","credit":"75000.0000"}]`) {
+    panic("the societies weren't merged")
+  }
+}
+
 fn main() {
   var server = start()
   api = officer()
@@ -91,9 +115,12 @@ fn main() {
   if total_seconds(json.parse(original.body)) != expected { panic("the return is wrong") }
   check_statements(api, 0, expected, rows: 1_000 + (stations - 1) * 50)
 
+  check_longest_aliases(api)
+  merge_societies(api)
+
   _ = api.request("/stations/s1/logs/{first}", put(log(first, 48)))
   corrected = api.get("/returns/2024-Q4/draft")
-  _ = api.request("/returns/2024-Q4/filings/1", put(acceptance(revision + 1, corrected.body)))
+  _ = api.request("/returns/2024-Q4/filings/1", put(acceptance(revision + 4, corrected.body)))
   supplement = api.get("/returns/2024-Q4/filings/1")
   if total_seconds(json.parse(supplement.body)) != -150 { panic("the supplement is wrong") }
   check_statements(api, 1, -150, rows: 2)

@@ -34,6 +34,15 @@ pub fn put(body: Str) -> web.Request {
   web.Request { method: "PUT", body: :bytes("application/json", body.bytes) }
 }
 
+// Each entry is a name and its society.
+pub fn put_aliases(api: web.Client, entries: [(Text, Text)]) {
+  listed = repeated(entries.size, index => {
+    json.object().put("name", entries[index].0).put("society", entries[index].1).finish()
+  })
+
+  _ = api.request("/societies/aliases", put(`{"aliases":` + listed + "}"))
+}
+
 // A draft may be too large for the JSON library, so this searches its text for the digest.
 pub fn acceptance(revision: Int, draft: [u8]) -> Text {
   rest = draft.cut_bytes(`"digest":"`).1 else panic("a draft has no digest")
