@@ -4,7 +4,7 @@ import ./aliases { Aliases }
 import ./division { are_good_shares, divide }
 import ./music { Composer, Piece }
 import ./placeholders { is_placeholder, is_visible }
-import ./shares { Share, whole }
+import ./shares { Hundredths, Share, whole }
 
 // Its name has one spelling, so `==` compares societies.
 pub type Society { pub readonly name: Text }
@@ -25,6 +25,20 @@ fn Society.of(composer: Composer) -> Society {
   if is_placeholder(name) { unknown } else { Society.named(name) }
 }
 
+// The society's total of the first `count` composers' parts.
+spec fn collected_by(
+  society: Society,
+  composers: [Composer],
+  parts: [Hundredths],
+  aliases: Aliases,
+  count: Int,
+) -> Int {
+  if not 0 < count <= min(composers.size, parts.size) { return 0 }
+  is_member = aliases.society_for(Society.of(composers[count - 1])) == society
+  collected_by(society, composers, parts, aliases, count - 1)
+    + if is_member { parts[count - 1] } else { 0 }
+}
+
 // Has just the societies whose share is above zero.
 pub fn shares_of(piece: Piece, aliases: Aliases) -> Map<Society, Share> {
   claim result.values().sum(share => share.hundredths) == 10_000
@@ -40,9 +54,22 @@ pub fn shares_of(piece: Piece, aliases: Aliases) -> Map<Society, Share> {
     result.get(unknown)?.hundredths == 10_000
   }
 
+  // Each composer's part goes to just the society that their own stands for.
+  claim if not piece.composers.is_empty() and divide(piece.composers) is some(parts) {
+    every society: Society {
+      (result.get(society)?.hundredths else 0)
+        == collected_by(society, piece.composers, parts, aliases, parts.size)
+    }
+  }
+
   var shares = Map<Society, Share>()
   if not piece.composers.is_empty() and divide(piece.composers) is some(parts) {
     for index, part in parts {
+      invariant every each: Society {
+        (shares.get(each)?.hundredths else 0)
+          == collected_by(each, piece.composers, parts, aliases, index)
+      }
+
       if part == 0 { continue }
       society = aliases.society_for(Society.of(piece.composers[index]))
       shares.get_or_insert(society, Share { hundredths: 0 }).hundredths += part
@@ -52,4 +79,30 @@ pub fn shares_of(piece: Piece, aliases: Aliases) -> Map<Society, Share> {
   }
 
   shares
+}
+
+pub proof fn unknown_gets_the_same(piece: Piece, aliases: Aliases) {
+  claim if shares_of(piece, aliases) returns moved
+      and shares_of(piece, Aliases()) returns plain
+      and divide(piece.composers) returns _ {
+    moved.get(unknown) == plain.get(unknown)
+  }
+
+  if divide(piece.composers) is some(parts) {
+    unknown_collects_the_same(piece.composers, parts, aliases, parts.size)
+  }
+}
+
+proof fn unknown_collects_the_same(
+  composers: [Composer],
+  parts: [Hundredths],
+  aliases: Aliases,
+  count: Int,
+) {
+  claim collected_by(unknown, composers, parts, aliases, count)
+    == collected_by(unknown, composers, parts, Aliases(), count)
+
+  if count > 0 {
+    unknown_collects_the_same(composers, parts, aliases, count - 1)
+  }
 }
