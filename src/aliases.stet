@@ -19,6 +19,11 @@ pub fn Aliases.society_for(self, name: Society) -> Society { @societies.get(name
 
 // Gives these names the societies that they had in an earlier table.
 pub fn Aliases.restore(edit self, names: Set<Society>, earlier: Aliases) {
+  claim every name: Society {
+    @society_for(name)
+      == if names.has(name) { earlier.society_for(name) } else { (old self).society_for(name) }
+  }
+
   for name in names {
     if earlier.societies.get(name) is some(society) {
       @societies[name] = society

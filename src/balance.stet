@@ -34,6 +34,9 @@ pub spec fn State.continues(self, past: State) -> Bool {
     and (every key: (Int, Text, Int) {
       key.2 > past.revision or @logs.row(key) == past.logs.row(key)
     })
+    and (every key: Int {
+      key > past.revision or identical(@aliases.row(key), past.aliases.row(key))
+    })
     and (every key: (Quarter, Int) {
       past.filings.row(key) is none or @filings.row(key) == past.filings.row(key)
     })
