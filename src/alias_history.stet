@@ -140,7 +140,6 @@ pub proof fn same_is_credited(
     == past.society_at(name, past.first_filed(name, quarter, number) else revision)
 
   same_first_filing(past, now, name, quarter, number)
-  same_tables(past, now, name, past.first_filed(name, quarter, number) else revision)
 }
 
 proof fn same_first_filing(past: State, now: State, name: Society, quarter: Quarter, count: Size) {
@@ -149,11 +148,4 @@ proof fn same_first_filing(past: State, now: State, name: Society, quarter: Quar
   claim if past.first_filed(name, quarter, count) is some(first) { first <= past.revision }
 
   if count > 0 { same_first_filing(past, now, name, quarter, count - 1) }
-}
-
-proof fn same_tables(past: State, now: State, name: Society, revision: Int) {
-  require now.continues(past), revision <= past.revision
-  claim now.society_at(name, revision) == past.society_at(name, revision)
-
-  if revision > 0 { same_tables(past, now, name, revision - 1) }
 }
