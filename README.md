@@ -60,6 +60,7 @@ get '/returns/2026-Q3/filings/1/statement?society=BMI&format=csv'  # a credit of
 | `GET /returns/:quarter/filings/:number/statements` | officers | Lists each society that has a line, with its credit |
 | `GET /returns/:quarter/draft/statement?society=BMI`, `…/statements` | officers | The same two, for the draft |
 | `GET /returns/:quarter/audit` | officers | Calculates afresh from the accepted logs, and says whether the filings add up to that |
+| `PUT`, `GET /societies/aliases` | officers | Replaces or shows the whole table of societies' other names |
 | `GET /healthz` | anyone | Says that the server is up |
 
 Each upload that changes something gets the next *revision*, and every version is kept. Add
@@ -110,6 +111,25 @@ The CSV has a row for each line and station, under this header:
 Its texts are as the producer sent them, so a spreadsheet may take one that starts with `=` for a
 formula. Import those columns as text.
 
+## Aliases
+
+An officer can say once that other spellings mean one society, and nobody has to send a list again:
+
+    put /societies/aliases '{"aliases":[{"name":"PRS for Music", "society":"PRS"}]}'
+
+A composer whose society is a listed `name` is then credited to its `society`. Both are compared and
+shown as societies' names are, in byte order of `name`. Pieces keep their texts as sent, and the
+society in a query or a role isn't looked up. A table gets 400 if:
+- a `name` or a `society` is missing, blank, a placeholder or over 300 bytes
+- a `name` is listed twice, or is also a `society` in the table
+- it has over 1,000 entries
+
+**Set the aliases before you review a draft.** A changed table gets the next revision, and a filing
+uses the table at the revision that was accepted, so its statements never change. Once a quarter has
+filed credit for a name, its supplements credit that name to the same society, whatever the table
+says by then. Other names and other quarters follow the new table. To move credit that's already
+filed, respell the name in its lists and file the supplement.
+
 ## Limits
 
 NOTES.md has the finer rules and the limits.
@@ -142,8 +162,12 @@ that cue in that airing. Overlapping cues of one piece are one cue.
 - An audit is balanced exactly if the saved pages add up to the listener's count.
 
 **Proved of shares and statements,** whenever they give an answer:
-- The societies' shares of any piece come to exactly 100. A real society gets none unless a
-  composer is its member, and `UNKNOWN` gets all of a piece with no composer or with bad shares.
+- The societies' shares of any piece come to exactly 100. `UNKNOWN` gets all of a piece with no
+  composer or with bad shares. Otherwise a society gets just the sum of its composers' shares,
+  counting each under the society that the aliases give them.
+- That holds for any aliases, and `UNKNOWN` gets the same with them as without.
+- The aliases that are worked out for a filing or a draft give each name its society by the table at
+  that revision, or at the revision of the quarter's first filing in which the name has a share.
 - Good shares are used as sent, except that the first of the largest may move by up to 0.05. Equal
   shares differ by a hundredth at most, in favor of those listed first.
 - For each piece and station, a statement credits exactly its society's share of the seconds in the
@@ -153,7 +177,7 @@ that cue in that airing. Overlapping cues of one piece are one cue.
 
 **Proved for every route,** and checked on every change too:
 - Only a station or an officer changes its logs, and only a producer or an officer its lists. Only
-  an officer files, and only the admin gives roles.
+  an officer files or changes the aliases, and only the admin gives roles.
 - No filing, page or earlier revision is altered. Filings follow each other at later and later
   revisions, their pages have no gaps, and no supplement is empty.
 - A saved log's entries start within a day of its date, and its airings clash with none of the
@@ -167,6 +191,7 @@ that it files have the digest that the officer sent.
   true of a new server, and stays true through any upload and through `State.file`, which is the
   only way that a route can save a filing.
 - A draft's number and revision fix its plays and seconds, whatever is uploaded or filed later.
+  They fix the society that each name stands for too, and so do a filing's.
 
 The proofs take the store's word for how its tables behave.
 
@@ -181,8 +206,9 @@ seconds.
   with a draft is that draft's, and stays good.
 - Where a quarter begins and ends, and when it may first be accepted.
 - That an upload's blank texts are dropped, and all the rest is kept as sent.
-- How a share is read, which society a composer is taken to belong to, and that a society's share is
-  the sum of its composers'.
+- How a share and a society's name are read.
+- Which tables of aliases are refused, that those change nothing, and that the rest are kept and
+  shown as described. That a statement's route uses the aliases of its own filing or draft.
 - A line's and a statement's total credit, the list of statements, their order and their CSV.
 - That a society's filed statements stay the same, and add up to its share of a fresh calculation.
 - That a route passes on the quarter, number, revision and upload that it was sent, and how it turns
@@ -193,8 +219,8 @@ seconds.
   in a log, beyond a society's own filed statements.
 
 The tests compare the calculation with a listener of their own, and the server with a model of two
-stations and two quarters, and with a model of shares. They also try crashes, disk faults, and
-members who act at once, and test/run.stet takes the built server through a quarter.
+stations and two quarters, and with a model of shares and aliases. They also try crashes, disk
+faults, and members who act at once, and test/run.stet takes the built server through a quarter.
 
 slow/network.stet files the returns of 400 stations. It takes several minutes and a machine with
 about 24 GB, so run it by hand:
