@@ -146,32 +146,35 @@ society with a share in every piece it's about 1 GB, and a filed one takes a few
 src/listener.stet says what a return should hold, as a listener would count it. A second counts for
 a piece if a logged airing covers it, no interruption does, and the lists put the piece there,
 through up to 32 levels of segments. It counts as a play too if it's the first that was heard of
-that cue in that airing. Overlapping cues of one piece are one cue.
+that cue in that airing. Overlapping cues of one piece are one cue. A filing's lines are saved in
+*pages*.
 
 **Proved of the calculation,** whenever it gives an answer:
 - Each piece, at each station, has exactly the seconds and plays that the listener counts, by the
   latest lists and logs at the revision asked for. Only nearby days' logs are read, and no log that
   the store accepts for another day could have an entry in the period.
-- No list has anything that an airing could reach, at any depth, beyond what was expanded.
-- That count is the same however often an entry is logged, and however an airing is divided into
-  entries. A further airing in which a piece is heard adds at least one play of it.
+- The limits on levels and parts never cause any music that was aired to be left out.
+- The listener's count is the same however often an entry is logged, and however an airing is
+  divided into entries. A further airing in which a piece is heard adds at least one play of it.
 - Every piece that's heard and lacks a composer detail, has a placeholder for one or has bad shares,
   has a flag. So does every program with airtime that no list covers.
-- A draft is that count less the earlier filings, and has no line where nothing differs. The pages
-  that are made for filing hold just those differences.
+- A draft is the listener's count less the earlier filings, and has no line where nothing differs.
+  The pages that are made for filing hold just those differences.
 - An audit is balanced exactly if the saved pages add up to the listener's count.
 
 **Proved of shares and statements,** whenever they give an answer:
-- The societies' shares of any piece come to exactly 100. `UNKNOWN` gets all of a piece with no
-  composer or with bad shares. Otherwise a society gets just the sum of its composers' shares,
-  counting each under the society that the aliases give them.
-- That holds for any aliases, and `UNKNOWN` gets the same with them as without.
-- The aliases that are worked out for a filing or a draft give each name its society by the table at
-  that revision, or at the revision of the quarter's first filing in which the name has a share.
+- The societies' shares of any piece come to exactly 100, whatever the aliases.
+- `UNKNOWN` gets all of a piece with no composer or with bad shares. Otherwise a society gets just
+  the sum of its composers' shares. Finding a composer's society is only tested: reading its name,
+  taking a missing one or a placeholder as `UNKNOWN`, and looking it up in a table of aliases.
+- `UNKNOWN` gets the same with aliases as without.
+- If a name has a share in one of the quarter's earlier filings, it keeps the alias, or lack of one,
+  that it had in the first of them. Any other name follows the table at the filing's or draft's own
+  revision.
 - Good shares are used as sent, except that the first of the largest may move by up to 0.05. Equal
   shares differ by a hundredth at most, in favor of those listed first.
-- For each piece and station, a statement credits exactly its society's share of the seconds in the
-  pages that it's made from. So all the statements together credit each second once.
+- For each piece and station, a statement credits exactly its society's share of the seconds. So
+  statements that are made from the same lines and aliases together credit each second once.
 - A statement has no line in which its society has no share. The route for a filed statement makes
   one only after checking the caller's role for that same society.
 
@@ -186,12 +189,12 @@ that cue in that airing. Overlapping cues of one piece are one cue.
 **Proved of accepting:** only the accepting route files, and the quarter, number, revision and lines
 that it files have the digest that the officer sent.
 
-**Proved, given that a change starts from data no older than what was read before it:**
+**Proved, provided that the store never goes back to older data during a request:**
 - A return and its supplements add up to the listener's count at the revision last accepted. That's
-  true of a new server, and stays true through any upload and through `State.file`, which is the
-  only way that a route can save a filing.
+  true of a new server, and stays true through every upload and filing.
 - A draft's number and revision fix its plays and seconds, whatever is uploaded or filed later.
-  They fix the society that each name stands for too, and so do a filing's.
+- No later table, upload or filing changes which aliases apply to a filing, or to a draft with a
+  given number and revision.
 
 The proofs take the store's word for how its tables behave.
 
@@ -206,9 +209,10 @@ seconds.
   with a draft is that draft's, and stays good.
 - Where a quarter begins and ends, and when it may first be accepted.
 - That an upload's blank texts are dropped, and all the rest is kept as sent.
-- How a share and a society's name are read.
+- How a share is read, and how a credit is written out.
 - Which tables of aliases are refused, that those change nothing, and that the rest are kept and
-  shown as described. That a statement's route uses the aliases of its own filing or draft.
+  shown as described.
+- That a statement's route uses the lines and aliases of its own filing or draft.
 - A line's and a statement's total credit, the list of statements, their order and their CSV.
 - That a society's filed statements stay the same, and add up to its share of a fresh calculation.
 - That a route passes on the quarter, number, revision and upload that it was sent, and how it turns
