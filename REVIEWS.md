@@ -55,3 +55,55 @@ heard for 100 seconds.
    that list 1,000 cues, which gets 200. The draft gets 409 `too_nested`, though no borrowed second
    was aired.
 7. **A producer's title reaches a society's CSV as a formula,** as `=1+1` did.
+
+## 2027-01-08, a second review, at 3f62c56
+One more bug, in accounts. I found no wrong plays, seconds or flags. The code hasn't changed since
+the review above, so its bug and its seven points are still open.
+
+### What I tried, on the built server
+- 80 random histories of nested lists, duplicate and clashing entries, interruptions and filings,
+  across a quarter's end. All 3,712 lists of a station's plays and flags, at old revisions too,
+  matched a second-by-second model of my own, as did the drafts' seconds and flags. Half of the
+  histories began on the first release (edc3a06), and were upgraded through 804d1b2 to this one.
+- Malformed JSON, misspelled and repeated fields, odd times, the years 0 and 9999, idempotency keys,
+  odd members' names, and restarts with another admin's name or password.
+- 400 stations with `STET_MEMORY=12G`: uploads during a filing, up to 60 statements at once,
+  `kill -9` while a supplement was being saved, and then accepting it twice at once. It was filed
+  once, and balanced. Two of nine statements of it that were read at once got 503 for memory.
+- A day-long program for each station and day, 26,000 pieces with one title, 2.6 million programs
+  with no list, and the fullest logs. No draft took over 30 seconds. slow/network.stet passes.
+- Data files that were removed, emptied, changed by a bit, replaced in use or reached by a link.
+  The server refused to start or to save, or else had every filing.
+
+### Bug: a member who joins with an email address can never be given a role
+- **Input.** `POST /join` with `{"name":"pia@prs.example","password":"another long passphrase"}`.
+  Then, as the admin, `PUT /members/pia@prs.example/role` with `{"role":{"society":"PRS"}}`.
+- **Right answer.** 204, after which she can read PRS's statements. README.md puts no limit on a
+  name, an address is a usual one to choose, and `ADMIN_NAME=boss@net.example` can be given a role.
+  If such a name isn't allowed, joining should refuse it, as it does `a/b`.
+- **What it did.** Joining and logging in both got 200 and a token, but the admin got 404 "it wasn't
+  found". So did `pia%40prs.example`, her `id`, and another try after a restart. She got 403 for the
+  list of filings, and joining again got 409 `taken`. `wxyz@night` fared the same, while `pia` and
+  `@pia` worked. No reply says that the cure is to join under another name.
+
+### For the owner to decide
+The documents allow each of these, or are silent, but each could hurt someone.
+
+8. **An admin whose password has leaked can't be shut out.** Restarting with a new `ADMIN_PASSWORD`
+   leaves the old one working. NOTES.md's cure, to move the role to a new name, fails for the admin.
+   With `ADMIN_NAME=root2`, `root2` took away `root`'s role, but `root` logged in, became an officer
+   again and filed a supplement. No route shows who holds a role, either.
+9. **Logs that were never sent get no flag.** One station sent 1 day of the 92, and another, whose
+   member had its role, sent none. The draft had no flags, and was filed. So a return can be short
+   with no warning, unless the officer asks for each station's log of each day.
+10. **Reusing a program's name rewrites its past.** `a/weekly` lists "July", is aired in July, and is
+    filed. Its producer then sends a new edition, which lists "October", under the same name. That
+    gets 200, and 2026-Q3's draft takes back "July" and adds "October", with no flag. Only the
+    officer's eye stops that, and before the original is filed there's no minus line to notice.
+11. **`/healthz` says `ok` while nothing can be saved.** After the data files were replaced by copies,
+    every upload and acceptance got 503 for the half minute that I watched, and it still gave 200.
+    When the whole folder was moved and a copy put in its place, an upload got 200 instead, and
+    wasn't there after a restart on the copy.
+12. **A very wide return can be drafted but not filed.** 20,000 stations with names of about 60
+    letters each aired the same 200 pieces. Accepting got 413, "a row can't be larger than 67108864
+    bytes". I don't count it as a bug, as no real network is so large, but no document gives a limit.
