@@ -1860,3 +1860,100 @@ test "whatever fails, the aliases are the old table or the new, and an acknowled
     expect kept == prs_names_shown or (kept == former and reply.end is not :status(200))
   })
 }
+
+// Fills each of a/x, a/y and a/z with its own piece, by one composer of this society.
+fn send_solos(officer: TestClient, society: Str, programs: [Str] = ["x", "y", "z"]) {
+  for program in programs {
+    title = match program {
+      "x" => "Solo"
+      "y" => "New"
+      else => "Third"
+    }
+
+    piece = json.encode(Piece { title, composers: [Composer { name: "Di", society }] })
+    expect officer.put("/programs/a/{program}", one_cue(100, piece)).status() == 200
+  }
+}
+
+// Logs one airing as all of that day of July, or none if it has no seconds.
+fn air_solo(officer: TestClient, program: Str, day: Int, seconds: Int = 100) {
+  date = "2026-07-{day.zero_pad(2)}"
+  starts_at = instant("{date}T09:00")
+  aired = if seconds == 0 {
+    log([])
+  } else {
+    log([Airing { program: "a/{program}", starts_at, seconds }])
+  }
+
+  expect officer.put("/stations/wxyz/logs/{date}", aired).status() == 200
+}
+
+// Accepts the summer's draft, and returns each society's credit in that filing.
+fn file_credits(officer: TestClient) -> List<Text> {
+  next = review(officer, "2026-Q3")
+  expect accept(officer, next).status() == 201
+  credits(officer, "{summer}/filings/{next.number}")
+}
+
+test "a removed alias gets no new music, and respelling moves what it was given" {
+  with_server(() => {
+    olga = appoint("olga", `"officer"`)
+    send_solos(olga, "BMI")
+    set_aliases(olga, [("BMI", "PRS")])
+    air_solo(olga, "x", 6)
+    expect file_credits(olga) == ["PRS 100.0000"]
+
+    set_aliases(olga, [])
+    air_solo(olga, "y", 7)
+    air_solo(olga, "x", 6, seconds: 60)
+    expect file_credits(olga) == ["BMI 100.0000", "PRS -40.0000"]
+    pia = appoint("pia", `{"society":"PRS"}`)
+    expect lines(pia.get("{summer}/filings/1/statement?society=PRS")) == ["Solo wxyz 0 -40"]
+
+    send_solos(olga, "bmi", ["x"])
+    expect file_credits(olga) == ["BMI 60.0000", "PRS -60.0000"]
+    audit = olga.get("{summer}/audit")
+    expect audit.json_at("balanced") == "true"
+    expect lines(audit) == ["New wxyz 1 100", "Solo wxyz 1 60"]
+    expect credits(olga, "{summer}/filings/0") == ["PRS 100.0000"]
+    expect credits(olga, "{summer}/filings/1") == ["BMI 100.0000", "PRS -40.0000"]
+  })
+}
+
+test "an alias that's added after the original gets late music, and no more of what was filed" {
+  with_server(() => {
+    olga = appoint("olga", `"officer"`)
+    send_solos(olga, "P.R.S.")
+    air_solo(olga, "x", 6)
+    expect file_credits(olga) == ["P.R.S. 100.0000"]
+
+    set_aliases(olga, [("P.R.S.", "PRS")])
+    air_solo(olga, "y", 7)
+    air_solo(olga, "x", 8)
+    expect file_credits(olga) == ["P.R.S. 100.0000", "PRS 100.0000"]
+
+    set_aliases(olga, [])
+    kill()
+    start([])
+    air_solo(olga, "y", 7, seconds: 0)
+    expect credits(olga, "{summer}/draft") == ["PRS -100.0000"]
+  })
+}
+
+// A build in which a quarter kept each name's society saved this. It has the uploads and filings of
+// the test above, as far as number 1.
+const before_pieces = embed "../test/support/before_pieces/"
+
+test "a filing that kept its names reads as it did, and its pieces stay as it divided them" {
+  with_saved_data(before_pieces, () => {
+    olga = appoint("olga", `"officer"`)
+    expect credits(olga, "{summer}/filings/1") == ["P.R.S. 200.0000"]
+
+    air_solo(olga, "y", 7, seconds: 60)
+    air_solo(olga, "z", 9)
+    expect credits(olga, "{summer}/draft") == ["P.R.S. -40.0000", "PRS 100.0000"]
+    expect file_credits(olga) == ["P.R.S. -40.0000", "PRS 100.0000"]
+    expect credits(olga, "{summer}/filings/0") == ["P.R.S. 100.0000"]
+    expect credits(olga, "{summer}/filings/1") == ["P.R.S. 200.0000"]
+  })
+}

@@ -1,0 +1,2 @@
+
+201876214 6735 17 2 4387
