@@ -10,7 +10,10 @@ import server/two_worlds
 import ./airtime { Airing, DayLog, Interruption }
 import ./calendar { Instant, Quarter }
 import ./digests { digest_of }
-import ./model { Credits, Cut, Day, Entry, Lines, Network, Renaming, Season, Sheet, Station }
+import ./model {
+  Credits, Cut, Day, Entry, Ledger, Lines, Network, Renaming, Season, Sheet, Solo, Spelling,
+  Station,
+}
 import ./music { Composer, MusicList, Piece, Segment }
 import ./reports { PieceLine }
 import ./rundown { Flag }
@@ -1487,7 +1490,8 @@ type Amendments = List<Amendment> where it.size <= 9
 
 const modeled_societies: List<Text> = ["ASCAP", "BMI", "PRS", "SESAC", "UNKNOWN"]
 
-fn send_credits(officer: TestClient, credits: Credits) {
+// Returns the piece that was sent.
+fn send_credits(officer: TestClient, credits: Credits) -> Text {
   shares = credits.sent()
   composers = List.filled_by(shares.size, index => {
     share = if shares[index] is some(sent) { "{sent / 100}.{(sent % 100).zero_pad(2)}" } else { "" }
@@ -1497,6 +1501,7 @@ fn send_credits(officer: TestClient, credits: Credits) {
 
   piece = `{"title":"Aria","composers":[` + composers.join(",") + "]}"
   expect officer.put("/programs/acme/concert", one_cue(600, piece)).status() == 200
+  piece
 }
 
 // Reads all of a filing's statements, and checks that they credit each of its seconds just once.
@@ -1536,7 +1541,7 @@ test "a society's statements never change, and add up to its share by a plain mo
   with_server(() => {
     olga = appoint("olga", `"officer"`)
     var credited = copy first, heard = Map<Station, Int>(), filed = List<List<Statement>>()
-    var aliases = Renaming.nothing.entries(), first_filed = List<(Text, Text)>()
+    var aliases = Renaming.nothing.entries(), first_filed = Map<Text, Map<Text, Int>>()
     for amendment in [Amendment.air(:wxyz, 599)] + amendments {
       match amendment {
         :credit(corrected) => credited = corrected
@@ -1551,15 +1556,15 @@ test "a society's statements never change, and add up to its share by a plain mo
         }
       }
 
-      send_credits(olga, credited)
+      piece = send_credits(olga, credited)
       if accept(olga, review(olga)).status() == 201 {
         filed.push(read_statements(olga, filed.size))
-        for name, _ in credited.split() { first_filed.push((name, model.look_up(name, aliases))) }
+        if not first_filed.has(piece) { first_filed[piece] = credited.split(aliases) }
       }
 
       for society in modeled_societies {
         own = filed.flat_map(each => each.filter(statement => statement.society == society))
-        share = credited.split(first_filed).get(society) else 0
+        share = first_filed[piece].get(society) else 0
         expect own.sum(statement => statement.credit.units) == share * heard.values().sum()
       }
     }
@@ -1862,27 +1867,21 @@ test "whatever fails, the aliases are the old table or the new, and an acknowled
 }
 
 // Fills each of a/x, a/y and a/z with its own piece, by one composer of this society.
-fn send_solos(officer: TestClient, society: Str, programs: [Str] = ["x", "y", "z"]) {
-  for program in programs {
-    title = match program {
-      "x" => "Solo"
-      "y" => "New"
-      else => "Third"
-    }
-
-    piece = json.encode(Piece { title, composers: [Composer { name: "Di", society }] })
-    expect officer.put("/programs/a/{program}", one_cue(100, piece)).status() == 200
+fn send_solos(officer: TestClient, society: Str, solos: [Solo] = [:x, :y, :z]) {
+  for solo in solos {
+    piece = json.encode(Piece { title: solo.title, composers: [Composer { name: "Di", society }] })
+    expect officer.put("/programs/a/{solo.name}", one_cue(100, piece)).status() == 200
   }
 }
 
 // Logs one airing as all of that day of July, or none if it has no seconds.
-fn air_solo(officer: TestClient, program: Str, day: Int, seconds: Int = 100) {
+fn air_solo(officer: TestClient, solo: Solo, day: Int, seconds: Int = 100) {
   date = "2026-07-{day.zero_pad(2)}"
   starts_at = instant("{date}T09:00")
   aired = if seconds == 0 {
     log([])
   } else {
-    log([Airing { program: "a/{program}", starts_at, seconds }])
+    log([Airing { program: "a/{solo.name}", starts_at, seconds }])
   }
 
   expect officer.put("/stations/wxyz/logs/{date}", aired).status() == 200
@@ -1900,17 +1899,17 @@ test "a removed alias gets no new music, and respelling moves what it was given"
     olga = appoint("olga", `"officer"`)
     send_solos(olga, "BMI")
     set_aliases(olga, [("BMI", "PRS")])
-    air_solo(olga, "x", 6)
+    air_solo(olga, :x, 6)
     expect file_credits(olga) == ["PRS 100.0000"]
 
     set_aliases(olga, [])
-    air_solo(olga, "y", 7)
-    air_solo(olga, "x", 6, seconds: 60)
+    air_solo(olga, :y, 7)
+    air_solo(olga, :x, 6, seconds: 60)
     expect file_credits(olga) == ["BMI 100.0000", "PRS -40.0000"]
     pia = appoint("pia", `{"society":"PRS"}`)
     expect lines(pia.get("{summer}/filings/1/statement?society=PRS")) == ["Solo wxyz 0 -40"]
 
-    send_solos(olga, "bmi", ["x"])
+    send_solos(olga, "bmi", [:x])
     expect file_credits(olga) == ["BMI 60.0000", "PRS -60.0000"]
     audit = olga.get("{summer}/audit")
     expect audit.json_at("balanced") == "true"
@@ -1924,18 +1923,18 @@ test "an alias that's added after the original gets late music, and no more of w
   with_server(() => {
     olga = appoint("olga", `"officer"`)
     send_solos(olga, "P.R.S.")
-    air_solo(olga, "x", 6)
+    air_solo(olga, :x, 6)
     expect file_credits(olga) == ["P.R.S. 100.0000"]
 
     set_aliases(olga, [("P.R.S.", "PRS")])
-    air_solo(olga, "y", 7)
-    air_solo(olga, "x", 8)
+    air_solo(olga, :y, 7)
+    air_solo(olga, :x, 8)
     expect file_credits(olga) == ["P.R.S. 100.0000", "PRS 100.0000"]
 
     set_aliases(olga, [])
     kill()
     start([])
-    air_solo(olga, "y", 7, seconds: 0)
+    air_solo(olga, :y, 7, seconds: 0)
     expect credits(olga, "{summer}/draft") == ["PRS -100.0000"]
   })
 }
@@ -1949,11 +1948,68 @@ test "a filing that kept its names reads as it did, and its pieces stay as it di
     olga = appoint("olga", `"officer"`)
     expect credits(olga, "{summer}/filings/1") == ["P.R.S. 200.0000"]
 
-    air_solo(olga, "y", 7, seconds: 60)
-    air_solo(olga, "z", 9)
+    air_solo(olga, :y, 7, seconds: 60)
+    air_solo(olga, :z, 9)
     expect credits(olga, "{summer}/draft") == ["P.R.S. -40.0000", "PRS 100.0000"]
     expect file_credits(olga) == ["P.R.S. -40.0000", "PRS 100.0000"]
     expect credits(olga, "{summer}/filings/0") == ["P.R.S. 100.0000"]
     expect credits(olga, "{summer}/filings/1") == ["P.R.S. 200.0000"]
+  })
+}
+
+// What `before_pieces` holds.
+fn saved_ledger() -> Ledger {
+  solo = (Solo.x, Spelling.dotted)
+  new = (Solo.y, Spelling.dotted)
+  Ledger {
+    aired: Map.of_pairs([(6, (Solo.x, 100)), (7, (Solo.y, 100)), (8, (Solo.x, 100))]),
+    aliases: [("P.R.S.", "PRS")],
+    accepted: Map.of_pairs([(solo, (2, 200)), (new, (1, 100))]),
+    societies: Map.of_pairs([(solo, "P.R.S."), (new, "P.R.S.")]),
+    filed: [["P.R.S. 100.0000"], ["P.R.S. 200.0000"]],
+  }
+}
+
+const solo_tables: List<List<(Text, Text)>> = [
+  [],
+  [("P.R.S.", "PRS")],
+  [("P.R.S.", "BMI")],
+  [("BMI", "PRS"), ("P.R.S.", "PRS")],
+]
+
+type JulyDay = Int where 6 <= it <= 9
+type SoloSeconds = Int where 0 <= it <= 100
+type Turn = air(Solo, JulyDay, SoloSeconds) | respell(Solo, Spelling) | rename(Pick) | file
+type Turns = List<Turn> where it.size <= 20
+
+test "a filed piece keeps its society, and any other follows the table" (turns: Turns) {
+  set_time_limit(5m)
+  is_upgraded = each(false, true)
+  with_saved_data(if is_upgraded { before_pieces } else { [] }, () => {
+    olga = appoint("olga", `"officer"`)
+    send_solos(olga, "P.R.S.")
+    var ledger = if is_upgraded { saved_ledger() } else { Ledger {} }
+    for turn in [Turn.air(:x, 6, 99), :file] + turns + [:file] {
+      match turn {
+        :air(solo, day, seconds) => {
+          ledger.aired[day] = (solo, seconds)
+          air_solo(olga, solo, day, seconds)
+        }
+        :respell(solo, spelling) => {
+          ledger.spellings[Int(solo)] = spelling
+          send_solos(olga, spelling.sent, [solo])
+        }
+        :rename(pick) => {
+          ledger.aliases = solo_tables[pick]
+          set_aliases(olga, ledger.aliases)
+        }
+        :file => expect outcome(accept(olga, review(olga, "2026-Q3"))) == ledger.file()
+      }
+
+      expect credits(olga, "{summer}/draft") == ledger.credits()
+      for number, filed in ledger.filed {
+        expect credits(olga, "{summer}/filings/{number}") == filed
+      }
+    }
   })
 }
