@@ -1,10 +1,7 @@
 # Notes
 
 ## Open questions for the owner
-- Should a new alias move credit that a quarter has already filed? Today it doesn't. Rule 11 keeps
-  the filed statements as they are, and makes a supplement correct a name's credit at the society
-  that got it. So in that quarter the officer still has to respell the name in its lists. Moving it
-  by the table alone would take a new kind of supplement, with credits but no plays or seconds.
+None.
 
 ## Rules that must always hold
 1. We report exactly the seconds in which a piece was on the air: through any borrowed segments,
@@ -24,7 +21,8 @@
 10. Every second is credited exactly once: for each piece and station in a filing, the societies'
     credits add up to its seconds.
 11. A society's filed statements never change, and add up to its share of a fresh calculation from
-    the accepted logs. So all of a quarter's filings credit a name to the same society.
+    the accepted logs. So all of a quarter's filings divide a piece in the same way, and no
+    supplement takes back from one society what another was given.
 12. A society's member changes no list, log or return, and sees no line but those of its own filed
     statements.
 13. Only an officer changes the aliases, and a table that's refused changes nothing.
@@ -91,8 +89,8 @@ Aliases
 - A table that differs from the last gets the next revision, as an upload does. One that differs
   only in order, case or the white space at a name's ends doesn't.
 - A body that leaves out `aliases` gets 400. An empty list clears the table.
-- A filing fixes a name's society for its quarter only if it has a line in which that name has a
-  share above zero, which bad shares don't give. It stays fixed even if the line is taken back.
+- In a filing that an earlier release made, a name has the society that it had in the first of the
+  quarter's filings to give it a share above zero. Pieces that were first filed then stay so.
 
 Accounts
 - A member has one role at a time. The admin has none until they give themselves one.

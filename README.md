@@ -125,10 +125,11 @@ society in a query or a role isn't looked up. A table gets 400 if:
 - it has over 1,000 entries
 
 **Set the aliases before you review a draft.** A changed table gets the next revision, and a filing
-uses the table at the revision that was accepted, so its statements never change. Once a quarter has
-filed credit for a name, its supplements credit that name to the same society, whatever the table
-says by then. Other names and other quarters follow the new table. To move credit that's already
-filed, respell the name in its lists and file the supplement.
+uses the table at the revision that was accepted, so its statements never change. A piece that the
+quarter has already filed stays divided as in the first filing that had a line for it, even once
+it's taken back. Any other piece, and any other quarter, follows the new table. So an alias alone
+never moves filed credit. To move it, respell the society in the piece's lists, as from `BMI` to
+`bmi`, and file the supplement.
 
 ## Limits
 
@@ -168,9 +169,10 @@ that cue in that airing. Overlapping cues of one piece are one cue. A filing's l
   the sum of its composers' shares. Finding a composer's society is only tested: reading its name,
   taking a missing one or a placeholder as `UNKNOWN`, and looking it up in a table of aliases.
 - `UNKNOWN` gets the same with aliases as without.
-- If a name has a share in one of the quarter's earlier filings, it keeps the alias, or lack of one,
-  that it had in the first of them. Any other name follows the table at the filing's or draft's own
-  revision.
+- If a piece has a line in one of the quarter's earlier filings, each name that has a share of it
+  keeps the alias, or lack of one, that it had in the first of them. Any other piece follows the
+  table at the filing's or draft's own revision. An earlier release's filings go by NOTES.md's rule
+  for them, which no new filing does.
 - Good shares are used as sent, except that the first of the largest may move by up to 0.05. Equal
   shares differ by a hundredth at most, in favor of those listed first.
 - For each piece and station, a statement credits exactly its society's share of the seconds. So
@@ -223,7 +225,7 @@ seconds.
   in a log, beyond a society's own filed statements.
 
 The tests compare the calculation with a listener of their own, and the server with a model of two
-stations and two quarters, and with a model of shares and aliases. They also try crashes, disk
+stations and two quarters, and with models of shares and aliases. They also try crashes, disk
 faults, and members who act at once, and test/run.stet takes the built server through a quarter.
 
 slow/network.stet files the returns of 400 stations. It takes several minutes and a machine with

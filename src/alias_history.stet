@@ -31,6 +31,74 @@ proof fn State.looks_past_gaps(self, given: Int, revision: Int) {
   if given < revision { @looks_past_gaps(given, revision - 1) }
 }
 
+// The first of the quarter's `count` filings that has a line for the piece.
+pub spec fn State.first_with(self, piece: Frozen<Piece>, quarter: Quarter, count: Int) -> Filing? {
+  decreases count
+
+  if not 0 < count <= Int.max_value() { return none }
+  if @first_with(piece, quarter, count - 1) is some(filing) { return filing }
+  if not has_line(piece, @filed_in(quarter, count - 1, 0)) { return none }
+  @filings.row((quarter, count - 1))
+}
+
+// The society that a filing or a draft credits for a composer of the piece, whose list gives this
+// name. The first filing that had a line for the piece decides, which may be this one.
+pub spec fn State.credited(
+  self,
+  name: Society,
+  piece: Frozen<Piece>,
+  quarter: Quarter,
+  number: Int,
+  revision: Int,
+  keeps: Keeping,
+) -> Society {
+  first = @first_with(piece, quarter, number)
+  match first?.keeps else keeps {
+    :pieces => @society_at(name, first?.revision else revision)
+    :names => @society_at(name, @first_filed(name, quarter, number) else revision)
+  }
+}
+
+// The aliases by which a filing or a draft is credited. They're the table at its revision, except
+// that a piece which the quarter has already filed keeps its societies. Otherwise a supplement
+// could take back from one society what another was given.
+pub fn State.aliases_for(
+  self,
+  quarter: Quarter,
+  number: Size,
+  revision: Int,
+  keeps: Keeping,
+) -> PieceAliases {
+  claim every piece: Frozen<Piece>, name: Society {
+    result.for_piece(piece).society_for(name)
+      == @credited(name, piece, quarter, number, revision, keeps)
+  }
+
+  filings = List.filled_by(
+    number,
+    earlier => @filings.get((quarter, earlier)) else panic("filings follow each other"),
+  )
+  has_kept_names = keeps is :names or filings.any(filing => filing.keeps is :names)
+  by_name = if has_kept_names { @aliases_by_name(quarter, number, revision) } else { Aliases() }
+
+  var aliases = PieceAliases.of(if keeps is :names { by_name } else { @aliases_at(revision) })
+  for earlier, filing in reverse filings {
+    invariant every piece: Frozen<Piece>, name: Society {
+      if @first_with(piece, quarter, earlier) is some(first) {
+        @first_with(piece, quarter, number) == first
+      } else {
+        aliases.for_piece(piece).society_for(name)
+          == @credited(name, piece, quarter, number, revision, keeps)
+      }
+    }
+
+    accepted = if filing.keeps is :names { by_name } else { @aliases_at(filing.revision) }
+    aliases.keep(@pages_of(quarter, earlier), accepted)
+  }
+
+  aliases
+}
+
 // The revision of the first of the quarter's `count` filings in which the name has a share.
 pub spec fn State.first_filed(self, name: Society, quarter: Quarter, count: Int) -> Int? {
   decreases count
@@ -41,10 +109,9 @@ pub spec fn State.first_filed(self, name: Society, quarter: Quarter, count: Int)
   @filings.row((quarter, count - 1))?.revision
 }
 
-// The aliases by which a filing or a draft is credited. They're the table at its revision, except
-// that a name which the quarter has already filed keeps its society. Otherwise a supplement could
-// take back from one society what another was given.
-pub fn State.aliases_for(self, quarter: Quarter, number: Size, revision: Int) -> Aliases {
+// The table at this revision, except that each name which the quarter has already filed keeps its
+// society. It's only for pieces whose first filing kept names.
+fn State.aliases_by_name(self, quarter: Quarter, number: Size, revision: Int) -> Aliases {
   claim every name: Society {
     result.society_for(name) == @society_at(name, @first_filed(name, quarter, number) else revision)
   }
@@ -107,22 +174,45 @@ fn names_in(pages: [Frozen<Tally>]) -> Set<Society> {
 }
 
 // A supplement never takes back from one society what a filing gave to another.
-pub proof fn name_keeps_its_society(
+pub proof fn piece_keeps_its_societies(
   state: State,
   name: Society,
+  piece: Frozen<Piece>,
+  quarter: Quarter,
+  number: Size,
+  later: Size,
+  revision: Int,
+  keeps: Keeping,
+) {
+  require number < later, has_line(piece, state.filed_in(quarter, number, 0))
+  require has_share_of(name, piece)
+  claim if state.filings.row((quarter, number)) is some(filing) {
+    state.credited(name, piece, quarter, later, revision, keeps)
+      == state.credited(name, piece, quarter, number, filing.revision, filing.keeps)
+  }
+
+  prove has_share(name, state.filed_in(quarter, number, 0))
+  firsts_stay(state, name, piece, quarter, number, later)
+}
+
+proof fn firsts_stay(
+  state: State,
+  name: Society,
+  piece: Frozen<Piece>,
   quarter: Quarter,
   number: Size,
   later: Size,
 ) {
-  require number < later, has_share(name, state.filed_in(quarter, number, 0))
+  require number < later, has_line(piece, state.filed_in(quarter, number, 0))
+  require has_share(name, state.filed_in(quarter, number, 0))
   claim if state.filings.row((quarter, number)) is some(filing) {
-    state.first_filed(name, quarter, later)
-      == (state.first_filed(name, quarter, number) else filing.revision)
+    state.first_with(piece, quarter, later)
+        == (state.first_with(piece, quarter, number) else filing)
+      and state.first_filed(name, quarter, later)
+        == (state.first_filed(name, quarter, number) else filing.revision)
   }
 
-  if later > number + 1 {
-    name_keeps_its_society(state, name, quarter, number, later - 1)
-  }
+  if later > number + 1 { firsts_stay(state, name, piece, quarter, number, later - 1) }
 }
 
 // No later table, upload or filing changes the society to which a filing or a draft credits a name.
@@ -130,16 +220,33 @@ pub proof fn same_is_credited(
   past: State,
   now: State,
   name: Society,
+  piece: Frozen<Piece>,
   quarter: Quarter,
   number: Size,
   revision: Int,
+  keeps: Keeping,
 ) {
   require Int.min_value() <= revision <= Int.max_value()
   require past.adds_up(), now.continues(past), past.can_follow(quarter, number, revision)
-  claim now.society_at(name, now.first_filed(name, quarter, number) else revision)
-    == past.society_at(name, past.first_filed(name, quarter, number) else revision)
+  claim now.credited(name, piece, quarter, number, revision, keeps)
+    == past.credited(name, piece, quarter, number, revision, keeps)
 
   same_first_filing(past, now, name, quarter, number)
+  same_first_with(past, now, piece, quarter, number)
+}
+
+proof fn same_first_with(
+  past: State,
+  now: State,
+  piece: Frozen<Piece>,
+  quarter: Quarter,
+  count: Size,
+) {
+  require past.adds_up(), now.continues(past), past.can_follow(quarter, count, past.revision)
+  claim now.first_with(piece, quarter, count) == past.first_with(piece, quarter, count)
+  claim if past.first_with(piece, quarter, count) is some(first) { first.revision <= past.revision }
+
+  if count > 0 { same_first_with(past, now, piece, quarter, count - 1) }
 }
 
 proof fn same_first_filing(past: State, now: State, name: Society, quarter: Quarter, count: Size) {

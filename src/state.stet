@@ -20,6 +20,7 @@ import ./listener { only_the_lists_matter }
 import ./logbook { Logbook }
 import ./music { MusicList, Piece }
 import ./names { producer_of }
+import ./piece_aliases { has_line, PieceAliases }
 import ./societies { shares_of, Society }
 import ./tally { Tally, Unit, Usage }
 
@@ -36,10 +37,20 @@ pub fn Upload.view(self, revision: Int) -> UploadView<T> {
   UploadView { revision, uploaded_at: @at, content: @content }
 }
 
+// What keeps its societies from the quarter's earlier filings. Earlier releases kept every name
+// that had a share, and their filings still have to read that way.
+pub type Keeping = names | pieces
+
 // A quarter's original return, which is number 0, or one of its supplements. `revision` is that of
 // the logs and lists which the officer accepted. `total` is all that the calculation found in the
 // quarter, and is none in a filing that was made before totals were kept.
-pub data Filing { revision: Int, by: Text, at: Moment, total: Usage? = none }
+pub data Filing {
+  revision: Int,
+  by: Text,
+  at: Moment,
+  total: Usage? = none,
+  keeps: Keeping = :names,
+}
 
 pub type State {
   pub roles: store.Table<Text, Role> = store.Table(),  // by member's id
@@ -138,6 +149,10 @@ pub State is saved_state.Stored {
     kept_filings =
       tx.keeps_rule("a filing never changes", filings.all_old_rows(before.filings, _ => false))
     proved require kept_filings
+
+    by_piece = filings.all_changes(before.filings, (_, _, added) => added?.keeps is some(:pieces))
+    kept_by_piece = tx.keeps_rule("only pieces keep their societies in a new filing", by_piece)
+    proved require kept_by_piece
 
     with_filing = pages.all_changes(before.pages, ((quarter, number, _), _, _) => {
       filings.has((quarter, number)) and not before.filings.has((quarter, number))

@@ -31,7 +31,13 @@ const one_play = Usage { plays: 1, seconds: 60 }
 fn begin_filing(edit state: State, number: Int, revision: Int) {
   plays = state.pages.size() + 1
   total = Usage { plays, seconds: plays * 60 }
-  state.filings.put((autumn, number), Filing { revision, by: "", at: Moment.epoch(), total })
+  state.filings.put((autumn, number), Filing {
+    revision,
+    by: "",
+    at: Moment.epoch(),
+    total,
+    keeps: :pieces,
+  })
 }
 
 fn file(edit state: State, number: Int, revision: Int) {
@@ -141,6 +147,14 @@ test "filings are only added, and in order" {
   expect not is_allowed("olga", state => file(edit state, number, revision))
 }
 
+test "only pieces keep their societies in a new filing" {
+  keeps = each(Keeping.all)
+  expect (keeps is :pieces) == is_allowed("olga", state => {
+    file(edit state, 1, 2)
+    _ = state.filings.update((autumn, 1), filing => { filing.keeps = keeps })
+  })
+}
+
 test "pages are only saved along with their filing" {
   expect not is_allowed("olga", state => state.pages.remove((autumn, 0, 0)))
   (number, page) = each((0, 1), (1, 0))
@@ -168,7 +182,7 @@ test "a quarter's pages hold the plays and seconds that were calculated" {
 }
 
 test "a supplement is never empty" {
-  filing = Filing { revision: 2, by: "", at: Moment.epoch(), total: one_play }
+  filing = Filing { revision: 2, by: "", at: Moment.epoch(), total: one_play, keeps: :pieces }
   expect not is_allowed("olga", state => state.filings.put((autumn, 1), filing))
 }
 

@@ -1,6 +1,7 @@
 import csv
 import ./aliases { Aliases }
 import ./music { Label, Piece }
+import ./piece_aliases { PieceAliases }
 import ./societies { Society }
 import ./tally { Tally, Usage }
 
@@ -8,7 +9,7 @@ import ./tally { Tally, Usage }
 fn rows_for(piece: Piece, society: Str) -> Text {
   var tally = Tally()
   tally.add(Frozen.of(piece), "wxyz", Usage { plays: -1, seconds: -3 })
-  statement = Statement.of(Society.named(society), [Frozen.of(tally)], Aliases())
+  statement = Statement.of(Society.named(society), [Frozen.of(tally)], PieceAliases.of(Aliases()))
   csv_of(Quarter { year: 2026, number: 3 }, 1, statement).trim_prefix("{header}\r\n")
 }
 

@@ -5,12 +5,12 @@ import json { Json }
 import server/http { Request, Response, SignedIn }
 import server/verbs { Verbs }
 import ./access
-import ./aliases { Aliases }
 import ./calendar { Quarter }
 import ./drafts { Draft }
+import ./piece_aliases { PieceAliases }
 import ./returns { Kind, kind_of }
 import ./societies { Society }
-import ./state { database, State }
+import ./state { database, Filing, State }
 import ./statement_csv { csv_of }
 import ./statements { society_totals, SocietyTotal, Statement }
 import ./tally { Tally }
@@ -25,20 +25,20 @@ pub fn add_routes(edit router: http.Router<Text>) {
 data Heading is Json { quarter: Quarter, number: Int, kind: Kind, revision: Int }
 
 // The filing or the draft that a statement is taken from.
-data Source { heading: Heading, pages: List<Frozen<Tally>>, aliases: Aliases }
+data Source { heading: Heading, pages: List<Frozen<Tally>>, aliases: PieceAliases }
 
 fn Source.filed(state: State, quarter: Quarter, number: Size) -> Source {
-  revision = error.found(state.filings.get((quarter, number))).revision
+  Filing { revision, keeps, .. } = error.found(state.filings.get((quarter, number)))
   heading = Heading { quarter, number, kind: kind_of(number), revision }
   pages = state.pages_of(quarter, number)
-  Source { heading, pages, aliases: state.aliases_for(quarter, number, revision) }
+  Source { heading, pages, aliases: state.aliases_for(quarter, number, revision, keeps) }
 }
 
 fn Source.drafted(state: State, quarter: Quarter) -> Source {
   (number, revision) = (state.filings_of(quarter).size, state.revision)
   heading = Heading { quarter, number, kind: kind_of(number), revision }
   page = Frozen.of(Draft.of(state, quarter, number, revision).unfiled)
-  Source { heading, pages: [page], aliases: state.aliases_for(quarter, number, revision) }
+  Source { heading, pages: [page], aliases: state.aliases_for(quarter, number, revision, :pieces) }
 }
 
 type SocietyName = Text where not it.is_blank(), "can't be blank"

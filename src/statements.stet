@@ -1,8 +1,8 @@
 // What a filing or a draft credits to each society. Statements aren't saved, but worked out from
 // its lines and its aliases.
 import json { Json }
-import ./aliases { Aliases }
 import ./music { Piece }
+import ./piece_aliases { PieceAliases }
 import ./reports { piece_lines, PieceLine }
 import ./rundown { Problem }
 import ./shares { Share }
@@ -77,27 +77,29 @@ fn CreditedLine.of(line: PieceLine, share: Share) -> CreditedLine {
 pub data Statement { society: Text, credit: Credit, pieces: List<CreditedLine> }
 pub Statement is Json
 
-pub fn Statement.of(society: Society, pages: [Frozen<Tally>], aliases: Aliases) -> Statement {
+pub fn Statement.of(society: Society, pages: [Frozen<Tally>], aliases: PieceAliases) -> Statement {
   // For each piece and station, it credits just the society's share of the seconds in the pages.
   claim every piece: Frozen<Piece>, at: Text {
     result.pieces.sum(line => line.credit_for(piece, at))
-      == (shares_of(piece, aliases).get(society)?.hundredths else 0)
+      == (shares_of(piece, aliases.for_piece(piece)).get(society)?.hundredths else 0)
         * amount_in(pages, piece, at, :seconds)
   }
 
   // It shows nothing that's wholly other societies'.
-  claim every line in result.pieces { shares_of(line.piece, aliases).has(society) }
+  claim every line in result.pieces {
+    shares_of(line.piece, aliases.for_piece(line.piece)).has(society)
+  }
 
   var pieces = List<CreditedLine>()
   lines = piece_lines(pages)
   for done, line in lines {
     invariant every piece: Frozen<Piece>, at: Text {
       pieces.sum(each => each.credit_for(piece, at))
-        == (shares_of(piece, aliases).get(society)?.hundredths else 0)
+        == (shares_of(piece, aliases.for_piece(piece)).get(society)?.hundredths else 0)
           * lines[..done].sum(each => each.seconds_of(piece, at))
     }
 
-    share = shares_of(line.piece, aliases).get(society) else continue
+    share = shares_of(line.piece, aliases.for_piece(line.piece)).get(society) else continue
     pieces.push(CreditedLine.of(line, share))
   }
 
@@ -109,10 +111,10 @@ pub data SocietyTotal { society: Text, credit: Credit }
 pub SocietyTotal is Json
 
 // Each society that has a line, in order of name.
-pub fn society_totals(pages: [Frozen<Tally>], aliases: Aliases) -> List<SocietyTotal> {
+pub fn society_totals(pages: [Frozen<Tally>], aliases: PieceAliases) -> List<SocietyTotal> {
   var credits = Map<Society, Int>()
   for line in piece_lines(pages) {
-    for society, share in shares_of(line.piece, aliases) {
+    for society, share in shares_of(line.piece, aliases.for_piece(line.piece)) {
       credits.get_or_insert(society, 0) += Credit.of(share, line.seconds).units
     }
   }

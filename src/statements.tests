@@ -1,3 +1,4 @@
+import ./aliases { Aliases }
 import ./music { Composer }
 import ./tally { Usage }
 
@@ -13,7 +14,7 @@ fn page(lines: [(Str, Str, Str, Int, Int)]) -> Frozen<Tally> {
 }
 
 fn totals(pages: [Frozen<Tally>]) -> List<Text> {
-  society_totals(pages, Aliases()).map(total => "{total.society} {total.credit}")
+  society_totals(pages, PieceAliases.of(Aliases())).map(total => "{total.society} {total.credit}")
 }
 
 test "a statement has its society's lines in the filing's order, with exact credits" {
@@ -22,7 +23,7 @@ test "a statement has its society's lines in the filing's order, with exact cred
     page([("Duet", "BMI PRS", "wxyz", 2, 7), ("Duet", "BMI PRS", "kabc", 1, 0)]),
   ]
 
-  statement = Statement.of(Society.named("bmi"), pages, Aliases())
+  statement = Statement.of(Society.named("bmi"), pages, PieceAliases.of(Aliases()))
   expect statement.society == "BMI" and "{statement.credit}" == "3.1667"
   expect statement.pieces.map(line => "{line.piece.title} {line.share} {line.credit}")
     == ["Duet 50.00 3.5000", "Trio 33.33 -0.3333"]
