@@ -192,6 +192,7 @@ pub proof fn piece_keeps_its_societies(
   }
 
   prove has_share(name, state.filed_in(quarter, number, 0))
+
   firsts_stay(state, name, piece, quarter, number, later)
 }
 

@@ -2013,3 +2013,43 @@ test "a filed piece keeps its society, and any other follows the table" (turns: 
     }
   })
 }
+
+test "a draft whose aliases have changed isn't filed, though a repeat still gets 200" {
+  with_server(() => {
+    olga = appoint("olga", `"officer"`)
+    send_solos(olga, "P.R.S.")
+    air_solo(olga, :x, 6)
+    first = review(olga, "2026-Q3")
+    set_aliases(olga, [("P.R.S.", "PRS")])
+    expect outcome(accept(olga, first)) == "409 aliases_changed"
+    expect olga.get("{summer}/filings").int_at("filings.size") == 0
+
+    second = review(olga, "2026-Q3")
+    air_solo(olga, :y, 7)
+    expect accept(olga, second).status() == 201
+    expect credits(olga, "{summer}/filings/0") == ["PRS 100.0000"]
+
+    set_aliases(olga, [])
+    expect accept(olga, second).status() == 200
+    expect outcome(accept(olga, Acceptance { ..second, digest: "0" })) == "409 not_reviewed"
+  })
+}
+
+test "changed aliases are refused after all else but a wrong digest, and not once they're put back" {
+  with_server(() => {
+    olga = officer_with_summer()
+    (shown, early) = (review(olga, "2026-Q3"), review(olga, "2027-Q1"))
+    set_aliases(olga, prs_names)
+    expect outcome(accept(station(), shown)) == "403 not_allowed"
+    expect outcome(accept(olga, Acceptance { ..shown, revision: 99 })) == "400 unknown_revision"
+    expect outcome(accept(olga, Acceptance { ..shown, number: 1 })) == "409 stale_draft"
+    expect outcome(accept(olga, early)) == "409 quarter_not_over"
+    expect outcome(accept(olga, Acceptance { ..shown, digest: "0" })) == "409 aliases_changed"
+
+    set_aliases(olga, [])
+    expect accept(olga, shown).status() == 201
+    empty = review(olga, "2026-Q3")
+    set_aliases(olga, prs_names)
+    expect outcome(accept(olga, empty)) == "409 nothing_to_file"
+  })
+}
