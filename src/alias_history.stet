@@ -20,6 +20,15 @@ pub fn State.aliases_at(self, revision: Int) -> Aliases {
   upload.content.value
 }
 
+// Whether the table now is the same as at this revision, whatever it has been in between.
+pub fn State.has_aliases_of(self, revision: Int) -> Bool {
+  claim if result {
+    every name: Society { @society_at(name, revision) == @society_at(name, @revision) }
+  }
+
+  @aliases_at(revision) == @aliases_at(@revision)
+}
+
 proof fn State.looks_past_gaps(self, given: Int, revision: Int) {
   require 0 <= given <= max(revision, 0), revision <= Int.max_value()
   require every later: Int {

@@ -1979,7 +1979,9 @@ const solo_tables: List<List<(Text, Text)>> = [
 
 type JulyDay = Int where 6 <= it <= 9
 type SoloSeconds = Int where 0 <= it <= 100
-type Turn = air(Solo, JulyDay, SoloSeconds) | respell(Solo, Spelling) | rename(Pick) | file
+
+// `review` reads a draft, which the next `file` accepts, whatever came in between.
+type Turn = air(Solo, JulyDay, SoloSeconds) | respell(Solo, Spelling) | rename(Pick) | review | file
 type Turns = List<Turn> where it.size <= 20
 
 test "a filed piece keeps its society, and any other follows the table" (turns: Turns) {
@@ -1989,7 +1991,8 @@ test "a filed piece keeps its society, and any other follows the table" (turns: 
     olga = appoint("olga", `"officer"`)
     send_solos(olga, "P.R.S.")
     var ledger = if is_upgraded { saved_ledger() } else { Ledger {} }
-    for turn in [Turn.air(:x, 6, 99), :file] + turns + [:file] {
+    var reviewed: (Acceptance, Ledger)? = none
+    for turn in [Turn.air(:x, 6, 99), :file, :air(:y, 9, 98), :review] + turns + [:file] {
       match turn {
         :air(solo, day, seconds) => {
           ledger.aired[day] = (solo, seconds)
@@ -2003,7 +2006,11 @@ test "a filed piece keeps its society, and any other follows the table" (turns: 
           ledger.aliases = solo_tables[pick]
           set_aliases(olga, ledger.aliases)
         }
-        :file => expect outcome(accept(olga, review(olga, "2026-Q3"))) == ledger.file()
+        :review => reviewed = (review(olga, "2026-Q3"), ledger)
+        :file => {
+          (sent, seen) = reviewed.take() else (review(olga, "2026-Q3"), copy ledger)
+          expect outcome(accept(olga, sent)) == ledger.file(seen)
+        }
       }
 
       expect credits(olga, "{summer}/draft") == ledger.credits()

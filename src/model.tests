@@ -232,11 +232,12 @@ pub fn Ledger.credits(self) -> List<Text> {
   seconds.map((society, credit) => "{society} {credit}.0000").sorted()
 }
 
-// Returns what the acceptance should get.
-pub fn Ledger.file(edit self) -> Text {
-  if not @filed.is_empty() and @credits().is_empty() { return "409 nothing_to_file" }
-  @filed.push(@credits())
-  @accepted = @usages()
+// Accepts the draft that was read when the ledger was `reviewed`, and returns what that should get.
+pub fn Ledger.file(edit self, reviewed: Ledger) -> Text {
+  if not @filed.is_empty() and reviewed.credits().is_empty() { return "409 nothing_to_file" }
+  if reviewed.aliases != @aliases { return "409 aliases_changed" }
+  @filed.push(reviewed.credits())
+  @accepted = reviewed.usages()
   for piece in @accepted.keys() { @societies[piece] = @society_of(piece) }
   "201"
 }

@@ -154,6 +154,15 @@ pub State is saved_state.Stored {
     kept_by_piece = tx.keeps_rule("only pieces keep their societies in a new filing", by_piece)
     proved require kept_by_piece
 
+    // So it credits its lines as the draft's statements would have shown them just then.
+    by_latest = filings.all_changes(before.filings, (_, _, added) => {
+      added is some(filing) and before.has_aliases_of(filing.revision)
+    })
+
+    kept_by_latest =
+      tx.keeps_rule("a filing's aliases are those in force as it's accepted", by_latest)
+    proved require kept_by_latest
+
     with_filing = pages.all_changes(before.pages, ((quarter, number, _), _, _) => {
       filings.has((quarter, number)) and not before.filings.has((quarter, number))
     })

@@ -1,5 +1,6 @@
 // These tests break each of the store's rules on purpose, which no route does.
 import ./airtime { Airing, Interruption }
+import ./aliases { Alias, AliasTable }
 import ./audits { Audit }
 import ./calendar { Instant }
 
@@ -61,8 +62,7 @@ fn network() -> State {
 }
 
 // Returns whether the rules let this member make the edit.
-fn is_allowed(member: Str, make_edit: fn(edit State)) -> Bool {
-  before = network()
+fn is_allowed(member: Str, make_edit: fn(edit State), before: State = network()) -> Bool {
   rank = if member == "admin" { admin_rank } else { 0 }
   var after = copy before, tx = saved_state.fake_tx(member, Moment.epoch(), rank)
   make_edit(edit after)
@@ -153,6 +153,16 @@ test "only pieces keep their societies in a new filing" {
     file(edit state, 1, 2)
     _ = state.filings.update((autumn, 1), filing => { filing.keeps = keeps })
   })
+}
+
+test "a filing's aliases are those in force as it's accepted" {
+  var before = network()
+  before.revision += 1
+  table = AliasTable { aliases: [Alias { name: "P.R.S.", society: "PRS" }] }
+  before.aliases.insert(before.revision, upload(Aliases.of(table)))
+
+  revision = each(2, 3)
+  expect is_allowed("olga", state => file(edit state, 1, revision), before) == (revision == 3)
 }
 
 test "pages are only saved along with their filing" {
