@@ -28,6 +28,8 @@ None.
 13. Only an officer changes the aliases, and a table that's refused changes nothing.
 14. An alias only moves credit between societies. It never makes or loses any, and never changes
     what `UNKNOWN` gets.
+15. A filing credits its lines by the aliases that the draft's statements would have shown as it
+    was accepted.
 
 ## Other rules
 Music lists
@@ -88,6 +90,8 @@ Statements
 Aliases
 - A table that differs from the last gets the next revision, as an upload does. One that differs
   only in order, case or the white space at a name's ends doesn't.
+- Any difference in the table spoils a draft, even in a name that its quarter doesn't use. A table
+  that's changed and then put back doesn't.
 - A body that leaves out `aliases` gets 400. An empty list clears the table.
 - In a filing that an earlier release made, a name has the society that it had in the first of the
   quarter's filings to give it a share above zero. Pieces that were first filed then stay so.

@@ -67,8 +67,10 @@ Each upload that changes something gets the next *revision*, and every version i
 `?revision=N` to see a list, a log or a station's plays as they stood then.
 
 A draft's `digest` is 64 letters and digits, which stand for its quarter, number, revision and
-lines. It stays good through later uploads and restarts. An acceptance without one gets 400. One
-with any other digest gets 409 `not_reviewed`, even if it's a repeat, and files nothing.
+lines. It stays good through later lists, logs and restarts. An acceptance without one gets 400. One
+with any other digest gets 409 `not_reviewed`, even if it's a repeat, and files nothing. If the
+aliases now differ from those at the draft's revision, it gets 409 `aliases_changed` and files
+nothing, so read the draft again. A repeat of an acceptance that's filed isn't refused for that.
 
 `at` and `from` are seconds into a program. An airing with a `from`, or with fewer `seconds` than
 its program, is an excerpt. A piece may have a `performer`, and an interruption a `reason`. Either
@@ -124,8 +126,8 @@ society in a query or a role isn't looked up. A table gets 400 if:
 - a `name` is listed twice, or is also a `society` in the table
 - it has over 1,000 entries
 
-**Set the aliases before you review a draft.** A changed table gets the next revision, and a filing
-uses the table at the revision that was accepted, so its statements never change. A piece that the
+A changed table gets the next revision, and a draft that was read before it has to be read again. A
+filing uses the table that it was accepted with, so its statements never change. A piece that the
 quarter has already filed stays divided as in the first filing that had a line for it, even once
 it's taken back. Any other piece, and any other quarter, follows the new table. So an alias alone
 never moves filed credit. To move it, respell the society in the piece's lists, as from `BMI` to
@@ -185,6 +187,7 @@ that cue in that airing. Overlapping cues of one piece are one cue. A filing's l
   an officer files or changes the aliases, and only the admin gives roles.
 - No filing, page or earlier revision is altered. Filings follow each other at later and later
   revisions, their pages have no gaps, and no supplement is empty.
+- Nothing is filed at a revision whose table of aliases differs from the one in force.
 - A saved log's entries start within a day of its date, and its airings clash with none of the
   station's others. A clash is found exactly if two entries disagree about some second.
 

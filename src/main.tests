@@ -1762,6 +1762,8 @@ test "a filing has the aliases that it was reviewed with, whatever is sent later
     reviewed = review(olga, "2026-Q3")
 
     set_aliases(olga, [])
+    expect outcome(accept(olga, reviewed)) == "409 aliases_changed"
+    set_aliases(olga, prs_names.reversed())
     expect accept(olga, reviewed).status() == 201
     set_aliases(olga, [("P.R.S.", "BMI")])
     expect routes.map(route => olga.get("{summer}/filings/0/{route}").body) == drafted
@@ -1844,8 +1846,11 @@ test "when officers send aliases during an acceptance, each statement has one wh
       else => omar.get("{summer}/draft/statement?society=PRS")
     }))
 
-    expect replies.map(reply => reply.status()) == [200, 200, 201, 200]
-    expect credits(olga, "{summer}/filings/0") == duo_as_spelled
+    // The acceptance is refused unless it comes before both tables.
+    is_filed = olga.get("{summer}/filings").int_at("filings.size") == 1
+    expect replies.map(outcome)
+      == ["200", "200", if is_filed { "201" } else { "409 aliases_changed" }, "200"]
+    if is_filed { expect credits(olga, "{summer}/filings/0") == duo_as_spelled }
 
     kept = olga.get(aliases_path).body
     expect kept == replies[0].body or kept == replies[1].body
@@ -1853,6 +1858,7 @@ test "when officers send aliases during an acceptance, each statement has one wh
     (number, revision) = (replies[3].int_at("number"), replies[3].int_at("revision"))
     credit = if number == 0 { by_revision[revision - 2] } else { 0 }
     expect replies[3].text_at("credit") == "{credit}.0000"
+    expect not is_filed or number == 1 or revision == 2
   })
 }
 

@@ -128,6 +128,10 @@ fn file_once(edit state: State, tx: Tx, submission: Submission, digest: Str) -> 
     fail error.conflict("Nothing differs from what's filed.", code: "nothing_to_file")
   }
 
+  if not state.has_aliases_of(revision) {
+    fail error.conflict("The aliases have changed. Review a new draft.", code: "aliases_changed")
+  }
+
   check_reviewed(submission, digest)
   officer = tx.members.get(tx.user_id) else panic("the caller is a member")
   filing = state.file(submission, officer.name, tx.now)
