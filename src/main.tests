@@ -2066,3 +2066,42 @@ test "changed aliases are refused after all else but a wrong digest, and not onc
     expect outcome(accept(olga, empty)) == "409 nothing_to_file"
   })
 }
+
+// Restarts the server with this ADMIN_NAME, or with none if it's empty.
+fn restart_as(name: Str) {
+  start(["ADMIN_NAME={name}", "ADMIN_PASSWORD={name} passphrase"])
+}
+
+// The statuses of all that only an admin may do, which leaves `idle` with no role.
+fn admin_statuses(client: TestClient) -> List<Int> {
+  path = "/members/idle/role"
+  [client.put(path, `{"role":"officer"}`).status(), client.delete(path).status()]
+}
+
+fn is_admin(client: TestClient) -> Bool {
+  statuses = admin_statuses(client)
+  expect statuses is [204, 204] | [403, 403]
+  statuses[0] == 204
+}
+
+test "a new admin shuts out the old one for good, and can take back the roles that they gave" {
+  with_server(() => {
+    (root, eve) = (admin(), appoint("eve", `"officer"`))
+    _ = enter("/join", "idle")
+    expect root.put("/members/root/role", `{"role":"officer"}`).status() == 204
+
+    restart_as("root2")
+    root2 = enter("/login", "root2")
+    expect not is_admin(root) and not is_admin(admin())
+    for member in [root, eve] {
+      expect member.get(draft).status() == 200
+      expect root2.delete("/members/{member.name}/role").status() == 204
+      expect member.get(draft).status() == 403
+    }
+
+    for name in ["root", "eve", ""] {
+      restart_as(name)
+      expect is_admin(root2) and not [root, admin(), eve].any(is_admin)
+    }
+  })
+}
