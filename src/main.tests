@@ -2105,3 +2105,58 @@ test "a new admin shuts out the old one for good, and can take back the roles th
     }
   })
 }
+
+// Earlier releases kept every admin. This adds the one in KEPT_ADMIN as they did, and then starts.
+fn main_with_kept_admin() -> u8 {
+  add_kept_admin() catch _ { return 1 }
+  main()
+}
+
+fn add_kept_admin() {
+  with saved_state.Store = database.open(store_options) {
+    members.add_admin_from_env("KEPT_ADMIN", "KEPT_PASSWORD", database, admin_rank)
+    database.close()
+  }
+}
+
+// What ADMIN_NAME is set to, and whose account that is.
+table Named | setting: Str       | account: Str {
+  nobody    | ""                 | ""
+  first     | "root"             | "root"
+  capitals  | "ROOT"             | "root"
+  kept      | "kept"             | "kept"
+  new       | "root2"            | "root2"
+  address   | "boss@net.example" | "boss@net.example"
+  member    | "idle"             | "idle"
+  joined    | "eve@net.example"  | "eve@net.example"
+}
+
+type Starts = List<Named> where it.size <= 6
+
+test "whatever the starts, the only admin is the last one that was named" (starts: Starts) {
+  set_time_limit(5m)
+  settings = admin_settings + ["KEPT_ADMIN=", "KEPT_PASSWORD=kept passphrase"]
+  scenarios.run(main_with_kept_admin, settings: settings, () => {
+    start(["ADMIN_NAME=", "KEPT_ADMIN=kept"])
+    var clients = [admin(), enter("/login", "kept")]
+      + ["idle", "eve@net.example"].map(name => enter("/join", name))
+    var admins: List<Text> = ["root", "kept"]
+    for named in [Named.nobody] + starts {
+      kill()
+      restart_as(named.setting)
+      is_new = named is not :nobody and not clients.any(client => client.name == named.account)
+      if is_new { clients.push(enter("/login", named.account)) }
+      if is_new or admins.has(named.account) { admins = [named.account] }
+
+      expect clients.filter(is_admin).map(client => client.name) == admins
+    }
+  })
+}
+
+test "whatever fails as the server starts, it never serves an admin who was replaced" {
+  with_server(() => {
+    (root, _) = (admin(), enter("/join", "idle"))
+    simulate(() => restart_as("root2"))
+    expect is_admin(enter("/login", "root2")) and not is_admin(root)
+  })
+}
