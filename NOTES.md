@@ -1,7 +1,9 @@
 # Notes
 
 ## Open questions for the owner
-None.
+- Should the server refuse to start if a new `ADMIN_NAME` can't be added, as for a short password or
+  a disk fault? As before, it logs a warning and serves, so the old admin stays one. README.md says
+  to check by logging in.
 
 ## Rules that must always hold
 1. We report exactly the seconds in which a piece was on the air: through any borrowed segments,
@@ -30,6 +32,7 @@ None.
     what `UNKNOWN` gets.
 15. A filing credits its lines by the aliases that the draft's statements would have shown as it
     was accepted.
+16. Only today's admin gives, takes or lists roles.
 
 ## Other rules
 Music lists
@@ -101,3 +104,5 @@ Accounts
 - Members are trusted, and have no quota.
 - A password can't be changed or reset. The member joins under a new name, and the admin moves
   their role to it.
+- `ADMIN_NAME` is compared without regard to case, as all members' names are.
+- If an earlier release left several admins, they all stay so until `ADMIN_NAME` names an admin.

@@ -41,6 +41,20 @@ get /returns/2026-Q3/audit                       # balanced: 1 play, 300 seconds
 get '/returns/2026-Q3/filings/1/statement?society=BMI&format=csv'  # a credit of 45.0000
 ```
 
+### Replacing the admin
+
+A new `ADMIN_PASSWORD` alone does nothing, since it's only used when its `ADMIN_NAME` is new. If the
+admin's password is lost or has leaked:
+
+1. Restart with an `ADMIN_NAME` that nobody has joined with, and a new `ADMIN_PASSWORD`. From that
+   start on, every other admin is an ordinary member, even in sessions that are already open.
+2. Log in as the new admin. If that fails, nothing has changed, and the old admin still is one. The
+   name may have been taken, or the password refused.
+3. The old admin keeps their role, such as officer, and so does anyone who was given one. Take away
+   those that shouldn't stay.
+
+A start with no `ADMIN_NAME`, or with that of an ordinary member or a former admin, changes nothing.
+
 ## Routes
 
 | Route | Who | What it does |

@@ -1,10 +1,13 @@
-// Joining, logging in, and the roles that an admin gives to members.
+// Joining, logging in, who the admin is, and the roles that they give to members.
 import error
 import json { Json }
+import settings
 import server/http { Anyone, NoLimit, Request, Response, SignedIn, Staff }
 import server/members
+import server/rules
+import server/saved_state { Tx }
 import server/verbs { Verbs }
-import ./access { Role }
+import ./access { admin_rank, Role }
 import ./placeholders { is_placeholder }
 import ./refusals
 import ./state { database }
@@ -18,6 +21,40 @@ pub fn add_routes(edit router: http.Router<Text>) {
   router.write("POST /logout", log_out)
   router.write("PUT /members/:name/role", give_role)
   router.write("DELETE /members/:name/role", take_role)
+}
+
+// Adds the admin who is named in the settings, if they're new, and makes them the only one. Call it
+// before serving.
+pub fn appoint_admin() {
+  // This is one change, so no crash or disk fault can leave both the new admin and the old.
+  members.add_admin_from_env_with(
+    "ADMIN_NAME",
+    "ADMIN_PASSWORD",
+    database,
+    admin_rank,
+    (draft, added) => { dismiss_admins(edit draft.tx, except: added.id) },
+  )
+
+  // An earlier release may have left several.
+  name = settings.text("ADMIN_NAME") else return
+  admins = admins_among(database.members())
+  named = database.members().by_name(name) else return
+  if admins.size > 1 and admins.has(named.id) {
+    database.change(rules.no_caller(), (_, tx) => dismiss_admins(edit tx, except: named.id))
+  }
+}
+
+fn admins_among(known: members.Members) -> List<Text> {
+  known.list().items.filter(member => member.role >= admin_rank).map(member => member.id)
+}
+
+fn dismiss_admins(edit tx: Tx, except: Str) {
+  tx.allow_when_full()
+  for id in admins_among(tx.members) {
+    if id != except {
+      members.set_role(edit tx, id, 0, members.allowed_by_app(), database)
+    }
+  }
 }
 
 // server/members limits the rate of these two itself.

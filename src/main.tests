@@ -2157,6 +2157,34 @@ test "whatever fails as the server starts, it never serves an admin who was repl
   with_server(() => {
     (root, _) = (admin(), enter("/join", "idle"))
     simulate(() => restart_as("root2"))
+
+    // If the new admin couldn't be saved, the server serves as before.
+    for _ in 0..2 {
+      was_added =
+        anonymous().post("/login", "name=root2&password=root2+passphrase", :form).status() == 200
+      expect is_admin(root) == not was_added
+      restart_as("")
+    }
+
+    restart_as("root2")
     expect is_admin(enter("/login", "root2")) and not is_admin(root)
+  })
+}
+
+test "an admin who can't be added doesn't replace the old one" {
+  with_server(() => {
+    (root, _) = (admin(), enter("/join", "idle"))
+    start(["ADMIN_NAME=root2", "ADMIN_PASSWORD={each("", "short")}"])
+    expect is_admin(root)
+  })
+}
+
+test "a new password alone changes nothing" {
+  with_server(() => {
+    _ = enter("/join", "idle")
+    start(["ADMIN_PASSWORD=another passphrase"])
+    expect anonymous().post("/login", "name=root&password=another+passphrase", :form).status()
+      == 401
+    expect is_admin(admin())
   })
 }
