@@ -50,8 +50,8 @@ admin's password is lost or has leaked:
    start on, every other admin is an ordinary member, even in sessions that are already open.
 2. Log in as the new admin. If that fails, nothing has changed, and the old admin still is one. The
    name may have been taken, or the password refused.
-3. The old admin keeps their role, such as officer, and so does anyone who was given one. Take away
-   those that shouldn't stay.
+3. The old admin keeps their role, such as officer, and so does anyone who was given one. Find them
+   with `GET /members`, and take away those that shouldn't stay.
 
 A start with no `ADMIN_NAME`, or with that of an ordinary member or a former admin, changes nothing.
 
@@ -61,6 +61,7 @@ A start with no `ADMIN_NAME`, or with that of an ordinary member or a former adm
 |-|-|-|
 | `POST /join`, `POST /login` | anyone | Takes `name` and `password`, and returns a bearer `token`. A new member has no role, and can see nothing |
 | `POST /logout` | a member | Ends the session |
+| `GET /members` | the admin | Lists everyone who has a role, in byte order of `name`, with each `role` as it was sent |
 | `PUT`, `DELETE /members/:name/role` | the admin | `role` is `"officer"`, `{"producer":"acme"}`, `{"station":"wxyz"}` or `{"society":"BMI"}` |
 | `PUT /programs/:producer/:name` | that producer, officers | Uploads or replaces a music list, and returns its flags |
 | `GET /programs/:producer/:name` | producers, stations, officers | Shows the list |

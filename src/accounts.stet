@@ -19,6 +19,7 @@ pub fn add_routes(edit router: http.Router<Text>) {
   })
 
   router.write("POST /logout", log_out)
+  router.read("GET /members", list_roles)
   router.write("PUT /members/:name/role", give_role)
   router.write("DELETE /members/:name/role", take_role)
 }
@@ -68,6 +69,24 @@ fn log_in(_: Anyone<NoLimit>, request: Request) -> Response {
 
 fn log_out(caller: SignedIn<Text>, request: Request) -> Response {
   members.log_out(request, caller, database)
+}
+
+data RoleHolder { name: Text, role: Role }
+data RolesView is Json { members: List<RoleHolder> }
+
+// Everyone who has a role, in byte order of name.
+fn list_roles(_: Staff<Text>, request: Request) -> RolesView {
+  // Members are never removed, so reading them last finds everyone who has a role.
+  roles = database.state().roles
+  known = database.members()
+  request.compute(() => {
+    holders = roles.all().to_list().map(((id, role)) => {
+      member = known.get(id) else panic("only a member has a role")
+      RoleHolder { name: member.name, role }
+    })
+
+    RolesView { members: holders.sorted_by(holder => holder.name[..]) }
+  })
 }
 
 data Appointment is Json { role: Role }

@@ -51,6 +51,21 @@ test "only an admin gives and takes roles" {
   })
 }
 
+test "the admin lists everyone who has a role, in byte order, with each role as it was sent" {
+  with_server(() => {
+    expect admin().get("/members").body == `{"members":[]}`
+    _ = appoint("pia", `{"society":" prs"}`)
+    _ = appoint("Zed", `{"station":"wxyz"}`)
+    _ = appoint("abe", `{"producer":"acme"}`)
+    _ = appoint("former", `"officer"`)
+    _ = enter("/join", "stranger")
+    expect admin().delete("/members/former/role").status() == 204
+    expect admin().get("/members").body
+      == `{"members":[{"name":"Zed","role":{"station":"wxyz"}},`
+        + `{"name":"abe","role":{"producer":"acme"}},{"name":"pia","role":{"society":" prs"}}]}`
+  })
+}
+
 fn producer() -> TestClient { appoint("pat", `{"producer":"acme"}`) }
 
 const concert = `{"seconds":600,"music":[{"at":0,"seconds":600,"piece":{"title":"Aria"}}]}`
@@ -738,6 +753,7 @@ test "each role reaches just its own routes" {
       ("GET", "{draft}/statements", "", "olga"),
       ("PUT", aliases_path, alias_table(prs_names), "olga"),
       ("GET", aliases_path, "", "olga"),
+      ("GET", "/members", "", "root"),
     ]
 
     for (method, path, body, allowed) in requests {
@@ -768,6 +784,7 @@ fn set_up_station(name: Str) -> Customer {
 
   _ = appoint("{name}-former", `"officer"`)
   _ = admin().delete("/members/{name}-former/role")
+  _ = admin().get("/members")
   _ = clerk.get("/stations/{name}/plays/2026-Q4")
   _ = officer.get("/returns/2026-Q4/audit")
   set_aliases(officer, [("B.M.I.", "BMI")])
@@ -2075,12 +2092,16 @@ fn restart_as(name: Str) {
 // The statuses of all that only an admin may do, which leaves `idle` with no role.
 fn admin_statuses(client: TestClient) -> List<Int> {
   path = "/members/idle/role"
-  [client.put(path, `{"role":"officer"}`).status(), client.delete(path).status()]
+  [
+    client.put(path, `{"role":"officer"}`).status(),
+    client.delete(path).status(),
+    client.get("/members").status(),
+  ]
 }
 
 fn is_admin(client: TestClient) -> Bool {
   statuses = admin_statuses(client)
-  expect statuses is [204, 204] | [403, 403]
+  expect statuses is [204, 204, 200] | [403, 403, 403]
   statuses[0] == 204
 }
 
@@ -2093,6 +2114,8 @@ test "a new admin shuts out the old one for good, and can take back the roles th
     restart_as("root2")
     root2 = enter("/login", "root2")
     expect not is_admin(root) and not is_admin(admin())
+    expect root2.get("/members").body
+      == `{"members":[{"name":"eve","role":"officer"},{"name":"root","role":"officer"}]}`
     for member in [root, eve] {
       expect member.get(draft).status() == 200
       expect root2.delete("/members/{member.name}/role").status() == 204
