@@ -2211,3 +2211,40 @@ test "a new password alone changes nothing" {
     expect is_admin(admin())
   })
 }
+
+test "a member who joins with an email address can be given a role" {
+  at = each("@", "%40")
+  with_server(() => {
+    (pia, clerk) = (enter("/join", "pia@prs.example"), enter("/join", "wxyz@night"))
+    expect give_society("pia{at}prs.example", "PRS") == 204
+    expect admin().put("/members/wxyz{at}night/role", `{"role":{"station":"wxyz"}}`).status() == 204
+    expect pia.get(filings).status() == 200 and clerk.put(monday, log([])).status() == 200
+
+    expect admin().delete("/members/pia{at}prs.example/role").status() == 204
+    expect pia.get(filings).status() == 403
+    expect give_society("nobody{at}prs.example", "PRS") == 404
+    expect admin().delete("/members/nobody{at}prs.example/role").status() == 404
+  })
+}
+
+const name_parts: List<Text> = [
+  "a", "@", "@x.example", "É", ".", "/", "\\", "%2F", " ", "+", "?", "#",
+]
+
+type NamePart = Int where 0 <= it < 12
+type NameParts = List<NamePart> where 1 <= it.size <= 5
+
+test "any name that can join can be given a role, and lose it" (parts: NameParts) {
+  name = parts.map(part => copy name_parts[part]).join("")
+  with_server(() => {
+    joined = anonymous()
+      .post("/join", json.object().put("name", name).put("password", "a long passphrase").finish())
+    if joined.status() == 400 { return }
+
+    member = as_user("member").with_login(joined)
+    expect give_society(name.percent_encode(), "PRS") == 204 and member.get(filings).status() == 200
+    expect admin().get("/members").text_at("members.0.name") == joined.text_at("name")
+    expect admin().delete("/members/{name.percent_encode()}/role").status() == 204
+    expect member.get(filings).status() == 403
+  })
+}
