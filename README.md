@@ -78,6 +78,9 @@ A start with no `ADMIN_NAME`, or with that of an ordinary member or a former adm
 | `PUT`, `GET /societies/aliases` | officers | Replaces or shows the whole table of societies' other names |
 | `GET /healthz` | anyone | Says that the server is up |
 
+A member's name may be an email address, but nobody checks whose address it is, just as with any
+name. So make sure who has joined under a name before you give it a role.
+
 Each upload that changes something gets the next *revision*, and every version is kept. Add
 `?revision=N` to see a list, a log or a station's plays as they stood then.
 

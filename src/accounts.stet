@@ -39,7 +39,7 @@ pub fn appoint_admin() {
   // An earlier release may have left several.
   name = settings.text("ADMIN_NAME") else return
   admins = admins_among(database.members())
-  named = database.members().by_name(name) else return
+  named = find_member(database.members(), name) else return
   if admins.size > 1 and admins.has(named.id) {
     database.change(rules.no_caller(), (_, tx) => dismiss_admins(edit tx, except: named.id))
   }
@@ -71,6 +71,10 @@ fn log_out(caller: SignedIn<Text>, request: Request) -> Response {
   members.log_out(request, caller, database)
 }
 
+// A name that looks like an email address is just a name. Nothing here confirms one, so `by_name`
+// would never find it.
+fn find_member(known: members.Members, name: Str) -> members.Member? { known.any_by_name(name) }
+
 data RoleHolder { name: Text, role: Role }
 data RolesView is Json { members: List<RoleHolder> }
 
@@ -98,7 +102,7 @@ fn give_role(admin: Staff<Text>, request: Request, name: Str, body: Appointment)
   }
 
   database.write(request, admin, (state, tx) => {
-    member = error.found(tx.members.by_name(name))
+    member = error.found(find_member(tx.members, name))
     state.roles.put(member.id, body.role)
     tx.withhold_stored_responses(member.id)
     http.empty(204)
@@ -107,7 +111,7 @@ fn give_role(admin: Staff<Text>, request: Request, name: Str, body: Appointment)
 
 fn take_role(admin: Staff<Text>, request: Request, name: Str) -> Response {
   database.write(request, admin, (state, tx) => {
-    member = error.found(tx.members.by_name(name))
+    member = error.found(find_member(tx.members, name))
     state.roles.remove(member.id)
     tx.withhold_stored_responses(member.id)
     http.empty(204)
