@@ -227,7 +227,7 @@ seconds.
 **Only tested:**
 - That valid requests succeed, and the limits on times, levels and parts.
 - That a return's memory doesn't grow with its plays, nor the time to find a log or a list with its
-  versions.
+  versions. That an excerpt of a long program takes about as long as a program of its own.
 - That different drafts have different digests, which rests on SHA-256, and that the digest shown
   with a draft is that draft's, and stays good.
 - Where a quarter begins and ends, and when it may first be accepted.
@@ -248,9 +248,11 @@ seconds.
 The tests compare the calculation with a listener of their own, and the server with a model of two
 stations and two quarters, and with models of shares and aliases. They also try crashes, disk
 faults, and members who act at once, and test/run.stet takes the built server through a quarter.
+test/excerpts.stet times it on excerpts of a long program.
 
-slow/network.stet files the returns of 400 stations. It takes several minutes and a machine with
-about 24 GB, so run it by hand:
+slow/network.stet files the returns of 400 stations, and slow/excerpts.stet a return in which each
+of them airs 92,000 excerpts. Each takes several minutes and a machine with about 24 GB, so run them
+by hand, like this:
 
     stet build
     DATA=$(mktemp -d) PORT=8091 URL=http://127.0.0.1:8091 PROGRAM=tmp/main stet run slow/network.stet

@@ -9,7 +9,8 @@ import ./listener { airs, is_aired, is_interrupted, is_one_play, Listener, one_a
 import ./music { MusicList, Piece }
 import ./names { ProgramId }
 import ./notebook { Notebook, Play }
-import ./rundown { Flag, has_item, needs_flag, Rundown, Timed }
+import ./rundown { Flag, has_item, needs_flag, Rundown }
+import ./schedule { is_left_out, Timed }
 import ./tally { Unit }
 import ./timeline { count_heard, covers, none_heard, seconds_heard, Span, Timeline }
 
@@ -125,22 +126,44 @@ fn add_plays(
   claim every piece: Frozen<Piece>, unit: Unit {
     notebook.amount(piece, unit)
       == (old notebook).amount(piece, unit)
-        + total_in(listener, broadcast, rundown.pieces, piece, unit, listener.period.end)
+        + total_in(listener, broadcast, rundown.pieces.items, piece, unit, listener.period.end)
   }
 
-  for at, item in rundown.pieces {
+  var at: Size = 0
+  while at < rundown.pieces.items.size {
+    invariant at <= rundown.pieces.items.size
     invariant every piece: Frozen<Piece>, unit: Unit {
       notebook.amount(piece, unit)
-        == (old notebook).amount(piece, unit)
-          + total_in(listener, broadcast, rundown.pieces[..at], piece, unit, listener.period.end)
+        == (old notebook).amount(piece, unit) + total_in(
+          listener,
+          broadcast,
+          rundown.pieces.items[..at],
+          piece,
+          unit,
+          listener.period.end,
+        )
     }
 
     proof next_item(listener, broadcast, rundown, at, aired.spans, interrupted.spans)
+    item = rundown.pieces.items[at]
     span = item.span.shifted(broadcast.origin)
     seconds = seconds_heard(span, aired, interrupted)
     if seconds > 0 {
       cued_at = Instant { second: span.start }
       notebook.note(Play { cued_at, program: broadcast.program, piece: item.what, seconds })
+      at += 1
+    } else {
+      next = rundown.pieces.next_to_try(at, broadcast.origin, aired)
+      proof items_left_out(
+        listener,
+        broadcast,
+        rundown,
+        at + 1,
+        next,
+        aired.spans,
+        interrupted.spans,
+      )
+      at = next
     }
   }
 }
@@ -163,8 +186,10 @@ fn add_flags(
     if listener.hears(broadcast, sound, second) and needs_flag(sound) { has_flag(flags, sound) }
   }
 
-  for at, item in rundown.flags {
-    invariant every earlier in rundown.flags[..at] {
+  var at: Size = 0
+  while at < rundown.flags.items.size {
+    invariant at <= rundown.flags.items.size
+    invariant every earlier in rundown.flags.items[..at] {
       every second: Int {
         if earlier.span.start <= second - broadcast.origin < earlier.span.end
             and covers(aired.spans, second)
@@ -174,7 +199,13 @@ fn add_flags(
       }
     }
 
+    item = rundown.flags.items[at]
     seconds = seconds_heard(item.span.shifted(broadcast.origin), aired, interrupted)
-    if seconds > 0 { flags.get_or_insert(item.what, 0) += seconds }
+    if seconds > 0 {
+      flags.get_or_insert(item.what, 0) += seconds
+      at += 1
+    } else {
+      at = rundown.flags.next_to_try(at, broadcast.origin, aired)
+    }
   }
 }

@@ -54,7 +54,8 @@ fn check_timings(list: MusicList) {
 // What would be flagged if the whole program were aired.
 fn flags_of(state: State, program: ProgramId, seconds: Int) -> List<Flag> {
   rundown = Rundown.of_program(program, state.catalog(state.revision))
-  Set.of(rundown.flags.filter(flag => flag.span.start < seconds).map(flag => flag.what)).keys()
+  Set.of(rundown.flags.items.filter(flag => flag.span.start < seconds).map(flag => flag.what))
+    .keys()
 }
 
 fn show(caller: SignedIn<Text>, producer: Name, name: Name, as_of: AsOf) -> UploadView<MusicList> {

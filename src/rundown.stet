@@ -6,6 +6,7 @@ import ./expansion { expand, has_sound, is_in_program, Sound, Stretch }
 import ./music { Label, Piece }
 import ./names { ProgramId }
 import ./placeholders { is_placeholder, names_nobody }
+import ./schedule { is_by_start, Schedule, Timed }
 import ./timeline { Age, holds, Span, Timeline }
 
 pub type Problem = no_composer | no_composer_name | no_composer_society | bad_shares | no_music_list
@@ -15,10 +16,7 @@ pub Problem is Json
 pub data Flag { problem: Problem, program: ProgramId, piece: Frozen<Piece>? }
 pub Flag is Json
 
-pub data Timed<T> { span: Span, what: T }
-
-// Both lists are in order of time.
-pub data Rundown { pieces: List<Timed<Frozen<Piece>>>, flags: List<Timed<Flag>> }
+pub data Rundown { pieces: Schedule<Frozen<Piece>>, flags: Schedule<Flag> }
 
 pub spec fn has_item<T: Key + Copy + Owned>(
   items: [Timed<T>],
@@ -69,7 +67,7 @@ pub spec fn Flag.is_about(self, sound: Sound) -> Bool {
 }
 
 pub spec fn Rundown.is_flagged(self, sound: Sound, second: Int) -> Bool {
-  any item in @flags {
+  any item in @flags.items {
     item.what.is_about(sound) and item.span.start <= second < item.span.end
   }
 }
@@ -79,9 +77,9 @@ pub spec fn Rundown.is_flagged(self, sound: Sound, second: Int) -> Bool {
 pub spec fn Rundown.follows(self, catalog: Catalog, program: Str) -> Bool {
   opaque
 
-  are_apart(@pieces)
+  are_apart(@pieces.items)
     and (every piece: Frozen<Piece>, second: Int, age: Age {
-      has_item(@pieces, piece, second, age)
+      has_item(@pieces.items, piece, second, age)
         == is_in_program(catalog, program, second, age, :music(piece))
     })
     and every sound: Sound, second: Int {
@@ -98,9 +96,10 @@ pub fn Rundown.of_program(program: ProgramId, catalog: Catalog) -> Rundown {
 }
 
 fn Rundown.of(stretches: [Stretch]) -> Rundown {
-  claim are_apart(result.pieces)
+  claim are_apart(result.pieces.items)
   claim every piece: Frozen<Piece>, second: Int, age: Age {
-    has_item(result.pieces, piece, second, age) == has_sound(stretches, second, age, :music(piece))
+    has_item(result.pieces.items, piece, second, age)
+      == has_sound(stretches, second, age, :music(piece))
   }
 
   claim every sound: Sound, second: Int {
@@ -116,15 +115,21 @@ fn Rundown.of(stretches: [Stretch]) -> Rundown {
     if flag_for(stretch) is some(flag) { flags.push(Timed { span, what: flag }) }
   }
 
-  rundown = Rundown { pieces: joined(pieces), flags: joined(flags) }
+  prove every sound: Sound, second: Int {
+    if needs_flag(sound) and has_sound(stretches, second, 0, sound) {
+      any item in flags {
+        item.what.is_about(sound) and has_item(flags, item.what, second, 0)
+      }
+    }
+  }
 
-  rundown
+  Rundown { pieces: Schedule.of(joined(pieces)), flags: Schedule.of(joined(flags)) }
 }
 
 // A piece can be listed twice for the same seconds, as by its producer and in a borrowed segment.
 // It's still heard only once.
 fn joined<T: Key + Copy + Owned>(listed: [Timed<T>]) -> List<Timed<T>> {
-  claim are_apart(result)
+  claim are_apart(result), is_by_start(result)
   claim every what: T, second: Int, age: Age {
     has_item(result, what, second, age) == has_item(listed, what, second, age)
   }

@@ -17,9 +17,9 @@ test "a piece listed twice is heard once, but a repeat and a crossfade are kept"
     playing(song, 18, 25),
   ])
 
-  expect rundown.pieces.map(item => "{item.span.start}-{item.span.end} {item.what.title}")
+  expect rundown.pieces.items.map(item => "{item.span.start}-{item.span.end} {item.what.title}")
     == ["0-20 theme", "18-25 song", "20-30 theme"]
-  expect rundown.flags.is_empty()
+  expect rundown.flags.items.is_empty()
 }
 
 test "a flag says what's missing and whose list it is, and the piece is kept" {
@@ -32,8 +32,8 @@ test "a flag says what's missing and whose list it is, and the piece is kept" {
     Stretch { span: Span { start: 30, end: 40 }, sound: :unlisted("p/late"), source: "p/late" },
   ])
 
-  expect rundown.pieces.size == 3
-  expect rundown.flags.map(item => "{item.what.problem.name} {item.what.program}") == [
+  expect rundown.pieces.items.size == 3
+  expect rundown.flags.items.map(item => "{item.what.problem.name} {item.what.program}") == [
     "no_composer p/inner",
     "no_composer_name p/show",
     "no_composer_society p/show",

@@ -81,6 +81,15 @@ fn Timeline.near(self, window: Span) -> [Span] {
   rest[..rest.partition_point(span => span.start < window.end)]
 }
 
+// The first span that ends after this second.
+pub fn Timeline.next_span(self, second: Int) -> Span? {
+  claim every later: Int {
+    if second <= later and covers(@spans, later) { result is some(span) and span.start <= later }
+  }
+
+  @spans.get(@spans.partition_point(span => span.end <= second))
+}
+
 fn Timeline.seconds_outside(self, window: Span) -> Int {
   proved require window.start < window.end
   claim result == count_heard(window.start, window.end, [window], @spans)

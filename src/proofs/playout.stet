@@ -66,16 +66,18 @@ proof fn second_of_item(
   unit: Unit,
   second: Int,
 ) {
-  require rundown.follows(listener.catalog, broadcast.program), 0 <= at < rundown.pieces.size
+  require rundown.follows(listener.catalog, broadcast.program), 0 <= at < rundown.pieces.items.size
   require is_tuned_in(listener, broadcast, aired, cut)
-  require rundown.pieces[at].span.start <= second - broadcast.origin < rundown.pieces[at].span.end
+  require rundown.pieces.items[at].span.start
+    <= second - broadcast.origin
+    < rundown.pieces.items[at].span.end
 
-  spec start = rundown.pieces[at].span.start + broadcast.origin
-  claim Int(listener.counts(broadcast, rundown.pieces[at].what, unit, second))
+  spec start = rundown.pieces.items[at].span.start + broadcast.origin
+  claim Int(listener.counts(broadcast, rundown.pieces.items[at].what, unit, second))
     == amount(count_heard(start, second + 1, aired, cut), unit)
       - amount(count_heard(start, second, aired, cut), unit)
 
-  piece = rundown.pieces[at].what
+  piece = rundown.pieces.items[at].what
   prove every now in start..second + 1 {
     listener.hears(broadcast, :music(piece), now) == (covers(aired, now) and not covers(cut, now))
   }
@@ -96,19 +98,19 @@ proof fn item_until(
   unit: Unit,
   end: Int,
 ) {
-  require rundown.follows(listener.catalog, broadcast.program), 0 <= at < rundown.pieces.size
+  require rundown.follows(listener.catalog, broadcast.program), 0 <= at < rundown.pieces.items.size
   require is_tuned_in(listener, broadcast, aired, cut)
   decreases end - listener.period.start
 
-  spec item = rundown.pieces[at]
+  spec item = rundown.pieces.items[at]
   spec heard = count_heard(
     item.span.start + broadcast.origin,
     min(item.span.end + broadcast.origin, end),
     aired,
     cut,
   )
-  claim total_in(listener, broadcast, rundown.pieces[..at + 1], piece, unit, end)
-    == total_in(listener, broadcast, rundown.pieces[..at], piece, unit, end)
+  claim total_in(listener, broadcast, rundown.pieces.items[..at + 1], piece, unit, end)
+    == total_in(listener, broadcast, rundown.pieces.items[..at], piece, unit, end)
       + if item.what == piece { amount(heard, unit) } else { 0 }
 
   if end > listener.period.start {
@@ -128,20 +130,50 @@ proof fn next_item(
   aired: [Span],
   cut: [Span],
 ) {
-  require rundown.follows(listener.catalog, broadcast.program), 0 <= at < rundown.pieces.size
+  require rundown.follows(listener.catalog, broadcast.program), 0 <= at < rundown.pieces.items.size
   require is_tuned_in(listener, broadcast, aired, cut)
 
-  spec item = rundown.pieces[at]
+  spec item = rundown.pieces.items[at]
   spec start = item.span.start + broadcast.origin
   spec stop = item.span.end + broadcast.origin
   spec end = listener.period.end
   claim every piece: Frozen<Piece>, unit: Unit {
-    total_in(listener, broadcast, rundown.pieces[..at + 1], piece, unit, end)
-      == total_in(listener, broadcast, rundown.pieces[..at], piece, unit, end)
+    total_in(listener, broadcast, rundown.pieces.items[..at + 1], piece, unit, end)
+      == total_in(listener, broadcast, rundown.pieces.items[..at], piece, unit, end)
         + if item.what == piece { amount(count_heard(start, stop, aired, cut), unit) } else { 0 }
   } by {
     item_until(listener, broadcast, rundown, at, aired, cut, piece, unit, end)
     if max(start, end) < stop { none_heard(start, max(start, end), stop, aired, cut) }
+  }
+}
+
+// The items that an excerpt skips would have added nothing.
+proof fn items_left_out(
+  listener: Listener,
+  broadcast: Broadcast,
+  rundown: Rundown,
+  from: Int,
+  to: Int,
+  aired: [Span],
+  cut: [Span],
+) {
+  require rundown.follows(listener.catalog, broadcast.program)
+  require is_tuned_in(listener, broadcast, aired, cut), 0 <= from <= to <= rundown.pieces.items.size
+  require every at in from..to {
+    is_left_out(rundown.pieces.items[at].span, broadcast.origin, aired)
+  }
+
+  decreases to - from
+
+  spec end = listener.period.end
+  claim every piece: Frozen<Piece>, unit: Unit {
+    total_in(listener, broadcast, rundown.pieces.items[..to], piece, unit, end)
+      == total_in(listener, broadcast, rundown.pieces.items[..from], piece, unit, end)
+  }
+
+  if from < to {
+    items_left_out(listener, broadcast, rundown, from, to - 1, aired, cut)
+    next_item(listener, broadcast, rundown, to - 1, aired, cut)
   }
 }
 
@@ -161,7 +193,7 @@ proof fn broadcast_until(
       .count(second => counts_among(listener, done + [broadcast], piece, unit, second))
     == range_list(listener.period.start, end)
         .count(second => counts_among(listener, done, piece, unit, second))
-      + total_in(listener, broadcast, rundown.pieces, piece, unit, end)
+      + total_in(listener, broadcast, rundown.pieces.items, piece, unit, end)
 
   if end > listener.period.start {
     broadcast_until(listener, done, broadcast, rundown, piece, unit, end - 1)
@@ -186,7 +218,7 @@ proof fn next_broadcast(
   claim every piece: Frozen<Piece>, unit: Unit {
     total_of(listener, done + [broadcast], piece, unit)
       == total_of(listener, done, piece, unit)
-        + total_in(listener, broadcast, rundown.pieces, piece, unit, listener.period.end)
+        + total_in(listener, broadcast, rundown.pieces.items, piece, unit, listener.period.end)
   } by {
     broadcast_until(listener, done, broadcast, rundown, piece, unit, listener.period.end)
   }
