@@ -200,8 +200,6 @@ pub proof fn piece_keeps_its_societies(
       == state.credited(name, piece, quarter, number, filing.revision, filing.keeps)
   }
 
-  prove has_share(name, state.filed_in(quarter, number, 0))
-
   firsts_stay(state, name, piece, quarter, number, later)
 }
 

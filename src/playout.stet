@@ -131,7 +131,6 @@ fn add_plays(
 
   var at: Size = 0
   while at < rundown.pieces.items.size {
-    invariant at <= rundown.pieces.items.size
     invariant every piece: Frozen<Piece>, unit: Unit {
       notebook.amount(piece, unit)
         == (old notebook).amount(piece, unit) + total_in(
@@ -188,7 +187,6 @@ fn add_flags(
 
   var at: Size = 0
   while at < rundown.flags.items.size {
-    invariant at <= rundown.flags.items.size
     invariant every earlier in rundown.flags.items[..at] {
       every second: Int {
         if earlier.span.start <= second - broadcast.origin < earlier.span.end

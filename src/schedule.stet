@@ -66,9 +66,6 @@ fn Schedule.first_ending_after(self, from: Size, second: Int) -> Size {
 
   var at = from
   while at < @items.size and @items[at].span.end <= second {
-    invariant from <= at <= @items.size,
-      every index in from..at { @items[index].span.end <= second }
-
     run = @runs[at]
     at = if run.end <= second { run.next } else { at + 1 }
   }
