@@ -191,8 +191,8 @@ that cue in that airing. Overlapping cues of one piece are one cue. A filing's l
 - `UNKNOWN` gets the same with aliases as without.
 - If a piece has a line in one of the quarter's earlier filings, each name that has a share of it
   keeps the alias, or lack of one, that it had in the first of them. Any other piece follows the
-  table at the filing's or draft's own revision. An earlier release's filings go by NOTES.md's rule
-  for them, which no new filing does.
+  table at the filing's or draft's own revision. An earlier release's filings, and the pieces that
+  they first filed, follow NOTES.md's rule for those instead.
 - Good shares are used as sent, except that the first of the largest may move by up to 0.05. Equal
   shares differ by a hundredth at most, in favor of those listed first.
 - For each piece and station, a statement credits exactly its society's share of the seconds. So
@@ -202,7 +202,8 @@ that cue in that airing. Overlapping cues of one piece are one cue. A filing's l
 
 **Proved for every route,** and checked on every change too:
 - Only a station or an officer changes its logs, and only a producer or an officer its lists. Only
-  an officer files or changes the aliases, and only the admin gives roles.
+  an officer files or changes the aliases, and only an admin gives roles. Who is an admin is only
+  tested.
 - No filing, page or earlier revision is altered. Filings follow each other at later and later
   revisions, their pages have no gaps, and no supplement is empty.
 - Nothing is filed at a revision whose table of aliases differs from the one in force.
@@ -242,6 +243,7 @@ seconds.
   the result into a reply.
 - Each single play's time, program and share of the seconds. A flag's seconds, which composer detail
   it names and in whose list, and that nothing is flagged without cause.
+- That a start leaves only the admin whom it names, and that any member can be given a role.
 - Signing in, who may read what, and that other stations, producers and societies can't tell what's
   in a log, beyond a society's own filed statements.
 

@@ -1816,7 +1816,7 @@ test "a supplement takes credit back from the society that was given it" {
   })
 }
 
-test "a supplement uses a new alias for a name that its quarter hasn't credited" {
+test "a supplement uses a new alias for a piece that its quarter hasn't filed" {
   with_server(() => {
     // The solo isn't heard, and the duet's shares are bad.
     olga = officer_with_duo()
@@ -2065,7 +2065,7 @@ test "a draft whose aliases have changed isn't filed, though a repeat still gets
   })
 }
 
-test "changed aliases are refused after all else but a wrong digest, and not once they're put back" {
+test "changed aliases are refused after all but a wrong digest, until they're put back" {
   with_server(() => {
     olga = officer_with_summer()
     (shown, early) = (review(olga, "2026-Q3"), review(olga, "2027-Q1"))
