@@ -1,45 +1,35 @@
 # Notes
 
-## Open questions for the owner
-- Should the server refuse to start if a new `ADMIN_NAME` can't be added, as for a short password or
-  a disk fault? As before, it logs a warning and serves, so the old admin stays one. README.md says
-  to check by logging in.
-
 ## Rules that must always hold
 1. We report exactly the seconds in which a piece was on the air: through any borrowed segments,
    only the part that was aired, and nothing that was interrupted.
-2. Every repeat is counted, and nothing is counted twice because it was logged twice.
-3. The original return plus its supplements equals a fresh calculation from the accepted logs.
-   Those are the logs and lists of the revision that was last accepted for the quarter.
-4. A supplement holds only what has changed.
-5. Nothing is filed except the lines of the very draft whose digest the officer sent. Neither a
-   filing nor the uploads behind it ever change.
-6. Only a station or an officer changes that station's logs, and only a producer or an officer
-   changes that producer's lists.
-7. Music that's heard with a composer detail that's left out, blank or a placeholder, or with bad
+2. Every repeat is counted, and nothing is counted twice because it was logged twice. A station's
+   logs never put two different broadcasts on the air in the same second.
+3. Music that's heard with a composer detail that's left out, blank or a placeholder, or with bad
    shares, is reported in full, and flagged. Airtime that no music list covers is flagged too.
-8. A station's logs never put two different broadcasts on the air in the same second.
-9. Data that an earlier release saved still opens, and its returns still add up.
-10. Every second is credited exactly once: for each piece and station in a filing, the societies'
-    credits add up to its seconds.
-11. A society's filed statements never change, and add up to its share of a fresh calculation from
-    the accepted logs. So all of a quarter's filings divide a piece in the same way, and no
-    supplement takes back from one society what another was given.
-12. A society's member changes no list, log or return, and sees no line but those of its own filed
-    statements.
-13. Only an officer changes the aliases, and a table that's refused changes nothing.
-14. An alias only moves credit between societies. It never makes or loses any, and never changes
-    what `UNKNOWN` gets.
-15. A filing credits its lines by the aliases that the draft's statements would have shown as it
-    was accepted.
-16. Only today's admin gives, takes or lists roles.
+4. The original return plus its supplements equals a fresh calculation from the logs and lists of
+   the revision that was last accepted for the quarter. A supplement holds only what has changed.
+5. What's filed is what was reviewed: the lines of the very draft whose digest the officer sent,
+   credited by the aliases that the draft's statements would have shown as it was accepted.
+6. A filing, its statements and the uploads behind it never change.
+7. Every second is credited exactly once: for each piece and station in a filing, the societies'
+   credits add up to its seconds. An alias only moves credit between societies, and never changes
+   what `UNKNOWN` gets.
+8. A society's filed statements add up to its share of that fresh calculation. So all of a quarter's
+   filings divide a piece in the same way, and no supplement takes back from one society what
+   another was given.
+9. Only a station or an officer changes that station's logs, and only a producer or an officer that
+   producer's lists. Only an officer files or changes the aliases, and a table that's refused changes
+   nothing. Only today's admin gives, takes or lists roles.
+10. A society's member sees no line but those of its own filed statements.
+11. Data that an earlier release saved still opens, and its returns still add up.
 
 ## Other rules
 Music lists
 - Cues are of the same piece only if the title, performer and composers match exactly, in order.
   That includes their shares, so a piece with none differs from one with equal shares written out.
-- A piece needs a composer, and each composer a name and a society. It has one flag at most, and a
-  missing name comes before a missing society, whichever composers lack them. Bad shares come last.
+- A piece has one flag at most. A missing name comes before a missing society, whichever composers
+  lack them.
 - A share is ASCII digits, and perhaps a point and one or two more. So `050` is 50, and `.5`, `50.`,
   `+50`, `5e1`, `50.000` and a number with white space around it are refused.
 - White space is Unicode's, with the zero-width characters U+200B to U+200D, U+2060 and U+FEFF.
@@ -49,7 +39,7 @@ Music lists
 - A cue or a segment has to end within its program, which lasts a day at most.
 - A list or a log may name a program that has no list yet, or run past the end of one. That time is
   flagged `no_music_list`. A program with no music needs a list that says so.
-- An upload replaces the whole list, so one that leaves out `segments` no longer borrows any.
+- A list that's sent again without `segments` no longer borrows any.
 - Correcting a list corrects every airing of it, and every program that borrows from it.
 - A list has up to 1,000 cues and 1,000 segments, in 4 MiB. It's refused if a segment contains
   itself, or if it expands to over 32 levels or 5,000 parts. Each cue and segment that's reached is
@@ -91,13 +81,14 @@ Statements
   has none.
 
 Aliases
-- A table that differs from the last gets the next revision, as an upload does. One that differs
-  only in order, case or the white space at a name's ends doesn't.
+- A table that differs from the last only in order, case or the white space at a name's ends isn't
+  a change, and gets no revision.
 - Any difference in the table spoils a draft, even in a name that its quarter doesn't use. A table
   that's changed and then put back doesn't.
 - A body that leaves out `aliases` gets 400. An empty list clears the table.
-- In a filing that an earlier release made, a name has the society that it had in the first of the
-  quarter's filings to give it a share above zero. Pieces that were first filed then stay so.
+- Filings that an earlier release made follow the legacy rule: a name has the society that it had in
+  the first of the quarter's filings to give it a share above zero. So does any later line for a
+  piece that one of them was the first to file.
 
 Accounts
 - A member has one role at a time. The admin has none until they give themselves one.

@@ -48,8 +48,9 @@ admin's password is lost or has leaked:
 
 1. Restart with an `ADMIN_NAME` that nobody has joined with, and a new `ADMIN_PASSWORD`. From that
    start on, every other admin is an ordinary member, even in sessions that are already open.
-2. Log in as the new admin. If that fails, nothing has changed, and the old admin still is one. The
-   name may have been taken, or the password refused.
+2. Log in as the new admin. If that fails, the name was taken or the admin couldn't be added, as
+   with a short password or a disk fault. The server warns of an admin that it can't add, and serves
+   anyway. Nothing has changed then, and the old admin still is one.
 3. The old admin keeps their role, such as officer, and so does anyone who was given one. Find them
    with `GET /members`, and take away those that shouldn't stay.
 
