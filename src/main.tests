@@ -41,7 +41,7 @@ fn appoint(name: Str, role: Str) -> TestClient {
 
 test "only an admin gives and takes roles" {
   with_server(() => {
-    olga = appoint("olga", `"officer"`)
+    olga = new_officer()
     expect olga.put("/members/olga/role", `{"role":{"station":"wxyz"}}`).status() == 403
     expect olga.delete("/members/olga/role").status() == 403
     expect admin().put("/members/olga/role", `{"role":{"station":"WXYZ"}}`).status() == 400
@@ -66,7 +66,9 @@ test "the admin lists everyone who has a role, in byte order, with each role as 
   })
 }
 
-fn producer() -> TestClient { appoint("pat", `{"producer":"acme"}`) }
+fn new_officer() -> TestClient { appoint("olga", `"officer"`) }
+
+fn new_producer() -> TestClient { appoint("pat", `{"producer":"acme"}`) }
 
 const concert = `{"seconds":600,"music":[{"at":0,"seconds":600,"piece":{"title":"Aria"}}]}`
 
@@ -77,7 +79,7 @@ const magazine = `{"seconds":1800,"music":[{"at":0,"seconds":60,"piece":{"title"
 
 test "an upload is told what's missing, even in a borrowed segment" {
   with_server(() => {
-    pat = producer()
+    pat = new_producer()
     expect pat.put("/programs/acme/magazine", magazine).json_at("flags")
       == `[{"problem":"no_music_list","program":"acme/concert"}]`
     expect pat.put("/programs/acme/concert", concert).int_at("revision") == 2
@@ -90,7 +92,7 @@ test "an upload is told what's missing, even in a borrowed segment" {
 
 test "a corrected list keeps its earlier versions" {
   with_server(() => {
-    pat = producer()
+    pat = new_producer()
     expect pat.put("/programs/acme/concert", concert).status() == 200
     expect pat.put("/programs/acme/concert", concert.replace("Aria", "Air")).status() == 200
 
@@ -105,7 +107,7 @@ test "a corrected list keeps its earlier versions" {
 
 test "a list that overruns or closes a loop is refused, and isn't saved" {
   with_server(() => {
-    pat = producer()
+    pat = new_producer()
     overrun = pat.put("/programs/acme/concert", concert.replace(`"at":0`, `"at":1`))
     expect overrun.status() == 400 and overrun.text_at("field") == "music[0]"
     expect pat.put("/programs/acme/short", magazine.replace("1800", "899")).status() == 400
@@ -120,12 +122,12 @@ test "a list that overruns or closes a loop is refused, and isn't saved" {
   })
 }
 
-fn station() -> TestClient { appoint("sam", `{"station":"wxyz"}`) }
+fn new_station() -> TestClient { appoint("sam", `{"station":"wxyz"}`) }
 
 fn instant(minute: Str) -> Instant { Instant.read("{minute}:00Z") else panic("that's a time") }
 
-fn airing(name: Str, minute: Str, seconds: Int, from: Int = 0) -> Airing {
-  Airing { program: "acme/{name}", starts_at: instant(minute), seconds, from }
+fn airing(program: Str, minute: Str, seconds: Int, from: Int = 0) -> Airing {
+  Airing { program, starts_at: instant(minute), seconds, from }
 }
 
 fn interruption(minute: Str, seconds: Int) -> Interruption {
@@ -136,13 +138,28 @@ fn log(airings: [Airing], interruptions: [Interruption] = []) -> Text {
   json.encode(DayLog { airings: copy airings, interruptions: copy interruptions })
 }
 
+// Logs one airing at 09:00 as all of that day, or none if it has no seconds. Returns the revision.
+fn air(
+  client: TestClient,
+  program: Str,
+  date: Str,
+  seconds: Int,
+  from: Int = 0,
+  station: Str = "wxyz",
+) -> Int {
+  day = if seconds == 0 { log([]) } else { log([airing(program, "{date}T09:00", seconds, from)]) }
+  receipt = client.put("/stations/{station}/logs/{date}", day)
+  expect receipt.status() == 200
+  receipt.int_at("revision")
+}
+
 const monday = "/stations/wxyz/logs/2026-10-05"
 const tuesday = "/stations/wxyz/logs/2026-10-06"
 
 test "a corrected log keeps its earlier versions, and a resent one adds none" {
   with_server(() => {
-    sam = station()
-    first = log([airing("magazine", "2026-10-05T09:00", 1800)])
+    sam = new_station()
+    first = log([airing("acme/magazine", "2026-10-05T09:00", 1800)])
     for _ in 0..2 { expect sam.put(monday, first).int_at("revision") == 1 }
     expect sam.put(monday, log([])).int_at("revision") == 2
 
@@ -154,23 +171,23 @@ test "a corrected log keeps its earlier versions, and a resent one adds none" {
 
 test "a log can't be partial, for another day, or ahead of the clock" {
   with_server(() => {
-    sam = station()
+    sam = new_station()
     expect sam.put(monday, `{"interruptions":[]}`).status() == 400
-    expect sam.put(monday, log([airing("a", "2026-10-07T00:00", 60)])).text_at("field")
+    expect sam.put(monday, log([airing("acme/a", "2026-10-07T00:00", 60)])).text_at("field")
       == "airings[0]"
     expect sam.put(monday, log([], [interruption("2026-10-03T23:59", 600)])).status() == 400
 
     today = "/stations/wxyz/logs/2027-03-01"
-    expect sam.put(today, log([airing("a", "2027-03-01T08:30", 3600)])).status() == 400
-    expect sam.put(today, log([airing("a", "2027-03-01T08:00", 3600)])).status() == 200
+    expect sam.put(today, log([airing("acme/a", "2027-03-01T08:30", 3600)])).status() == 400
+    expect sam.put(today, log([airing("acme/a", "2027-03-01T08:00", 3600)])).status() == 200
   })
 }
 
 test "two broadcasts at once are refused, even in different days' logs" {
   with_server(() => {
-    sam = station()
-    expect sam.put(monday, log([airing("a", "2026-10-05T23:30", 3600)])).status() == 200
-    refused = sam.put(tuesday, log([airing("b", "2026-10-06T00:00", 60)]))
+    sam = new_station()
+    expect sam.put(monday, log([airing("acme/a", "2026-10-05T23:30", 3600)])).status() == 200
+    refused = sam.put(tuesday, log([airing("acme/b", "2026-10-06T00:00", 60)]))
     expect refused.status() == 409 and refused.contains("acme/a at 2026-10-05T23:30:00Z")
     expect sam.get(tuesday).status() == 404
   })
@@ -178,9 +195,9 @@ test "two broadcasts at once are refused, even in different days' logs" {
 
 test "when clashing logs arrive at once, just one is saved" {
   with_server(() => {
-    (sam, paths) = (station(), [monday, tuesday])
+    (sam, paths) = (new_station(), [monday, tuesday])
     statuses = simulate(only: [], () => tasks.map_index(2, task => {
-      sam.put(paths[task], log([airing("show-{task}", "2026-10-05T23:30", 3600)])).status()
+      sam.put(paths[task], log([airing("acme/show-{task}", "2026-10-05T23:30", 3600)])).status()
     }))
 
     saved = paths.map(path => sam.get(path).status())
@@ -190,11 +207,15 @@ test "when clashing logs arrive at once, just one is saved" {
 
 // Returns an officer, who has uploaded the magazine's list and the concert's.
 fn officer_with_lists() -> TestClient {
-  olga = appoint("olga", `"officer"`)
+  olga = new_officer()
   expect olga.put("/programs/acme/concert", concert).status() == 200
   expect olga.put("/programs/acme/magazine", magazine).status() == 200
   olga
 }
+
+// The paths of the two returns that most tests use.
+const summer = "/returns/2026-Q3"
+const autumn = "/returns/2026-Q4"
 
 // Each line has a title, a station, the plays and the seconds.
 fn lines(reply: Reply) -> List<Text> {
@@ -204,19 +225,19 @@ fn lines(reply: Reply) -> List<Text> {
   )
 }
 
-const draft = "/returns/2026-Q4/draft"
-
 test "a draft counts repeats, excerpts and interruptions, and no duplicates" {
   with_server(() => {
-    (olga, sam) = (officer_with_lists(), station())
-    (morning, night) =
-      (airing("magazine", "2026-10-05T09:00", 1800), airing("magazine", "2026-10-05T23:48", 1800))
+    (olga, sam) = (officer_with_lists(), new_station())
+    (morning, night) = (
+      airing("acme/magazine", "2026-10-05T09:00", 1800),
+      airing("acme/magazine", "2026-10-05T23:48", 1800),
+    )
     expect sam.put(monday, log([morning, night, morning])).status() == 200
     expect sam.put(tuesday, log([night], [interruption("2026-10-06T00:01", 45)])).status() == 200
-    excerpt = airing("magazine", "2026-10-05T09:00", 120, from: 860)
+    excerpt = airing("acme/magazine", "2026-10-05T09:00", 120, from: 860)
     expect olga.put("/stations/kabc/logs/2026-10-05", log([excerpt])).status() == 200
 
-    reply = olga.get(draft)
+    reply = olga.get("{autumn}/draft")
     expect lines(reply) == ["Aria kabc 1 40", "Aria wxyz 2 555", "Theme wxyz 2 120"]
     expect reply.int_at("pieces.0.seconds") == 595 and reply.int_at("pieces.0.plays") == 3
     expect reply.text_at("pieces.0.problem") == "no_composer"
@@ -234,10 +255,10 @@ test "a piece that crosses into the next quarter is divided, whichever log has i
   date = each("2026-12-30", "2026-12-31", "2027-01-01")
   with_server(() => {
     olga = officer_with_lists()
-    expect olga.put("/stations/wxyz/logs/{date}", log([airing("concert", "2026-12-31T23:56", 600)]))
-        .status()
-      == 200
-    expect lines(olga.get(draft)) == ["Aria wxyz 1 240"]
+    expect olga.put("/stations/wxyz/logs/{date}", log([
+      airing("acme/concert", "2026-12-31T23:56", 600),
+    ])).status() == 200
+    expect lines(olga.get("{autumn}/draft")) == ["Aria wxyz 1 240"]
     expect lines(olga.get("/returns/2027-Q1/draft")) == ["Aria wxyz 1 360"]
   })
 }
@@ -246,11 +267,11 @@ test "airtime that no list covers is flagged" {
   with_server(() => {
     olga = officer_with_lists()
     aired = [
-      airing("late", "2026-10-05T09:00", 900),
-      airing("magazine", "2026-10-05T10:00", 30, from: 1790),
+      airing("acme/late", "2026-10-05T09:00", 900),
+      airing("acme/magazine", "2026-10-05T10:00", 30, from: 1790),
     ]
     expect olga.put(monday, log(aired)).status() == 200
-    expect olga.get(draft).json_at("flags")
+    expect olga.get("{autumn}/draft").json_at("flags")
       == `[{"problem":"no_music_list","program":"acme/late","seconds":900},`
         + `{"problem":"no_music_list","program":"acme/magazine","seconds":20}]`
   })
@@ -259,9 +280,9 @@ test "airtime that no list covers is flagged" {
 test "the longest excerpt from the latest position is flagged to its end" {
   with_server(() => {
     olga = officer_with_lists()
-    excerpt = airing("concert", "2026-10-05T00:00", 86_400, from: 86_399)
+    excerpt = airing("acme/concert", "2026-10-05T00:00", 86_400, from: 86_399)
     expect olga.put(monday, log([excerpt])).status() == 200
-    expect olga.get(draft).json_at("flags")
+    expect olga.get("{autumn}/draft").json_at("flags")
       == `[{"problem":"no_music_list","program":"acme/concert","seconds":86400}]`
   })
 }
@@ -271,11 +292,12 @@ test "a list that makes its borrower too large stops the draft until it's correc
     olga = officer_with_lists()
     expect olga.put("/programs/acme/outer", borrowing("inner", 100)).status() == 200
     expect olga.put("/programs/acme/inner", borrowing("concert", 100)).status() == 200
-    expect olga.put(monday, log([airing("outer", "2026-10-05T09:00", 60)])).status() == 200
-    expect olga.get(draft).status() == 409 and olga.get(draft).contains("acme/outer")
+    expect olga.put(monday, log([airing("acme/outer", "2026-10-05T09:00", 60)])).status() == 200
+    expect olga.get("{autumn}/draft").status() == 409
+      and olga.get("{autumn}/draft").contains("acme/outer")
 
     expect olga.put("/programs/acme/inner", borrowing("concert", 1)).status() == 200
-    expect lines(olga.get(draft)) == ["Aria wxyz 1 60"]
+    expect lines(olga.get("{autumn}/draft")) == ["Aria wxyz 1 60"]
   })
 }
 
@@ -283,8 +305,6 @@ fn borrowing(name: Str, copies: Size) -> Text {
   segment = Segment { at: 0, seconds: 60, program: "acme/{name}" }
   json.encode(MusicList { seconds: 60, music: [], segments: List.filled(copies, segment) })
 }
-
-const filings = "/returns/2026-Q4/filings"
 
 // All that an officer sends to accept a draft.
 data Acceptance is json.Json { quarter: Text, number: Int, revision: Int, digest: Text }
@@ -295,69 +315,67 @@ fn Acceptance.body(self) -> Text {
   json.object().put("revision", @revision).put("digest", @digest).finish()
 }
 
-fn review(officer: TestClient, quarter: Str = "2026-Q4") -> Acceptance {
-  Acceptance.of(officer.get("/returns/{quarter}/draft"))
+// Reads the draft of the return at this path.
+fn review(officer: TestClient, path: Str) -> Acceptance {
+  Acceptance.of(officer.get("{path}/draft"))
 }
 
 fn accept(officer: TestClient, sent: Acceptance) -> Reply {
   officer.put("/returns/{sent.quarter}/filings/{sent.number}", sent.body())
 }
 
-// Logs one airing of the magazine's first `seconds` as all of Monday, and returns the revision.
-fn air_magazine(client: TestClient, seconds: Int) -> Int {
-  client.put(monday, log([airing("magazine", "2026-10-05T09:00", seconds)])).int_at("revision")
-}
-
+// Airs the magazine's first `seconds` on Monday, and reads the autumn's draft.
 fn air_and_review(officer: TestClient, seconds: Int) -> Acceptance {
-  _ = air_magazine(officer, seconds)
-  review(officer)
+  _ = air(officer, "acme/magazine", "2026-10-05", seconds)
+  review(officer, autumn)
 }
 
 test "late corrections are filed as supplements, which hold only the differences" {
   with_server(() => {
     olga = officer_with_lists()
     expect accept(olga, air_and_review(olga, 1800)).status() == 201
-    original = olga.get("{filings}/0")
+    original = olga.get("{autumn}/filings/0")
     expect lines(original) == ["Aria wxyz 1 300", "Theme wxyz 1 60"]
     expect original.text_at("kind") == "original" and original.text_at("accepted_by") == "olga"
-    expect lines(olga.get(draft)).is_empty()
+    expect lines(olga.get("{autumn}/draft")).is_empty()
 
     shortened = air_and_review(olga, 700)
-    expect lines(olga.get(draft)) == ["Aria wxyz 0 -200"] and olga.get(draft).int_at("number") == 1
+    expect lines(olga.get("{autumn}/draft")) == ["Aria wxyz 0 -200"]
+      and olga.get("{autumn}/draft").int_at("number") == 1
     expect accept(olga, shortened).text_at("kind") == "supplement"
-    expect lines(olga.get("{filings}/1")) == ["Aria wxyz 0 -200"]
+    expect lines(olga.get("{autumn}/filings/1")) == ["Aria wxyz 0 -200"]
 
     // New details take back the old line, and report the piece again.
     credited = concert.replace(`"Aria"`, `"Aria","composers":[{"name":"Bach","society":"PD"}]`)
     expect olga.put("/programs/acme/concert", credited).status() == 200
-    expect accept(olga, review(olga)).status() == 201
-    expect lines(olga.get("{filings}/2")) == ["Aria wxyz 1 100", "Aria wxyz -1 -100"]
-    expect olga.get(draft).int_at("flags.size") == 0
+    expect accept(olga, review(olga, autumn)).status() == 201
+    expect lines(olga.get("{autumn}/filings/2")) == ["Aria wxyz 1 100", "Aria wxyz -1 -100"]
+    expect olga.get("{autumn}/draft").int_at("flags.size") == 0
 
-    expect olga.get(filings).int_at("filings.size") == 3
-    expect olga.get("{filings}/0").body == original.body
-    expect olga.get("{filings}/3").status() == 404
+    expect olga.get("{autumn}/filings").int_at("filings.size") == 3
+    expect olga.get("{autumn}/filings/0").body == original.body
+    expect olga.get("{autumn}/filings/3").status() == 404
   })
 }
 
 test "an upload that arrives during the review isn't filed unseen" {
   with_server(() => {
     olga = officer_with_lists()
-    _ = air_magazine(olga, 1800)
-    reviewed = olga.get(draft)
-    _ = air_magazine(station(), 30)
+    _ = air(olga, "acme/magazine", "2026-10-05", 1800)
+    reviewed = olga.get("{autumn}/draft")
+    _ = air(new_station(), "acme/magazine", "2026-10-05", 30)
 
     expect accept(olga, Acceptance.of(reviewed)).status() == 201
-    expect olga.get("{filings}/0").json_at("pieces") == reviewed.json_at("pieces")
-    expect lines(olga.get(draft)) == ["Aria wxyz -1 -300", "Theme wxyz 0 -30"]
+    expect olga.get("{autumn}/filings/0").json_at("pieces") == reviewed.json_at("pieces")
+    expect lines(olga.get("{autumn}/draft")) == ["Aria wxyz -1 -300", "Theme wxyz 0 -30"]
   })
 }
 
 test "a filing can't be early, out of turn, made twice or an empty supplement" {
   with_server(() => {
     olga = officer_with_lists()
-    expect accept(olga, review(olga, "2027-Q1")).text_at("error") == "quarter_not_over"
-    expect accept(olga, review(olga, "2026-Q3")).status() == 201
+    expect accept(olga, review(olga, "/returns/2027-Q1")).text_at("error") == "quarter_not_over"
+    expect accept(olga, review(olga, summer)).status() == 201
 
     (first, second) = (air_and_review(olga, 30), air_and_review(olga, 1800))
     ahead = Acceptance { ..second, revision: second.revision + 1 }
@@ -367,9 +385,9 @@ test "a filing can't be early, out of turn, made twice or an empty supplement" {
     expect accept(olga, second).status() == 200
     expect accept(olga, first).text_at("error") == "stale_draft"
     expect accept(olga, Acceptance { ..first, number: 1 }).text_at("error") == "stale_draft"
-    expect accept(olga, review(olga)).text_at("error") == "nothing_to_file"
+    expect accept(olga, review(olga, autumn)).text_at("error") == "nothing_to_file"
     expect accept(olga, air_and_review(olga, 1700)).text_at("error") == "nothing_to_file"
-    expect olga.get(filings).int_at("filings.size") == 1
+    expect olga.get("{autumn}/filings").int_at("filings.size") == 1
   })
 }
 
@@ -384,7 +402,7 @@ test "a quarter can be accepted from the second that it ends" {
     set_clock("2027-03-31T23:00", 0)
     olga = officer_with_lists()
     set_clock("2027-04-01T00:00", second)
-    reply = accept(olga, review(olga, "2027-Q1"))
+    reply = accept(olga, review(olga, "/returns/2027-Q1"))
     if second < 0 {
       expect reply.text_at("error") == "quarter_not_over"
     } else {
@@ -396,10 +414,10 @@ test "a quarter can be accepted from the second that it ends" {
 test "an entry can be logged from the second that it ends" {
   second = each(-1, 0)
   with_server(() => {
-    sam = station()
+    sam = new_station()
     set_clock("2027-03-01T10:00", second)
     for day in [
-      log([airing("a", "2027-03-01T09:59", 60)]),
+      log([airing("acme/a", "2027-03-01T09:59", 60)]),
       log([], [interruption("2027-03-01T09:59", 60)]),
     ] {
       status = sam.put("/stations/wxyz/logs/2027-03-01", day).status()
@@ -420,8 +438,8 @@ test "when officers accept different drafts at once, just one is filed" {
 
     expect statuses is [201, 409, 200] | [409, 201, 200]
     seconds = if statuses[0] == 201 { 30 } else { 50 }
-    expect lines(olga.get("{filings}/0")) == ["Theme wxyz 1 {seconds}"]
-    expect lines(olga.get(draft)) == ["Theme wxyz -1 -{seconds}"]
+    expect lines(olga.get("{autumn}/filings/0")) == ["Theme wxyz 1 {seconds}"]
+    expect lines(olga.get("{autumn}/draft")) == ["Theme wxyz -1 -{seconds}"]
   })
 }
 
@@ -446,7 +464,7 @@ fn World.totals(self) -> Totals {
 fn World.upload(self, officer: TestClient) {
   var day = DayLog { airings: [], interruptions: [] }
   if @aired > 0 {
-    day.airings.push(airing("magazine", "2026-10-05T09:00", @aired * 60))
+    day.airings.push(airing("acme/magazine", "2026-10-05T09:00", @aired * 60))
   }
 
   if @interrupted > 0 {
@@ -480,7 +498,7 @@ test "the filings always add up to what the accepted logs say" (steps: Steps) {
         :retitle => world.title = if world.title == "Aria" { "Air" } else { "Aria" }
         :file => {
           has_changed = world.totals() != accepted
-          status = accept(olga, Acceptance { ..review(olga), number: filed }).status()
+          status = accept(olga, Acceptance { ..review(olga, autumn), number: filed }).status()
           expect status == if has_changed { 201 } else { 409 }
           accepted = world.totals()
           if has_changed { filed += 1 }
@@ -492,8 +510,9 @@ test "the filings always add up to what the accepted logs say" (steps: Steps) {
       }
 
       world.upload(olga)
-      expect add_up(List.filled_by(filed, number => olga.get("{filings}/{number}"))) == accepted
-      audit = olga.get("/returns/2026-Q4/audit")
+      expect add_up(List.filled_by(filed, number => olga.get("{autumn}/filings/{number}")))
+        == accepted
+      audit = olga.get("{autumn}/audit")
       if filed == 0 {
         expect audit.status() == 404
       } else {
@@ -503,29 +522,33 @@ test "the filings always add up to what the accepted logs say" (steps: Steps) {
   })
 }
 
-// Accepts the quarter's draft, and returns the lines that were filed.
-fn file_draft(officer: TestClient, quarter: Str) -> List<Text> {
-  next = review(officer, quarter)
+// What a filing holds, as `lines` and `credits` give it.
+data Filed { lines: List<Text>, credits: List<Text> }
+
+// Accepts the draft of the return at this path.
+fn file_draft(officer: TestClient, path: Str) -> Filed {
+  next = review(officer, path)
   expect accept(officer, next).status() == 201
-  lines(officer.get("/returns/{quarter}/filings/{next.number}"))
+  filing = "{path}/filings/{next.number}"
+  Filed { lines: lines(officer.get(filing)), credits: credits(officer, filing) }
 }
 
 test "correcting a play that crosses two filed quarters gives each its own supplement" {
   with_server(() => {
     (olga, path) = (officer_with_lists(), "/stations/wxyz/logs/2026-09-30")
-    expect olga.put(path, log([airing("concert", "2026-09-30T23:56", 600)])).status() == 200
-    expect file_draft(olga, "2026-Q3") == ["Aria wxyz 1 240"]
-    expect file_draft(olga, "2026-Q4") == ["Aria wxyz 1 360"]
+    expect olga.put(path, log([airing("acme/concert", "2026-09-30T23:56", 600)])).status() == 200
+    expect file_draft(olga, summer).lines == ["Aria wxyz 1 240"]
+    expect file_draft(olga, autumn).lines == ["Aria wxyz 1 360"]
 
-    expect olga.put(path, log([airing("concert", "2026-09-30T23:53", 600)])).status() == 200
-    expect file_draft(olga, "2026-Q4") == ["Aria wxyz 0 -180"]
-    expect lines(olga.get("/returns/2026-Q3/audit")) == ["Aria wxyz 1 240"]
-    expect file_draft(olga, "2026-Q3") == ["Aria wxyz 0 180"]
+    expect olga.put(path, log([airing("acme/concert", "2026-09-30T23:53", 600)])).status() == 200
+    expect file_draft(olga, autumn).lines == ["Aria wxyz 0 -180"]
+    expect lines(olga.get("{summer}/audit")) == ["Aria wxyz 1 240"]
+    expect file_draft(olga, summer).lines == ["Aria wxyz 0 180"]
 
     // Now it ends just as the quarter does.
-    expect olga.put(path, log([airing("concert", "2026-09-30T23:50", 600)])).status() == 200
-    expect file_draft(olga, "2026-Q3") == ["Aria wxyz 0 180"]
-    expect file_draft(olga, "2026-Q4") == ["Aria wxyz -1 -180"]
+    expect olga.put(path, log([airing("acme/concert", "2026-09-30T23:50", 600)])).status() == 200
+    expect file_draft(olga, summer).lines == ["Aria wxyz 0 180"]
+    expect file_draft(olga, autumn).lines == ["Aria wxyz -1 -180"]
   })
 }
 
@@ -533,16 +556,16 @@ test "a day-long entry counts, silences and clashes as far from its log's date a
   with_server(() => {
     (olga, early) = (officer_with_lists(), "/stations/wxyz/logs/2026-09-29")
     expect olga.put("/programs/acme/vigil", concert.replace("600", "86400")).status() == 200
-    vigil = airing("vigil", "2026-09-30T23:59", 86_400)
+    vigil = airing("acme/vigil", "2026-09-30T23:59", 86_400)
     expect olga.put(early, log([vigil])).status() == 200
-    expect lines(olga.get(draft)) == ["Aria wxyz 1 86340"]
+    expect lines(olga.get("{autumn}/draft")) == ["Aria wxyz 1 86340"]
 
     late = "/stations/wxyz/logs/2026-10-02"
-    night = log([airing("concert", "2026-10-01T23:58", 600)])
+    night = log([airing("acme/concert", "2026-10-01T23:58", 600)])
     expect olga.put(late, night).text_at("error") == "airings_clash"
     expect olga.put(early, log([], [interruption("2026-09-30T23:59", 86_400)])).status() == 200
     expect olga.put(late, night).status() == 200
-    expect lines(olga.get(draft)) == ["Aria wxyz 1 540"]
+    expect lines(olga.get("{autumn}/draft")) == ["Aria wxyz 1 540"]
     expect olga.put(early, log([vigil])).text_at("error") == "airings_clash"
   })
 }
@@ -673,8 +696,8 @@ test "whatever fails, an acknowledged filing is kept and a retry doesn't file it
     first = simulate(() => accept(olga, reviewed))
     retry = accept(olga, reviewed).status()
     expect retry == 200 or (retry == 201 and first.end is not :status(201))
-    expect olga.get(filings).int_at("filings.size") == 1
-    expect lines(olga.get("{filings}/0")) == ["Theme wxyz 1 30"]
+    expect olga.get("{autumn}/filings").int_at("filings.size") == 1
+    expect lines(olga.get("{autumn}/filings/0")) == ["Theme wxyz 1 30"]
   })
 }
 
@@ -691,10 +714,10 @@ test "a filing adds up even if the upload that it accepts is lost, and its revis
   set_time_limit(5m)
   reviewed = each(30, 50)
   with_server(() => {
-    (olga, sam) = (officer_with_lists(), station())
+    (olga, sam) = (officer_with_lists(), new_station())
     (first, second) = (
-      log([airing("magazine", "2026-10-05T09:00", 30)]),
-      log([airing("magazine", "2026-10-05T09:00", 50)]),
+      log([airing("acme/magazine", "2026-10-05T09:00", 30)]),
+      log([airing("acme/magazine", "2026-10-05T09:00", 50)]),
     )
 
     _ = simulate(() => tasks.map_index(3, task => match task {
@@ -703,12 +726,12 @@ test "a filing adds up even if the upload that it accepts is lost, and its revis
       else => sam.put(monday, second)
     }))
 
-    _ = air_magazine(sam, 40)
-    was_filed = olga.get(filings).int_at("filings.size") == 1
+    _ = air(sam, "acme/magazine", "2026-10-05", 40)
+    was_filed = olga.get("{autumn}/filings").int_at("filings.size") == 1
     seconds = sam.get("{monday}?revision=3").int_at("content.airings.0.seconds")
     expect not was_filed or seconds == reviewed
     expect accept(olga, theme_acceptance(seconds)).status() == if was_filed { 200 } else { 201 }
-    expect lines(olga.get("{filings}/0")) == ["Theme wxyz 1 {seconds}"]
+    expect lines(olga.get("{autumn}/filings/0")) == ["Theme wxyz 1 {seconds}"]
   })
 }
 
@@ -719,8 +742,8 @@ test "each role reaches just its own routes" {
     expect accept(olga, reviewed).status() == 201
     clients = [
       olga,
-      producer(),
-      station(),
+      new_producer(),
+      new_station(),
       appoint("rival", `{"producer":"wxyz"}`),
       appoint("kim", `{"station":"acme"}`),
       appoint("bea", `{"society":"BMI"}`),
@@ -738,19 +761,19 @@ test "each role reaches just its own routes" {
       ("PUT", monday, log([]), "olga sam"),
       ("GET", monday, "", "olga sam"),
       ("GET", "/stations/wxyz/plays/2026-Q4", "", "olga sam"),
-      ("GET", draft, "", "olga"),
-      ("PUT", "{filings}/0", reviewed.body(), "olga"),
-      ("GET", "{filings}/0", "", "olga"),
-      ("GET", filings, "", "olga bea acme wxyz"),
-      ("GET", "/returns/2026-Q4/audit", "", "olga"),
-      ("GET", "{filings}/0/statement?society=BMI", "", "olga bea"),
-      ("GET", "{filings}/0/statement?society=BMI&format=csv", "", "olga bea"),
-      ("GET", "{filings}/0/statement?society=acme", "", "olga acme"),
-      ("GET", "{filings}/0/statement?society=wxyz", "", "olga wxyz"),
-      ("GET", "{filings}/0/statement?society=UNKNOWN", "", "olga"),
-      ("GET", "{filings}/0/statements", "", "olga"),
-      ("GET", "{draft}/statement?society=BMI", "", "olga"),
-      ("GET", "{draft}/statements", "", "olga"),
+      ("GET", "{autumn}/draft", "", "olga"),
+      ("PUT", "{autumn}/filings/0", reviewed.body(), "olga"),
+      ("GET", "{autumn}/filings/0", "", "olga"),
+      ("GET", "{autumn}/filings", "", "olga bea acme wxyz"),
+      ("GET", "{autumn}/audit", "", "olga"),
+      ("GET", "{autumn}/filings/0/statement?society=BMI", "", "olga bea"),
+      ("GET", "{autumn}/filings/0/statement?society=BMI&format=csv", "", "olga bea"),
+      ("GET", "{autumn}/filings/0/statement?society=acme", "", "olga acme"),
+      ("GET", "{autumn}/filings/0/statement?society=wxyz", "", "olga wxyz"),
+      ("GET", "{autumn}/filings/0/statement?society=UNKNOWN", "", "olga"),
+      ("GET", "{autumn}/filings/0/statements", "", "olga"),
+      ("GET", "{autumn}/draft/statement?society=BMI", "", "olga"),
+      ("GET", "{autumn}/draft/statements", "", "olga"),
       ("PUT", aliases_path, alias_table(prs_names), "olga"),
       ("GET", aliases_path, "", "olga"),
       ("GET", "/members", "", "root"),
@@ -775,21 +798,21 @@ fn set_up_station(name: Str) -> Customer {
   _ = maker.put("/programs/{name}/magazine", magazine.replace("acme", name))
   for seconds in [1800, 700] {
     day = log(
-      [airing("magazine", "2026-10-05T09:00", seconds)],
+      [airing("acme/magazine", "2026-10-05T09:00", seconds)],
       [interruption("2026-10-05T09:00", 5)],
     )
     _ = clerk.put("/stations/{name}/logs/2026-10-05", day.replace("acme", name))
-    expect accept(officer, review(officer)).status() == 201
+    expect accept(officer, review(officer, autumn)).status() == 201
   }
 
   _ = appoint("{name}-former", `"officer"`)
   _ = admin().delete("/members/{name}-former/role")
   _ = admin().get("/members")
   _ = clerk.get("/stations/{name}/plays/2026-Q4")
-  _ = officer.get("/returns/2026-Q4/audit")
+  _ = officer.get("{autumn}/audit")
   set_aliases(officer, [("B.M.I.", "BMI")])
   collector = appoint("{name}-collector", `{"society":"BMI"}`)
-  _ = collector.get("{filings}/0/statement?society=BMI&format=csv")
+  _ = collector.get("{autumn}/filings/0/statement?society=BMI&format=csv")
   Customer { people: [officer, maker, clerk, collector], staff: [admin()] }
 }
 
@@ -804,10 +827,10 @@ type Outsider = other_station | producer | society | roleless | guest
 fn expect_log_is_hidden_from(outsider: Outsider) {
   two_worlds.run(with_server, worlds => {
     _ = officer_with_lists()
-    (sam, kim) = (station(), appoint("kim", `{"station":"kabc"}`))
+    (sam, kim) = (new_station(), appoint("kim", `{"station":"kabc"}`))
     client = match outsider {
       :other_station => kim
-      :producer => producer()
+      :producer => new_producer()
       :society => appoint("bea", `{"society":"BMI"}`)
       :roleless => enter("/join", "stranger")
       :guest => anonymous()
@@ -816,12 +839,19 @@ fn expect_log_is_hidden_from(outsider: Outsider) {
     _ = worlds.secretly_either(
       owner: sam,
       outsiders: [client],
-      () => sam.put(monday, log([airing("magazine", "2026-10-05T09:00", 1800)])),
+      () => sam.put(monday, log([airing("acme/magazine", "2026-10-05T09:00", 1800)])),
       () => sam.put(monday, log([], [interruption("2026-10-05T09:00", 300)])),
     )
 
-    _ = kim.put("/stations/kabc/logs/2026-10-05", log([airing("concert", "2026-10-05T09:00", 600)]))
-    worlds.also_get([monday, draft, "/stations/wxyz/plays/2026-Q4", "/stations/kabc/plays/2026-Q4"])
+    _ = kim.put("/stations/kabc/logs/2026-10-05", log([
+      airing("acme/concert", "2026-10-05T09:00", 600),
+    ]))
+    worlds.also_get([
+      monday,
+      "{autumn}/draft",
+      "/stations/wxyz/plays/2026-Q4",
+      "/stations/kabc/plays/2026-Q4",
+    ])
   })
 }
 
@@ -850,25 +880,19 @@ test "a guest can't tell what is in a station's log" {
   expect_log_is_hidden_from(:guest)
 }
 
-const summer = "/returns/2026-Q3"
-
 // A list that's all one cue of the piece, which is given as JSON.
 fn one_cue(seconds: Int, piece: Str) -> Text {
   "\{\"seconds\":{seconds},\"music\":[\{\"at\":0,\"seconds\":{seconds},\"piece\":{piece}}]}"
 }
 
-fn air_concert(officer: TestClient, date: Str) -> Int {
-  day = log([airing("concert", "{date}T09:00", 600)])
-  officer.put("/stations/wxyz/logs/{date}", day).int_at("revision")
-}
-
 // Returns an officer, who has uploaded a concert and two airings of it in July, as revisions 1
 // to 3.
 fn officer_with_summer() -> TestClient {
-  olga = appoint("olga", `"officer"`)
+  olga = new_officer()
   aria = `{"title":"Aria","composers":[{"name":"A. Writer","society":"BMI"}]}`
   expect olga.put("/programs/acme/concert", one_cue(600, aria)).int_at("revision") == 1
-  expect air_concert(olga, "2026-07-06") == 2 and air_concert(olga, "2026-07-07") == 3
+  expect air(olga, "acme/concert", "2026-07-06", 600) == 2
+    and air(olga, "acme/concert", "2026-07-07", 600) == 3
   olga
 }
 
@@ -905,14 +929,14 @@ fn outcome(reply: Reply) -> Text {
 test "an acceptance needs its own draft's digest, which outlasts uploads and restarts" {
   with_server(() => {
     olga = officer_with_summer()
-    shown = review(olga, "2026-Q3")
+    shown = review(olga, summer)
     expect olga.put("{summer}/filings/0", `{"revision":3}`).status() == 400
     expect outcome(accept(olga, Acceptance { ..shown, revision: 2 })) == "409 not_reviewed"
     expect outcome(accept(olga, Acceptance { ..shown, quarter: "2026-Q2" })) == "409 not_reviewed"
     expect olga.get("{summer}/filings").int_at("filings.size") == 0
     expect olga.get("/returns/2026-Q2/filings").int_at("filings.size") == 0
 
-    expect air_concert(olga, "2026-07-08") == 4
+    expect air(olga, "acme/concert", "2026-07-08", 600) == 4
     kill()
     start([])
     expect outcome(accept(olga, Acceptance { ..shown, revision: 4 })) == "409 not_reviewed"
@@ -921,7 +945,7 @@ test "an acceptance needs its own draft's digest, which outlasts uploads and res
     expect accept(olga, shown).status() == 200
     expect outcome(accept(olga, Acceptance { ..shown, digest: "0" })) == "409 not_reviewed"
 
-    next = review(olga, "2026-Q3")
+    next = review(olga, summer)
     expect next.number == 1 and next.revision == 4 and next.digest != shown.digest
     expect lines(olga.get("{summer}/draft")) == ["Aria wxyz 1 600"]
     expect accept(olga, next).status() == 201
@@ -934,8 +958,8 @@ test "an acceptance needs its own draft's digest, which outlasts uploads and res
 test "every other refusal comes before that of a wrong digest" {
   with_server(() => {
     olga = officer_with_summer()
-    shown = review(olga, "2026-Q3")
-    expect outcome(accept(station(), Acceptance { ..shown, digest: "0" })) == "403 not_allowed"
+    shown = review(olga, summer)
+    expect outcome(accept(new_station(), Acceptance { ..shown, digest: "0" })) == "403 not_allowed"
     expect outcome(accept(olga, Acceptance { ..shown, number: 1 })) == "409 stale_draft"
     expect outcome(accept(olga, Acceptance { ..shown, revision: 99 })) == "400 unknown_revision"
     early = Acceptance { ..shown, quarter: "2027-Q1" }
@@ -950,10 +974,9 @@ test "every other refusal comes before that of a wrong digest" {
 test "a digest outlasts an upload that changes the order of the calculation" {
   with_server(() => {
     olga = officer_with_lists()
-    _ = air_magazine(olga, 1800)
-    day = log([airing("concert", "2026-10-06T09:00", 600)])
-    expect olga.put("/stations/kabc/logs/2026-10-06", day).status() == 200
-    shown = review(olga)
+    _ = air(olga, "acme/magazine", "2026-10-05", 1800)
+    _ = air(olga, "acme/concert", "2026-10-06", 600, station: "kabc")
+    shown = review(olga, autumn)
 
     expect olga.put("/stations/kabc/logs/2026-10-01", log([])).status() == 200
     expect accept(olga, shown).status() == 201
@@ -972,8 +995,8 @@ test "however an officer mixes drafts up, only one that was shown is filed" (att
     olga = officer_with_lists()
     var shown = List<Reply>(), filed = Set<Acceptance>()
     for round, attempt in [Attempt.faithful(0)] + attempts {
-      _ = air_magazine(olga, 10 + round)
-      shown.append([olga.get(draft), olga.get("{summer}/draft")])
+      _ = air(olga, "acme/magazine", "2026-10-05", 10 + round)
+      shown.append([olga.get("{autumn}/draft"), olga.get("{summer}/draft")])
       recent = List.filled_by(4, age => Acceptance.of(shown[max(shown.size - 1 - age, 0)]))
       sent = match attempt {
         :faithful(pick) => copy recent[pick]
@@ -991,7 +1014,7 @@ test "however an officer mixes drafts up, only one that was shown is filed" (att
         filed.add(sent)
       }
 
-      lists = [olga.get(filings), olga.get("{summer}/filings")]
+      lists = [olga.get("{autumn}/filings"), olga.get("{summer}/filings")]
       expect lists.sum(list => list.int_at("filings.size")) == filed.size
     }
   })
@@ -1000,8 +1023,8 @@ test "however an officer mixes drafts up, only one that was shown is filed" (att
 test "a blank detail is taken as left out, and its music is reported and flagged" {
   with_server(() => {
     (olga, path) = (officer_with_summer(), "/programs/acme/blank")
-    expect air_concert(olga, "2026-07-08") == 4
-    expect file_draft(olga, "2026-Q3") == ["Aria wxyz 3 1800"]
+    expect air(olga, "acme/concert", "2026-07-08", 600) == 4
+    expect file_draft(olga, summer).lines == ["Aria wxyz 3 1800"]
 
     blank = `{"title":"Bed","performer":"","composers":[{"name":"B. Writer","society":"  "}]}`
     plain = `{"title":"Bed","composers":[{"name":"B. Writer"}]}`
@@ -1053,7 +1076,7 @@ test "any optional text is left out if it's blank, and else kept as sent" (picks
   set_time_limit(120s)
   blank = picks.map(pick => copy spaces[pick]).join("")
   with_server(() => {
-    olga = appoint("olga", `"officer"`)
+    olga = new_officer()
     for (path, name, body) in optional_texts() {
       for text in [copy blank, " ".repeat(300)] {
         receipt = olga.put(path, body.replace("@", "\"{name}\":{json.quote(text)}"))
@@ -1071,7 +1094,7 @@ test "any optional text is left out if it's blank, and else kept as sent" (picks
 test "a text of over 300 bytes is refused, even if it's blank" {
   text = each(" ".repeat(301), "\u{3000}".repeat(101), "x".repeat(301))
   with_server(() => {
-    olga = appoint("olga", `"officer"`)
+    olga = new_officer()
     title: (Text, Text, Text) = ("/programs/acme/bed", "title", one_cue(60, "\{@}"))
     for (path, name, body) in optional_texts() + [title] {
       refusal = olga.put(path, body.replace("@", "\"{name}\":{json.quote(text)}"))
@@ -1082,7 +1105,7 @@ test "a text of over 300 bytes is refused, even if it's blank" {
 
 test "an upload may have just as many composers, cues and interruptions as can be stored" {
   with_server(() => {
-    (olga, list) = (appoint("olga", `"officer"`), "/programs/acme/bed")
+    (olga, list) = (new_officer(), "/programs/acme/bed")
     cue = `{"at":0,"seconds":60,"piece":{"title":"Bed"}}`
     cut = `{"starts_at":"2026-10-05T09:00:00Z","seconds":5}`
     limits: List<(Text, Text, Text, Size)> = [
@@ -1109,7 +1132,7 @@ fn problems_of(client: TestClient, name: Str, society: Str) -> List<Text> {
 
 test "a placeholder for a composer's name or society is flagged, and kept as sent" {
   with_server(() => {
-    pat = producer()
+    pat = new_producer()
     for name in ["Unknown", " tBd ", "N/A", "?", "- -", "\u{0}"] {
       expect problems_of(pat, name, "BMI") == ["no_composer_name"]
     }
@@ -1135,7 +1158,7 @@ fn with_saved_data(saved: [(Str, [u8])], scene: fn()) {
 
 test "a placeholder that an earlier build filed is flagged, and needs no supplement" {
   with_saved_data(old_data, () => {
-    olga = appoint("olga", `"officer"`)
+    olga = new_officer()
     original = olga.get("{summer}/filings/0")
     expect lines(original) == ["Aria wxyz 2 1200"]
     expect original.json_at("pieces.0.piece.composers") == `[{"name":"Unknown","society":"?"}]`
@@ -1164,15 +1187,15 @@ test "music with a placeholder is reported in full, and flagged wherever a blank
     olga = officer_with_lists()
     expect olga.put("/programs/acme/concert", one_cue(600, piece)).status() == 200
     expect olga.put("/programs/acme/magazine", magazine).text_at("flags.0.problem") == problem
-    _ = air_magazine(olga, 1800)
-    for reply in [olga.get(draft), olga.get("/stations/wxyz/plays/2026-Q4")] {
+    _ = air(olga, "acme/magazine", "2026-10-05", 1800)
+    for reply in [olga.get("{autumn}/draft"), olga.get("/stations/wxyz/plays/2026-Q4")] {
       expect reply.int_at("flags.size") == 1 and reply.int_at("flags.0.seconds") == 300
       expect reply.text_at("flags.0.problem") == problem
     }
 
-    expect file_draft(olga, "2026-Q4") == ["Aria wxyz 1 300", "Theme wxyz 1 60"]
-    expect olga.get("{filings}/0").text_at("pieces.0.problem") == problem
-    expect olga.get("/returns/2026-Q4/audit").text_at("pieces.0.problem") == problem
+    expect file_draft(olga, autumn).lines == ["Aria wxyz 1 300", "Theme wxyz 1 60"]
+    expect olga.get("{autumn}/filings/0").text_at("pieces.0.problem") == problem
+    expect olga.get("{autumn}/audit").text_at("pieces.0.problem") == problem
   })
 }
 
@@ -1189,10 +1212,10 @@ const noted_draft = Acceptance {
 
 test "a return from before there were shares has statements, and its draft's digest is good" {
   with_saved_data(before_shares, () => {
-    olga = appoint("olga", `"officer"`)
+    olga = new_officer()
     expect lines(olga.get("{summer}/filings/0")) == ["Aria wxyz 2 1200"]
     expect credits(olga, "{summer}/filings/0") == ["BMI 600.0000", "UNKNOWN 600.0000"]
-    expect review(olga, "2026-Q3") == noted_draft
+    expect review(olga, summer) == noted_draft
     expect accept(olga, noted_draft).status() == 201
     expect credits(olga, "{summer}/filings/1") == ["BMI 300.0000", "UNKNOWN 300.0000"]
     expect olga.get("{summer}/audit").json_at("balanced") == "true"
@@ -1215,7 +1238,7 @@ fn send_shares(client: TestClient, shares: [Str]) -> Reply {
 
 test "a piece is shown with just the shares that were sent, and a new share is a correction" {
   with_server(() => {
-    (pat, piece) = (producer(), "content.music.0.piece")
+    (pat, piece) = (new_producer(), "content.music.0.piece")
     expect send_shares(pat, [`"50"`, `"49.5"`, `"\u00a0"`]).int_at("revision") == 1
     expect pat.get("/programs/acme/test").json_at(piece) == co_written([`"50.00"`, `"49.50"`])
     expect send_shares(pat, [`"50.0"`, `"49.50"`]).int_at("revision") == 1
@@ -1228,7 +1251,7 @@ test "a piece is shown with just the shares that were sent, and a new share is a
 
 test "a share that isn't a percentage, as text with up to two decimals, is refused" {
   with_server(() => {
-    (pat, too_long) = (producer(), json.quote(" ".repeat(301)))
+    (pat, too_long) = (new_producer(), json.quote(" ".repeat(301)))
     for share in [`"100.01"`, `"-1"`, `"33.333"`, `"50%"`, `50`, `" 50"`, too_long] {
       refusal = send_shares(pat, [`"0"`, share])
       expect refusal.status() == 400
@@ -1244,20 +1267,21 @@ test "bad shares are flagged wherever a problem is shown, unless a detail is mis
   piece = co_written([`"50.00"`, `"50.00"`]).replace("Writer 1", name)
   with_server(() => {
     olga = officer_with_lists()
-    _ = air_magazine(olga, 1800)
+    _ = air(olga, "acme/magazine", "2026-10-05", 1800)
     receipts = [
       olga.put("/programs/acme/concert", one_cue(600, piece)),
       olga.put("/programs/acme/magazine", magazine),
     ]
 
-    for reply in receipts[..] + [olga.get(draft), olga.get("/stations/wxyz/plays/2026-Q4")] {
+    for reply in receipts[..]
+        + [olga.get("{autumn}/draft"), olga.get("/stations/wxyz/plays/2026-Q4")] {
       expect reply.int_at("flags.size") == 1 and reply.text_at("flags.0.problem") == problem
       expect reply.json_at("flags.0.piece") == piece
     }
 
-    shown = olga.get(draft)
-    expect file_draft(olga, "2026-Q4") == ["Test wxyz 1 300", "Theme wxyz 1 60"]
-    for reply in [shown, olga.get("{filings}/0"), olga.get("/returns/2026-Q4/audit")] {
+    shown = olga.get("{autumn}/draft")
+    expect file_draft(olga, autumn).lines == ["Test wxyz 1 300", "Theme wxyz 1 60"]
+    for reply in [shown, olga.get("{autumn}/filings/0"), olga.get("{autumn}/audit")] {
       expect reply.text_at("pieces.0.problem") == problem
     }
   })
@@ -1273,18 +1297,16 @@ const recital = `{"seconds":600,"music":[`
   + `{"at":500,"seconds":100,"piece":{"title":"Bed","composers":[`
   + `{"name":"Gus","society":"BMI"},{"name":"Hal","society":"TBC"}]}}]}`
 
-fn air_excerpt(officer: TestClient, seconds: Int) -> Int {
-  day = log([airing("concert", "2026-07-06T09:00", seconds, from: 200)])
-  officer.put("/stations/kabc/logs/2026-07-06", day).int_at("revision")
-}
-
 // Returns an officer, who has uploaded the recital and two stations' airings of it in July.
 fn officer_with_recital() -> TestClient {
-  olga = appoint("olga", `"officer"`)
+  olga = new_officer()
   expect olga.put("/programs/acme/concert", recital).int_at("revision") == 1
-  day = log([airing("concert", "2026-07-06T09:00", 600)], [interruption("2026-07-06T09:01", 45)])
+  day = log(
+    [airing("acme/concert", "2026-07-06T09:00", 600)],
+    [interruption("2026-07-06T09:01", 45)],
+  )
   expect olga.put("/stations/wxyz/logs/2026-07-06", day).int_at("revision") == 2
-  expect air_excerpt(olga, 201) == 3
+  expect air(olga, "acme/concert", "2026-07-06", 201, from: 200, station: "kabc") == 3
   olga
 }
 
@@ -1292,7 +1314,7 @@ fn officer_with_recital() -> TestClient {
 fn correct_recital(officer: TestClient) {
   expect officer.put("/programs/acme/concert", recital.replace("TBC", "PRS")).int_at("revision")
     == 4
-  expect air_excerpt(officer, 200) == 5
+  expect air(officer, "acme/concert", "2026-07-06", 200, from: 200, station: "kabc") == 5
 }
 
 // Each society's credit in the filing or the draft at this path.
@@ -1323,7 +1345,7 @@ test "a draft has statements, and its filing has the same ones" {
     routes = ["statements", "statement?society=PRS"]
     drafted = routes.map(route => olga.get("{summer}/draft/{route}").body)
     expect routes.all(route => olga.get("{summer}/filings/0/{route}").status() == 404)
-    expect accept(olga, review(olga, "2026-Q3")).status() == 201
+    expect accept(olga, review(olga, summer)).status() == 201
     expect routes.map(route => olga.get("{summer}/filings/0/{route}").body) == drafted
 
     heading = `{"quarter":"2026-Q3","number":0,"kind":"original","revision":3,`
@@ -1336,7 +1358,7 @@ test "a draft has statements, and its filing has the same ones" {
 test "a statement has its society's lines, with its share and credit of each" {
   with_server(() => {
     (olga, path) = (officer_with_recital(), "{summer}/filings/0/statement")
-    _ = file_draft(olga, "2026-Q3")
+    _ = file_draft(olga, summer)
     reply = olga.get("{path}?society=bmi")
     expect reply.text_at("society") == "BMI" and reply.json_at("credit") == `"416.5733"`
     expect credited_lines(reply) == [
@@ -1368,13 +1390,13 @@ test "a statement has its society's lines, with its share and credit of each" {
 test "a supplement's statements hold the differences, and the original's stay as they were" {
   with_server(() => {
     olga = officer_with_recital()
-    _ = file_draft(olga, "2026-Q3")
+    _ = file_draft(olga, summer)
     original = olga.get("{summer}/filings/0/statement?society=BMI")
     respelled = recital.replace(`"share":"50"`, `"share":"50.0"`)
     expect olga.put("/programs/acme/concert", respelled).int_at("revision") == 3
 
     correct_recital(olga)
-    _ = file_draft(olga, "2026-Q3")
+    _ = file_draft(olga, summer)
     supplement = olga.get("{summer}/filings/1/statement?society=BMI")
     kill()
     start([])
@@ -1406,9 +1428,8 @@ test "shares that nearly add up are made whole, and bad ones go to UNKNOWN" {
   ]
 
   with_server(() => {
-    olga = appoint("olga", `"officer"`)
-    day = log([airing("test", "2026-04-06T09:00", 100)])
-    expect olga.put("/stations/wxyz/logs/2026-04-06", day).status() == 200
+    olga = new_officer()
+    _ = air(olga, "acme/test", "2026-04-06", 100)
     for (shares, problem, credited) in cases {
       flags = json.decode<List<Flag>>(send_shares(olga, shares).json_at("flags"))
       expect flags.map(flag => "{flag.problem.name}").join(" ") == problem
@@ -1429,7 +1450,7 @@ test "a statement comes as CSV, and in no other format that's asked for" {
   source = each("draft", "filings/0")
   with_server(() => {
     (olga, path) = (officer_with_recital(), "{summer}/{source}/statement")
-    if source != "draft" { _ = file_draft(olga, "2026-Q3") }
+    if source != "draft" { _ = file_draft(olga, summer) }
 
     reply = olga.get("{path}?society=PRS&format=csv")
     expect reply.body == rows.join("\r\n") + "\r\n"
@@ -1454,18 +1475,18 @@ test "a society's role can't be blank, a placeholder or over 300 bytes" {
       expect give_society("bea", society) == 400
     }
 
-    expect bea.get(filings).status() == 403
+    expect bea.get("{autumn}/filings").status() == 403
     expect give_society("bea", "\u{2014}") == 204 and give_society("bea", "x".repeat(300)) == 204
-    expect bea.get(filings).status() == 200
+    expect bea.get("{autumn}/filings").status() == 200
   })
 }
 
 test "a society's member reads its own filed statements, and nothing else" {
   with_server(() => {
     (olga, bea) = (officer_with_recital(), appoint("bea", `{"society":" bmi"}`))
-    _ = file_draft(olga, "2026-Q3")
+    _ = file_draft(olga, summer)
     correct_recital(olga)
-    _ = file_draft(olga, "2026-Q3")
+    _ = file_draft(olga, summer)
     kill()
     start([])
 
@@ -1496,7 +1517,7 @@ test "a society's member reads its own filed statements, and nothing else" {
     }
 
     own = "{summer}/filings/0/statement?society=BMI"
-    expect station().get(own).status() == 403
+    expect new_station().get(own).status() == 403
     expect give_society("bea", "PRS") == 204 and bea.get(own).status() == 403
   })
 }
@@ -1524,12 +1545,16 @@ fn send_credits(officer: TestClient, credits: Credits) -> Text {
 // Reads all of a filing's statements, and checks that they credit each of its seconds just once.
 fn read_statements(officer: TestClient, number: Int) -> List<Statement> {
   var uncredited = Map<(Frozen<Piece>, Text), Int>()
-  for line in json.decode<List<PieceLine>>(officer.get("{filings}/{number}").json_at("pieces")) {
+  for line in json.decode<List<PieceLine>>(
+    officer.get("{autumn}/filings/{number}").json_at("pieces")
+  ) {
     for at in line.stations { uncredited[(line.piece, at.station)] = at.seconds * 10_000 }
   }
 
   found = modeled_societies.map(society => {
-    json.decode<Statement>(officer.get("{filings}/{number}/statement?society={society}").body)
+    json.decode<Statement>(
+      officer.get("{autumn}/filings/{number}/statement?society={society}").body
+    )
   })
 
   for statement in found {
@@ -1545,7 +1570,7 @@ fn read_statements(officer: TestClient, number: Int) -> List<Statement> {
 
   expect uncredited.all((_, left) => left == 0)
   listed = found.filter(statement => not statement.pieces.is_empty())
-  expect credits(officer, "{filings}/{number}")
+  expect credits(officer, "{autumn}/filings/{number}")
     == listed.map(statement => "{statement.society} {statement.credit}")
   found
 }
@@ -1556,7 +1581,7 @@ test "a society's statements never change, and add up to its share by a plain mo
 ) {
   set_time_limit(5m)
   with_server(() => {
-    olga = appoint("olga", `"officer"`)
+    olga = new_officer()
     var credited = copy first, heard = Map<Station, Int>(), filed = List<List<Statement>>()
     var aliases = Renaming.nothing.entries(), first_filed = Map<Text, Map<Text, Int>>()
     for amendment in [Amendment.air(:wxyz, 599)] + amendments {
@@ -1568,13 +1593,12 @@ test "a society's statements never change, and add up to its share by a plain mo
         }
         :air(at, seconds) => {
           heard[at] = seconds
-          day = log([airing("concert", "2026-10-05T09:00", seconds)])
-          expect olga.put("/stations/{at.name}/logs/2026-10-05", day).status() == 200
+          _ = air(olga, "acme/concert", "2026-10-05", seconds, station: at.name)
         }
       }
 
       piece = send_credits(olga, credited)
-      if accept(olga, review(olga)).status() == 201 {
+      if accept(olga, review(olga, autumn)).status() == 201 {
         filed.push(read_statements(olga, filed.size))
         if not first_filed.has(piece) { first_filed[piece] = credited.split(aliases) }
       }
@@ -1595,7 +1619,7 @@ test "a society's statements never change, and add up to its share by a plain mo
 test "a statement that's read during an acceptance and an upload is true to its heading" {
   with_server(() => {
     (olga, bea) = (officer_with_recital(), appoint("bea", `{"society":"BMI"}`))
-    reviewed = review(olga, "2026-Q3")
+    reviewed = review(olga, summer)
     replies = simulate(only: [], () => tasks.map_index(4, task => match task {
       0 => olga.get("{summer}/draft/statement?society=BMI")
       1 => bea.get("{summer}/filings/0/statement?society=BMI")
@@ -1633,21 +1657,21 @@ const prs_names_shown =
 
 test "the aliases are replaced whole, shown tidy and in order, and revised only by a change" {
   with_server(() => {
-    olga = appoint("olga", `"officer"`)
+    olga = new_officer()
     expect olga.get(aliases_path).body == `{"aliases":[]}`
     set_aliases(olga, [])
-    expect review(olga).revision == 0
+    expect review(olga, autumn).revision == 0
 
     expect olga.put(aliases_path, alias_table(prs_names)).body == prs_names_shown
     expect olga.get(aliases_path).body == prs_names_shown
     expect olga.put(aliases_path, prs_names_shown).body == prs_names_shown
-    expect review(olga).revision == 1
+    expect review(olga, autumn).revision == 1
 
     set_aliases(olga, [("é", "x"), ("É", "x"), ("_a", "y\u{200b}"), ("z", "x")])
     expect olga.get(aliases_path).body
       == alias_table([("Z", "X"), ("_A", "Y"), ("É", "X"), ("é", "X")])
     set_aliases(olga, [])
-    expect olga.get(aliases_path).body == `{"aliases":[]}` and review(olga).revision == 3
+    expect olga.get(aliases_path).body == `{"aliases":[]}` and review(olga, autumn).revision == 3
   })
 }
 
@@ -1668,12 +1692,12 @@ test "a bad table of aliases is refused, and changes nothing" {
   }
 
   with_server(() => {
-    olga = appoint("olga", `"officer"`)
+    olga = new_officer()
     set_aliases(olga, prs_names)
     for (body, field) in tables {
       refusal = olga.put(aliases_path, body)
       expect refusal.status() == 400 and refusal.text_at("field") == field
-      expect olga.get(aliases_path).body == prs_names_shown and review(olga).revision == 1
+      expect olga.get(aliases_path).body == prs_names_shown and review(olga, autumn).revision == 1
     }
   })
 }
@@ -1681,7 +1705,7 @@ test "a bad table of aliases is refused, and changes nothing" {
 test "a table has up to 1,000 aliases" {
   entries: List<(Text, Text)> = List.filled_by(1_001, index => ("name {index}", "PRS"))
   with_server(() => {
-    olga = appoint("olga", `"officer"`)
+    olga = new_officer()
     set_aliases(olga, entries[..1_000])
     expect olga.put(aliases_path, alias_table(entries)).status() == 400
     expect olga.get(aliases_path).int_at("aliases.size") == 1_000
@@ -1696,16 +1720,11 @@ const duo = `{"seconds":300,"music":[`
   + `{"at":200,"seconds":100,"piece":{"title":"Solo","composers":[`
   + `{"name":"Di","society":"p.r.s."}]}}]}`
 
-fn air_duo(officer: TestClient, seconds: Int, date: Str = "2026-07-06") {
-  day = log([airing("duo", "{date}T09:00", seconds)])
-  expect officer.put("/stations/wxyz/logs/{date}", day).status() == 200
-}
-
 // Returns an officer, who has uploaded the duo and an airing of it in July, as revisions 1 and 2.
 fn officer_with_duo() -> TestClient {
-  olga = appoint("olga", `"officer"`)
+  olga = new_officer()
   expect olga.put("/programs/acme/duo", duo).status() == 200
-  air_duo(olga, 300)
+  _ = air(olga, "acme/duo", "2026-07-06", 300)
   olga
 }
 
@@ -1747,7 +1766,7 @@ test "a society's member reads what was filed under its other names, which a sup
   with_server(() => {
     olga = officer_with_duo()
     set_aliases(olga, prs_names)
-    _ = file_draft(olga, "2026-Q3")
+    _ = file_draft(olga, summer)
     kill()
     start([])
     expect olga.get(aliases_path).body == prs_names_shown
@@ -1756,14 +1775,14 @@ test "a society's member reads what was filed under its other names, which a sup
     expect pia.get("{path}?society=PRS&format=csv").body == rows.join("\r\n") + "\r\n"
     expect pia.get("{path}?society=P.R.S.").status() == 403
     expect appoint("dot", `{"society":"P.R.S."}`).get("{path}?society=PRS").status() == 403
-    for client in [pia, producer(), station()] {
+    for client in [pia, new_producer(), new_station()] {
       expect client.get(aliases_path).status() == 403
       expect client.put(aliases_path, alias_table([])).status() == 403
     }
 
     expect olga.get(aliases_path).body == prs_names_shown
-    air_duo(olga, 150)
-    _ = file_draft(olga, "2026-Q3")
+    _ = air(olga, "acme/duo", "2026-07-06", 150)
+    _ = file_draft(olga, summer)
     expect credits(olga, "{summer}/filings/1") == ["BMI -10.0000", "PRS -140.0000"]
     audit = olga.get("{summer}/audit")
     expect audit.json_at("balanced") == "true" and lines(audit) == ["Duet wxyz 1 150"]
@@ -1776,7 +1795,7 @@ test "a filing has the aliases that it was reviewed with, whatever is sent later
     set_aliases(olga, prs_names)
     routes = ["statements", "statement?society=PRS", "statement?society=BMI&format=csv"]
     drafted = routes.map(route => olga.get("{summer}/draft/{route}").body)
-    reviewed = review(olga, "2026-Q3")
+    reviewed = review(olga, summer)
 
     set_aliases(olga, [])
     expect outcome(accept(olga, reviewed)) == "409 aliases_changed"
@@ -1792,16 +1811,16 @@ test "a supplement takes credit back from the society that was given it" {
   with_server(() => {
     olga = officer_with_duo()
     if not is_added { set_aliases(olga, prs_names) }
-    _ = file_draft(olga, "2026-Q3")
+    _ = file_draft(olga, summer)
 
     set_aliases(olga, if is_added { prs_names } else { [] })
     expect credits(olga, "{summer}/draft").is_empty()
-    expect outcome(accept(olga, review(olga, "2026-Q3"))) == "409 nothing_to_file"
+    expect outcome(accept(olga, review(olga, summer))) == "409 nothing_to_file"
 
     // It was really aired in the next quarter, which has filed nothing.
     expect olga.put("/stations/wxyz/logs/2026-07-06", log([])).status() == 200
-    air_duo(olga, 300, "2026-10-05")
-    expect credits(olga, draft) == if is_added { duo_merged } else { duo_as_spelled }
+    _ = air(olga, "acme/duo", "2026-10-05", 300)
+    expect credits(olga, "{autumn}/draft") == if is_added { duo_merged } else { duo_as_spelled }
 
     given = if is_added { duo_as_spelled } else { duo_merged }
     taken_back = given.map(total => {
@@ -1810,7 +1829,7 @@ test "a supplement takes credit back from the society that was given it" {
     })
 
     expect credits(olga, "{summer}/draft") == taken_back
-    _ = file_draft(olga, "2026-Q3")
+    _ = file_draft(olga, summer)
     expect credits(olga, "{summer}/filings/0") == given
     expect credits(olga, "{summer}/filings/1") == taken_back
   })
@@ -1820,42 +1839,42 @@ test "a supplement uses a new alias for a piece that its quarter hasn't filed" {
   with_server(() => {
     // The solo isn't heard, and the duet's shares are bad.
     olga = officer_with_duo()
-    air_duo(olga, 200)
+    _ = air(olga, "acme/duo", "2026-07-06", 200)
     expect olga.put("/programs/acme/duo", duo.replace(`"30"`, `"3"`)).status() == 200
-    _ = file_draft(olga, "2026-Q3")
+    _ = file_draft(olga, summer)
 
     set_aliases(olga, prs_names)
-    air_duo(olga, 300)
+    _ = air(olga, "acme/duo", "2026-07-06", 300)
     expect olga.put("/programs/acme/duo", duo).status() == 200
-    _ = file_draft(olga, "2026-Q3")
+    _ = file_draft(olga, summer)
     expect credits(olga, "{summer}/filings/1") == duo_merged + ["UNKNOWN -200.0000"]
 
     set_aliases(olga, [("P.R.S.", "BMI"), ("PRS", "BMI")])
-    air_duo(olga, 150)
-    _ = file_draft(olga, "2026-Q3")
+    _ = air(olga, "acme/duo", "2026-07-06", 150)
+    _ = file_draft(olga, summer)
     expect credits(olga, "{summer}/filings/2") == ["BMI -10.0000", "PRS -140.0000"]
-    air_duo(olga, 300)
+    _ = air(olga, "acme/duo", "2026-07-06", 300)
     expect credits(olga, "{summer}/draft") == ["BMI 10.0000", "PRS 140.0000"]
   })
 }
 
 test "an alias leaves alone a return from before there were any" {
   with_saved_data(before_shares, () => {
-    olga = appoint("olga", `"officer"`)
+    olga = new_officer()
     expect olga.get(aliases_path).body == `{"aliases":[]}`
     set_aliases(olga, [("BMI", "PRS")])
     expect credits(olga, "{summer}/filings/0") == ["BMI 600.0000", "UNKNOWN 600.0000"]
     expect credits(olga, "{summer}/draft") == ["BMI 300.0000", "UNKNOWN 300.0000"]
 
-    _ = air_concert(olga, "2026-10-05")
-    expect credits(olga, draft) == ["PRS 300.0000", "UNKNOWN 300.0000"]
+    _ = air(olga, "acme/concert", "2026-10-05", 600)
+    expect credits(olga, "{autumn}/draft") == ["PRS 300.0000", "UNKNOWN 300.0000"]
   })
 }
 
 test "when officers send aliases during an acceptance, each statement has one whole table" {
   with_server(() => {
     (olga, omar) = (officer_with_duo(), appoint("omar", `"officer"`))
-    reviewed = review(olga, "2026-Q3")
+    reviewed = review(olga, summer)
     replies = simulate(only: [], () => tasks.map_index(4, task => match task {
       0 => olga.put(aliases_path, alias_table(prs_names))
       1 => omar.put(aliases_path, alias_table([("BMI", "PRS")]))
@@ -1881,7 +1900,7 @@ test "when officers send aliases during an acceptance, each statement has one wh
 
 test "whatever fails, the aliases are the old table or the new, and an acknowledged one is kept" {
   with_server(() => {
-    olga = appoint("olga", `"officer"`)
+    olga = new_officer()
     former = olga.put(aliases_path, alias_table([("B.M.I.", "BMI")])).body
     reply = simulate(() => olga.put(aliases_path, alias_table(prs_names)))
     kept = olga.get(aliases_path).body
@@ -1897,43 +1916,23 @@ fn send_solos(officer: TestClient, society: Str, solos: [Solo] = [:x, :y, :z]) {
   }
 }
 
-// Logs one airing as all of that day of July, or none if it has no seconds.
-fn air_solo(officer: TestClient, solo: Solo, day: Int, seconds: Int = 100) {
-  date = "2026-07-{day.zero_pad(2)}"
-  starts_at = instant("{date}T09:00")
-  aired = if seconds == 0 {
-    log([])
-  } else {
-    log([Airing { program: "a/{solo.name}", starts_at, seconds }])
-  }
-
-  expect officer.put("/stations/wxyz/logs/{date}", aired).status() == 200
-}
-
-// Accepts the summer's draft, and returns each society's credit in that filing.
-fn file_credits(officer: TestClient) -> List<Text> {
-  next = review(officer, "2026-Q3")
-  expect accept(officer, next).status() == 201
-  credits(officer, "{summer}/filings/{next.number}")
-}
-
 test "a removed alias gets no new music, and respelling moves what it was given" {
   with_server(() => {
-    olga = appoint("olga", `"officer"`)
+    olga = new_officer()
     send_solos(olga, "BMI")
     set_aliases(olga, [("BMI", "PRS")])
-    air_solo(olga, :x, 6)
-    expect file_credits(olga) == ["PRS 100.0000"]
+    _ = air(olga, "a/x", "2026-07-06", 100)
+    expect file_draft(olga, summer).credits == ["PRS 100.0000"]
 
     set_aliases(olga, [])
-    air_solo(olga, :y, 7)
-    air_solo(olga, :x, 6, seconds: 60)
-    expect file_credits(olga) == ["BMI 100.0000", "PRS -40.0000"]
+    _ = air(olga, "a/y", "2026-07-07", 100)
+    _ = air(olga, "a/x", "2026-07-06", 60)
+    expect file_draft(olga, summer).credits == ["BMI 100.0000", "PRS -40.0000"]
     pia = appoint("pia", `{"society":"PRS"}`)
     expect lines(pia.get("{summer}/filings/1/statement?society=PRS")) == ["Solo wxyz 0 -40"]
 
     send_solos(olga, "bmi", [:x])
-    expect file_credits(olga) == ["BMI 60.0000", "PRS -60.0000"]
+    expect file_draft(olga, summer).credits == ["BMI 60.0000", "PRS -60.0000"]
     audit = olga.get("{summer}/audit")
     expect audit.json_at("balanced") == "true"
     expect lines(audit) == ["New wxyz 1 100", "Solo wxyz 1 60"]
@@ -1944,20 +1943,20 @@ test "a removed alias gets no new music, and respelling moves what it was given"
 
 test "an alias that's added after the original gets late music, and no more of what was filed" {
   with_server(() => {
-    olga = appoint("olga", `"officer"`)
+    olga = new_officer()
     send_solos(olga, "P.R.S.")
-    air_solo(olga, :x, 6)
-    expect file_credits(olga) == ["P.R.S. 100.0000"]
+    _ = air(olga, "a/x", "2026-07-06", 100)
+    expect file_draft(olga, summer).credits == ["P.R.S. 100.0000"]
 
     set_aliases(olga, [("P.R.S.", "PRS")])
-    air_solo(olga, :y, 7)
-    air_solo(olga, :x, 8)
-    expect file_credits(olga) == ["P.R.S. 100.0000", "PRS 100.0000"]
+    _ = air(olga, "a/y", "2026-07-07", 100)
+    _ = air(olga, "a/x", "2026-07-08", 100)
+    expect file_draft(olga, summer).credits == ["P.R.S. 100.0000", "PRS 100.0000"]
 
     set_aliases(olga, [])
     kill()
     start([])
-    air_solo(olga, :y, 7, seconds: 0)
+    _ = air(olga, "a/y", "2026-07-07", 0)
     expect credits(olga, "{summer}/draft") == ["PRS -100.0000"]
   })
 }
@@ -1968,13 +1967,13 @@ const before_pieces = embed "../test/support/before_pieces/"
 
 test "a filing that kept its names reads as it did, and its pieces stay as it divided them" {
   with_saved_data(before_pieces, () => {
-    olga = appoint("olga", `"officer"`)
+    olga = new_officer()
     expect credits(olga, "{summer}/filings/1") == ["P.R.S. 200.0000"]
 
-    air_solo(olga, :y, 7, seconds: 60)
-    air_solo(olga, :z, 9)
+    _ = air(olga, "a/y", "2026-07-07", 60)
+    _ = air(olga, "a/z", "2026-07-09", 100)
     expect credits(olga, "{summer}/draft") == ["P.R.S. -40.0000", "PRS 100.0000"]
-    expect file_credits(olga) == ["P.R.S. -40.0000", "PRS 100.0000"]
+    expect file_draft(olga, summer).credits == ["P.R.S. -40.0000", "PRS 100.0000"]
     expect credits(olga, "{summer}/filings/0") == ["P.R.S. 100.0000"]
     expect credits(olga, "{summer}/filings/1") == ["P.R.S. 200.0000"]
   })
@@ -2011,7 +2010,7 @@ test "a filed piece keeps its society, and any other follows the table" (turns: 
   set_time_limit(5m)
   is_upgraded = each(false, true)
   with_saved_data(if is_upgraded { before_pieces } else { [] }, () => {
-    olga = appoint("olga", `"officer"`)
+    olga = new_officer()
     send_solos(olga, "P.R.S.")
     var ledger = if is_upgraded { saved_ledger() } else { Ledger {} }
     var reviewed: (Acceptance, Ledger)? = none
@@ -2019,7 +2018,7 @@ test "a filed piece keeps its society, and any other follows the table" (turns: 
       match turn {
         :air(solo, day, seconds) => {
           ledger.aired[day] = (solo, seconds)
-          air_solo(olga, solo, day, seconds)
+          _ = air(olga, "a/{solo.name}", "2026-07-0{day}", seconds)
         }
         :respell(solo, spelling) => {
           ledger.spellings[Int(solo)] = spelling
@@ -2029,9 +2028,9 @@ test "a filed piece keeps its society, and any other follows the table" (turns: 
           ledger.aliases = solo_tables[pick]
           set_aliases(olga, ledger.aliases)
         }
-        :review => reviewed = (review(olga, "2026-Q3"), ledger)
+        :review => reviewed = (review(olga, summer), ledger)
         :file => {
-          (sent, seen) = reviewed.take() else (review(olga, "2026-Q3"), copy ledger)
+          (sent, seen) = reviewed.take() else (review(olga, summer), copy ledger)
           expect outcome(accept(olga, sent)) == ledger.file(seen)
         }
       }
@@ -2046,16 +2045,16 @@ test "a filed piece keeps its society, and any other follows the table" (turns: 
 
 test "a draft whose aliases have changed isn't filed, though a repeat still gets 200" {
   with_server(() => {
-    olga = appoint("olga", `"officer"`)
+    olga = new_officer()
     send_solos(olga, "P.R.S.")
-    air_solo(olga, :x, 6)
-    first = review(olga, "2026-Q3")
+    _ = air(olga, "a/x", "2026-07-06", 100)
+    first = review(olga, summer)
     set_aliases(olga, [("P.R.S.", "PRS")])
     expect outcome(accept(olga, first)) == "409 aliases_changed"
     expect olga.get("{summer}/filings").int_at("filings.size") == 0
 
-    second = review(olga, "2026-Q3")
-    air_solo(olga, :y, 7)
+    second = review(olga, summer)
+    _ = air(olga, "a/y", "2026-07-07", 100)
     expect accept(olga, second).status() == 201
     expect credits(olga, "{summer}/filings/0") == ["PRS 100.0000"]
 
@@ -2068,9 +2067,9 @@ test "a draft whose aliases have changed isn't filed, though a repeat still gets
 test "changed aliases are refused after all but a wrong digest, until they're put back" {
   with_server(() => {
     olga = officer_with_summer()
-    (shown, early) = (review(olga, "2026-Q3"), review(olga, "2027-Q1"))
+    (shown, early) = (review(olga, summer), review(olga, "/returns/2027-Q1"))
     set_aliases(olga, prs_names)
-    expect outcome(accept(station(), shown)) == "403 not_allowed"
+    expect outcome(accept(new_station(), shown)) == "403 not_allowed"
     expect outcome(accept(olga, Acceptance { ..shown, revision: 99 })) == "400 unknown_revision"
     expect outcome(accept(olga, Acceptance { ..shown, number: 1 })) == "409 stale_draft"
     expect outcome(accept(olga, early)) == "409 quarter_not_over"
@@ -2078,7 +2077,7 @@ test "changed aliases are refused after all but a wrong digest, until they're pu
 
     set_aliases(olga, [])
     expect accept(olga, shown).status() == 201
-    empty = review(olga, "2026-Q3")
+    empty = review(olga, summer)
     set_aliases(olga, prs_names)
     expect outcome(accept(olga, empty)) == "409 nothing_to_file"
   })
@@ -2117,9 +2116,9 @@ test "a new admin shuts out the old one for good, and can take back the roles th
     expect root2.get("/members").body
       == `{"members":[{"name":"eve","role":"officer"},{"name":"root","role":"officer"}]}`
     for member in [root, eve] {
-      expect member.get(draft).status() == 200
+      expect member.get("{autumn}/draft").status() == 200
       expect root2.delete("/members/{member.name}/role").status() == 204
-      expect member.get(draft).status() == 403
+      expect member.get("{autumn}/draft").status() == 403
     }
 
     for name in ["root", "eve", ""] {
@@ -2218,10 +2217,11 @@ test "a member who joins with an email address can be given a role" {
     (pia, clerk) = (enter("/join", "pia@prs.example"), enter("/join", "wxyz@night"))
     expect give_society("pia{at}prs.example", "PRS") == 204
     expect admin().put("/members/wxyz{at}night/role", `{"role":{"station":"wxyz"}}`).status() == 204
-    expect pia.get(filings).status() == 200 and clerk.put(monday, log([])).status() == 200
+    expect pia.get("{autumn}/filings").status() == 200
+      and clerk.put(monday, log([])).status() == 200
 
     expect admin().delete("/members/pia{at}prs.example/role").status() == 204
-    expect pia.get(filings).status() == 403
+    expect pia.get("{autumn}/filings").status() == 403
     expect give_society("nobody{at}prs.example", "PRS") == 404
     expect admin().delete("/members/nobody{at}prs.example/role").status() == 404
   })
@@ -2242,9 +2242,10 @@ test "any name that can join can be given a role, and lose it" (parts: NameParts
     if joined.status() == 400 { return }
 
     member = as_user("member").with_login(joined)
-    expect give_society(name.percent_encode(), "PRS") == 204 and member.get(filings).status() == 200
+    expect give_society(name.percent_encode(), "PRS") == 204
+      and member.get("{autumn}/filings").status() == 200
     expect admin().get("/members").text_at("members.0.name") == joined.text_at("name")
     expect admin().delete("/members/{name.percent_encode()}/role").status() == 204
-    expect member.get(filings).status() == 403
+    expect member.get("{autumn}/filings").status() == 403
   })
 }
