@@ -3,9 +3,7 @@ import json
 import tasks
 import server/access_test { Customer }
 import server/request_search
-import server/scenarios {
-  Reply, TestClient, anonymous, as_user, checkpoint, kill, move_clock, start,
-}
+import server/scenarios { Reply, TestClient, anonymous, as_user, kill, start }
 import server/two_worlds
 import ./airtime { Airing, DayLog, Interruption }
 import ./calendar { Instant, Quarter }
@@ -17,7 +15,19 @@ import ./model {
 import ./music { Composer, MusicList, Piece, Segment }
 import ./reports { PieceLine }
 import ./rundown { Flag }
-import ./statements { SocietyTotal, Statement }
+import ./scenes/helpers/people {
+  admin, appoint, enter, give_society, new_officer, new_producer, new_station,
+}
+import ./scenes/helpers/reviewing {
+  accept, Acceptance, add_up, air_and_review, autumn, credited_lines, credits, file_draft, lines,
+  outcome, review, summer, Totals,
+}
+import ./scenes/helpers/sending {
+  air, airing, alias_table, aliases_path, concert, instant, interruption, log, magazine, monday,
+  officer_with_lists, officer_with_summer, one_cue, prs_names, send_solos, set_aliases, set_clock,
+  tuesday,
+}
+import ./statements { Statement }
 import ./tally { Tally, Usage }
 
 with scenarios
@@ -25,19 +35,6 @@ with scenarios
 const admin_settings: [Str] = ["ADMIN_NAME=root", "ADMIN_PASSWORD=root passphrase"]
 
 fn with_server(scene: fn()) { scenarios.run(main, settings: admin_settings, scene) }
-
-fn enter(path: Str, name: Str) -> TestClient {
-  as_user(name).with_login(anonymous().post(path, "name={name}&password={name}+passphrase", :form))
-}
-
-fn admin() -> TestClient { enter("/login", "root") }
-
-// Returns a new member, who has the role that's given as JSON.
-fn appoint(name: Str, role: Str) -> TestClient {
-  member = enter("/join", name)
-  expect admin().put("/members/{name}/role", "\{\"role\":{role}}").status() == 204
-  member
-}
 
 test "only an admin gives and takes roles" {
   with_server(() => {
@@ -65,17 +62,6 @@ test "the admin lists everyone who has a role, in byte order, with each role as 
         + `{"name":"abe","role":{"producer":"acme"}},{"name":"pia","role":{"society":" prs"}}]}`
   })
 }
-
-fn new_officer() -> TestClient { appoint("olga", `"officer"`) }
-
-fn new_producer() -> TestClient { appoint("pat", `{"producer":"acme"}`) }
-
-const concert = `{"seconds":600,"music":[{"at":0,"seconds":600,"piece":{"title":"Aria"}}]}`
-
-// Theme plays in the first minute, and minutes 10 to 15 are from the concert.
-const magazine = `{"seconds":1800,"music":[{"at":0,"seconds":60,"piece":{"title":"Theme",`
-  + `"composers":[{"name":"T. Unes","society":"BMI"}]}}],`
-  + `"segments":[{"at":600,"seconds":300,"program":"acme/concert","from":100}]}`
 
 test "an upload is told what's missing, even in a borrowed segment" {
   with_server(() => {
@@ -121,40 +107,6 @@ test "a list that overruns or closes a loop is refused, and isn't saved" {
     expect pat.get("/programs/acme/concert").status() == 404
   })
 }
-
-fn new_station() -> TestClient { appoint("sam", `{"station":"wxyz"}`) }
-
-fn instant(minute: Str) -> Instant { Instant.read("{minute}:00Z") else panic("that's a time") }
-
-fn airing(program: Str, minute: Str, seconds: Int, from: Int = 0) -> Airing {
-  Airing { program, starts_at: instant(minute), seconds, from }
-}
-
-fn interruption(minute: Str, seconds: Int) -> Interruption {
-  Interruption { starts_at: instant(minute), seconds }
-}
-
-fn log(airings: [Airing], interruptions: [Interruption] = []) -> Text {
-  json.encode(DayLog { airings: copy airings, interruptions: copy interruptions })
-}
-
-// Logs one airing at 09:00 as all of that day, or none if it has no seconds. Returns the revision.
-fn air(
-  client: TestClient,
-  program: Str,
-  date: Str,
-  seconds: Int,
-  from: Int = 0,
-  station: Str = "wxyz",
-) -> Int {
-  day = if seconds == 0 { log([]) } else { log([airing(program, "{date}T09:00", seconds, from)]) }
-  receipt = client.put("/stations/{station}/logs/{date}", day)
-  expect receipt.status() == 200
-  receipt.int_at("revision")
-}
-
-const monday = "/stations/wxyz/logs/2026-10-05"
-const tuesday = "/stations/wxyz/logs/2026-10-06"
 
 test "a corrected log keeps its earlier versions, and a resent one adds none" {
   with_server(() => {
@@ -203,26 +155,6 @@ test "when clashing logs arrive at once, just one is saved" {
     saved = paths.map(path => sam.get(path).status())
     expect (statuses + saved) is [200, 409, 200, 404] | [409, 200, 404, 200]
   })
-}
-
-// Returns an officer, who has uploaded the magazine's list and the concert's.
-fn officer_with_lists() -> TestClient {
-  olga = new_officer()
-  expect olga.put("/programs/acme/concert", concert).status() == 200
-  expect olga.put("/programs/acme/magazine", magazine).status() == 200
-  olga
-}
-
-// The paths of the two returns that most tests use.
-const summer = "/returns/2026-Q3"
-const autumn = "/returns/2026-Q4"
-
-// Each line has a title, a station, the plays and the seconds.
-fn lines(reply: Reply) -> List<Text> {
-  pieces = json.decode<List<PieceLine>>(reply.json_at("pieces"))
-  pieces.flat_map(
-    line => line.stations.map(at => "{line.piece.title} {at.station} {at.plays} {at.seconds}")
-  )
 }
 
 test "a draft counts repeats, excerpts and interruptions, and no duplicates" {
@@ -306,30 +238,6 @@ fn borrowing(name: Str, copies: Size) -> Text {
   json.encode(MusicList { seconds: 60, music: [], segments: List.filled(copies, segment) })
 }
 
-// All that an officer sends to accept a draft.
-data Acceptance is json.Json { quarter: Text, number: Int, revision: Int, digest: Text }
-
-fn Acceptance.of(shown: Reply) -> Acceptance { json.decode<Acceptance>(shown.body) }
-
-fn Acceptance.body(self) -> Text {
-  json.object().put("revision", @revision).put("digest", @digest).finish()
-}
-
-// Reads the draft of the return at this path.
-fn review(officer: TestClient, path: Str) -> Acceptance {
-  Acceptance.of(officer.get("{path}/draft"))
-}
-
-fn accept(officer: TestClient, sent: Acceptance) -> Reply {
-  officer.put("/returns/{sent.quarter}/filings/{sent.number}", sent.body())
-}
-
-// Airs the magazine's first `seconds` on Monday, and reads the autumn's draft.
-fn air_and_review(officer: TestClient, seconds: Int) -> Acceptance {
-  _ = air(officer, "acme/magazine", "2026-10-05", seconds)
-  review(officer, autumn)
-}
-
 test "late corrections are filed as supplements, which hold only the differences" {
   with_server(() => {
     olga = officer_with_lists()
@@ -391,11 +299,6 @@ test "a filing can't be early, out of turn, made twice or an empty supplement" {
   })
 }
 
-// Puts the server's clock at the start of a second, which is counted from the given minute.
-fn set_clock(minute: Str, second: Int) {
-  move_clock(Moment.from_seconds(instant(minute).second + second) - Moment.from_ms(checkpoint().at))
-}
-
 test "a quarter can be accepted from the second that it ends" {
   second = each(-1, 0)
   with_server(() => {
@@ -450,9 +353,6 @@ type Steps = List<Step> where it.size <= 12
 // Monday's airing of the magazine, whose first minutes may have been interrupted.
 data World { aired: Minutes = 0, interrupted: Minutes = 0, title: Text = "Aria" }
 
-// The plays and seconds of each title.
-type Totals = Map<Text, (Int, Int)>
-
 fn World.totals(self) -> Totals {
   var totals = Totals()
   if @aired > 0 and @interrupted == 0 { totals["Theme"] = (1, 60) }
@@ -473,17 +373,6 @@ fn World.upload(self, officer: TestClient) {
 
   expect officer.put(monday, json.encode(day)).status() == 200
   expect officer.put("/programs/acme/concert", concert.replace("Aria", @title)).status() == 200
-}
-
-fn add_up(replies: [Reply]) -> Totals {
-  var totals = Totals()
-  for line in replies.flat_map(reply => json.decode<List<PieceLine>>(reply.json_at("pieces"))) {
-    edit total = totals.get_or_insert(line.piece.title, (0, 0))
-    total = (total.0 + line.plays, total.1 + line.seconds)
-  }
-
-  totals.retain((_, total) => total != (0, 0))
-  totals
 }
 
 test "the filings always add up to what the accepted logs say" (steps: Steps) {
@@ -520,17 +409,6 @@ test "the filings always add up to what the accepted logs say" (steps: Steps) {
       }
     }
   })
-}
-
-// What a filing holds, as `lines` and `credits` give it.
-data Filed { lines: List<Text>, credits: List<Text> }
-
-// Accepts the draft of the return at this path.
-fn file_draft(officer: TestClient, path: Str) -> Filed {
-  next = review(officer, path)
-  expect accept(officer, next).status() == 201
-  filing = "{path}/filings/{next.number}"
-  Filed { lines: lines(officer.get(filing)), credits: credits(officer, filing) }
 }
 
 test "correcting a play that crosses two filed quarters gives each its own supplement" {
@@ -880,22 +758,6 @@ test "a guest can't tell what is in a station's log" {
   expect_log_is_hidden_from(:guest)
 }
 
-// A list that's all one cue of the piece, which is given as JSON.
-fn one_cue(seconds: Int, piece: Str) -> Text {
-  "\{\"seconds\":{seconds},\"music\":[\{\"at\":0,\"seconds\":{seconds},\"piece\":{piece}}]}"
-}
-
-// Returns an officer, who has uploaded a concert and two airings of it in July, as revisions 1
-// to 3.
-fn officer_with_summer() -> TestClient {
-  olga = new_officer()
-  aria = `{"title":"Aria","composers":[{"name":"A. Writer","society":"BMI"}]}`
-  expect olga.put("/programs/acme/concert", one_cue(600, aria)).int_at("revision") == 1
-  expect air(olga, "acme/concert", "2026-07-06", 600) == 2
-    and air(olga, "acme/concert", "2026-07-07", 600) == 3
-  olga
-}
-
 test "a draft has the same digest whenever it's read" {
   with_server(() => {
     olga = officer_with_summer()
@@ -918,12 +780,6 @@ test "a mistyped revision or quarter files nothing" {
     expect olga.get("/returns/{quarter}/filings").int_at("filings.size") == 0
     expect reply.status() == 400
   })
-}
-
-// The status, and the code of a refusal.
-fn outcome(reply: Reply) -> Text {
-  if reply.status() < 400 { return "{reply.status()}" }
-  "{reply.status()} {reply.text_at("error")}"
 }
 
 test "an acceptance needs its own draft's digest, which outlasts uploads and restarts" {
@@ -1317,18 +1173,6 @@ fn correct_recital(officer: TestClient) {
   expect air(officer, "acme/concert", "2026-07-06", 200, from: 200, station: "kabc") == 5
 }
 
-// Each society's credit in the filing or the draft at this path.
-fn credits(client: TestClient, path: Str) -> List<Text> {
-  totals = json.decode<List<SocietyTotal>>(client.get("{path}/statements").json_at("statements"))
-  totals.map(total => "{total.society} {total.credit}")
-}
-
-// Each line has a title, the share, the plays, the seconds and the credit.
-fn credited_lines(reply: Reply) -> List<Text> {
-  json.decode<Statement>(reply.body).pieces
-    .map(line => "{line.piece.title} {line.share} {line.plays} {line.seconds} {line.credit}")
-}
-
 const first_credits: List<Text> = [
   "ASCAP 100.3534",
   "BMI 416.5733",
@@ -1460,11 +1304,6 @@ test "a statement comes as CSV, and in no other format that's asked for" {
       expect olga.get("{path}?society=PRS&format={format}").status() == 400
     }
   })
-}
-
-fn give_society(name: Str, society: Str) -> Int {
-  role = json.object().object("role", json.object().put("society", society))
-  admin().put("/members/{name}/role", role.finish()).status()
 }
 
 test "a society's role can't be blank, a placeholder or over 300 bytes" {
@@ -1634,23 +1473,6 @@ test "a statement that's read during an acceptance and an upload is true to its 
     expect replies[2].status() == 201 and replies[3].status() == 200
   })
 }
-
-const aliases_path = "/societies/aliases"
-
-// Each entry is a name and its society.
-fn alias_table(entries: [(Text, Text)]) -> Text {
-  listed = entries.map(((name, society)) => {
-    json.object().put("name", name).put("society", society).finish()
-  })
-
-  `{"aliases":[` + listed.join(",") + "]}"
-}
-
-fn set_aliases(officer: TestClient, entries: [(Text, Text)]) {
-  expect officer.put(aliases_path, alias_table(entries)).status() == 200
-}
-
-const prs_names: List<(Text, Text)> = [(" prs for music", "prs"), ("P.R.S.", "PRS")]
 
 const prs_names_shown =
   `{"aliases":[{"name":"P.R.S.","society":"PRS"},{"name":"PRS FOR MUSIC","society":"PRS"}]}`
@@ -1906,14 +1728,6 @@ test "whatever fails, the aliases are the old table or the new, and an acknowled
     kept = olga.get(aliases_path).body
     expect kept == prs_names_shown or (kept == former and reply.end is not :status(200))
   })
-}
-
-// Fills each of a/x, a/y and a/z with its own piece, by one composer of this society.
-fn send_solos(officer: TestClient, society: Str, solos: [Solo] = [:x, :y, :z]) {
-  for solo in solos {
-    piece = json.encode(Piece { title: solo.title, composers: [Composer { name: "Di", society }] })
-    expect officer.put("/programs/a/{solo.name}", one_cue(100, piece)).status() == 200
-  }
 }
 
 test "a removed alias gets no new music, and respelling moves what it was given" {
