@@ -1,10 +1,7 @@
 // These tests run the real server on a simulated network, disk and clock, from March 1, 2027.
 import json
 import tasks
-import server/access_test { Customer }
-import server/request_search
-import server/scenarios { Reply, TestClient, anonymous, as_user, kill, start }
-import server/two_worlds
+import server/scenarios { Reply, TestClient, kill, start }
 import ./airtime { Airing, DayLog, Interruption }
 import ./calendar { Instant, Quarter }
 import ./digests { digest_of }
@@ -15,9 +12,7 @@ import ./model {
 import ./music { Composer, MusicList, Piece, Segment }
 import ./reports { PieceLine }
 import ./rundown { Flag }
-import ./scenes/helpers/people {
-  admin, appoint, enter, give_society, new_officer, new_producer, new_station,
-}
+import ./scenes/helpers/people { appoint, give_society, new_officer, new_producer, new_station }
 import ./scenes/helpers/reviewing {
   accept, Acceptance, add_up, air_and_review, autumn, credited_lines, credits, file_draft, lines,
   outcome, review, summer, Totals,
@@ -34,33 +29,25 @@ with scenarios
 
 const admin_settings: [Str] = ["ADMIN_NAME=root", "ADMIN_PASSWORD=root passphrase"]
 
-fn with_server(scene: fn()) { scenarios.run(main, settings: admin_settings, scene) }
+pub fn with_server(scene: fn()) { scenarios.run(main, settings: admin_settings, scene) }
 
-test "only an admin gives and takes roles" {
-  with_server(() => {
-    olga = new_officer()
-    expect olga.put("/members/olga/role", `{"role":{"station":"wxyz"}}`).status() == 403
-    expect olga.delete("/members/olga/role").status() == 403
-    expect admin().put("/members/olga/role", `{"role":{"station":"WXYZ"}}`).status() == 400
-    expect admin().put("/members/olga/role", `{"role":{"station":"wxyz"}}`).status() == 204
-    expect admin().put("/members/nobody/role", `{"role":"officer"}`).status() == 404
-    expect admin().delete("/members/olga/role").status() == 204
-  })
+// Earlier releases kept every admin. Each start of this server first adds the one in KEPT_ADMIN, as
+// they did.
+pub fn with_kept_admin(scene: fn()) {
+  settings = admin_settings + ["KEPT_ADMIN=", "KEPT_PASSWORD=kept passphrase"]
+  scenarios.run(main_with_kept_admin, settings: settings, scene)
 }
 
-test "the admin lists everyone who has a role, in byte order, with each role as it was sent" {
-  with_server(() => {
-    expect admin().get("/members").body == `{"members":[]}`
-    _ = appoint("pia", `{"society":" prs"}`)
-    _ = appoint("Zed", `{"station":"wxyz"}`)
-    _ = appoint("abe", `{"producer":"acme"}`)
-    _ = appoint("former", `"officer"`)
-    _ = enter("/join", "stranger")
-    expect admin().delete("/members/former/role").status() == 204
-    expect admin().get("/members").body
-      == `{"members":[{"name":"Zed","role":{"station":"wxyz"}},`
-        + `{"name":"abe","role":{"producer":"acme"}},{"name":"pia","role":{"society":" prs"}}]}`
-  })
+fn main_with_kept_admin() -> u8 {
+  add_kept_admin() catch _ { return 1 }
+  main()
+}
+
+fn add_kept_admin() {
+  with saved_state.Store = database.open(store_options) {
+    members.add_admin_from_env("KEPT_ADMIN", "KEPT_PASSWORD", database, admin_rank)
+    database.close()
+  }
 }
 
 test "an upload is told what's missing, even in a borrowed segment" {
@@ -613,151 +600,6 @@ test "a filing adds up even if the upload that it accepts is lost, and its revis
   })
 }
 
-test "each role reaches just its own routes" {
-  with_server(() => {
-    olga = officer_with_lists()
-    reviewed = air_and_review(olga, 30)
-    expect accept(olga, reviewed).status() == 201
-    clients = [
-      olga,
-      new_producer(),
-      new_station(),
-      appoint("rival", `{"producer":"wxyz"}`),
-      appoint("kim", `{"station":"acme"}`),
-      appoint("bea", `{"society":"BMI"}`),
-      appoint("acme", `{"society":"acme"}`),
-      appoint("wxyz", `{"society":"wxyz"}`),
-      appoint("former", `"officer"`),
-      enter("/join", "stranger"),
-      admin(),
-    ]
-
-    expect admin().delete("/members/former/role").status() == 204
-    requests: List<(Text, Text, Text, Text)> = [
-      ("PUT", "/programs/acme/concert", concert, "olga pat"),
-      ("GET", "/programs/acme/concert", "", "olga pat sam rival kim"),
-      ("PUT", monday, log([]), "olga sam"),
-      ("GET", monday, "", "olga sam"),
-      ("GET", "/stations/wxyz/plays/2026-Q4", "", "olga sam"),
-      ("GET", "{autumn}/draft", "", "olga"),
-      ("PUT", "{autumn}/filings/0", reviewed.body(), "olga"),
-      ("GET", "{autumn}/filings/0", "", "olga"),
-      ("GET", "{autumn}/filings", "", "olga bea acme wxyz"),
-      ("GET", "{autumn}/audit", "", "olga"),
-      ("GET", "{autumn}/filings/0/statement?society=BMI", "", "olga bea"),
-      ("GET", "{autumn}/filings/0/statement?society=BMI&format=csv", "", "olga bea"),
-      ("GET", "{autumn}/filings/0/statement?society=acme", "", "olga acme"),
-      ("GET", "{autumn}/filings/0/statement?society=wxyz", "", "olga wxyz"),
-      ("GET", "{autumn}/filings/0/statement?society=UNKNOWN", "", "olga"),
-      ("GET", "{autumn}/filings/0/statements", "", "olga"),
-      ("GET", "{autumn}/draft/statement?society=BMI", "", "olga"),
-      ("GET", "{autumn}/draft/statements", "", "olga"),
-      ("PUT", aliases_path, alias_table(prs_names), "olga"),
-      ("GET", aliases_path, "", "olga"),
-      ("GET", "/members", "", "root"),
-    ]
-
-    for (method, path, body, allowed) in requests {
-      expect anonymous().call(method, path, body).status() == 401
-      for client in clients {
-        status = if allowed.words().has(client.name) { 200 } else { 403 }
-        expect client.call(method, path, body).status() == status
-      }
-    }
-  })
-}
-
-// A station and a producer that have got as far as a supplement.
-fn set_up_station(name: Str) -> Customer {
-  officer = appoint("{name}-officer", `"officer"`)
-  maker = appoint("{name}-maker", json.object().put("producer", name).finish())
-  clerk = appoint("{name}-clerk", json.object().put("station", name).finish())
-  _ = maker.put("/programs/{name}/concert", concert)
-  _ = maker.put("/programs/{name}/magazine", magazine.replace("acme", name))
-  for seconds in [1800, 700] {
-    day = log(
-      [airing("acme/magazine", "2026-10-05T09:00", seconds)],
-      [interruption("2026-10-05T09:00", 5)],
-    )
-    _ = clerk.put("/stations/{name}/logs/2026-10-05", day.replace("acme", name))
-    expect accept(officer, review(officer, autumn)).status() == 201
-  }
-
-  _ = appoint("{name}-former", `"officer"`)
-  _ = admin().delete("/members/{name}-former/role")
-  _ = admin().get("/members")
-  _ = clerk.get("/stations/{name}/plays/2026-Q4")
-  _ = officer.get("{autumn}/audit")
-  set_aliases(officer, [("B.M.I.", "BMI")])
-  collector = appoint("{name}-collector", `{"society":"BMI"}`)
-  _ = collector.get("{autumn}/filings/0/statement?society=BMI&format=csv")
-  Customer { people: [officer, maker, clerk, collector], staff: [admin()] }
-}
-
-test "no sequence of requests breaks a rule or panics" (seed: request_search.Seed) {
-  set_time_limit(5m)
-  request_search.run(with_server, seed, set_up_station)
-}
-
-type Outsider = other_station | producer | society | roleless | guest
-
-// Each outsider has a test of their own, as one run can't record all their requests together.
-fn expect_log_is_hidden_from(outsider: Outsider) {
-  two_worlds.run(with_server, worlds => {
-    _ = officer_with_lists()
-    (sam, kim) = (new_station(), appoint("kim", `{"station":"kabc"}`))
-    client = match outsider {
-      :other_station => kim
-      :producer => new_producer()
-      :society => appoint("bea", `{"society":"BMI"}`)
-      :roleless => enter("/join", "stranger")
-      :guest => anonymous()
-    }
-
-    _ = worlds.secretly_either(
-      owner: sam,
-      outsiders: [client],
-      () => sam.put(monday, log([airing("acme/magazine", "2026-10-05T09:00", 1800)])),
-      () => sam.put(monday, log([], [interruption("2026-10-05T09:00", 300)])),
-    )
-
-    _ = kim.put("/stations/kabc/logs/2026-10-05", log([
-      airing("acme/concert", "2026-10-05T09:00", 600),
-    ]))
-    worlds.also_get([
-      monday,
-      "{autumn}/draft",
-      "/stations/wxyz/plays/2026-Q4",
-      "/stations/kabc/plays/2026-Q4",
-    ])
-  })
-}
-
-test "another station can't tell what is in a station's log" {
-  set_time_limit(5m)
-  expect_log_is_hidden_from(:other_station)
-}
-
-test "a producer can't tell what is in a station's log" {
-  set_time_limit(5m)
-  expect_log_is_hidden_from(:producer)
-}
-
-test "a society can't tell what is in a station's log before it's filed" {
-  set_time_limit(5m)
-  expect_log_is_hidden_from(:society)
-}
-
-test "a member with no role can't tell what is in a station's log" {
-  set_time_limit(5m)
-  expect_log_is_hidden_from(:roleless)
-}
-
-test "a guest can't tell what is in a station's log" {
-  set_time_limit(5m)
-  expect_log_is_hidden_from(:guest)
-}
-
 test "a draft has the same digest whenever it's read" {
   with_server(() => {
     olga = officer_with_summer()
@@ -1303,20 +1145,6 @@ test "a statement comes as CSV, and in no other format that's asked for" {
     for format in ["xml", "json", "CSV", ""] {
       expect olga.get("{path}?society=PRS&format={format}").status() == 400
     }
-  })
-}
-
-test "a society's role can't be blank, a placeholder or over 300 bytes" {
-  with_server(() => {
-    bea = enter("/join", "bea")
-    too_long = "BMI{" ".repeat(298)}"
-    for society in ["", " \u{200b}", "tbc", " Unknown", "?", too_long] {
-      expect give_society("bea", society) == 400
-    }
-
-    expect bea.get("{autumn}/filings").status() == 403
-    expect give_society("bea", "\u{2014}") == 204 and give_society("bea", "x".repeat(300)) == 204
-    expect bea.get("{autumn}/filings").status() == 200
   })
 }
 
@@ -1894,172 +1722,5 @@ test "changed aliases are refused after all but a wrong digest, until they're pu
     empty = review(olga, summer)
     set_aliases(olga, prs_names)
     expect outcome(accept(olga, empty)) == "409 nothing_to_file"
-  })
-}
-
-// Restarts the server with this ADMIN_NAME, or with none if it's empty.
-fn restart_as(name: Str) {
-  start(["ADMIN_NAME={name}", "ADMIN_PASSWORD={name} passphrase"])
-}
-
-// The statuses of all that only an admin may do, which leaves `idle` with no role.
-fn admin_statuses(client: TestClient) -> List<Int> {
-  path = "/members/idle/role"
-  [
-    client.put(path, `{"role":"officer"}`).status(),
-    client.delete(path).status(),
-    client.get("/members").status(),
-  ]
-}
-
-fn is_admin(client: TestClient) -> Bool {
-  statuses = admin_statuses(client)
-  expect statuses is [204, 204, 200] | [403, 403, 403]
-  statuses[0] == 204
-}
-
-test "a new admin shuts out the old one for good, and can take back the roles that they gave" {
-  with_server(() => {
-    (root, eve) = (admin(), appoint("eve", `"officer"`))
-    _ = enter("/join", "idle")
-    expect root.put("/members/root/role", `{"role":"officer"}`).status() == 204
-
-    restart_as("root2")
-    root2 = enter("/login", "root2")
-    expect not is_admin(root) and not is_admin(admin())
-    expect root2.get("/members").body
-      == `{"members":[{"name":"eve","role":"officer"},{"name":"root","role":"officer"}]}`
-    for member in [root, eve] {
-      expect member.get("{autumn}/draft").status() == 200
-      expect root2.delete("/members/{member.name}/role").status() == 204
-      expect member.get("{autumn}/draft").status() == 403
-    }
-
-    for name in ["root", "eve", ""] {
-      restart_as(name)
-      expect is_admin(root2) and not [root, admin(), eve].any(is_admin)
-    }
-  })
-}
-
-// Earlier releases kept every admin. This adds the one in KEPT_ADMIN as they did, and then starts.
-fn main_with_kept_admin() -> u8 {
-  add_kept_admin() catch _ { return 1 }
-  main()
-}
-
-fn add_kept_admin() {
-  with saved_state.Store = database.open(store_options) {
-    members.add_admin_from_env("KEPT_ADMIN", "KEPT_PASSWORD", database, admin_rank)
-    database.close()
-  }
-}
-
-// What ADMIN_NAME is set to, and whose account that is.
-table Named | setting: Str       | account: Str {
-  nobody    | ""                 | ""
-  first     | "root"             | "root"
-  capitals  | "ROOT"             | "root"
-  kept      | "kept"             | "kept"
-  new       | "root2"            | "root2"
-  address   | "boss@net.example" | "boss@net.example"
-  member    | "idle"             | "idle"
-  joined    | "eve@net.example"  | "eve@net.example"
-}
-
-type Starts = List<Named> where it.size <= 6
-
-test "whatever the starts, the only admin is the last one that was named" (starts: Starts) {
-  set_time_limit(5m)
-  settings = admin_settings + ["KEPT_ADMIN=", "KEPT_PASSWORD=kept passphrase"]
-  scenarios.run(main_with_kept_admin, settings: settings, () => {
-    start(["ADMIN_NAME=", "KEPT_ADMIN=kept"])
-    var clients = [admin(), enter("/login", "kept")]
-      + ["idle", "eve@net.example"].map(name => enter("/join", name))
-    var admins: List<Text> = ["root", "kept"]
-    for named in [Named.nobody] + starts {
-      kill()
-      restart_as(named.setting)
-      is_new = named is not :nobody and not clients.any(client => client.name == named.account)
-      if is_new { clients.push(enter("/login", named.account)) }
-      if is_new or admins.has(named.account) { admins = [named.account] }
-
-      expect clients.filter(is_admin).map(client => client.name) == admins
-    }
-  })
-}
-
-test "whatever fails as the server starts, it never serves an admin who was replaced" {
-  with_server(() => {
-    (root, _) = (admin(), enter("/join", "idle"))
-    simulate(() => restart_as("root2"))
-
-    // If the new admin couldn't be saved, the server serves as before.
-    for _ in 0..2 {
-      was_added =
-        anonymous().post("/login", "name=root2&password=root2+passphrase", :form).status() == 200
-      expect is_admin(root) == not was_added
-      restart_as("")
-    }
-
-    restart_as("root2")
-    expect is_admin(enter("/login", "root2")) and not is_admin(root)
-  })
-}
-
-test "an admin who can't be added doesn't replace the old one" {
-  with_server(() => {
-    (root, _) = (admin(), enter("/join", "idle"))
-    start(["ADMIN_NAME=root2", "ADMIN_PASSWORD={each("", "short")}"])
-    expect is_admin(root)
-  })
-}
-
-test "a new password alone changes nothing" {
-  with_server(() => {
-    _ = enter("/join", "idle")
-    start(["ADMIN_PASSWORD=another passphrase"])
-    expect anonymous().post("/login", "name=root&password=another+passphrase", :form).status()
-      == 401
-    expect is_admin(admin())
-  })
-}
-
-test "a member who joins with an email address can be given a role" {
-  at = each("@", "%40")
-  with_server(() => {
-    (pia, clerk) = (enter("/join", "pia@prs.example"), enter("/join", "wxyz@night"))
-    expect give_society("pia{at}prs.example", "PRS") == 204
-    expect admin().put("/members/wxyz{at}night/role", `{"role":{"station":"wxyz"}}`).status() == 204
-    expect pia.get("{autumn}/filings").status() == 200
-      and clerk.put(monday, log([])).status() == 200
-
-    expect admin().delete("/members/pia{at}prs.example/role").status() == 204
-    expect pia.get("{autumn}/filings").status() == 403
-    expect give_society("nobody{at}prs.example", "PRS") == 404
-    expect admin().delete("/members/nobody{at}prs.example/role").status() == 404
-  })
-}
-
-const name_parts: List<Text> = [
-  "a", "@", "@x.example", "É", ".", "/", "\\", "%2F", " ", "+", "?", "#",
-]
-
-type NamePart = Int where 0 <= it < 12
-type NameParts = List<NamePart> where 1 <= it.size <= 5
-
-test "any name that can join can be given a role, and lose it" (parts: NameParts) {
-  name = parts.map(part => copy name_parts[part]).join("")
-  with_server(() => {
-    joined = anonymous()
-      .post("/join", json.object().put("name", name).put("password", "a long passphrase").finish())
-    if joined.status() == 400 { return }
-
-    member = as_user("member").with_login(joined)
-    expect give_society(name.percent_encode(), "PRS") == 204
-      and member.get("{autumn}/filings").status() == 200
-    expect admin().get("/members").text_at("members.0.name") == joined.text_at("name")
-    expect admin().delete("/members/{name.percent_encode()}/role").status() == 204
-    expect member.get("{autumn}/filings").status() == 403
   })
 }
