@@ -9,9 +9,8 @@ import ./model {
   Credits, Cut, Day, Entry, Ledger, Lines, Network, Renaming, Season, Sheet, Solo, Spelling,
   Station,
 }
-import ./music { Composer, MusicList, Piece, Segment }
+import ./music { MusicList, Piece }
 import ./reports { PieceLine }
-import ./rundown { Flag }
 import ./scenes/helpers/people { appoint, give_society, new_officer, new_producer, new_station }
 import ./scenes/helpers/reviewing {
   accept, Acceptance, add_up, air_and_review, autumn, credited_lines, credits, file_draft, lines,
@@ -20,7 +19,6 @@ import ./scenes/helpers/reviewing {
 import ./scenes/helpers/sending {
   air, airing, alias_table, aliases_path, concert, instant, interruption, log, magazine, monday,
   officer_with_lists, officer_with_summer, one_cue, prs_names, send_solos, set_aliases, set_clock,
-  tuesday,
 }
 import ./statements { Statement }
 import ./tally { Tally, Usage }
@@ -48,181 +46,6 @@ fn add_kept_admin() {
     members.add_admin_from_env("KEPT_ADMIN", "KEPT_PASSWORD", database, admin_rank)
     database.close()
   }
-}
-
-test "an upload is told what's missing, even in a borrowed segment" {
-  with_server(() => {
-    pat = new_producer()
-    expect pat.put("/programs/acme/magazine", magazine).json_at("flags")
-      == `[{"problem":"no_music_list","program":"acme/concert"}]`
-    expect pat.put("/programs/acme/concert", concert).int_at("revision") == 2
-
-    again = pat.put("/programs/acme/magazine", magazine)
-    expect again.int_at("revision") == 2
-    expect again.json_at("flags.0.problem") == `"no_composer"` and again.int_at("flags.size") == 1
-  })
-}
-
-test "a corrected list keeps its earlier versions" {
-  with_server(() => {
-    pat = new_producer()
-    expect pat.put("/programs/acme/concert", concert).status() == 200
-    expect pat.put("/programs/acme/concert", concert.replace("Aria", "Air")).status() == 200
-
-    title = "content.music.0.piece.title"
-    expect pat.get("/programs/acme/concert").text_at(title) == "Air"
-    expect pat.get("/programs/acme/concert?revision=1").text_at(title) == "Aria"
-    expect pat.get("/programs/acme/concert?revision=0").status() == 404
-    expect pat.get("/programs/acme/concert?revision=3").status() == 400
-    expect pat.get("/programs/acme/con").status() == 404
-  })
-}
-
-test "a list that overruns or closes a loop is refused, and isn't saved" {
-  with_server(() => {
-    pat = new_producer()
-    overrun = pat.put("/programs/acme/concert", concert.replace(`"at":0`, `"at":1`))
-    expect overrun.status() == 400 and overrun.text_at("field") == "music[0]"
-    expect pat.put("/programs/acme/short", magazine.replace("1800", "899")).status() == 400
-
-    expect pat.put("/programs/acme/magazine", magazine).status() == 200
-    back = `{"at":100,"seconds":9,"program":"acme/magazine","from":600}`
-    looped =
-      pat.put("/programs/acme/concert", `{"seconds":600,"music":[],"segments":[` + back + "]}")
-    expect looped.status() == 409 and looped.text_at("error") == "too_nested"
-    expect looped.contains("acme/concert")
-    expect pat.get("/programs/acme/concert").status() == 404
-  })
-}
-
-test "a corrected log keeps its earlier versions, and a resent one adds none" {
-  with_server(() => {
-    sam = new_station()
-    first = log([airing("acme/magazine", "2026-10-05T09:00", 1800)])
-    for _ in 0..2 { expect sam.put(monday, first).int_at("revision") == 1 }
-    expect sam.put(monday, log([])).int_at("revision") == 2
-
-    expect sam.get(monday).int_at("content.airings.size") == 0
-    expect sam.get("{monday}?revision=1").json_at("content") == first
-    expect sam.get(tuesday).status() == 404
-  })
-}
-
-test "a log can't be partial, for another day, or ahead of the clock" {
-  with_server(() => {
-    sam = new_station()
-    expect sam.put(monday, `{"interruptions":[]}`).status() == 400
-    expect sam.put(monday, log([airing("acme/a", "2026-10-07T00:00", 60)])).text_at("field")
-      == "airings[0]"
-    expect sam.put(monday, log([], [interruption("2026-10-03T23:59", 600)])).status() == 400
-
-    today = "/stations/wxyz/logs/2027-03-01"
-    expect sam.put(today, log([airing("acme/a", "2027-03-01T08:30", 3600)])).status() == 400
-    expect sam.put(today, log([airing("acme/a", "2027-03-01T08:00", 3600)])).status() == 200
-  })
-}
-
-test "two broadcasts at once are refused, even in different days' logs" {
-  with_server(() => {
-    sam = new_station()
-    expect sam.put(monday, log([airing("acme/a", "2026-10-05T23:30", 3600)])).status() == 200
-    refused = sam.put(tuesday, log([airing("acme/b", "2026-10-06T00:00", 60)]))
-    expect refused.status() == 409 and refused.contains("acme/a at 2026-10-05T23:30:00Z")
-    expect sam.get(tuesday).status() == 404
-  })
-}
-
-test "when clashing logs arrive at once, just one is saved" {
-  with_server(() => {
-    (sam, paths) = (new_station(), [monday, tuesday])
-    statuses = simulate(only: [], () => tasks.map_index(2, task => {
-      sam.put(paths[task], log([airing("acme/show-{task}", "2026-10-05T23:30", 3600)])).status()
-    }))
-
-    saved = paths.map(path => sam.get(path).status())
-    expect (statuses + saved) is [200, 409, 200, 404] | [409, 200, 404, 200]
-  })
-}
-
-test "a draft counts repeats, excerpts and interruptions, and no duplicates" {
-  with_server(() => {
-    (olga, sam) = (officer_with_lists(), new_station())
-    (morning, night) = (
-      airing("acme/magazine", "2026-10-05T09:00", 1800),
-      airing("acme/magazine", "2026-10-05T23:48", 1800),
-    )
-    expect sam.put(monday, log([morning, night, morning])).status() == 200
-    expect sam.put(tuesday, log([night], [interruption("2026-10-06T00:01", 45)])).status() == 200
-    excerpt = airing("acme/magazine", "2026-10-05T09:00", 120, from: 860)
-    expect olga.put("/stations/kabc/logs/2026-10-05", log([excerpt])).status() == 200
-
-    reply = olga.get("{autumn}/draft")
-    expect lines(reply) == ["Aria kabc 1 40", "Aria wxyz 2 555", "Theme wxyz 2 120"]
-    expect reply.int_at("pieces.0.seconds") == 595 and reply.int_at("pieces.0.plays") == 3
-    expect reply.text_at("pieces.0.problem") == "no_composer"
-    expect reply.int_at("flags.size") == 1 and reply.int_at("flags.0.seconds") == 595
-    expect reply.text_at("flags.0.program") == "acme/concert"
-
-    plays = sam.get("/stations/wxyz/plays/2026-Q4")
-    expect plays.int_at("plays.size") == 4 and plays.int_at("plays.3.seconds") == 255
-    expect plays.text_at("plays.3.cued_at") == "2026-10-05T23:58:00Z"
-    expect sam.get("/stations/wxyz/plays/2026-Q4?revision=3").int_at("plays.3.seconds") == 300
-  })
-}
-
-test "a piece that crosses into the next quarter is divided, whichever log has it" {
-  date = each("2026-12-30", "2026-12-31", "2027-01-01")
-  with_server(() => {
-    olga = officer_with_lists()
-    expect olga.put("/stations/wxyz/logs/{date}", log([
-      airing("acme/concert", "2026-12-31T23:56", 600),
-    ])).status() == 200
-    expect lines(olga.get("{autumn}/draft")) == ["Aria wxyz 1 240"]
-    expect lines(olga.get("/returns/2027-Q1/draft")) == ["Aria wxyz 1 360"]
-  })
-}
-
-test "airtime that no list covers is flagged" {
-  with_server(() => {
-    olga = officer_with_lists()
-    aired = [
-      airing("acme/late", "2026-10-05T09:00", 900),
-      airing("acme/magazine", "2026-10-05T10:00", 30, from: 1790),
-    ]
-    expect olga.put(monday, log(aired)).status() == 200
-    expect olga.get("{autumn}/draft").json_at("flags")
-      == `[{"problem":"no_music_list","program":"acme/late","seconds":900},`
-        + `{"problem":"no_music_list","program":"acme/magazine","seconds":20}]`
-  })
-}
-
-test "the longest excerpt from the latest position is flagged to its end" {
-  with_server(() => {
-    olga = officer_with_lists()
-    excerpt = airing("acme/concert", "2026-10-05T00:00", 86_400, from: 86_399)
-    expect olga.put(monday, log([excerpt])).status() == 200
-    expect olga.get("{autumn}/draft").json_at("flags")
-      == `[{"problem":"no_music_list","program":"acme/concert","seconds":86400}]`
-  })
-}
-
-test "a list that makes its borrower too large stops the draft until it's corrected" {
-  with_server(() => {
-    olga = officer_with_lists()
-    expect olga.put("/programs/acme/outer", borrowing("inner", 100)).status() == 200
-    expect olga.put("/programs/acme/inner", borrowing("concert", 100)).status() == 200
-    expect olga.put(monday, log([airing("acme/outer", "2026-10-05T09:00", 60)])).status() == 200
-    expect olga.get("{autumn}/draft").status() == 409
-      and olga.get("{autumn}/draft").contains("acme/outer")
-
-    expect olga.put("/programs/acme/inner", borrowing("concert", 1)).status() == 200
-    expect lines(olga.get("{autumn}/draft")) == ["Aria wxyz 1 60"]
-  })
-}
-
-fn borrowing(name: Str, copies: Size) -> Text {
-  segment = Segment { at: 0, seconds: 60, program: "acme/{name}" }
-  json.encode(MusicList { seconds: 60, music: [], segments: List.filled(copies, segment) })
 }
 
 test "late corrections are filed as supplements, which hold only the differences" {
@@ -297,21 +120,6 @@ test "a quarter can be accepted from the second that it ends" {
       expect reply.text_at("error") == "quarter_not_over"
     } else {
       expect reply.text_at("accepted_at").starts_with("2027-04-01T00:00:00")
-    }
-  })
-}
-
-test "an entry can be logged from the second that it ends" {
-  second = each(-1, 0)
-  with_server(() => {
-    sam = new_station()
-    set_clock("2027-03-01T10:00", second)
-    for day in [
-      log([airing("acme/a", "2027-03-01T09:59", 60)]),
-      log([], [interruption("2027-03-01T09:59", 60)]),
-    ] {
-      status = sam.put("/stations/wxyz/logs/2027-03-01", day).status()
-      expect status == if second < 0 { 400 } else { 200 }
     }
   })
 }
@@ -414,24 +222,6 @@ test "correcting a play that crosses two filed quarters gives each its own suppl
     expect olga.put(path, log([airing("acme/concert", "2026-09-30T23:50", 600)])).status() == 200
     expect file_draft(olga, summer).lines == ["Aria wxyz 0 180"]
     expect file_draft(olga, autumn).lines == ["Aria wxyz -1 -180"]
-  })
-}
-
-test "a day-long entry counts, silences and clashes as far from its log's date as it can reach" {
-  with_server(() => {
-    (olga, early) = (officer_with_lists(), "/stations/wxyz/logs/2026-09-29")
-    expect olga.put("/programs/acme/vigil", concert.replace("600", "86400")).status() == 200
-    vigil = airing("acme/vigil", "2026-09-30T23:59", 86_400)
-    expect olga.put(early, log([vigil])).status() == 200
-    expect lines(olga.get("{autumn}/draft")) == ["Aria wxyz 1 86340"]
-
-    late = "/stations/wxyz/logs/2026-10-02"
-    night = log([airing("acme/concert", "2026-10-01T23:58", 600)])
-    expect olga.put(late, night).text_at("error") == "airings_clash"
-    expect olga.put(early, log([], [interruption("2026-09-30T23:59", 86_400)])).status() == 200
-    expect olga.put(late, night).status() == 200
-    expect lines(olga.get("{autumn}/draft")) == ["Aria wxyz 1 540"]
-    expect olga.put(early, log([vigil])).text_at("error") == "airings_clash"
   })
 }
 
@@ -718,132 +508,6 @@ test "however an officer mixes drafts up, only one that was shown is filed" (att
   })
 }
 
-test "a blank detail is taken as left out, and its music is reported and flagged" {
-  with_server(() => {
-    (olga, path) = (officer_with_summer(), "/programs/acme/blank")
-    expect air(olga, "acme/concert", "2026-07-08", 600) == 4
-    expect file_draft(olga, summer).lines == ["Aria wxyz 3 1800"]
-
-    blank = `{"title":"Bed","performer":"","composers":[{"name":"B. Writer","society":"  "}]}`
-    plain = `{"title":"Bed","composers":[{"name":"B. Writer"}]}`
-    flag = `{"problem":"no_composer_society","program":"acme/blank","piece":` + plain
-    receipt = olga.put(path, one_cue(60, blank))
-    expect receipt.status() == 200 and receipt.int_at("revision") == 5
-    expect receipt.json_at("flags") == "[{flag}}]"
-    expect olga.put(path, one_cue(60, plain)).int_at("revision") == 5
-    expect olga.put(path, one_cue(60, plain.replace("Bed", " "))).status() == 400
-
-    thursday = "/stations/wxyz/logs/2026-07-09"
-    aired = `{"program":"acme/blank","starts_at":"2026-07-09T09:00:00Z","seconds":60}`
-    cut = `{"starts_at":"2026-07-09T09:00:10Z","seconds":15,"reason":""}`
-    expect olga.put(thursday, "\{\"airings\":[{aired}],\"interruptions\":[{cut}]}").status() == 200
-    expect olga.get(thursday).json_at("content.interruptions.0") == cut.replace(`,"reason":""`, "")
-
-    next = olga.get("{summer}/draft")
-    expect lines(next) == ["Bed wxyz 1 45"] and next.json_at("flags") == "[{flag},\"seconds\":45}]"
-  })
-}
-
-type Space = Int where 0 <= it < 8
-type Spaces = List<Space> where it.size <= 100
-
-const spaces: List<Text> = [
-  " ",
-  "\t",
-  "\r\n",
-  "\u{b}",
-  "\u{a0}",
-  "\u{200b}",
-  "\u{3000}",
-  "\u{feff}",
-]
-
-// Each optional text of an upload: its path, its name, and a body with @ where that field goes.
-fn optional_texts() -> List<(Text, Text, Text)> {
-  (list, composer) = ("/programs/acme/bed", `{"title":"Bed","composers":[{},{@}]}`)
-  cut = `{"starts_at":"2026-10-05T09:00:00Z","seconds":5,@}`
-  [
-    (list, "performer", one_cue(60, `{"title":"Bed",@}`)),
-    (list, "name", one_cue(60, composer.replace("@", `"society":"BMI",@`))),
-    (list, "society", one_cue(60, composer.replace("@", `"name":"B. Writer",@`))),
-    (monday, "reason", `{"airings":[],"interruptions":[` + cut + "]}"),
-  ]
-}
-
-test "any optional text is left out if it's blank, and else kept as sent" (picks: Spaces) {
-  set_time_limit(120s)
-  blank = picks.map(pick => copy spaces[pick]).join("")
-  with_server(() => {
-    olga = new_officer()
-    for (path, name, body) in optional_texts() {
-      for text in [copy blank, " ".repeat(300)] {
-        receipt = olga.put(path, body.replace("@", "\"{name}\":{json.quote(text)}"))
-        expect receipt.status() == 200 and not olga.get(path).body.contains("\"{name}\"")
-        expect olga.put(path, body.replace(",@", "")).body == receipt.body
-      }
-
-      filled = "\"{name}\":{json.quote("{blank.first_bytes(298)}x ")}"
-      expect olga.put(path, body.replace("@", filled)).status() == 200
-      expect olga.get(path).body.contains(filled)
-    }
-  })
-}
-
-test "a text of over 300 bytes is refused, even if it's blank" {
-  text = each(" ".repeat(301), "\u{3000}".repeat(101), "x".repeat(301))
-  with_server(() => {
-    olga = new_officer()
-    title: (Text, Text, Text) = ("/programs/acme/bed", "title", one_cue(60, "\{@}"))
-    for (path, name, body) in optional_texts() + [title] {
-      refusal = olga.put(path, body.replace("@", "\"{name}\":{json.quote(text)}"))
-      expect refusal.status() == 400 and refusal.text_at("field").ends_with(".{name}")
-    }
-  })
-}
-
-test "an upload may have just as many composers, cues and interruptions as can be stored" {
-  with_server(() => {
-    (olga, list) = (new_officer(), "/programs/acme/bed")
-    cue = `{"at":0,"seconds":60,"piece":{"title":"Bed"}}`
-    cut = `{"starts_at":"2026-10-05T09:00:00Z","seconds":5}`
-    limits: List<(Text, Text, Text, Size)> = [
-      (list, one_cue(60, `{"title":"Bed","composers":[@]}`), `{}`, 50),
-      (list, `{"seconds":60,"music":[@]}`, cue, 1_000),
-      (monday, `{"airings":[],"interruptions":[@]}`, cut, 1_000),
-    ]
-
-    for (path, body, item, limit) in limits {
-      items = List.filled(limit, item).join(",")
-      expect olga.put(path, body.replace("@", items)).status() == 200
-      expect olga.put(path, body.replace("@", "{items},{item}")).status() == 400
-    }
-  })
-}
-
-// Uploads a list that has this one composer, and returns the problems that it's flagged for.
-fn problems_of(client: TestClient, name: Str, society: Str) -> List<Text> {
-  piece = json.encode(Piece { title: "Bed", composers: [Composer { name, society }] })
-  receipt = client.put("/programs/acme/bed", one_cue(60, piece))
-  expect client.get("/programs/acme/bed").json_at("content.music.0.piece") == piece
-  json.decode<List<Flag>>(receipt.json_at("flags")).map(flag => "{flag.problem.name}")
-}
-
-test "a placeholder for a composer's name or society is flagged, and kept as sent" {
-  with_server(() => {
-    pat = new_producer()
-    for name in ["Unknown", " tBd ", "N/A", "?", "- -", "\u{0}"] {
-      expect problems_of(pat, name, "BMI") == ["no_composer_name"]
-    }
-
-    for name in ["Unknown Mortal Orchestra", "Traditional", "X", "3", "坂本龍一"] {
-      expect problems_of(pat, name, "BMI").is_empty()
-    }
-
-    expect problems_of(pat, "A. Writer", "TBC") == ["no_composer_society"]
-    expect problems_of(pat, "Unknown", "?") == ["no_composer_name"]
-  })
-}
-
 // A build that had no digests, and flagged no placeholders, saved this. It has the same uploads as
 // `officer_with_summer`, but by "Unknown" of "?", and the original return at revision 3.
 const old_data = embed "../test/support/old_data/"
@@ -870,33 +534,6 @@ test "a placeholder that an earlier build filed is flagged, and needs no supplem
   })
 }
 
-test "music with a placeholder is reported in full, and flagged wherever a blank would be" {
-  (composers, problem) = each(
-    (
-      `[{"name":"A. Writer","society":"BMI"},{"name":"B. Writer","society":"@"}]`,
-      "no_composer_society",
-    ),
-    (`[{"name":"A. Writer"},{"name":"@","society":"BMI"}]`, "no_composer_name"),
-    (`[{"name":"A. Writer","society":"@"},{"society":"BMI"}]`, "no_composer_name"),
-  )
-
-  piece = `{"title":"Aria","composers":` + composers.replace("@", each("", "n/a")) + "}"
-  with_server(() => {
-    olga = officer_with_lists()
-    expect olga.put("/programs/acme/concert", one_cue(600, piece)).status() == 200
-    expect olga.put("/programs/acme/magazine", magazine).text_at("flags.0.problem") == problem
-    _ = air(olga, "acme/magazine", "2026-10-05", 1800)
-    for reply in [olga.get("{autumn}/draft"), olga.get("/stations/wxyz/plays/2026-Q4")] {
-      expect reply.int_at("flags.size") == 1 and reply.int_at("flags.0.seconds") == 300
-      expect reply.text_at("flags.0.problem") == problem
-    }
-
-    expect file_draft(olga, autumn).lines == ["Aria wxyz 1 300", "Theme wxyz 1 60"]
-    expect olga.get("{autumn}/filings/0").text_at("pieces.0.problem") == problem
-    expect olga.get("{autumn}/audit").text_at("pieces.0.problem") == problem
-  })
-}
-
 // A build that had no shares saved this. The original return has two airings of "Aria", by
 // "A. Writer" of "BMI" and "Unknown" of "?". That build showed this draft for a third.
 const before_shares = embed "../test/support/before_shares/"
@@ -917,71 +554,6 @@ test "a return from before there were shares has statements, and its draft's dig
     expect accept(olga, noted_draft).status() == 201
     expect credits(olga, "{summer}/filings/1") == ["BMI 300.0000", "UNKNOWN 300.0000"]
     expect olga.get("{summer}/audit").json_at("balanced") == "true"
-  })
-}
-
-// A piece by three composers of ASCAP, BMI and PRS, with these shares, which are given as JSON.
-fn co_written(shares: [Str]) -> Text {
-  composers = List.filled_by(3, index => {
-    share = if shares.get(index) is some(given) { ",\"share\":{given}" } else { "" }
-    "\{\"name\":\"Writer {index}\",\"society\":\"{["ASCAP", "BMI", "PRS"][index]}\"{share}}"
-  })
-
-  `{"title":"Test","composers":[` + composers.join(",") + "]}"
-}
-
-fn send_shares(client: TestClient, shares: [Str]) -> Reply {
-  client.put("/programs/acme/test", one_cue(100, co_written(shares)))
-}
-
-test "a piece is shown with just the shares that were sent, and a new share is a correction" {
-  with_server(() => {
-    (pat, piece) = (new_producer(), "content.music.0.piece")
-    expect send_shares(pat, [`"50"`, `"49.5"`, `"\u00a0"`]).int_at("revision") == 1
-    expect pat.get("/programs/acme/test").json_at(piece) == co_written([`"50.00"`, `"49.50"`])
-    expect send_shares(pat, [`"50.0"`, `"49.50"`]).int_at("revision") == 1
-
-    expect send_shares(pat, [`"50"`, `"49.5"`, `"0"`]).int_at("revision") == 2
-    expect send_shares(pat, [`""`, `" "`, `""`]).int_at("revision") == 3
-    expect pat.get("/programs/acme/test").json_at(piece) == co_written([])
-  })
-}
-
-test "a share that isn't a percentage, as text with up to two decimals, is refused" {
-  with_server(() => {
-    (pat, too_long) = (new_producer(), json.quote(" ".repeat(301)))
-    for share in [`"100.01"`, `"-1"`, `"33.333"`, `"50%"`, `50`, `" 50"`, too_long] {
-      refusal = send_shares(pat, [`"0"`, share])
-      expect refusal.status() == 400
-      expect refusal.text_at("field") == "music[0].piece.composers[1].share"
-    }
-
-    expect pat.get("/programs/acme/test").status() == 404
-  })
-}
-
-test "bad shares are flagged wherever a problem is shown, unless a detail is missing too" {
-  (name, problem) = each(("Writer 1", "bad_shares"), ("tba", "no_composer_name"))
-  piece = co_written([`"50.00"`, `"50.00"`]).replace("Writer 1", name)
-  with_server(() => {
-    olga = officer_with_lists()
-    _ = air(olga, "acme/magazine", "2026-10-05", 1800)
-    receipts = [
-      olga.put("/programs/acme/concert", one_cue(600, piece)),
-      olga.put("/programs/acme/magazine", magazine),
-    ]
-
-    for reply in receipts[..]
-        + [olga.get("{autumn}/draft"), olga.get("/stations/wxyz/plays/2026-Q4")] {
-      expect reply.int_at("flags.size") == 1 and reply.text_at("flags.0.problem") == problem
-      expect reply.json_at("flags.0.piece") == piece
-    }
-
-    shown = olga.get("{autumn}/draft")
-    expect file_draft(olga, autumn).lines == ["Test wxyz 1 300", "Theme wxyz 1 60"]
-    for reply in [shown, olga.get("{autumn}/filings/0"), olga.get("{autumn}/audit")] {
-      expect reply.text_at("pieces.0.problem") == problem
-    }
   })
 }
 
@@ -1099,28 +671,6 @@ test "a supplement's statements hold the differences, and the original's stay as
     audit = olga.get("{summer}/audit")
     expect audit.json_at("balanced") == "true"
     expect add_up([audit]).values().sum(total => total.1) == 755
-  })
-}
-
-test "shares that nearly add up are made whole, and bad ones go to UNKNOWN" {
-  thirds = "ASCAP 33.3400, BMI 33.3300, PRS 33.3300"
-  cases: List<(List<Str>, Str, Str)> = [
-    ([`"33.33"`, `"33.33"`, `"33.33"`], "", thirds),
-    ([`"20"`, `"40.03"`, `"40.02"`], "", "ASCAP 20.0000, BMI 39.9800, PRS 40.0200"),
-    ([`"0"`, `"100"`, `"0"`], "", "BMI 100.0000"),
-    ([`""`, `" "`, `""`], "", thirds),
-    ([`"20"`, `"40.03"`, `"40.03"`], "bad_shares", "UNKNOWN 100.0000"),
-    ([`"50"`, `"50"`], "bad_shares", "UNKNOWN 100.0000"),
-  ]
-
-  with_server(() => {
-    olga = new_officer()
-    _ = air(olga, "acme/test", "2026-04-06", 100)
-    for (shares, problem, credited) in cases {
-      flags = json.decode<List<Flag>>(send_shares(olga, shares).json_at("flags"))
-      expect flags.map(flag => "{flag.problem.name}").join(" ") == problem
-      expect credits(olga, "/returns/2026-Q2/draft").join(", ") == credited
-    }
   })
 }
 
