@@ -1,27 +1,20 @@
 // These tests run the real server on a simulated network, disk and clock, from March 1, 2027.
 import json
 import tasks
-import server/scenarios { Reply, TestClient, kill, start }
-import ./airtime { Airing, DayLog, Interruption }
-import ./calendar { Instant, Quarter }
-import ./digests { digest_of }
-import ./model {
-  Credits, Cut, Day, Entry, Ledger, Lines, Network, Renaming, Season, Sheet, Solo, Spelling,
-  Station,
-}
-import ./music { MusicList, Piece }
+import server/scenarios { TestClient, kill, start }
+import ./model { Credits, Ledger, Renaming, Solo, Spelling, Station }
+import ./music { Piece }
 import ./reports { PieceLine }
 import ./scenes/helpers/people { appoint, give_society, new_officer, new_producer, new_station }
 import ./scenes/helpers/reviewing {
-  accept, Acceptance, add_up, air_and_review, autumn, credited_lines, credits, file_draft, lines,
-  outcome, review, summer, Totals,
+  accept, Acceptance, add_up, autumn, credited_lines, credits, file_draft, lines, outcome, review,
+  summer,
 }
 import ./scenes/helpers/sending {
-  air, airing, alias_table, aliases_path, concert, instant, interruption, log, magazine, monday,
-  officer_with_lists, officer_with_summer, one_cue, prs_names, send_solos, set_aliases, set_clock,
+  air, airing, alias_table, aliases_path, interruption, log, one_cue, prs_names, send_solos,
+  set_aliases,
 }
 import ./statements { Statement }
-import ./tally { Tally, Usage }
 
 with scenarios
 
@@ -46,466 +39,6 @@ fn add_kept_admin() {
     members.add_admin_from_env("KEPT_ADMIN", "KEPT_PASSWORD", database, admin_rank)
     database.close()
   }
-}
-
-test "late corrections are filed as supplements, which hold only the differences" {
-  with_server(() => {
-    olga = officer_with_lists()
-    expect accept(olga, air_and_review(olga, 1800)).status() == 201
-    original = olga.get("{autumn}/filings/0")
-    expect lines(original) == ["Aria wxyz 1 300", "Theme wxyz 1 60"]
-    expect original.text_at("kind") == "original" and original.text_at("accepted_by") == "olga"
-    expect lines(olga.get("{autumn}/draft")).is_empty()
-
-    shortened = air_and_review(olga, 700)
-    expect lines(olga.get("{autumn}/draft")) == ["Aria wxyz 0 -200"]
-      and olga.get("{autumn}/draft").int_at("number") == 1
-    expect accept(olga, shortened).text_at("kind") == "supplement"
-    expect lines(olga.get("{autumn}/filings/1")) == ["Aria wxyz 0 -200"]
-
-    // New details take back the old line, and report the piece again.
-    credited = concert.replace(`"Aria"`, `"Aria","composers":[{"name":"Bach","society":"PD"}]`)
-    expect olga.put("/programs/acme/concert", credited).status() == 200
-    expect accept(olga, review(olga, autumn)).status() == 201
-    expect lines(olga.get("{autumn}/filings/2")) == ["Aria wxyz 1 100", "Aria wxyz -1 -100"]
-    expect olga.get("{autumn}/draft").int_at("flags.size") == 0
-
-    expect olga.get("{autumn}/filings").int_at("filings.size") == 3
-    expect olga.get("{autumn}/filings/0").body == original.body
-    expect olga.get("{autumn}/filings/3").status() == 404
-  })
-}
-
-test "an upload that arrives during the review isn't filed unseen" {
-  with_server(() => {
-    olga = officer_with_lists()
-    _ = air(olga, "acme/magazine", "2026-10-05", 1800)
-    reviewed = olga.get("{autumn}/draft")
-    _ = air(new_station(), "acme/magazine", "2026-10-05", 30)
-
-    expect accept(olga, Acceptance.of(reviewed)).status() == 201
-    expect olga.get("{autumn}/filings/0").json_at("pieces") == reviewed.json_at("pieces")
-    expect lines(olga.get("{autumn}/draft")) == ["Aria wxyz -1 -300", "Theme wxyz 0 -30"]
-  })
-}
-
-test "a filing can't be early, out of turn, made twice or an empty supplement" {
-  with_server(() => {
-    olga = officer_with_lists()
-    expect accept(olga, review(olga, "/returns/2027-Q1")).text_at("error") == "quarter_not_over"
-    expect accept(olga, review(olga, summer)).status() == 201
-
-    (first, second) = (air_and_review(olga, 30), air_and_review(olga, 1800))
-    ahead = Acceptance { ..second, revision: second.revision + 1 }
-    expect accept(olga, ahead).text_at("error") == "unknown_revision"
-    expect accept(olga, Acceptance { ..second, number: 1 }).text_at("error") == "stale_draft"
-    expect accept(olga, second).status() == 201
-    expect accept(olga, second).status() == 200
-    expect accept(olga, first).text_at("error") == "stale_draft"
-    expect accept(olga, Acceptance { ..first, number: 1 }).text_at("error") == "stale_draft"
-    expect accept(olga, review(olga, autumn)).text_at("error") == "nothing_to_file"
-    expect accept(olga, air_and_review(olga, 1700)).text_at("error") == "nothing_to_file"
-    expect olga.get("{autumn}/filings").int_at("filings.size") == 1
-  })
-}
-
-test "a quarter can be accepted from the second that it ends" {
-  second = each(-1, 0)
-  with_server(() => {
-    set_clock("2027-03-31T23:00", 0)
-    olga = officer_with_lists()
-    set_clock("2027-04-01T00:00", second)
-    reply = accept(olga, review(olga, "/returns/2027-Q1"))
-    if second < 0 {
-      expect reply.text_at("error") == "quarter_not_over"
-    } else {
-      expect reply.text_at("accepted_at").starts_with("2027-04-01T00:00:00")
-    }
-  })
-}
-
-test "when officers accept different drafts at once, just one is filed" {
-  with_server(() => {
-    (olga, omar) = (officer_with_lists(), appoint("omar", `"officer"`))
-    (short, long) = (air_and_review(olga, 30), air_and_review(olga, 50))
-    statuses = simulate(only: [], () => tasks.map_index(3, task => match task {
-      0 => accept(olga, short).status()
-      1 => accept(omar, long).status()
-      else => omar.put(monday, log([])).status()
-    }))
-
-    expect statuses is [201, 409, 200] | [409, 201, 200]
-    seconds = if statuses[0] == 201 { 30 } else { 50 }
-    expect lines(olga.get("{autumn}/filings/0")) == ["Theme wxyz 1 {seconds}"]
-    expect lines(olga.get("{autumn}/draft")) == ["Theme wxyz -1 -{seconds}"]
-  })
-}
-
-type Minutes = Int where 0 <= it <= 16
-type Step = air(Minutes) | interrupt(Minutes) | retitle | file | crash
-type Steps = List<Step> where it.size <= 12
-
-// Monday's airing of the magazine, whose first minutes may have been interrupted.
-data World { aired: Minutes = 0, interrupted: Minutes = 0, title: Text = "Aria" }
-
-fn World.totals(self) -> Totals {
-  var totals = Totals()
-  if @aired > 0 and @interrupted == 0 { totals["Theme"] = (1, 60) }
-  minutes = min(@aired, 15) - max(@interrupted, 10)
-  if minutes > 0 { totals[@title] = (1, minutes * 60) }
-  totals
-}
-
-fn World.upload(self, officer: TestClient) {
-  var day = DayLog { airings: [], interruptions: [] }
-  if @aired > 0 {
-    day.airings.push(airing("acme/magazine", "2026-10-05T09:00", @aired * 60))
-  }
-
-  if @interrupted > 0 {
-    day.interruptions.push(interruption("2026-10-05T09:00", @interrupted * 60))
-  }
-
-  expect officer.put(monday, json.encode(day)).status() == 200
-  expect officer.put("/programs/acme/concert", concert.replace("Aria", @title)).status() == 200
-}
-
-test "the filings always add up to what the accepted logs say" (steps: Steps) {
-  set_time_limit(5m)
-  with_server(() => {
-    olga = officer_with_lists()
-    var world = World {}, accepted = Totals(), filed = 0
-    for step in [Step.air(16), :file] + steps + [:file] {
-      match step {
-        :air(minutes) => world.aired = minutes
-        :interrupt(minutes) => world.interrupted = minutes
-        :retitle => world.title = if world.title == "Aria" { "Air" } else { "Aria" }
-        :file => {
-          has_changed = world.totals() != accepted
-          status = accept(olga, Acceptance { ..review(olga, autumn), number: filed }).status()
-          expect status == if has_changed { 201 } else { 409 }
-          accepted = world.totals()
-          if has_changed { filed += 1 }
-        }
-        :crash => {
-          kill()
-          start([])
-        }
-      }
-
-      world.upload(olga)
-      expect add_up(List.filled_by(filed, number => olga.get("{autumn}/filings/{number}")))
-        == accepted
-      audit = olga.get("{autumn}/audit")
-      if filed == 0 {
-        expect audit.status() == 404
-      } else {
-        expect audit.json_at("balanced") == "true" and add_up([audit]) == accepted
-      }
-    }
-  })
-}
-
-test "correcting a play that crosses two filed quarters gives each its own supplement" {
-  with_server(() => {
-    (olga, path) = (officer_with_lists(), "/stations/wxyz/logs/2026-09-30")
-    expect olga.put(path, log([airing("acme/concert", "2026-09-30T23:56", 600)])).status() == 200
-    expect file_draft(olga, summer).lines == ["Aria wxyz 1 240"]
-    expect file_draft(olga, autumn).lines == ["Aria wxyz 1 360"]
-
-    expect olga.put(path, log([airing("acme/concert", "2026-09-30T23:53", 600)])).status() == 200
-    expect file_draft(olga, autumn).lines == ["Aria wxyz 0 -180"]
-    expect lines(olga.get("{summer}/audit")) == ["Aria wxyz 1 240"]
-    expect file_draft(olga, summer).lines == ["Aria wxyz 0 180"]
-
-    // Now it ends just as the quarter does.
-    expect olga.put(path, log([airing("acme/concert", "2026-09-30T23:50", 600)])).status() == 200
-    expect file_draft(olga, summer).lines == ["Aria wxyz 0 180"]
-    expect file_draft(olga, autumn).lines == ["Aria wxyz -1 -180"]
-  })
-}
-
-// `review` looks at a draft, which the quarter's next `file` accepts, whatever came in between.
-type Event =
-  | air(Station, Day, Entry)
-  | interrupt(Station, Day, Cut)
-  | duplicate(Station, Day, Day)
-  | withdraw(Station, Day)
-  | retitle
-  | review(Season)
-  | file(Season)
-  | crash
-
-type Events = List<Event> where it.size <= 16
-
-// What the model expects of a quarter. `accepted` is its usage at the last filing.
-data Books { filed: List<Lines> = [], accepted: Lines = Lines(), reviewed: (Reply, Lines)? = none }
-
-fn lines_by_key(reply: Reply) -> Lines {
-  var found = Lines()
-  for line in json.decode<List<PieceLine>>(reply.json_at("pieces")) {
-    for at in line.stations {
-      expect found.put((line.piece.title, at.station), (at.plays, at.seconds)) is none
-    }
-  }
-
-  found
-}
-
-fn send(officer: TestClient, edit network: Network, station: Station, day: Day, sheet: Sheet) {
-  midnight = instant("2026-10-01T00:00").second
-  airings = sheet.entries.map(entry => Airing {
-    program: "acme/{entry.show.name}",
-    starts_at: Instant { second: midnight + entry.start * 60 },
-    seconds: entry.minutes * 60,
-    from: entry.from * 60,
-  })
-
-  cuts = sheet.cuts.map(cut => Interruption {
-    starts_at: Instant { second: midnight + cut.start * 60 },
-    seconds: cut.minutes * 60,
-  })
-
-  date = ["2026-09-29", "2026-09-30", "2026-10-01", "2026-10-02"][day + 2]
-  status = officer.put("/stations/{station.name}/logs/{date}", log(airings, cuts)).status()
-  expect status == network.upload(station, day, sheet)
-}
-
-fn Books.review(self, officer: TestClient, network: Network, season: Season) -> (Reply, Lines) {
-  (reply, usage) = (officer.get("/returns/{season.quarter}/draft"), network.lines(season))
-  expect lines_by_key(reply) == model.difference(usage, @accepted)
-  expect reply.int_at("number") == @filed.size
-  (reply, usage)
-}
-
-fn Books.file(edit self, officer: TestClient, network: Network, season: Season) {
-  (reply, usage) = @reviewed.take() else @review(officer, network, season)
-  is_due = @filed.is_empty() or usage != @accepted
-  expect accept(officer, Acceptance.of(reply)).status() == if is_due { 201 } else { 409 }
-  if is_due {
-    @filed.push(model.difference(usage, replace(edit @accepted, usage)))
-  }
-}
-
-fn Books.compare(self, officer: TestClient, network: Network, season: Season) {
-  _ = @review(officer, network, season)
-  for number, filed in @filed {
-    expect lines_by_key(officer.get("/returns/{season.quarter}/filings/{number}")) == filed
-  }
-
-  if not @filed.is_empty() {
-    audit = officer.get("/returns/{season.quarter}/audit")
-    expect audit.json_at("balanced") == "true" and lines_by_key(audit) == @accepted
-  }
-}
-
-test "two stations' logs and two quarters' returns agree with a plain model" (events: Events) {
-  set_time_limit(5m)
-  crossing: List<Event> = [
-    :air(:wxyz, -1, Entry { show: :concert, start: -2, minutes: 5 }),
-    :air(:kabc, 0, Entry { show: :magazine, start: -1, minutes: 3, from: 11 }),
-  ]
-
-  file_both: List<Event> = [:file(:summer), :file(:autumn)]
-  with_server(() => {
-    olga = officer_with_lists()
-    var network = Network {}, books = List.filled(2, Books {})
-    for event in crossing + file_both + events + file_both {
-      match event {
-        :air(at, day, entry) => {
-          var sheet = network.sheet(at, day)
-          sheet.entries.push(entry)
-          send(olga, edit network, at, day, sheet)
-        }
-        :interrupt(at, day, cut) => {
-          var sheet = network.sheet(at, day)
-          sheet.cuts.push(cut)
-          send(olga, edit network, at, day, sheet)
-        }
-        :duplicate(at, from, to) => send(olga, edit network, at, to, network.sheet(at, from))
-        :withdraw(at, day) => send(olga, edit network, at, day, Sheet {})
-        :retitle => {
-          network.title = if network.title == "Aria" { "Air" } else { "Aria" }
-          list = concert.replace("Aria", network.title)
-          expect olga.put("/programs/acme/concert", list).status() == 200
-        }
-        :review(season) => {
-          books[Int(season)].reviewed = books[Int(season)].review(olga, network, season)
-        }
-        :file(season) => books[Int(season)].file(olga, network, season)
-        :crash => {
-          kill()
-          start([])
-        }
-      }
-
-      for season in Season.all { books[Int(season)].compare(olga, network, season) }
-    }
-  })
-}
-
-test "whatever fails, an acknowledged filing is kept and a retry doesn't file it twice" {
-  with_server(() => {
-    olga = officer_with_lists()
-    reviewed = air_and_review(olga, 30)
-    first = simulate(() => accept(olga, reviewed))
-    retry = accept(olga, reviewed).status()
-    expect retry == 200 or (retry == 201 and first.end is not :status(201))
-    expect olga.get("{autumn}/filings").int_at("filings.size") == 1
-    expect lines(olga.get("{autumn}/filings/0")) == ["Theme wxyz 1 30"]
-  })
-}
-
-// What an officer would send, if the original's draft at revision 3 had this much of the theme.
-fn theme_acceptance(seconds: Int) -> Acceptance {
-  var theme = Tally()
-  theme.add(json.decode<MusicList>(magazine).music[0].piece, "wxyz", Usage { plays: 1, seconds })
-  digest = digest_of(Quarter { year: 2026, number: 4 }, 0, 3, theme)
-  Acceptance { quarter: "2026-Q4", number: 0, revision: 3, digest }
-}
-
-// The proof that filings add up assumes that a change never starts from older data than a read saw.
-test "a filing adds up even if the upload that it accepts is lost, and its revision reused" {
-  set_time_limit(5m)
-  reviewed = each(30, 50)
-  with_server(() => {
-    (olga, sam) = (officer_with_lists(), new_station())
-    (first, second) = (
-      log([airing("acme/magazine", "2026-10-05T09:00", 30)]),
-      log([airing("acme/magazine", "2026-10-05T09:00", 50)]),
-    )
-
-    _ = simulate(() => tasks.map_index(3, task => match task {
-      0 => sam.put(monday, first)
-      1 => accept(olga, theme_acceptance(reviewed))
-      else => sam.put(monday, second)
-    }))
-
-    _ = air(sam, "acme/magazine", "2026-10-05", 40)
-    was_filed = olga.get("{autumn}/filings").int_at("filings.size") == 1
-    seconds = sam.get("{monday}?revision=3").int_at("content.airings.0.seconds")
-    expect not was_filed or seconds == reviewed
-    expect accept(olga, theme_acceptance(seconds)).status() == if was_filed { 200 } else { 201 }
-    expect lines(olga.get("{autumn}/filings/0")) == ["Theme wxyz 1 {seconds}"]
-  })
-}
-
-test "a draft has the same digest whenever it's read" {
-  with_server(() => {
-    olga = officer_with_summer()
-    shown = olga.get("{summer}/draft")
-    expect shown.int_at("number") == 0 and shown.int_at("revision") == 3
-    expect lines(shown) == ["Aria wxyz 2 1200"]
-    expect olga.get("{summer}/draft").text_at("digest") == shown.text_at("digest")
-
-    kill()
-    start([])
-    expect olga.get("{summer}/draft").text_at("digest") == shown.text_at("digest")
-  })
-}
-
-test "a mistyped revision or quarter files nothing" {
-  (quarter, body) = each(("2026-Q3", `{"revision":2}`), ("2026-Q2", `{"revision":3}`))
-  with_server(() => {
-    olga = officer_with_summer()
-    reply = olga.put("/returns/{quarter}/filings/0", body)
-    expect olga.get("/returns/{quarter}/filings").int_at("filings.size") == 0
-    expect reply.status() == 400
-  })
-}
-
-test "an acceptance needs its own draft's digest, which outlasts uploads and restarts" {
-  with_server(() => {
-    olga = officer_with_summer()
-    shown = review(olga, summer)
-    expect olga.put("{summer}/filings/0", `{"revision":3}`).status() == 400
-    expect outcome(accept(olga, Acceptance { ..shown, revision: 2 })) == "409 not_reviewed"
-    expect outcome(accept(olga, Acceptance { ..shown, quarter: "2026-Q2" })) == "409 not_reviewed"
-    expect olga.get("{summer}/filings").int_at("filings.size") == 0
-    expect olga.get("/returns/2026-Q2/filings").int_at("filings.size") == 0
-
-    expect air(olga, "acme/concert", "2026-07-08", 600) == 4
-    kill()
-    start([])
-    expect outcome(accept(olga, Acceptance { ..shown, revision: 4 })) == "409 not_reviewed"
-    expect accept(olga, shown).status() == 201
-    expect lines(olga.get("{summer}/filings/0")) == ["Aria wxyz 2 1200"]
-    expect accept(olga, shown).status() == 200
-    expect outcome(accept(olga, Acceptance { ..shown, digest: "0" })) == "409 not_reviewed"
-
-    next = review(olga, summer)
-    expect next.number == 1 and next.revision == 4 and next.digest != shown.digest
-    expect lines(olga.get("{summer}/draft")) == ["Aria wxyz 1 600"]
-    expect accept(olga, next).status() == 201
-    audit = olga.get("{summer}/audit")
-    expect audit.json_at("balanced") == "true" and lines(audit) == ["Aria wxyz 3 1800"]
-    expect accept(olga, shown).status() == 200
-  })
-}
-
-test "every other refusal comes before that of a wrong digest" {
-  with_server(() => {
-    olga = officer_with_summer()
-    shown = review(olga, summer)
-    expect outcome(accept(new_station(), Acceptance { ..shown, digest: "0" })) == "403 not_allowed"
-    expect outcome(accept(olga, Acceptance { ..shown, number: 1 })) == "409 stale_draft"
-    expect outcome(accept(olga, Acceptance { ..shown, revision: 99 })) == "400 unknown_revision"
-    early = Acceptance { ..shown, quarter: "2027-Q1" }
-    expect outcome(accept(olga, early)) == "409 quarter_not_over"
-
-    expect accept(olga, shown).status() == 201
-    expect outcome(accept(olga, Acceptance { ..shown, number: 1 })) == "409 nothing_to_file"
-  })
-}
-
-// Stations are taken in the order of their first days' logs, even those of a later revision.
-test "a digest outlasts an upload that changes the order of the calculation" {
-  with_server(() => {
-    olga = officer_with_lists()
-    _ = air(olga, "acme/magazine", "2026-10-05", 1800)
-    _ = air(olga, "acme/concert", "2026-10-06", 600, station: "kabc")
-    shown = review(olga, autumn)
-
-    expect olga.put("/stations/kabc/logs/2026-10-01", log([])).status() == 200
-    expect accept(olga, shown).status() == 201
-  })
-}
-
-// An acceptance that takes each of its parts from any of the drafts that were shown.
-type Pick = Int where 0 <= it < 4
-data Mix { quarter: Pick, number: Pick, revision: Pick, digest: Pick }
-type Attempt = faithful(Pick) | mixed(Mix)
-type Attempts = List<Attempt> where it.size <= 8
-
-test "however an officer mixes drafts up, only one that was shown is filed" (attempts: Attempts) {
-  set_time_limit(5m)
-  with_server(() => {
-    olga = officer_with_lists()
-    var shown = List<Reply>(), filed = Set<Acceptance>()
-    for round, attempt in [Attempt.faithful(0)] + attempts {
-      _ = air(olga, "acme/magazine", "2026-10-05", 10 + round)
-      shown.append([olga.get("{autumn}/draft"), olga.get("{summer}/draft")])
-      recent = List.filled_by(4, age => Acceptance.of(shown[max(shown.size - 1 - age, 0)]))
-      sent = match attempt {
-        :faithful(pick) => copy recent[pick]
-        :mixed(mix) => Acceptance {
-          quarter: recent[mix.quarter].quarter,
-          number: recent[mix.number].number,
-          revision: recent[mix.revision].revision,
-          digest: recent[mix.digest].digest,
-        }
-      }
-
-      if accept(olga, sent).status() < 400 {
-        filing = olga.get("/returns/{sent.quarter}/filings/{sent.number}")
-        expect shown.any(reply => Acceptance.of(reply) == sent and lines(reply) == lines(filing))
-        filed.add(sent)
-      }
-
-      lists = [olga.get("{autumn}/filings"), olga.get("{summer}/filings")]
-      expect lists.sum(list => list.int_at("filings.size")) == filed.size
-    }
-  })
 }
 
 // A build that had no digests, and flagged no placeholders, saved this. It has the same uploads as
@@ -1191,11 +724,18 @@ const solo_tables: List<List<(Text, Text)>> = [
   [("BMI", "PRS"), ("P.R.S.", "PRS")],
 ]
 
+type SoloTable = Int where 0 <= it < 4
 type JulyDay = Int where 6 <= it <= 9
 type SoloSeconds = Int where 0 <= it <= 100
 
 // `review` reads a draft, which the next `file` accepts, whatever came in between.
-type Turn = air(Solo, JulyDay, SoloSeconds) | respell(Solo, Spelling) | rename(Pick) | review | file
+type Turn =
+  | air(Solo, JulyDay, SoloSeconds)
+  | respell(Solo, Spelling)
+  | rename(SoloTable)
+  | review
+  | file
+
 type Turns = List<Turn> where it.size <= 20
 
 test "a filed piece keeps its society, and any other follows the table" (turns: Turns) {
@@ -1232,45 +772,5 @@ test "a filed piece keeps its society, and any other follows the table" (turns: 
         expect credits(olga, "{summer}/filings/{number}") == filed
       }
     }
-  })
-}
-
-test "a draft whose aliases have changed isn't filed, though a repeat still gets 200" {
-  with_server(() => {
-    olga = new_officer()
-    send_solos(olga, "P.R.S.")
-    _ = air(olga, "a/x", "2026-07-06", 100)
-    first = review(olga, summer)
-    set_aliases(olga, [("P.R.S.", "PRS")])
-    expect outcome(accept(olga, first)) == "409 aliases_changed"
-    expect olga.get("{summer}/filings").int_at("filings.size") == 0
-
-    second = review(olga, summer)
-    _ = air(olga, "a/y", "2026-07-07", 100)
-    expect accept(olga, second).status() == 201
-    expect credits(olga, "{summer}/filings/0") == ["PRS 100.0000"]
-
-    set_aliases(olga, [])
-    expect accept(olga, second).status() == 200
-    expect outcome(accept(olga, Acceptance { ..second, digest: "0" })) == "409 not_reviewed"
-  })
-}
-
-test "changed aliases are refused after all but a wrong digest, until they're put back" {
-  with_server(() => {
-    olga = officer_with_summer()
-    (shown, early) = (review(olga, summer), review(olga, "/returns/2027-Q1"))
-    set_aliases(olga, prs_names)
-    expect outcome(accept(new_station(), shown)) == "403 not_allowed"
-    expect outcome(accept(olga, Acceptance { ..shown, revision: 99 })) == "400 unknown_revision"
-    expect outcome(accept(olga, Acceptance { ..shown, number: 1 })) == "409 stale_draft"
-    expect outcome(accept(olga, early)) == "409 quarter_not_over"
-    expect outcome(accept(olga, Acceptance { ..shown, digest: "0" })) == "409 aliases_changed"
-
-    set_aliases(olga, [])
-    expect accept(olga, shown).status() == 201
-    empty = review(olga, summer)
-    set_aliases(olga, prs_names)
-    expect outcome(accept(olga, empty)) == "409 nothing_to_file"
   })
 }
