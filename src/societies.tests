@@ -1,5 +1,5 @@
 import ./aliases { Alias, AliasTable }
-import ./model { Credits, Renaming }
+import ./models/sharing { Credits, Renaming }
 import ./music { Label }
 
 test "a society's name loses the white space at its ends, and its ASCII letters are capitals" {

@@ -2,7 +2,7 @@
 import tasks
 import server/scenarios { TestClient, kill, start }
 import ../main { with_saved_data, with_server }
-import ../model { Ledger, Solo, Spelling }
+import ../models/ledger { Ledger, Solo, Spelling }
 import ./helpers/people { appoint, new_officer, new_producer, new_station }
 import ./helpers/reviewing {
   accept, Acceptance, autumn, credited_lines, credits, file_draft, lines, outcome, review, summer,

@@ -3,7 +3,8 @@ import json
 import tasks
 import server/scenarios { TestClient, kill, start }
 import ../main { with_server }
-import ../model { Credits, Renaming, Station }
+import ../models/network { Station }
+import ../models/sharing { Credits, Renaming }
 import ../music { Piece }
 import ../reports { PieceLine }
 import ../statements { Statement }

@@ -4,7 +4,7 @@ import server/scenarios { Reply, TestClient, kill, start }
 import ../airtime { Airing, DayLog, Interruption }
 import ../calendar { Instant }
 import ../main { with_server }
-import ../model { Cut, Day, Entry, Lines, Network, Season, Sheet, Station }
+import ../models/network { Cut, Day, difference, Entry, Lines, Network, Season, Sheet, Station }
 import ../reports { PieceLine }
 import ./helpers/reviewing {
   accept, Acceptance, add_up, air_and_review, autumn, file_draft, lines, review, summer, Totals,
@@ -175,7 +175,7 @@ fn send(officer: TestClient, edit network: Network, station: Station, day: Day, 
 
 fn Books.review(self, officer: TestClient, network: Network, season: Season) -> (Reply, Lines) {
   (reply, usage) = (officer.get("/returns/{season.quarter}/draft"), network.lines(season))
-  expect lines_by_key(reply) == model.difference(usage, @accepted)
+  expect lines_by_key(reply) == difference(usage, @accepted)
   expect reply.int_at("number") == @filed.size
   (reply, usage)
 }
@@ -185,7 +185,7 @@ fn Books.file(edit self, officer: TestClient, network: Network, season: Season) 
   is_due = @filed.is_empty() or usage != @accepted
   expect accept(officer, Acceptance.of(reply)).status() == if is_due { 201 } else { 409 }
   if is_due {
-    @filed.push(model.difference(usage, replace(edit @accepted, usage)))
+    @filed.push(difference(usage, replace(edit @accepted, usage)))
   }
 }
 

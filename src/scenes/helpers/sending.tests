@@ -3,7 +3,7 @@ import json
 import server/scenarios { TestClient, checkpoint, move_clock }
 import ../../airtime { Airing, DayLog, Interruption }
 import ../../calendar { Instant }
-import ../../model { Solo }
+import ../../models/ledger { Solo }
 import ../../music { Composer, Piece }
 import ./people { new_officer }
 
