@@ -2,8 +2,7 @@ import tasks
 import ./airtime { Airing, DayLog }
 import ./calendar { days, Instant, seconds_per_day }
 import ./music { Composer, Cue, MusicList, Segment }
-import ./samples
-import ./state { Upload }
+import ./samples { upload_of }
 
 // Has wxyz air p/0 this many times a day, for 80 seconds each.
 fn airing(lists: [MusicList], day_count: Size, times: Size) -> State {
@@ -17,8 +16,7 @@ fn airing(lists: [MusicList], day_count: Size, times: Size) -> State {
       seconds: 80,
     })
 
-    log = Frozen.of(DayLog { airings, interruptions: [] })
-    state.logs.insert((day, "wxyz", 1), Upload { content: log, by: "", at: Moment.epoch() })
+    state.logs.insert((day, "wxyz", 1), upload_of(DayLog { airings, interruptions: [] }))
   }
 
   state
@@ -112,8 +110,7 @@ test "an excerpt's time doesn't grow with the cues and flags that it leaves out"
       }
     })
 
-    log = Frozen.of(DayLog { airings, interruptions: [] })
-    state.logs.insert((day, "wxyz", 1), Upload { content: log, by: "", at: Moment.epoch() })
+    state.logs.insert((day, "wxyz", 1), upload_of(DayLog { airings, interruptions: [] }))
   }
 
   found = tasks.isolated(

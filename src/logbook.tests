@@ -1,12 +1,9 @@
 import tasks
 import ./catalog { Catalog }
 import ./music { MusicList }
+import ./samples { upload_of }
 
 const versions = 30_000
-
-fn upload_of<T: Owned>(take content: T) -> Upload<T> {
-  Upload { content: Frozen.of(content), by: "", at: Moment.epoch() }
-}
 
 // wxyz's log for day 0 has a version at each even revision.
 fn much_corrected() -> store.Table<(Int, Text, Int), Upload<DayLog>> {

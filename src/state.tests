@@ -3,19 +3,19 @@ import ./airtime { Airing, Interruption }
 import ./aliases { Alias, AliasTable }
 import ./audits { Audit }
 import ./calendar { Instant }
-
-fn upload<T: Owned>(take content: T) -> Upload<T> {
-  Upload { content: Frozen.of(content), by: "", at: Moment.epoch() }
-}
+import ./samples { upload_of }
 
 fn add_list(edit state: State) {
   state.revision += 1
-  state.lists.insert(("acme/show", state.revision), upload(MusicList { seconds: 60, music: [] }))
+  state.lists.insert(("acme/show", state.revision), upload_of(MusicList { seconds: 60, music: [] }))
 }
 
 fn add_log(edit state: State) {
   state.revision += 1
-  state.logs.insert((0, "wxyz", state.revision), upload(DayLog { airings: [], interruptions: [] }))
+  state.logs.insert((0, "wxyz", state.revision), upload_of(DayLog {
+    airings: [],
+    interruptions: [],
+  }))
 }
 
 const autumn = Quarter { year: 2026, number: 4 }
@@ -87,7 +87,7 @@ test "only its station or an officer changes a log" {
 
 fn add_aliases(edit state: State) {
   state.revision += 1
-  state.aliases.insert(state.revision, upload(Aliases()))
+  state.aliases.insert(state.revision, upload_of(Aliases()))
 }
 
 test "only an officer changes the aliases" {
@@ -98,7 +98,7 @@ test "only an officer changes the aliases" {
 fn air(edit state: State, day: Int, station: Str, program: Str, second: Int) {
   airing = Airing { program: "acme/{program}", starts_at: Instant { second }, seconds: 86_400 }
   state.revision += 1
-  state.logs.insert((day, station, state.revision), upload(DayLog {
+  state.logs.insert((day, station, state.revision), upload_of(DayLog {
     airings: [airing],
     interruptions: [],
   }))
@@ -109,7 +109,7 @@ test "a log's entries start within a day of its date" {
   expect is_allowed("olga", state => air(edit state, 0, "wxyz", "show", second)) == fits
 
   cut = Interruption { starts_at: Instant { second }, seconds: 1 }
-  log = upload(DayLog { airings: [], interruptions: [cut] })
+  log = upload_of(DayLog { airings: [], interruptions: [cut] })
   expect fits == is_allowed("olga", state => {
     state.revision += 1
     state.logs.insert((0, "wxyz", state.revision), log)
@@ -127,12 +127,12 @@ test "a station's airings never clash, even from logs three days apart" {
 }
 
 test "an earlier revision never changes" {
-  other = upload(MusicList { seconds: 5, music: [] })
+  other = upload_of(MusicList { seconds: 5, music: [] })
   expect not is_allowed("olga", state => state.lists.put(("acme/show", 1), other))
   expect not is_allowed("olga", state => state.lists.put(("acme/backdated", 1), other))
   expect not is_allowed("olga", state => state.lists.remove(("acme/show", 1)))
   expect not is_allowed("olga", state => state.logs.remove((0, "wxyz", 2)))
-  expect not is_allowed("olga", state => state.aliases.put(2, upload(Aliases())))
+  expect not is_allowed("olga", state => state.aliases.put(2, upload_of(Aliases())))
   expect not is_allowed("olga", state => state.revision = 0)
 }
 
@@ -159,7 +159,7 @@ test "a filing's aliases are those in force as it's accepted" {
   var before = network()
   before.revision += 1
   table = AliasTable { aliases: [Alias { name: "P.R.S.", society: "PRS" }] }
-  before.aliases.insert(before.revision, upload(Aliases.of(table)))
+  before.aliases.insert(before.revision, upload_of(Aliases.of(table)))
 
   revision = each(2, 3)
   expect is_allowed("olga", state => file(edit state, 1, revision), before) == (revision == 3)
