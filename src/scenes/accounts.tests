@@ -3,10 +3,24 @@ import json
 import server/scenarios { TestClient, anonymous, as_user, kill, start }
 import ../main { with_kept_admin, with_server }
 import ./helpers/people { admin, appoint, enter, give_society, new_officer }
-import ./helpers/reviewing { autumn }
+import ./helpers/reviewing { autumn, summer }
 import ./helpers/sending { log, monday }
 
 with scenarios
+
+test "logging out ends just that session, for good, and a health check needs none" {
+  with_server(() => {
+    (first, second) = (admin(), admin())
+    expect first.put("/members/root/role", `{"role":"officer"}`).status() == 204
+    expect first.post("/logout", "").status() == 204
+    for _ in 0..2 {
+      expect first.get("{summer}/draft").status() == 401
+      expect second.get("{summer}/draft").status() == 200
+      expect anonymous().get("/healthz").status() == 200
+      start([])
+    }
+  })
+}
 
 test "only an admin gives and takes roles" {
   with_server(() => {

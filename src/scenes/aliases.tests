@@ -7,7 +7,9 @@ import ./helpers/people { appoint, new_officer, new_producer, new_station }
 import ./helpers/reviewing {
   accept, Acceptance, autumn, credited_lines, credits, file_draft, lines, outcome, review, summer,
 }
-import ./helpers/sending { air, alias_table, aliases_path, log, prs_names, send_solos, set_aliases }
+import ./helpers/sending {
+  air, alias_table, aliases_path, log, officer_with_solo, prs_names, send_solos, set_aliases,
+}
 import ./old_releases { before_pieces }
 
 with scenarios
@@ -297,6 +299,24 @@ test "an alias that's added after the original gets late music, and no more of w
     start([])
     _ = air(olga, "a/y", "2026-07-07", 0)
     expect credits(olga, "{summer}/draft") == ["PRS -100.0000"]
+  })
+}
+
+test "a piece keeps its society even once all of it has been taken back" {
+  with_server(() => {
+    olga = officer_with_solo()
+    set_aliases(olga, [("BMI", "PRS")])
+    _ = air(olga, "a/x", "2026-07-06", 100)
+    _ = file_draft(olga, summer)
+    _ = air(olga, "a/x", "2026-07-06", 0)
+    _ = file_draft(olga, summer)
+
+    set_aliases(olga, [])
+    start([])
+    _ = air(olga, "a/x", "2026-07-07", 100)
+    _ = file_draft(olga, summer)
+    expect List.filled_by(3, number => credits(olga, "{summer}/filings/{number}"))
+      == [["PRS 100.0000"], ["PRS -100.0000"], ["PRS 100.0000"]]
   })
 }
 

@@ -114,6 +114,30 @@ test "a piece is shown with just the shares that were sent, and a new share is a
   })
 }
 
+fn send_composers(officer: TestClient, composers: [Str]) {
+  piece = `{"title":"Solo","composers":[` + composers.join(",") + "]}"
+  expect officer.put("/programs/a/x", one_cue(100, piece)).status() == 200
+}
+
+test "composers in another order, or with their equal shares written out, make another piece" {
+  (di, ed) = (`{"name":"Di","society":"BMI"}`, `{"name":"Ed","society":"PRS"}`)
+  (di_half, ed_half) = (di.replace("}", `,"share":"50"}`), ed.replace("}", `,"share":"50"}`))
+  with_server(() => {
+    olga = new_officer()
+    send_composers(olga, [di, ed])
+    _ = air(olga, "a/x", "2026-07-06", 100)
+    _ = file_draft(olga, summer)
+    for composers in [[ed, di], [di_half[..], ed_half[..]]] {
+      send_composers(olga, composers)
+      expect lines(olga.get("{summer}/draft")) == ["Solo wxyz 1 100", "Solo wxyz -1 -100"]
+      expect credits(olga, "{summer}/draft") == ["BMI 0.0000", "PRS 0.0000"]
+    }
+
+    send_composers(olga, [di, ed])
+    expect lines(olga.get("{summer}/draft")).is_empty()
+  })
+}
+
 test "a share that isn't a percentage, as text with up to two decimals, is refused" {
   with_server(() => {
     (pat, too_long) = (new_producer(), json.quote(" ".repeat(301)))

@@ -4,8 +4,10 @@ import server/scenarios
 import ../main { with_server }
 import ../music { MusicList, Segment }
 import ./helpers/people { new_station }
-import ./helpers/reviewing { autumn, lines }
-import ./helpers/sending { airing, interruption, log, monday, officer_with_lists, tuesday }
+import ./helpers/reviewing { autumn, lines, summer }
+import ./helpers/sending {
+  airing, interruption, log, monday, officer_with_lists, officer_with_solo, tuesday,
+}
 
 with scenarios
 
@@ -32,6 +34,20 @@ test "a draft counts repeats, excerpts and interruptions, and no duplicates" {
     expect plays.int_at("plays.size") == 4 and plays.int_at("plays.3.seconds") == 255
     expect plays.text_at("plays.3.cued_at") == "2026-10-05T23:58:00Z"
     expect sam.get("/stations/wxyz/plays/2026-Q4?revision=3").int_at("plays.3.seconds") == 300
+  })
+}
+
+test "a piece is two plays if its program is paused, and one if the program runs on unheard" {
+  with_server(() => {
+    (olga, path) = (officer_with_solo(), "/stations/wxyz/logs/2026-07-06")
+    first = airing("a/x", "2026-07-06T09:00", 40)
+    expect olga.put(path, log([first, airing("a/x", "2026-07-06T09:01", 60, from: 40)])).status()
+      == 200
+    expect lines(olga.get("{summer}/draft")) == ["Solo wxyz 2 100"]
+
+    expect olga.put(path, log([first, airing("a/x", "2026-07-06T09:01", 40, from: 60)])).status()
+      == 200
+    expect lines(olga.get("{summer}/draft")) == ["Solo wxyz 1 80"]
   })
 }
 

@@ -3,9 +3,10 @@ import tasks
 import server/scenarios
 import ../main { with_server }
 import ./helpers/people { new_station }
-import ./helpers/reviewing { autumn, lines }
+import ./helpers/reviewing { autumn, lines, outcome, summer }
 import ./helpers/sending {
-  airing, concert, interruption, log, monday, officer_with_lists, set_clock, tuesday,
+  airing, concert, interruption, log, monday, officer_with_lists, officer_with_solo, set_clock,
+  tuesday,
 }
 
 with scenarios
@@ -59,6 +60,21 @@ test "two broadcasts at once are refused, even in different days' logs" {
     refused = sam.put(tuesday, log([airing("acme/b", "2026-10-06T00:00", 60)]))
     expect refused.status() == 409 and refused.contains("acme/a at 2026-10-05T23:30:00Z")
     expect sam.get(tuesday).status() == 404
+  })
+}
+
+test "an airing that's in two days' logs counts once, and can't move until one drops it" {
+  (sixth, seventh) = ("/stations/wxyz/logs/2026-07-06", "/stations/wxyz/logs/2026-07-07")
+  late = log([airing("a/x", "2026-07-06T23:59", 100)])
+  moved = late.replace("23:59:00Z", "23:59:10Z")
+  with_server(() => {
+    olga = officer_with_solo()
+    expect olga.put(sixth, late).status() == 200 and olga.put(seventh, late).status() == 200
+    expect lines(olga.get("{summer}/draft")) == ["Solo wxyz 1 100"]
+    expect outcome(olga.put(sixth, moved)) == "409 airings_clash"
+
+    expect olga.put(seventh, log([])).status() == 200 and olga.put(sixth, moved).status() == 200
+    expect lines(olga.get("{summer}/draft")) == ["Solo wxyz 1 100"]
   })
 }
 

@@ -8,11 +8,11 @@ import ../models/sharing { Credits, Renaming }
 import ../music { Piece }
 import ../reports { PieceLine }
 import ../statements { Statement }
-import ./helpers/people { appoint, give_society, new_officer, new_station }
+import ./helpers/people { appoint, enter, give_society, new_officer, new_station }
 import ./helpers/reviewing {
   accept, add_up, autumn, credited_lines, credits, file_draft, lines, outcome, review, summer,
 }
-import ./helpers/sending { air, airing, interruption, log, one_cue, set_aliases }
+import ./helpers/sending { air, airing, interruption, log, officer_with_solo, one_cue, set_aliases }
 
 with scenarios
 
@@ -154,6 +154,22 @@ test "a statement comes as CSV, and in no other format that's asked for" {
     for format in ["xml", "json", "CSV", ""] {
       expect olga.get("{path}?society=PRS&format={format}").status() == 400
     }
+  })
+}
+
+test "a bad query is refused before the role is checked, and the list of statements ignores it" {
+  with_server(() => {
+    (olga, stranger) = (officer_with_solo(), enter("/join", "stranger"))
+    _ = air(olga, "a/x", "2026-07-06", 100)
+    _ = file_draft(olga, summer)
+
+    path = "{summer}/filings/0/statement"
+    expect stranger.get(path).status() == 400
+    expect stranger.get("{path}?society=BMI&format=xml").status() == 400
+    expect stranger.get("{path}?society=BMI").status() == 403
+
+    listed = olga.get("{summer}/filings/0/statements?format=xml")
+    expect listed.status() == 200 and listed.body == olga.get("{summer}/filings/0/statements").body
   })
 }
 

@@ -5,12 +5,13 @@ import ../airtime { Airing, DayLog, Interruption }
 import ../calendar { Instant }
 import ../main { with_server }
 import ../models/network { Cut, Day, difference, Entry, Lines, Network, Season, Sheet, Station }
+import ../music { MusicList, Segment }
 import ../reports { PieceLine }
 import ./helpers/reviewing {
   accept, Acceptance, add_up, air_and_review, autumn, file_draft, lines, review, summer, Totals,
 }
 import ./helpers/sending {
-  air, airing, concert, instant, interruption, log, monday, officer_with_lists,
+  air, airing, concert, instant, interruption, log, monday, officer_with_lists, officer_with_solo,
 }
 
 with scenarios
@@ -40,6 +41,21 @@ test "late corrections are filed as supplements, which hold only the differences
     expect olga.get("{autumn}/filings").int_at("filings.size") == 3
     expect olga.get("{autumn}/filings/0").body == original.body
     expect olga.get("{autumn}/filings/3").status() == 404
+  })
+}
+
+test "a piece that's borrowed in two segments is two plays, until a list leaves its segments out" {
+  halves = [0, 50].map(at => Segment { at, seconds: 50, program: "a/x", from: at })
+  with_server(() => {
+    olga = officer_with_solo()
+    list = json.encode(MusicList { seconds: 100, music: [], segments: halves })
+    expect olga.put("/programs/a/m", list).status() == 200
+    _ = air(olga, "a/m", "2026-07-06", 100)
+    expect file_draft(olga, summer).lines == ["Solo wxyz 2 100"]
+
+    expect olga.put("/programs/a/m", `{"seconds":100,"music":[]}`).status() == 200
+    next = olga.get("{summer}/draft")
+    expect lines(next) == ["Solo wxyz -2 -100"] and next.json_at("flags") == "[]"
   })
 }
 

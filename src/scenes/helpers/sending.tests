@@ -100,3 +100,10 @@ pub fn officer_with_summer() -> TestClient {
     and air(olga, "acme/concert", "2026-07-07", 600) == 3
   olga
 }
+
+// Returns an officer, who has uploaded a/x, whose one piece is "Solo", by Di of BMI.
+pub fn officer_with_solo() -> TestClient {
+  olga = new_officer()
+  send_solos(olga, "BMI", [:x])
+  olga
+}
