@@ -59,12 +59,12 @@ pub spec fn State.credited(
   quarter: Quarter,
   number: Int,
   revision: Int,
-  keeps: Keeping,
+  rule: AliasRule,
 ) -> Society {
   first = @first_with(piece, quarter, number)
-  match first?.keeps else keeps {
-    :pieces => @society_at(name, first?.revision else revision)
-    :names => @society_at(name, @first_filed(name, quarter, number) else revision)
+  match first?.alias_rule else rule {
+    :by_piece => @society_at(name, first?.revision else revision)
+    :legacy => @society_at(name, @first_filed(name, quarter, number) else revision)
   }
 }
 
@@ -76,33 +76,33 @@ pub fn State.aliases_for(
   quarter: Quarter,
   number: Size,
   revision: Int,
-  keeps: Keeping,
+  rule: AliasRule,
 ) -> PieceAliases {
   claim every piece: Frozen<Piece>, name: Society {
     result.for_piece(piece).society_for(name)
-      == @credited(name, piece, quarter, number, revision, keeps)
+      == @credited(name, piece, quarter, number, revision, rule)
   }
 
   filings = List.filled_by(
     number,
     earlier => @filings.get((quarter, earlier)) else panic("filings follow each other"),
   )
-  has_kept_names = keeps is :names or filings.any(filing => filing.keeps is :names)
+  has_kept_names = rule is :legacy or filings.any(filing => filing.alias_rule is :legacy)
   by_name = if has_kept_names { @aliases_by_name(quarter, number, revision) } else { Aliases() }
 
-  var aliases = PieceAliases.of(if keeps is :names { by_name } else { @aliases_at(revision) })
+  var aliases = PieceAliases.of(if rule is :legacy { by_name } else { @aliases_at(revision) })
   for earlier, filing in reverse filings {
     invariant every piece: Frozen<Piece>, name: Society {
       if @first_with(piece, quarter, earlier) is some(first) {
         @first_with(piece, quarter, number) == first
       } else {
         aliases.for_piece(piece).society_for(name)
-          == @credited(name, piece, quarter, number, revision, keeps)
+          == @credited(name, piece, quarter, number, revision, rule)
       }
     }
 
-    accepted = if filing.keeps is :names { by_name } else { @aliases_at(filing.revision) }
-    aliases.keep(@pages_of(quarter, earlier), accepted)
+    accepted = if filing.alias_rule is :legacy { by_name } else { @aliases_at(filing.revision) }
+    aliases.pin(@pages_of(quarter, earlier), accepted)
   }
 
   aliases
@@ -191,13 +191,13 @@ pub proof fn piece_keeps_its_societies(
   number: Size,
   later: Size,
   revision: Int,
-  keeps: Keeping,
+  rule: AliasRule,
 ) {
   require number < later, has_line(piece, state.filed_in(quarter, number, 0))
   require has_share_of(name, piece)
   claim if state.filings.row((quarter, number)) is some(filing) {
-    state.credited(name, piece, quarter, later, revision, keeps)
-      == state.credited(name, piece, quarter, number, filing.revision, filing.keeps)
+    state.credited(name, piece, quarter, later, revision, rule)
+      == state.credited(name, piece, quarter, number, filing.revision, filing.alias_rule)
   }
 
   firsts_stay(state, name, piece, quarter, number, later)
@@ -232,12 +232,12 @@ pub proof fn same_is_credited(
   quarter: Quarter,
   number: Size,
   revision: Int,
-  keeps: Keeping,
+  rule: AliasRule,
 ) {
   require Int.min_value() <= revision <= Int.max_value()
   require past.adds_up(), now.continues(past), past.can_follow(quarter, number, revision)
-  claim now.credited(name, piece, quarter, number, revision, keeps)
-    == past.credited(name, piece, quarter, number, revision, keeps)
+  claim now.credited(name, piece, quarter, number, revision, rule)
+    == past.credited(name, piece, quarter, number, revision, rule)
 
   same_first_filing(past, now, name, quarter, number)
   same_first_with(past, now, piece, quarter, number)

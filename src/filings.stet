@@ -64,7 +64,14 @@ pub fn State.file(edit self, submission: Submission, by: Str, at: Moment) -> Fil
   }
 
   (quarter, number) = (submission.quarter, submission.number)
-  filing = Filing { revision: submission.revision, by, at, total: submission.total, keeps: :pieces }
+  filing = Filing {
+    revision: submission.revision,
+    by,
+    at,
+    total: submission.total,
+    alias_rule: :by_piece,
+  }
+
   @filings.insert((quarter, number), filing)
   @add_pages(quarter, number, submission.pages)
   prove if (old self).adds_up() and (old self).continues(submission.basis) { @adds_up() } by {

@@ -4,14 +4,16 @@ import ./music { Piece }
 import ./societies { Society }
 import ./tally { Tally }
 
-// A piece that isn't in `kept` follows `table`.
-pub type PieceAliases { table: Aliases, kept: Map<Frozen<Piece>, Frozen<Aliases>> }
+// A piece that isn't in `pinned` follows `table`.
+pub type PieceAliases { table: Aliases, pinned: Map<Frozen<Piece>, Frozen<Aliases>> }
 
-pub fn PieceAliases.of(take table: Aliases) -> PieceAliases { PieceAliases { table, kept: Map() } }
+pub fn PieceAliases.of(take table: Aliases) -> PieceAliases {
+  PieceAliases { table, pinned: Map() }
+}
 
 pub fn PieceAliases.for_piece(self, piece: Frozen<Piece>) -> read Aliases {
-  kept = @kept.get(piece) else return @table
-  kept.value
+  pinned = @pinned.get(piece) else return @table
+  pinned.value
 }
 
 pub spec fn has_line(piece: Frozen<Piece>, pages: [Frozen<Tally>]) -> Bool {
@@ -19,7 +21,7 @@ pub spec fn has_line(piece: Frozen<Piece>, pages: [Frozen<Tally>]) -> Bool {
 }
 
 // Has the pieces in these pages follow an earlier table.
-pub fn PieceAliases.keep(edit self, pages: [Frozen<Tally>], take earlier: Aliases) {
+pub fn PieceAliases.pin(edit self, pages: [Frozen<Tally>], take earlier: Aliases) {
   claim every piece: Frozen<Piece>, name: Society {
     @for_piece(piece).society_for(name)
       == if has_line(piece, pages) {
@@ -30,10 +32,10 @@ pub fn PieceAliases.keep(edit self, pages: [Frozen<Tally>], take earlier: Aliase
   }
 
   // Most quarters have one table throughout, so their lines needn't be read.
-  if @kept.is_empty() and earlier == @table { return }
+  if @pinned.is_empty() and earlier == @table { return }
 
   shared = Frozen.of(earlier)
   for page in pages {
-    for piece, _ in page.pieces { @kept[piece] = shared }
+    for piece, _ in page.pieces { @pinned[piece] = shared }
   }
 }

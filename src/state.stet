@@ -37,9 +37,14 @@ pub fn Upload.view(self, revision: Int) -> UploadView<T> {
   UploadView { revision, uploaded_at: @at, content: @content }
 }
 
-// What keeps its societies from the quarter's earlier filings. Earlier releases kept every name
-// that had a share, and their filings still have to read that way.
-pub type Keeping = names | pieces
+// How a filing chooses the aliases for its lines. `by_piece` is today's rule (alias_history.stet),
+// and `legacy` is only for what earlier releases filed (legacy_aliases.stet).
+pub type AliasRule = legacy | by_piece
+
+pub AliasRule is store.Row {
+  legacy as "names"
+  by_piece as "pieces"
+}
 
 // A quarter's original return, which is number 0, or one of its supplements. `revision` is that of
 // the logs and lists which the officer accepted. `total` is all that the calculation found in the
@@ -49,8 +54,12 @@ pub data Filing {
   by: Text,
   at: Moment,
   total: Usage? = none,
-  keeps: Keeping = :names,
+  // The default is how a row reads that was saved before this field was. Those filings were all
+  // made by the legacy rule, so any other default would change their statements.
+  alias_rule: AliasRule = :legacy,
 }
+
+pub Filing is store.Row { alias_rule as "keeps" }
 
 pub type State {
   pub roles: store.Table<Text, Role> = store.Table(),  // by member's id
@@ -150,7 +159,8 @@ pub State is saved_state.Stored {
       tx.keeps_rule("a filing never changes", filings.all_old_rows(before.filings, _ => false))
     proved require kept_filings
 
-    by_piece = filings.all_changes(before.filings, (_, _, added) => added?.keeps is some(:pieces))
+    by_piece =
+      filings.all_changes(before.filings, (_, _, added) => added?.alias_rule is some(:by_piece))
     kept_by_piece = tx.keeps_rule("only pieces keep their societies in a new filing", by_piece)
     proved require kept_by_piece
 

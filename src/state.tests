@@ -37,7 +37,7 @@ fn begin_filing(edit state: State, number: Int, revision: Int) {
     by: "",
     at: Moment.epoch(),
     total,
-    keeps: :pieces,
+    alias_rule: :by_piece,
   })
 }
 
@@ -148,10 +148,10 @@ test "filings are only added, and in order" {
 }
 
 test "only pieces keep their societies in a new filing" {
-  keeps = each(Keeping.all)
-  expect (keeps is :pieces) == is_allowed("olga", state => {
+  rule = each(AliasRule.all)
+  expect (rule is :by_piece) == is_allowed("olga", state => {
     file(edit state, 1, 2)
-    _ = state.filings.update((autumn, 1), filing => { filing.keeps = keeps })
+    _ = state.filings.update((autumn, 1), filing => { filing.alias_rule = rule })
   })
 }
 
@@ -192,7 +192,14 @@ test "a quarter's pages hold the plays and seconds that were calculated" {
 }
 
 test "a supplement is never empty" {
-  filing = Filing { revision: 2, by: "", at: Moment.epoch(), total: one_play, keeps: :pieces }
+  filing = Filing {
+    revision: 2,
+    by: "",
+    at: Moment.epoch(),
+    total: one_play,
+    alias_rule: :by_piece,
+  }
+
   expect not is_allowed("olga", state => state.filings.put((autumn, 1), filing))
 }
 

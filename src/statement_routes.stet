@@ -28,17 +28,21 @@ data Heading is Json { quarter: Quarter, number: Int, kind: Kind, revision: Int 
 data Source { heading: Heading, pages: List<Frozen<Tally>>, aliases: PieceAliases }
 
 fn Source.filed(state: State, quarter: Quarter, number: Size) -> Source {
-  Filing { revision, keeps, .. } = error.found(state.filings.get((quarter, number)))
+  Filing { revision, alias_rule, .. } = error.found(state.filings.get((quarter, number)))
   heading = Heading { quarter, number, kind: kind_of(number), revision }
   pages = state.pages_of(quarter, number)
-  Source { heading, pages, aliases: state.aliases_for(quarter, number, revision, keeps) }
+  Source { heading, pages, aliases: state.aliases_for(quarter, number, revision, alias_rule) }
 }
 
 fn Source.drafted(state: State, quarter: Quarter) -> Source {
   (number, revision) = (state.filings_of(quarter).size, state.revision)
   heading = Heading { quarter, number, kind: kind_of(number), revision }
   page = Frozen.of(Draft.of(state, quarter, number, revision).unfiled)
-  Source { heading, pages: [page], aliases: state.aliases_for(quarter, number, revision, :pieces) }
+  Source {
+    heading,
+    pages: [page],
+    aliases: state.aliases_for(quarter, number, revision, :by_piece),
+  }
 }
 
 type SocietyName = Text where not it.is_blank(), "can't be blank"
