@@ -17,8 +17,9 @@ pub fn Aliases.new() -> Aliases { Aliases {} }
 // The society that's credited for a composer whose list gives this name.
 pub fn Aliases.society_for(self, name: Society) -> Society { @societies.get(name) else name }
 
-// Gives these names the societies that they had in an earlier table.
-pub fn Aliases.restore(edit self, names: Set<Society>, earlier: Aliases) {
+// Gives these names the societies that they had in an earlier table. It's only for
+// legacy_aliases.stet, and is here because it edits the private map.
+pub fn Aliases.restore_legacy_names(edit self, names: Set<Society>, earlier: Aliases) {
   claim every name: Society {
     @society_for(name)
       == if names.has(name) { earlier.society_for(name) } else { (old self).society_for(name) }

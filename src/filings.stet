@@ -20,6 +20,16 @@ pub fn State.filings_of(self, quarter: Quarter) -> List<Filing> {
   @filings.all().under(quarter).values()
 }
 
+fn State.filings_before(self, quarter: Quarter, number: Size) -> List<Filing> {
+  claim result.size == number
+  claim every earlier, filing in result { @filings.row((quarter, earlier)) == filing }
+
+  List.filled_by(
+    number,
+    earlier => @filings.get((quarter, earlier)) else panic("filings follow each other"),
+  )
+}
+
 pub fn State.pages_of(self, quarter: Quarter, number: Size) -> List<Frozen<Tally>> {
   claim identical(result, @filed_in(quarter, number, 0))
 

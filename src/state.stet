@@ -2,7 +2,7 @@
 //
 // An upload never replaces a row. It's saved under the next revision, so the logs, lists and
 // aliases can always be read as they stood at any revision.
-part alias_history, balance, filings
+part alias_history, balance, filings, legacy_aliases
 
 import error
 import json { Json }
@@ -54,8 +54,8 @@ pub data Filing {
   by: Text,
   at: Moment,
   total: Usage? = none,
-  // The default is how a row reads that was saved before this field was. Those filings were all
-  // made by the legacy rule, so any other default would change their statements.
+  // A filing that was saved without this field reads as the default. All of those followed the
+  // legacy rule, so any other default would change their statements.
   alias_rule: AliasRule = :legacy,
 }
 
