@@ -14,12 +14,12 @@ import ./calculation
 import ./calendar { Quarter }
 import ./digests { digest_of }
 import ./drafts { Draft, Submission }
+import ./headings { FiledHeading, Heading }
 import ./names { Name }
 import ./notebook { Play }
 import ./reports { flag_lines, FlagLine, piece_lines, PieceLine }
-import ./state { AsOf, database, Filing, State }
+import ./state { AsOf, database, State }
 import ./statement_routes
-import ./tally { still_to_file }
 
 pub fn add_routes(edit router: http.Router<Text>) {
   // An officer can't ask for less than a whole return, so only the process's memory limits these.
@@ -35,18 +35,9 @@ pub fn add_routes(edit router: http.Router<Text>) {
   router.read("GET /stations/:station/plays/:quarter", show_plays)
 }
 
-pub type Kind = original | supplement
-
-pub fn kind_of(number: Int) -> Kind {
-  if number == 0 { :original } else { :supplement }
-}
-
 // `pieces` is what would be filed next. `flags` covers the whole quarter, filed or not.
 data DraftView is Json {
-  quarter: Quarter,
-  number: Int,
-  kind: Kind,
-  revision: Int,
+  heading: Flat<Heading>,
   digest: Text,
   pieces: List<PieceLine>,
   flags: List<FlagLine>,
@@ -58,35 +49,12 @@ fn show_draft(caller: SignedIn<Text>, request: Request, quarter: Quarter) -> Dra
     number = state.filings_of(quarter).size
     Draft { unfiled, flags, total: _ } = take Draft.of(state, quarter, number, state.revision)
     DraftView {
-      quarter,
-      number,
-      kind: kind_of(number),
-      revision: state.revision,
+      heading: Flat(Heading.of(quarter, number, state.revision)),
       digest: digest_of(quarter, number, state.revision, unfiled),
       pieces: piece_lines([Frozen.of(unfiled)]),
       flags: flag_lines(flags),
     }
   })
-}
-
-data Heading is Json {
-  quarter: Quarter,
-  number: Int,
-  kind: Kind,
-  revision: Int,
-  accepted_by: Text,
-  accepted_at: Moment,
-}
-
-fn heading(quarter: Quarter, number: Int, filing: Filing) -> Heading {
-  Heading {
-    quarter,
-    number,
-    kind: kind_of(number),
-    revision: filing.revision,
-    accepted_by: filing.by,
-    accepted_at: filing.at,
-  }
 }
 
 data Acceptance is Json { revision: Int, digest: Text }
@@ -116,7 +84,7 @@ fn file_once(edit state: State, tx: Tx, submission: Submission, digest: Str) -> 
   check_acceptance(state, tx.user_id, quarter, number, revision)
   if state.filings.get((quarter, number)) is some(same) {
     check_reviewed(submission, digest)
-    return http.json_of(200, heading(quarter, number, same))
+    return http.json_of(200, FiledHeading.of(quarter, number, same))
   }
 
   if tx.now.seconds() < quarter.span().end {
@@ -135,7 +103,7 @@ fn file_once(edit state: State, tx: Tx, submission: Submission, digest: Str) -> 
   check_reviewed(submission, digest)
   officer = tx.members.get(tx.user_id) else panic("the caller is a member")
   filing = state.file(submission, officer.name, tx.now)
-  http.json_of(201, heading(quarter, number, filing))
+  http.json_of(201, FiledHeading.of(quarter, number, filing))
 }
 
 // Passes the quarter's next filing, and a repeat of an acceptance that has already been made.
@@ -156,16 +124,18 @@ fn check_reviewed(submission: Submission, digest: Str) {
   }
 }
 
-data FilingsView is Json { filings: List<Heading> }
+data FilingsView is Json { filings: List<FiledHeading> }
 
 fn list_filings(caller: SignedIn<Text>, quarter: Quarter) -> FilingsView {
   state = database.state()
   access.permit(state, caller.id, :list_filings)
   rows = state.filings.all().under(quarter).to_list()
-  FilingsView { filings: rows.map((((_, number), filing)) => heading(quarter, number, filing)) }
+  FilingsView {
+    filings: rows.map((((_, number), filing)) => FiledHeading.of(quarter, number, filing)),
+  }
 }
 
-data FilingView is Json { heading: Flat<Heading>, pieces: List<PieceLine> }
+data FilingView is Json { heading: Flat<FiledHeading>, pieces: List<PieceLine> }
 
 fn show_filing(
   caller: SignedIn<Text>,
@@ -177,7 +147,7 @@ fn show_filing(
     access.permit(state, caller.id, :use_returns)
     filing = error.found(state.filings.get((quarter, number)))
     FilingView {
-      heading: Flat(heading(quarter, number, filing)),
+      heading: Flat(FiledHeading.of(quarter, number, filing)),
       pieces: piece_lines(state.pages_of(quarter, number)),
     }
   })

@@ -7,8 +7,8 @@ import server/verbs { Verbs }
 import ./access
 import ./calendar { Quarter }
 import ./drafts { Draft }
+import ./headings { Heading }
 import ./piece_aliases { PieceAliases }
-import ./returns { Kind, kind_of }
 import ./societies { Society }
 import ./state { database, Filing, State }
 import ./statement_csv { csv_of }
@@ -22,21 +22,19 @@ pub fn add_routes(edit router: http.Router<Text>) {
   router.read("GET /returns/:quarter/draft/statements", list_drafted)
 }
 
-data Heading is Json { quarter: Quarter, number: Int, kind: Kind, revision: Int }
-
 // The filing or the draft that a statement is taken from.
 data Source { heading: Heading, pages: List<Frozen<Tally>>, aliases: PieceAliases }
 
 fn Source.filed(state: State, quarter: Quarter, number: Size) -> Source {
   Filing { revision, alias_rule, .. } = error.found(state.filings.get((quarter, number)))
-  heading = Heading { quarter, number, kind: kind_of(number), revision }
+  heading = Heading.of(quarter, number, revision)
   pages = state.pages_of(quarter, number)
   Source { heading, pages, aliases: state.aliases_for(quarter, number, revision, alias_rule) }
 }
 
 fn Source.drafted(state: State, quarter: Quarter) -> Source {
   (number, revision) = (state.filings_of(quarter).size, state.revision)
-  heading = Heading { quarter, number, kind: kind_of(number), revision }
+  heading = Heading.of(quarter, number, revision)
   page = Frozen.of(Draft.of(state, quarter, number, revision).unfiled)
   Source {
     heading,
