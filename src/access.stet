@@ -1,8 +1,8 @@
 // Who may do what. Anyone can join, but can do nothing until an admin gives them a role.
-import error
 import json { Json }
 import ./music { Label }
 import ./names { Name }
+import ./refusals
 import ./societies { Society }
 import ./state { State }
 
@@ -55,7 +55,5 @@ pub fn may(role: Role?, action: Action) -> Bool {
 }
 
 pub fn permit(state: State, member: Str, action: Action) {
-  if not may(state.roles.get(member), action) {
-    fail error.forbidden("Your role doesn't allow that.", code: "not_allowed")
-  }
+  if not may(state.roles.get(member), action) { fail refusals.not_allowed() }
 }

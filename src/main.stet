@@ -8,6 +8,7 @@ import server/config
 import server/http
 import server/members
 import server/saved_state
+import ./acceptance
 import ./access { admin_rank }
 import ./accounts
 import ./alias_routes
@@ -21,7 +22,7 @@ import ./stations
 const store_options = saved_state.Options { max_change_bytes: system.no_limit }
 
 // So whatever is filed has to meet `accept`'s claim that it was reviewed.
-claim never uses State.file except [returns.accept]
+claim never uses State.file except [acceptance.accept]
 
 fn add_routes(edit router: http.Router<Text>) {
   accounts.add_routes(edit router)

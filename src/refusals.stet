@@ -1,4 +1,4 @@
-// The service's own refusals. Most name a program or a time, which goes to the client but not to
+// The service's own refusals. If one names a program or a time, that goes to the client but not to
 // the log.
 import error
 import json
@@ -14,6 +14,14 @@ pub fn respond(request: Request, failure: error.Error) -> Response {
     failure.status,
     json.object().put("error", failure.code).put("message", message).finish(),
   )
+}
+
+pub fn not_allowed() -> error.Error {
+  error.forbidden("Your role doesn't allow that.", code: "not_allowed")
+}
+
+pub fn unknown_revision(revision: Int) -> error.Error {
+  error.bad_request("There's no revision {revision}.", code: "unknown_revision")
 }
 
 pub fn too_nested(failure: TooNested) -> error.Error {
@@ -57,4 +65,24 @@ pub fn clash(first: Airing, second: Airing) -> error.Error {
       ("second", "{second.program} at {second.starts_at}"),
     ],
   )
+}
+
+pub fn stale_draft() -> error.Error {
+  error.conflict("That isn't the next filing. Review a new draft.", code: "stale_draft")
+}
+
+pub fn quarter_not_over() -> error.Error {
+  error.conflict("The quarter hasn't ended.", code: "quarter_not_over")
+}
+
+pub fn nothing_to_file() -> error.Error {
+  error.conflict("Nothing differs from what's filed.", code: "nothing_to_file")
+}
+
+pub fn aliases_changed() -> error.Error {
+  error.conflict("The aliases have changed. Review a new draft.", code: "aliases_changed")
+}
+
+pub fn not_reviewed() -> error.Error {
+  error.conflict("That digest isn't this draft's. Review the draft.", code: "not_reviewed")
 }

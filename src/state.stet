@@ -4,7 +4,6 @@
 // aliases can always be read as they stood at any revision.
 part alias_history, balance, filings, legacy_aliases
 
-import error
 import json { Json }
 import server/http
 import server/saved_state { Tx }
@@ -21,6 +20,7 @@ import ./logbook { Logbook }
 import ./music { MusicList, Piece }
 import ./names { producer_of }
 import ./piece_aliases { has_line, PieceAliases }
+import ./refusals
 import ./societies { shares_of, Society }
 import ./tally { Tally, Unit, Usage }
 
@@ -96,9 +96,7 @@ pub fn AsOf.revision_in(self, state: State) -> Int {
 }
 
 pub fn State.check_revision(self, revision: Int) {
-  if not 0 <= revision <= @revision {
-    fail error.bad_request("There's no revision {revision}.", code: "unknown_revision")
-  }
+  if not 0 <= revision <= @revision { fail refusals.unknown_revision(revision) }
 }
 
 pub State is saved_state.Stored {

@@ -1,4 +1,5 @@
 // These tests break each of the store's rules on purpose, which no route does.
+import error
 import ./airtime { Airing, Interruption }
 import ./aliases { Alias, AliasTable }
 import ./audits { Audit }
