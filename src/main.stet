@@ -12,10 +12,13 @@ import ./acceptance
 import ./access { admin_rank }
 import ./accounts
 import ./alias_routes
+import ./audit_routes
+import ./play_routes
 import ./programs
 import ./refusals
 import ./returns
 import ./state { database, State }
+import ./statement_routes
 import ./stations
 
 // A filing is saved in one change, and grows with the network. `max_body` limits the other changes.
@@ -34,7 +37,15 @@ fn add_routes(edit router: http.Router<Text>) {
 
   // These work through a whole quarter of the network's logs.
   router.with(http.Options { time_limit: 5m, cpu: 10s, memory: 2 << 30 }, group => {
-    returns.add_routes(edit group)
+    play_routes.add_routes(edit group)
+
+    // An officer can't ask for less than a whole return, so only the process's memory limits these.
+    group.with(http.Options { memory: system.no_limit }, unlimited => {
+      returns.add_routes(edit unlimited)
+      acceptance.add_routes(edit unlimited)
+      audit_routes.add_routes(edit unlimited)
+      statement_routes.add_routes(edit unlimited)
+    })
   })
 
   router.health("/healthz", () => true)

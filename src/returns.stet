@@ -1,36 +1,21 @@
-// The routes for a quarter's return.
+// The routes that show a quarter's draft and its filings.
 import error
 import format { Flat }
 import json { Json }
-import system
 import server/http { Request, SignedIn }
 import server/verbs { Verbs }
-import ./acceptance
 import ./access
-import ./audits { Audit }
-import ./calculation
 import ./calendar { Quarter }
 import ./digests { digest_of }
 import ./drafts { Draft }
 import ./headings { FiledHeading, Heading }
-import ./names { Name }
-import ./notebook { Play }
 import ./reports { flag_lines, FlagLine, piece_lines, PieceLine }
-import ./state { AsOf, database }
-import ./statement_routes
+import ./state { database }
 
 pub fn add_routes(edit router: http.Router<Text>) {
-  // An officer can't ask for less than a whole return, so only the process's memory limits these.
-  router.with(http.Options { memory: system.no_limit }, group => {
-    group.read("GET /returns/:quarter/draft", show_draft)
-    acceptance.add_routes(edit group)
-    group.read("GET /returns/:quarter/filings", list_filings)
-    group.read("GET /returns/:quarter/filings/:number", show_filing)
-    group.read("GET /returns/:quarter/audit", audit)
-    statement_routes.add_routes(edit group)
-  })
-
-  router.read("GET /stations/:station/plays/:quarter", show_plays)
+  router.read("GET /returns/:quarter/draft", show_draft)
+  router.read("GET /returns/:quarter/filings", list_filings)
+  router.read("GET /returns/:quarter/filings/:number", show_filing)
 }
 
 // `pieces` is what would be filed next. `flags` covers the whole quarter, filed or not.
@@ -81,37 +66,5 @@ fn show_filing(
       heading: Flat(FiledHeading.of(quarter, number, filing)),
       pieces: piece_lines(state.pages_of(quarter, number)),
     }
-  })
-}
-
-// `pieces` is the fresh calculation.
-data AuditView is Json { revision: Int, balanced: Bool, pieces: List<PieceLine> }
-
-// Calculates the quarter again from the logs that were last accepted, and compares the filings.
-fn audit(caller: SignedIn<Text>, request: Request, quarter: Quarter) -> AuditView {
-  database.read(request, state => {
-    access.permit(state, caller.id, :use_returns)
-    filings = state.filings_of(quarter)
-    revision = error.found(filings.last()?.revision)
-    Audit { fresh, is_balanced } = take Audit.of(state, quarter, filings.size, revision)
-    AuditView { revision, balanced: is_balanced, pieces: piece_lines([Frozen.of(fresh)]) }
-  })
-}
-
-data PlaysView is Json { revision: Int, plays: List<Play>, flags: List<FlagLine> }
-
-// The single plays behind a station's lines.
-fn show_plays(
-  caller: SignedIn<Text>,
-  request: Request,
-  station: Name,
-  quarter: Quarter,
-  as_of: AsOf,
-) -> PlaysView {
-  database.read(request, state => {
-    access.permit(state, caller.id, :use_logs(station))
-    revision = as_of.revision_in(state)
-    heard = calculation.for_station(state, station, quarter.span(), revision)
-    PlaysView { revision, plays: heard.notebook.plays, flags: flag_lines(heard.flags) }
   })
 }
