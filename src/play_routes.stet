@@ -8,7 +8,8 @@ import ./calendar { Quarter }
 import ./names { Name }
 import ./notebook { Play }
 import ./reports { flag_lines, FlagLine }
-import ./state { AsOf, database }
+import ./state { database }
+import ./upload_views { AsOf }
 
 pub fn add_routes(edit router: http.Router<Text>) {
   router.read("GET /stations/:station/plays/:quarter", show_plays)

@@ -8,8 +8,9 @@ import ./music { MusicList }
 import ./names { Name, program_id, ProgramId }
 import ./refusals
 import ./rundown { Flag, Rundown }
-import ./state { AsOf, database, State, Upload, UploadView }
-import ./uploads { SentList }
+import ./sent { SentList }
+import ./state { database, State, Upload }
+import ./upload_views { AsOf, UploadView }
 
 pub fn add_routes(edit router: http.Router<Text>) {
   router.write("PUT /programs/:producer/:name", upload)
@@ -63,5 +64,5 @@ fn show(caller: SignedIn<Text>, producer: Name, name: Name, as_of: AsOf) -> Uplo
   access.permit(state, caller.id, :read_lists)
   (revision, found) =
     error.found(state.catalog(as_of.revision_in(state)).upload(program_id(producer, name)))
-  found.view(revision)
+  UploadView.of(revision, found)
 }

@@ -4,8 +4,6 @@
 // aliases can always be read as they stood at any revision.
 part alias_history, balance, filings, legacy_aliases, state_rules
 
-import json { Json }
-import server/http
 import server/saved_state { Tx }
 import server/store
 import ./access { admin_rank, may, Role }
@@ -28,13 +26,6 @@ pub data Upload<T: Owned> { content: Frozen<T>, by: Text, at: Moment }
 
 pub fn Upload.of(take content: T, tx: Tx) -> Upload<T> {
   Upload { content: Frozen.of(content), by: tx.user_id, at: tx.now }
-}
-
-pub data UploadView<T: Owned> { revision: Int, uploaded_at: Moment, content: Frozen<T> }
-pub UploadView<T: Json + Owned> is Json
-
-pub fn Upload.view(self, revision: Int) -> UploadView<T> {
-  UploadView { revision, uploaded_at: @at, content: @content }
 }
 
 // How a filing chooses the aliases for its lines. `by_piece` is today's rule (alias_history.stet),
@@ -85,15 +76,6 @@ pub const database = saved_state.Database<State>.new()
 pub fn State.catalog(self, revision: Int) -> Catalog { Catalog { uploads: @lists, revision } }
 
 pub fn State.logbook(self, revision: Int) -> Logbook { Logbook { uploads: @logs, revision } }
-
-// Reads ?revision=N, which is the latest if it's left out.
-pub data AsOf is http.Query { revision: Int? }
-
-pub fn AsOf.revision_in(self, state: State) -> Int {
-  revision = @revision else state.revision
-  state.check_revision(revision)
-  revision
-}
 
 pub fn State.check_revision(self, revision: Int) {
   if not 0 <= revision <= @revision { fail refusals.unknown_revision(revision) }

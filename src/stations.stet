@@ -8,9 +8,10 @@ import ./access
 import ./airtime { DayLog }
 import ./names { Name }
 import ./refusals
-import ./state { AsOf, database, Upload, UploadView }
+import ./sent { SentLog }
+import ./state { database, Upload }
 import ./timeline { Span }
-import ./uploads { SentLog }
+import ./upload_views { AsOf, UploadView }
 
 pub fn add_routes(edit router: http.Router<Text>) {
   router.write("PUT /stations/:station/logs/:date", upload)
@@ -62,5 +63,5 @@ fn show(caller: SignedIn<Text>, station: Name, date: Date, as_of: AsOf) -> Uploa
   access.permit(state, caller.id, :use_logs(station))
   (revision, found) =
     error.found(state.logbook(as_of.revision_in(state)).upload(station, date.day_number()))
-  found.view(revision)
+  UploadView.of(revision, found)
 }

@@ -1,0 +1,20 @@
+// How a client asks for a revision, and is shown a list or a log as it stood then.
+import json { Json }
+import server/http
+import ./state { State, Upload }
+
+// Reads ?revision=N, which is the latest if it's left out.
+pub data AsOf is http.Query { revision: Int? }
+
+pub fn AsOf.revision_in(self, state: State) -> Int {
+  revision = @revision else state.revision
+  state.check_revision(revision)
+  revision
+}
+
+pub data UploadView<T: Owned> { revision: Int, uploaded_at: Moment, content: Frozen<T> }
+pub UploadView<T: Json + Owned> is Json
+
+pub fn UploadView.of(revision: Int, upload: Upload<T>) -> UploadView<T> {
+  UploadView { revision, uploaded_at: upload.at, content: upload.content }
+}
