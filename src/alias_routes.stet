@@ -3,7 +3,8 @@ import server/http { Request, Response, SignedIn }
 import server/verbs { Verbs }
 import ./access
 import ./aliases { Aliases, AliasTable }
-import ./state { database, Upload }
+import ./state { database }
+import ./uploads { Upload }
 
 pub fn add_routes(edit router: http.Router<Text>) {
   router.write("PUT /societies/aliases", upload)

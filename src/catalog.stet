@@ -1,7 +1,7 @@
 // The music lists as they stood at one revision.
 import server/store
 import ./music { MusicList }
-import ./state { Upload }
+import ./uploads { Upload }
 
 // `uploads` has every version of every list, by program and revision.
 pub data Catalog { uploads: read store.Table<(Text, Int), Upload<MusicList>>, revision: Int }

@@ -4,8 +4,8 @@ import ./airtime {
   Airing, DayLog, days_reaching, find_clash_in, first_day_reaching, has_clash, last_day_reaching,
   reach_of,
 }
-import ./state { Upload }
 import ./timeline { Span }
+import ./uploads { Upload }
 
 // `uploads` has every version of every log, by day, station and revision.
 pub data Logbook { uploads: read store.Table<(Int, Text, Int), Upload<DayLog>>, revision: Int }

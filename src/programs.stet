@@ -9,8 +9,9 @@ import ./names { Name, program_id, ProgramId }
 import ./refusals
 import ./rundown { Flag, Rundown }
 import ./sent { SentList }
-import ./state { database, State, Upload }
+import ./state { database, State }
 import ./upload_views { AsOf, UploadView }
+import ./uploads { Upload }
 
 pub fn add_routes(edit router: http.Router<Text>) {
   router.write("PUT /programs/:producer/:name", upload)

@@ -1,7 +1,7 @@
 // Data that several modules' tests share.
 import server/store
 import ./music { MusicList }
-import ./state { Upload }
+import ./uploads { Upload }
 
 // An upload by nobody, at the start of 1970.
 pub fn upload_of<T: Owned>(take content: T) -> Upload<T> {

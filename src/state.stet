@@ -1,7 +1,4 @@
 // The stored data. state_rules.stet has the rules that every change to it has to pass.
-//
-// An upload never replaces a row. It's saved under the next revision, so the logs, lists and
-// aliases can always be read as they stood at any revision.
 part alias_history, balance, filings, legacy_aliases, state_rules
 
 import server/saved_state { Tx }
@@ -21,12 +18,7 @@ import ./piece_aliases { has_line, PieceAliases }
 import ./refusals
 import ./societies { shares_of, Society }
 import ./tally { Tally, Unit, Usage }
-
-pub data Upload<T: Owned> { content: Frozen<T>, by: Text, at: Moment }
-
-pub fn Upload.of(take content: T, tx: Tx) -> Upload<T> {
-  Upload { content: Frozen.of(content), by: tx.user_id, at: tx.now }
-}
+import ./uploads { Upload }
 
 // How a filing chooses the aliases for its lines. `by_piece` is today's rule (alias_history.stet),
 // and `legacy` is only for what earlier releases filed (legacy_aliases.stet).

@@ -9,9 +9,10 @@ import ./airtime { DayLog }
 import ./names { Name }
 import ./refusals
 import ./sent { SentLog }
-import ./state { database, Upload }
+import ./state { database }
 import ./timeline { Span }
 import ./upload_views { AsOf, UploadView }
+import ./uploads { Upload }
 
 pub fn add_routes(edit router: http.Router<Text>) {
   router.write("PUT /stations/:station/logs/:date", upload)

@@ -1,7 +1,8 @@
 // How a client asks for a revision, and is shown a list or a log as it stood then.
 import json { Json }
 import server/http
-import ./state { State, Upload }
+import ./state { State }
+import ./uploads { Upload }
 
 // Reads ?revision=N, which is the latest if it's left out.
 pub data AsOf is http.Query { revision: Int? }
