@@ -2,23 +2,35 @@
 // Otherwise a supplement could take back from one society what another was given.
 part of state
 
+data AliasHistory { uploads: read store.Table<Int, Upload<Aliases>> }
+
+AliasHistory is History {
+  Content = Aliases
+
+  spec fn row(self, revision: Int) -> Upload<Aliases>? {
+    if not 0 < revision <= Int.max_value() { return none }
+    @uploads.row(revision)
+  }
+
+  fn latest(self, revision: Int) -> Version<Aliases>? {
+    (given, upload) = try last_row(@uploads.all(), 0, revision)
+    Version { revision: given, upload }
+  }
+}
+
+fn State.alias_history(self) -> AliasHistory { AliasHistory { uploads: @aliases } }
+
 // The society that the name stood for at this revision.
 pub spec fn State.society_at(self, name: Society, revision: Int) -> Society {
-  decreases revision
-
-  if not 0 < revision <= Int.max_value() { return name }
-  upload = @aliases.row(revision) else return @society_at(name, revision - 1)
-  upload.content.society_for(name)
+  table = @alias_history().look_back(revision) else return name
+  table.society_for(name)
 }
 
 // The table as it stood at this revision.
 pub fn State.aliases_at(self, revision: Int) -> Aliases {
   claim every name: Society { result.society_for(name) == @society_at(name, revision) }
 
-  latest = @aliases.all().after(0).through(revision).reversed().limit(1).to_list()
-  proof @looks_past_gaps(latest.first()?.0 else 0, revision)
-  (_, upload) = latest.first() else return Aliases()
-  upload.content.value
+  @alias_history().content_at(revision)?.value else Aliases()
 }
 
 // Whether the table now is the same as at this revision, whatever it has been in between.
@@ -28,17 +40,6 @@ pub fn State.has_aliases_of(self, revision: Int) -> Bool {
   }
 
   @aliases_at(revision) == @aliases_at(@revision)
-}
-
-proof fn State.looks_past_gaps(self, given: Int, revision: Int) {
-  require 0 <= given <= max(revision, 0), revision <= Int.max_value()
-  require every later: Int {
-    if given < later <= revision { @aliases.row(later) is none }
-  }
-
-  claim every name: Society { @society_at(name, revision) == @society_at(name, given) }
-
-  if given < revision { @looks_past_gaps(given, revision - 1) }
 }
 
 // The first of the quarter's `count` filings that has a line for the piece.

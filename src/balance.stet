@@ -96,7 +96,7 @@ pub proof fn same_is_owed(past: State, now: State, quarter: Quarter, number: Int
       first_day_reaching(period),
       last_day_reaching(period),
     )
-    now.catalog(revision).has_same_lists(past.catalog(revision), revision)
+    now.catalog(revision).has_same_lists(past.catalog(revision))
     only_the_lists_matter(
       listener_of(past, at, period, revision),
       now.catalog(revision),

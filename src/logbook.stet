@@ -4,27 +4,70 @@ import ./airtime {
   Airing, DayLog, days_reaching, find_clash_in, first_day_reaching, has_clash, last_day_reaching,
   reach_of,
 }
+import ./histories { History, is_between, last_row, same_past, Version }
 import ./timeline { Span }
 import ./uploads { Upload }
 
 // `uploads` has every version of every log, by day, station and revision.
 pub data Logbook { uploads: read store.Table<(Int, Text, Int), Upload<DayLog>>, revision: Int }
 
+data LogHistory {
+  uploads: read store.Table<(Int, Text, Int), Upload<DayLog>>,
+  station: Str,
+  day: Int,
+}
+
+LogHistory is History {
+  Content = DayLog
+
+  spec fn row(self, revision: Int) -> Upload<DayLog>? {
+    if not 0 < revision <= Int.max_value() { return none }
+    @uploads.row((@day, @station, revision))
+  }
+
+  fn latest(self, revision: Int) -> Version<DayLog>? {
+    versions = @uploads.all().under((@day, @station))
+
+    // The other histories need no step, but the prover doesn't see how keys of three parts sort.
+    prove every key: (Int, Text, Int) {
+      if key.0 == @day and key.1 == @station {
+        is_between(key, (@day, @station, 0), (@day, @station, revision)) == (0 < key.2 <= revision)
+      }
+    } by {
+      sorts_by_revision(@day, @station, 0, key)
+      sorts_by_revision(@day, @station, revision, key)
+    }
+
+    ((_, _, given), upload) =
+      try last_row(versions, (@day, @station, 0), (@day, @station, revision))
+    Version { revision: given, upload }
+  }
+}
+
+proof fn sorts_by_revision(day: Int, station: Text, revision: Int, key: (Int, Text, Int)) {
+  require Int.min_value() <= day <= Int.max_value(), Int.min_value() <= revision <= Int.max_value()
+  claim if key.0 == day and key.1 == station {
+    as_prefix((day, station, revision)).follows(key) == (key.2 < revision)
+      and as_prefix((day, station, revision)).covers(key) == (key.2 == revision)
+  }
+}
+
+spec fn as_prefix(key: (Int, Text, Int)) -> store.Prefix<(Int, Text, Int)> { key }
+
+fn Logbook.history(self, station: Str, day: Int) -> LogHistory {
+  LogHistory { uploads: @uploads, station, day }
+}
+
+pub fn Logbook.version(self, station: Str, day: Int) -> Version<DayLog>? {
+  @history(station, day).latest(@revision)
+}
+
 // What `log` has to find.
 pub spec fn Logbook.logged(self, station: Str, day: Int) -> Frozen<DayLog>? {
   opaque
 
-  @look_back(station, day, @revision)
-}
-
-pub spec fn Logbook.look_back(self, station: Str, day: Int, revision: Int) -> Frozen<DayLog>? {
-  decreases revision
-
-  if not 0 < revision <= Int.max_value() or not Int.min_value() <= day <= Int.max_value() {
-    return none
-  }
-
-  @uploads.row((day, station, revision))?.content else @look_back(station, day, revision - 1)
+  if not Int.min_value() <= day <= Int.max_value() { return none }
+  @history(station, day).look_back(@revision)
 }
 
 // The station's logs for the days from `first` to `last`.
@@ -43,74 +86,10 @@ pub spec fn Logbook.logged_during(self, station: Str, period: Span) -> [Frozen<D
   @logged_between(station, first_day_reaching(period), last_day_reaching(period))
 }
 
-// The day's latest upload, with the revision that it was given.
-pub fn Logbook.upload(self, station: Str, day: Int) -> (Int, Upload<DayLog>)? {
-  claim if result is some((given, upload)) {
-    0 < given <= @revision and @uploads.row((day, station, given)) == upload
-  }
-
-  claim every later: Int {
-    if (result?.0 else 0) < later <= @revision { @uploads.row((day, station, later)) is none }
-  }
-
-  versions = @uploads.all().under((day, station)).through(bound(day, station, @revision))
-  prove versions.plan.is_exact
-  prove every key: (Int, Text, Int) {
-    if versions.plan.rows.get(key) is not none {
-      identical(versions.plan.rows.get(key), @uploads.row(key))
-        and key.0 == day
-        and key.1 == station
-    }
-  }
-
-  prove every key: (Int, Text, Int) {
-    if @uploads.row(key) is not none and key.0 == day and key.1 == station and key.2 <= @revision {
-      versions.plan.rows.get(key) is not none
-    }
-  } by {
-    bound_admits(day, station, @revision, key.2)
-  }
-
-  // The first row settles it. Testing that row's revision saves proving that the bound excludes
-  // any.
-  for row in versions.reversed() {
-    given = row.key().2
-    if 0 < given <= @revision { return (given, row.value()) }
-  }
-
-  none
-}
-
-fn bound(day: Int, station: Text, revision: Int) -> store.Prefix<(Int, Text, Int)> {
-  (day, station, revision)
-}
-
-proof fn bound_admits(day: Int, station: Text, revision: Int, given: Int) {
-  require Int.min_value() <= given <= revision <= Int.max_value()
-  require Int.min_value() <= day <= Int.max_value()
-  claim if given < revision { bound(day, station, revision).follows((day, station, given)) }
-  claim if given == revision { bound(day, station, revision).covers((day, station, given)) }
-}
-
 pub fn Logbook.log(self, station: Str, day: Int) -> Frozen<DayLog>? {
   claim result == @logged(station, day)
 
-  found = @upload(station, day)
-  proof @looks_past_gaps(station, day, found?.0 else 0, @revision)
-  (try found).1.content
-}
-
-proof fn Logbook.looks_past_gaps(self, station: Str, day: Int, given: Int, revision: Int) {
-  require 0 <= given <= max(revision, 0),
-    revision <= Int.max_value(),
-    Int.min_value() <= day <= Int.max_value()
-  require every later: Int {
-    if given < later <= revision { @uploads.row((day, station, later)) is none }
-  }
-
-  claim @look_back(station, day, revision) == @look_back(station, day, given)
-
-  if given < revision { @looks_past_gaps(station, day, given, revision - 1) }
+  @history(station, day).content_at(@revision)
 }
 
 // Each of the station's logs that could speak of the period.
@@ -154,7 +133,7 @@ fn Logbook.stations_on(self, day: Int) -> List<Text> {
   prove every station: Text {
     if not stations.has(station) { @logged(station, day) is none }
   } by {
-    @looks_past_gaps(station, day, 0, @revision)
+    @history(station, day).looks_past_gaps(0, @revision)
   }
 
   stations
@@ -179,16 +158,8 @@ pub proof fn Logbook.has_same_logs(self, other: Logbook, station: Str, first: In
 
   if first <= last {
     @has_same_logs(other, station, first, last - 1)
-    @has_same_log(other, station, last, @revision)
+    if Int.min_value() <= last <= Int.max_value() {
+      same_past(@history(station, last), other.history(station, last), @revision)
+    }
   }
-}
-
-proof fn Logbook.has_same_log(self, other: Logbook, station: Str, day: Int, revision: Int) {
-  require every key: (Int, Text, Int) {
-    key.2 > revision or @uploads.row(key) == other.uploads.row(key)
-  }
-
-  claim @look_back(station, day, revision) == other.look_back(station, day, revision)
-
-  if revision > 0 { @has_same_log(other, station, day, revision - 1) }
 }

@@ -38,7 +38,10 @@ test "a log or a list is found quickly at any revision, however many versions it
   latest = if revision < 2 { none } else { some(revision - revision % 2) }
   found = tasks.isolated(limits: brief, () => {
     (logbook, catalog) = (Logbook { uploads: logs, revision }, Catalog { uploads: lists, revision })
-    List.filled_by(1_000, _ => (logbook.upload("wxyz", 0)?.0, catalog.upload("acme/show")?.0))
+    List.filled_by(
+      1_000,
+      _ => (logbook.version("wxyz", 0)?.revision, catalog.version("acme/show")?.revision),
+    )
   })
 
   expect found.all(pair => pair == (latest, latest))

@@ -63,7 +63,6 @@ fn flags_of(state: State, program: ProgramId, seconds: Int) -> List<Flag> {
 fn show(caller: SignedIn<Text>, producer: Name, name: Name, as_of: AsOf) -> UploadView<MusicList> {
   state = database.state()
   access.permit(state, caller.id, :read_lists)
-  (revision, found) =
-    error.found(state.catalog(as_of.revision_in(state)).upload(program_id(producer, name)))
-  UploadView.of(revision, found)
+  catalog = state.catalog(as_of.revision_in(state))
+  UploadView.of(error.found(catalog.version(program_id(producer, name))))
 }

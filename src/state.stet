@@ -10,6 +10,7 @@ import ./calculation { listener_of }
 import ./calendar { Quarter }
 import ./catalog { Catalog }
 import ./drafts { owed, Submission }
+import ./histories { History, last_row, Version }
 import ./listener { only_the_lists_matter }
 import ./logbook { Logbook }
 import ./music { MusicList, Piece }

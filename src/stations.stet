@@ -62,7 +62,6 @@ fn check_times(field: Str, entries: [Span], day: Int, now: Moment) {
 fn show(caller: SignedIn<Text>, station: Name, date: Date, as_of: AsOf) -> UploadView<DayLog> {
   state = database.state()
   access.permit(state, caller.id, :use_logs(station))
-  (revision, found) =
-    error.found(state.logbook(as_of.revision_in(state)).upload(station, date.day_number()))
-  UploadView.of(revision, found)
+  logbook = state.logbook(as_of.revision_in(state))
+  UploadView.of(error.found(logbook.version(station, date.day_number())))
 }
