@@ -7,11 +7,11 @@ import ./state { database }
 import ./uploads { Upload }
 
 pub fn add_routes(edit router: http.Router<Text>) {
-  router.write("PUT /societies/aliases", upload)
-  router.read("GET /societies/aliases", show)
+  router.write("PUT /societies/aliases", replace_aliases)
+  router.read("GET /societies/aliases", show_aliases)
 }
 
-fn upload(caller: SignedIn<Text>, request: Request, sent: AliasTable) -> Response {
+fn replace_aliases(caller: SignedIn<Text>, request: Request, sent: AliasTable) -> Response {
   database.write(request, caller, (state, tx) => {
     access.permit(state, tx.user_id, :use_aliases)
     aliases = Aliases.of(sent)
@@ -24,7 +24,7 @@ fn upload(caller: SignedIn<Text>, request: Request, sent: AliasTable) -> Respons
   })
 }
 
-fn show(caller: SignedIn<Text>) -> AliasTable {
+fn show_aliases(caller: SignedIn<Text>) -> AliasTable {
   state = database.state()
   access.permit(state, caller.id, :use_aliases)
   state.aliases_at(state.revision).view()

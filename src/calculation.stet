@@ -58,7 +58,7 @@ pub fn for_network(state: State, period: Span, revision: Int) -> Calculation {
 
     heard = heard_on<Totals>(state, station, period, revision, edit rundowns)
     add_totals(edit tally, station, heard.notebook)
-    add_flags(edit flags, heard.flags)
+    merge_flags(edit flags, heard.flags)
   }
 
   prove every station: Text, piece: Frozen<Piece>, unit: Unit {
@@ -99,7 +99,7 @@ fn add_totals(edit tally: Tally, station: Str, totals: Totals) {
   }
 }
 
-fn add_flags(edit flags: Map<Flag, Int>, more: Map<Flag, Int>) {
+fn merge_flags(edit flags: Map<Flag, Int>, more: Map<Flag, Int>) {
   claim every sound: Sound {
     has_flag(flags, sound) == (has_flag(old flags, sound) or has_flag(more, sound))
   }

@@ -77,7 +77,7 @@ pub fn heard_during<N: Notebook>(
     aired = Timeline.of(spans)
     proof next_broadcast(listener, done, broadcast, rundown)
     add_plays(edit notebook, broadcast, rundown, aired, interrupted, proof_only(listener))
-    add_flags(edit flags, broadcast, rundown, aired, interrupted, proof_only(listener))
+    add_heard_flags(edit flags, broadcast, rundown, aired, interrupted, proof_only(listener))
     spec done = done + [broadcast]
   }
 
@@ -167,7 +167,7 @@ fn add_plays(
   }
 }
 
-fn add_flags(
+fn add_heard_flags(
   edit flags: Map<Flag, Int>,
   broadcast: Broadcast,
   rundown: Rundown,

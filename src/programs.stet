@@ -14,13 +14,13 @@ import ./upload_views { AsOf, UploadView }
 import ./uploads { Upload }
 
 pub fn add_routes(edit router: http.Router<Text>) {
-  router.write("PUT /programs/:producer/:name", upload)
-  router.read("GET /programs/:producer/:name", show)
+  router.write("PUT /programs/:producer/:name", replace_list)
+  router.read("GET /programs/:producer/:name", show_list)
 }
 
 data Receipt is Json { program: ProgramId, revision: Int, flags: List<Flag> }
 
-fn upload(
+fn replace_list(
   caller: SignedIn<Text>,
   request: Request,
   producer: Name,
@@ -60,7 +60,12 @@ fn flags_of(state: State, program: ProgramId, seconds: Int) -> List<Flag> {
     .keys()
 }
 
-fn show(caller: SignedIn<Text>, producer: Name, name: Name, as_of: AsOf) -> UploadView<MusicList> {
+fn show_list(
+  caller: SignedIn<Text>,
+  producer: Name,
+  name: Name,
+  as_of: AsOf,
+) -> UploadView<MusicList> {
   state = database.state()
   access.permit(state, caller.id, :read_lists)
   catalog = state.catalog(as_of.revision_in(state))

@@ -15,13 +15,13 @@ import ./upload_views { AsOf, UploadView }
 import ./uploads { Upload }
 
 pub fn add_routes(edit router: http.Router<Text>) {
-  router.write("PUT /stations/:station/logs/:date", upload)
-  router.read("GET /stations/:station/logs/:date", show)
+  router.write("PUT /stations/:station/logs/:date", replace_log)
+  router.read("GET /stations/:station/logs/:date", show_log)
 }
 
 data Receipt is Json { revision: Int }
 
-fn upload(
+fn replace_log(
   caller: SignedIn<Text>,
   request: Request,
   station: Name,
@@ -59,7 +59,7 @@ fn check_times(field: Str, entries: [Span], day: Int, now: Moment) {
   }
 }
 
-fn show(caller: SignedIn<Text>, station: Name, date: Date, as_of: AsOf) -> UploadView<DayLog> {
+fn show_log(caller: SignedIn<Text>, station: Name, date: Date, as_of: AsOf) -> UploadView<DayLog> {
   state = database.state()
   access.permit(state, caller.id, :use_logs(station))
   logbook = state.logbook(as_of.revision_in(state))
