@@ -6,8 +6,8 @@ import ./listener { Listener }
 import ./music { Piece }
 import ./notebook { Notebook, Playlist, Totals }
 import ./playout { are_current, flags_all, has_flag, Heard, Rundowns }
+import ./problems { Flag, needs_flag }
 import ./refusals
-import ./rundown { Flag, needs_flag }
 import ./state { State }
 import ./tally { Tally, Unit, Usage }
 import ./timeline { Span }

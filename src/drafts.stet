@@ -4,7 +4,7 @@ import ./calendar { Quarter }
 import ./digests { digest_of }
 import ./music { Piece }
 import ./playout { flags_all }
-import ./rundown { Flag }
+import ./problems { Flag }
 import ./state { State }
 import ./tally { amount_in, still_to_file, Tally, Unit, Usage }
 

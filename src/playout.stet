@@ -9,7 +9,8 @@ import ./listener { airs, is_aired, is_interrupted, is_one_play, Listener, one_a
 import ./music { MusicList, Piece }
 import ./names { ProgramId }
 import ./notebook { Notebook, Play }
-import ./rundown { Flag, has_item, needs_flag, Rundown }
+import ./problems { Flag, needs_flag }
+import ./rundown { has_item, Rundown }
 import ./schedule { is_left_out, Timed }
 import ./tally { Unit }
 import ./timeline { count_heard, covers, none_heard, seconds_heard, Span, Timeline }

@@ -6,8 +6,9 @@ import server/verbs { Verbs }
 import ./access
 import ./music { MusicList }
 import ./names { Name, program_id, ProgramId }
+import ./problems { Flag }
 import ./refusals
-import ./rundown { Flag, Rundown }
+import ./rundown { Rundown }
 import ./sent { SentList }
 import ./state { database, State }
 import ./upload_views { AsOf, UploadView }

@@ -2,7 +2,7 @@
 import json { Json }
 import ./music { Piece }
 import ./names { ProgramId }
-import ./rundown { Flag, Problem, problem_of }
+import ./problems { Flag, Problem, problem_of }
 import ./tally { amount_in, Tally, Usage }
 
 pub data StationLine { station: Text, plays: Int, seconds: Int }

@@ -4,12 +4,12 @@ fn playing(piece: Piece, start: Int, end: Int, source: ProgramId = "p/show") -> 
   Stretch { span: Span { start, end }, sound: :music(Frozen.of(piece)), source }
 }
 
-fn credited(title: Str) -> Piece {
+fn with_details(title: Str) -> Piece {
   Piece { title, composers: [Composer { name: "A. Writer", society: "BMI" }] }
 }
 
 test "a piece listed twice is heard once, but a repeat and a crossfade are kept" {
-  (theme, song) = (credited("theme"), credited("song"))
+  (theme, song) = (with_details("theme"), with_details("song"))
   rundown = Rundown.of([
     playing(theme, 20, 30),
     playing(theme, 0, 15),
@@ -23,7 +23,7 @@ test "a piece listed twice is heard once, but a repeat and a crossfade are kept"
 }
 
 test "a flag says what's missing and whose list it is, and the piece is kept" {
-  var duet = credited("duet")
+  var duet = with_details("duet")
   duet.composers.push(Composer { name: "B. Writer" })
   rundown = Rundown.of([
     playing(Piece { title: "anon" }, 0, 10, "p/inner"),

@@ -3,8 +3,8 @@
 import json { Json }
 import ./music { Piece }
 import ./piece_aliases { PieceAliases }
+import ./problems { Problem }
 import ./reports { piece_lines, PieceLine }
-import ./rundown { Problem }
 import ./shares { Share }
 import ./societies { shares_of, Society }
 import ./tally { amount_in, Tally }

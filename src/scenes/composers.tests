@@ -3,7 +3,7 @@ import json
 import server/scenarios { Reply, TestClient }
 import ../main { with_server }
 import ../music { Composer, Piece }
-import ../rundown { Flag }
+import ../problems { Flag }
 import ./helpers/people { new_officer, new_producer }
 import ./helpers/reviewing { autumn, credits, file_draft, lines, summer }
 import ./helpers/sending { air, magazine, officer_with_lists, officer_with_summer, one_cue }
