@@ -1,5 +1,6 @@
 // Texts that people write when they don't know a composer's name or society. README.md has the
 // rule.
+import ./white_space { is_visible, trimmed_range }
 
 const words: List<List<Char>> =
   ["unknown", "n/a", "tba", "tbc", "tbd"].map(word => word.char_list())
@@ -30,14 +31,13 @@ pub fn is_placeholder(text: Str) -> Bool {
   chars = text.char_list()
   if not chars.any(could_spell_a_name) { return true }
 
-  start = chars.find_where(is_visible) else panic("some character is visible")
-  last = chars.find_last_where(is_visible) else panic("some character is visible")
-  is_word = words.has(chars[start..last + 1].map(char => char.lower_ascii()))
-  prove is_word == is_lone_word(chars, start, last + 1)
+  (start, end) = trimmed_range(chars)
+  is_word = words.has(chars[start..end].map(char => char.lower_ascii()))
+  prove is_word == is_lone_word(chars, start, end)
 
   // No word begins or ends with white space, so it can't be anywhere else.
   prove every from: Int, to: Int {
-    if is_lone_word(chars, from, to) { from == start and to == last + 1 }
+    if is_lone_word(chars, from, to) { from == start and to == end }
   }
 
   is_word
@@ -45,9 +45,4 @@ pub fn is_placeholder(text: Str) -> Bool {
 
 fn could_spell_a_name(char: Char) -> Bool {
   char is '0'..='9' | 'A'..='Z' | 'a'..='z' or (char > '\u{9f}' and is_visible(char))
-}
-
-// It's false for the same characters that `Str.is_blank` allows.
-pub fn is_visible(char: Char) -> Bool {
-  not char.is_space() and char is not '\u{200b}'..='\u{200d}' | '\u{2060}' | '\u{feff}'
 }

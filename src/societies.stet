@@ -3,8 +3,9 @@ import server/store
 import ./aliases { Aliases }
 import ./division { are_good_shares, divide }
 import ./music { Composer, Piece }
-import ./placeholders { is_placeholder, is_visible }
+import ./placeholders { is_placeholder }
 import ./shares { Hundredths, Share, whole }
+import ./white_space { trimmed_range }
 
 // Its name has one spelling, so `==` compares societies.
 pub type Society { pub readonly name: Text }
@@ -15,9 +16,8 @@ pub const unknown = Society { name: "UNKNOWN" }
 
 pub fn Society.named(text: Str) -> Society {
   chars = text.char_list()
-  start = chars.find_where(is_visible) else return Society { name: "" }
-  last = chars.find_last_where(is_visible) else panic("some character is visible")
-  Society { name: Text.from_chars(chars[start..last + 1]).upper_ascii() }
+  (start, end) = trimmed_range(chars)
+  Society { name: Text.from_chars(chars[start..end]).upper_ascii() }
 }
 
 fn Society.of(composer: Composer) -> Society {

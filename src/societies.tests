@@ -9,6 +9,7 @@ test "a society's name loses the white space at its ends, and its ASCII letters 
     (" Prs  for\u{a0}Music ", "PRS  FOR\u{a0}MUSIC"),
     ("société", "SOCIéTé"),
     ("\u{0}x", "\u{0}X"),
+    (" \u{200b}", ""),
   )
 
   expect Society.named(sent).name == name
