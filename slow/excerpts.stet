@@ -1,16 +1,11 @@
 // Files a large network's short excerpts of a long program. README.md says how to run it.
 import exec
-import system
 import time
 import web
-import /test/support/built { acceptance, officer, put, start }
+import /test/support/built { acceptance, fetch, officer, put, start }
 import /test/support/reel { air_excerpts, check_tracks }
 
 const stations = 400
-
-fn fetch(api: web.Client, path: Url) -> List<u8> {
-  api.request(path, web.Request { max_body: system.no_limit }).body
-}
 
 fn main() {
   var server = start()

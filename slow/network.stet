@@ -1,10 +1,9 @@
 // Takes the built server through a quarter of a large network. README.md says how to run it.
 import exec
 import json
-import system
 import time
 import web
-import /test/support/built { acceptance, officer, put, put_aliases, repeated, start }
+import /test/support/built { acceptance, fetch, officer, put, put_aliases, repeated, start }
 
 const stations = 400
 const first_day = time.Date { year: 2024, month: 10, day: 1 }
@@ -40,10 +39,6 @@ fn upload_logs(api: web.Client) {
       _ = api.request("/stations/public-radio-fm-{station}/logs/{date}", put(log))
     }
   }
-}
-
-fn fetch(api: web.Client, path: Url) -> List<u8> {
-  api.request(path, web.Request { max_body: system.no_limit }).body
 }
 
 // Checks that a reply reports this many pieces at every station, and takes back this many. It may

@@ -77,7 +77,8 @@ fn check_longest_aliases(api: web.Client) {
   }
 }
 
-// Makes all the societies one, which only a quarter that hasn't filed them should notice.
+// Makes all the societies one. A piece keeps its societies in a quarter that has filed it, so this
+// airs the same pieces in another quarter, where they follow the new table.
 fn merge_societies(api: web.Client) {
   put_aliases(api, List.filled_by(1_000, index => ("s{index}", "all")))
   date = time.Date { year: 2025, month: 1, day: 1 }

@@ -11,10 +11,10 @@ with scenarios
 
 // A build that had no digests, and flagged no placeholders, saved this. It has the same uploads as
 // `officer_with_summer`, but by "Unknown" of "?", and the original return at revision 3.
-const old_data = embed "../../test/support/old_data/"
+const before_digests = embed "../../test/support/before_digests/"
 
 test "a placeholder that an earlier build filed is flagged, and needs no supplement" {
-  with_saved_data(old_data, () => {
+  with_saved_data(before_digests, () => {
     olga = new_officer()
     original = olga.get("{summer}/filings/0")
     expect lines(original) == ["Aria wxyz 2 1200"]

@@ -2,6 +2,7 @@
 import exec
 import json
 import settings
+import system
 import web
 
 pub fn start() -> exec.Child {
@@ -28,6 +29,11 @@ pub fn officer() -> web.Client {
   api.auth = web.bearer_from_secret(copy login.at("token").text(), url)
   _ = api.request("/members/root/role", put(`{"role":"officer"}`))
   api
+}
+
+// Returns the body of a reply, however large it is.
+pub fn fetch(api: web.Client, path: Url) -> List<u8> {
+  api.request(path, web.Request { max_body: system.no_limit }).body
 }
 
 pub fn put(body: Str) -> web.Request {
