@@ -19,8 +19,8 @@
    filings divide a piece in the same way, and no supplement takes back from one society what
    another was given.
 9. Only a station or an officer changes that station's logs, and only a producer or an officer that
-   producer's lists. Only an officer files or changes the aliases, and a table that's refused changes
-   nothing. Only today's admin gives, takes or lists roles.
+   producer's lists. Only an officer files or changes the aliases, and a table that's refused
+   changes nothing. Only today's admin gives, takes or lists roles.
 10. A society's member sees no line but those of its own filed statements.
 11. Data that an earlier release saved still opens, and its returns still add up.
 
@@ -35,7 +35,8 @@ Music lists
 - White space is Unicode's, with the zero-width characters U+200B to U+200D, U+2060 and U+FEFF.
   It counts toward a text's 300 bytes, even if there's nothing else.
 - In a placeholder, ASCII punctuation includes symbols such as `$` and `+`.
-- Different pieces that overlap each count in full. A piece that overlaps itself counts once.
+- Different pieces that overlap each count in full. A piece that overlaps itself, as when it fades
+  into its own repeat, counts once and is one play.
 - A cue or a segment has to end within its program, which lasts a day at most.
 - A list or a log may name a program that has no list yet, or run past the end of one. That time is
   flagged `no_music_list`. A program with no music needs a list that says so.
@@ -59,15 +60,12 @@ Logs
 
 Returns
 - Quarters are calendar quarters in UTC.
-- A play is one cue in one airing, of which at least a second was heard. An interruption doesn't
-  make it two, but pausing its program or borrowing it in two segments does. A piece that fades
-  into its own repeat is one play.
+- An interruption doesn't make one play into two, but pausing its program or borrowing it in two
+  segments does.
 - A play that crosses the end of a quarter counts in both, each with its own seconds.
-- A quarter can be accepted once it has ended. The original may be empty, but a supplement may not.
-- An acceptance gets `not_reviewed` only if nothing else refuses it. An empty or malformed digest is
-  just a wrong one.
+- An empty or malformed digest is just a wrong one.
 - A change to a piece's details is filed as minus the old piece and plus the new one.
-- Revisions are numbered across the network, so a member can tell how many uploads others have made.
+- A member can tell from the revisions how many uploads others have made.
 - A draft flags only what was heard, and names the program whose list needs correcting.
 - A flag doesn't stop a return. The missing details follow in a supplement.
 
@@ -83,8 +81,8 @@ Statements
 Aliases
 - A table that differs from the last only in order, case or the white space at a name's ends isn't
   a change, and gets no revision.
-- Any difference in the table spoils a draft, even in a name that its quarter doesn't use. A table
-  that's changed and then put back doesn't.
+- `aliases_changed` is for any difference in the table, even in a name that the quarter doesn't use.
+  A table that's changed and then put back doesn't spoil a draft.
 - A body that leaves out `aliases` gets 400. An empty list clears the table.
 - Filings that an earlier release made follow the legacy rule: a name has the society that it had in
   the first of the quarter's filings to give it a share above zero. So does any later line for a

@@ -1,27 +1,62 @@
 # Broadcast music usage returns
 
-An HTTP service that combines producers' music lists with stations' airing logs, to report what
-was really heard. It expands borrowed segments, cuts out interruptions and flags missing composer
-details. A rights officer accepts each quarter's return, and late corrections become supplements
-that hold only the differences. Each rights society gets a statement of its own members' shares.
+A public radio network has to report the music that its stations play, so that the composers get
+paid. Producers know what went into each program, and stations know what went on the air, but nobody
+knows both. This HTTP service puts the two together, and works out how often and for how long each
+piece of music was really heard. The report for a quarter of the year is called its *return*.
 
-## Running it
+Five kinds of people use it:
+- A **producer** sends a *music list* for each program. It has a *cue* for each stretch of music,
+  which says when it plays and which *piece* it is: its title, its performer and its composers. A
+  list may also have *segments*, which the program borrows from other programs.
+- A **station** sends a *log* for each day. It has the *airings* of programs, whole or in part, and
+  the *interruptions* during which they weren't heard.
+- A rights **officer** reviews each quarter's return and accepts it.
+- A rights **society**, such as BMI, collects for its composers. It reads a *statement* of their
+  share of each return.
+- The **admin** gives each of the others their role.
+
+## How a quarter goes
+
+1. Producers and stations upload their lists and logs, and correct one by sending it again. Each
+   upload that changes something gets the next number in one series for the whole network, which is
+   called its *revision*. Every earlier version is kept.
+2. An officer reads the quarter's *draft*, which is what would be filed now. It has a *line* for
+   each piece, with its plays and seconds at each station. It also has *flags*, which point out what
+   the lists lack, such as a composer's name.
+3. Once the quarter has ended, the officer accepts the draft. They send back its revision and its
+   *digest*, which is a fingerprint of its contents, so that what's filed is what they read. That
+   makes *filing* number 0, the *original*.
+4. A filing never changes. If a correction comes late, the next draft holds only the differences,
+   and accepting it files a *supplement*. Each filing has its own statements.
+5. At any time, an *audit* calculates the quarter afresh, and says whether its filings add up.
+
+## Trying it
+
+Build the server, and start it on an empty folder:
 
     stet build
-    ADMIN_NAME=root ADMIN_PASSWORD='a long passphrase' tmp/main
+    DATA=$(mktemp -d) ADMIN_NAME=root ADMIN_PASSWORD='a long passphrase' tmp/main
 
-It listens on `HOST` and `PORT` (127.0.0.1:8080), and saves its data in the folder `DATA` (data).
-In another terminal, make yourself an officer, who may also upload for any producer or station:
+It listens on `HOST` and `PORT`, which are 127.0.0.1 and 8080 unless you set them. It saves its data
+in the folder `DATA`, which is `data` unless you set it.
+
+Run the rest in another terminal, with curl 7.82 or later. First log in as the admin, and make
+yourself an officer, since an officer may also upload for any producer or station.
 
 ```sh
+field() { sed "s/.*\"$1\":\"\([^\"]*\)\".*/\1/"; }
 token=$(curl -s 127.0.0.1:8080/login --json '{"name":"root","password":"a long passphrase"}' |
-  sed 's/.*"token":"\([^"]*\)".*/\1/')
+  field token)
 get() { curl -s -w '\n' -H "Authorization: Bearer $token" "127.0.0.1:8080$1"; }
 put() { curl -s -w '\n' -H "Authorization: Bearer $token" -X PUT "127.0.0.1:8080$1" --json "$2"; }
-digest() { sed 's/.*"digest":"\([^"]*\)".*/\1/' tmp/draft.json; }
 put /members/root/role '{"role":"officer"}'
+```
 
-# The magazine borrows five minutes of the concert, and an alert cuts 45 seconds out of them.
+Send two lists and a log. The magazine borrows five minutes of the concert, and an alert cuts 45
+seconds out of them.
+
+```sh
 put /programs/acme/concert '{"seconds":600, "music":[{"at":0, "seconds":600,
   "piece":{"title":"Aria", "composers":[{"name":"A. Writer", "society":"BMI"}]}}]}'
 put /programs/acme/magazine '{"seconds":1800, "music":[],
@@ -29,34 +64,42 @@ put /programs/acme/magazine '{"seconds":1800, "music":[],
 airing='{"program":"acme/magazine", "starts_at":"2026-07-06T09:00:00Z", "seconds":1800}'
 put /stations/wxyz/logs/2026-07-06 '{"airings":['"$airing"'],
   "interruptions":[{"starts_at":"2026-07-06T09:12:00Z", "seconds":45}]}'
-
-get /returns/2026-Q3/draft | tee tmp/draft.json  # number 0, revision 3: 1 play, 255 seconds
-put /returns/2026-Q3/filings/0 '{"revision":3, "digest":"'"$(digest)"'"}'
-
-# The alert never went out after all.
-put /stations/wxyz/logs/2026-07-06 '{"airings":['"$airing"'], "interruptions":[]}'
-get /returns/2026-Q3/draft | tee tmp/draft.json  # number 1, revision 4: 0 plays, 45 seconds
-put /returns/2026-Q3/filings/1 '{"revision":4, "digest":"'"$(digest)"'"}'
-get /returns/2026-Q3/audit                       # balanced: 1 play, 300 seconds
-get '/returns/2026-Q3/filings/1/statement?society=BMI&format=csv'  # a credit of 45.0000
 ```
 
-### Replacing the admin
+Read the draft, and accept it. It's number 0, at revision 3, and has 1 play and 255 seconds of Aria.
 
-A new `ADMIN_PASSWORD` alone does nothing, since it's only used when its `ADMIN_NAME` is new. If the
-admin's password is lost or has leaked:
+```sh
+draft=$(get /returns/2026-Q3/draft); echo "$draft"
+put /returns/2026-Q3/filings/0 '{"revision":3, "digest":"'"$(echo "$draft" | field digest)"'"}'
+```
 
-1. Restart with an `ADMIN_NAME` that nobody has joined with, and a new `ADMIN_PASSWORD`. From that
-   start on, every other admin is an ordinary member, even in sessions that are already open.
-2. Log in as the new admin. If that fails, the name was taken or the admin couldn't be added, as
-   with a short password or a disk fault. The server warns of an admin that it can't add, and serves
-   anyway. Nothing has changed then, and the old admin still is one.
-3. The old admin keeps their role, such as officer, and so does anyone who was given one. Find them
-   with `GET /members`, and take away those that shouldn't stay.
+Now the station finds that the alert never went out, and corrects its log. The next draft is number
+1, at revision 4, and adds 45 seconds and no plays.
 
-A start with no `ADMIN_NAME`, or with that of an ordinary member or a former admin, changes nothing.
+```sh
+put /stations/wxyz/logs/2026-07-06 '{"airings":['"$airing"'], "interruptions":[]}'
+draft=$(get /returns/2026-Q3/draft); echo "$draft"
+put /returns/2026-Q3/filings/1 '{"revision":4, "digest":"'"$(echo "$draft" | field digest)"'"}'
+```
+
+The audit says that the two filings are `balanced`, at 1 play and 300 seconds. BMI's statement of
+the supplement credits it with the 45 seconds.
+
+```sh
+get /returns/2026-Q3/audit
+get '/returns/2026-Q3/filings/1/statement?society=BMI&format=csv'
+```
+
+That last command prints:
+
+    quarter,number,society,title,performer,composers,share,station,plays,seconds,credit
+    2026-Q3,1,BMI,Aria,,A. Writer (BMI),100.00,wxyz,0,45,45.0000
 
 ## Routes
+
+In real use, each person joins under their own name, and the admin then gives them a role. A name
+may be an email address, but nobody checks whose address it is, just as with any name. So make sure
+who has joined under a name before you give it a role.
 
 | Route | Who | What it does |
 |-|-|-|
@@ -79,20 +122,12 @@ A start with no `ADMIN_NAME`, or with that of an ordinary member or a former adm
 | `PUT`, `GET /societies/aliases` | officers | Replaces or shows the whole table of societies' other names |
 | `GET /healthz` | anyone | Says that the server is up |
 
-A member's name may be an email address, but nobody checks whose address it is, just as with any
-name. So make sure who has joined under a name before you give it a role.
+Add `?revision=N` to see a list, a log or a station's plays as they stood at that revision.
 
-Each upload that changes something gets the next *revision*, and every version is kept. Add
-`?revision=N` to see a list, a log or a station's plays as they stood then.
-
-A draft's `digest` is 64 letters and digits, which stand for its quarter, number, revision and
-lines. It stays good through later lists, logs and restarts. An acceptance without one gets 400. One
-with any other digest gets 409 `not_reviewed`, even if it's a repeat, and files nothing. If the
-aliases now differ from those at the draft's revision, it gets 409 `aliases_changed` and files
-nothing, so read the draft again. A repeat of an acceptance that's filed isn't refused for that.
+## Lists and logs
 
 `at` and `from` are seconds into a program. An airing with a `from`, or with fewer `seconds` than
-its program, is an excerpt. A piece may have a `performer`, and an interruption a `reason`. Either
+its program, is an *excerpt*. A piece may have a `performer`, and an interruption a `reason`. Either
 of those, or a composer's `name`, `society` or `share`, is taken as left out if it's empty or only
 white space. A blank `title` is refused, and so is any text of over 300 bytes.
 
@@ -105,6 +140,27 @@ either:
 A placeholder is kept as sent, and its music is reported in full. The rule covers lists that are
 already saved, and a line that's already filed shows the `problem`. Nothing else is guessed at, so
 `Unknown?`, `Traditional`, `X` or a society that doesn't exist gets no flag.
+
+## Accepting a draft
+
+A draft's `digest` is 64 letters and digits, which stand for its quarter, number, revision and
+lines. It stays good through later lists, logs and restarts, so stations can go on uploading while
+an officer reads. An acceptance without one gets 400. Otherwise it gets the first of these refusals
+that applies, and files nothing:
+
+| Refusal | Why |
+|-|-|
+| 403 `not_allowed` | The caller isn't an officer |
+| 400 `unknown_revision` | There's no such revision |
+| 409 `stale_draft` | It's neither the quarter's next filing nor a repeat of an earlier one |
+| 409 `too_nested` | A program that was aired borrows too much to be worked out |
+| 409 `quarter_not_over` | The quarter hasn't ended |
+| 409 `nothing_to_file` | It would be an empty supplement. An original may be empty |
+| 409 `aliases_changed` | The aliases (below) differ from those at the draft's revision, so read the draft again |
+| 409 `not_reviewed` | The digest isn't this draft's |
+
+A new filing gets 201. A repeat of one that's filed gets 200, even if the aliases have changed
+since, but it still needs the right digest.
 
 ## Shares and statements
 
@@ -134,7 +190,8 @@ formula. Import those columns as text.
 
 ## Aliases
 
-An officer can say once that other spellings mean one society, and nobody has to send a list again:
+An *alias* is another name for a society. An officer keeps one table of them, so that nobody has to
+send a list again just to correct a spelling:
 
     put /societies/aliases '{"aliases":[{"name":"PRS for Music", "society":"PRS"}]}'
 
@@ -152,6 +209,21 @@ it's taken back. Any other piece, and any other quarter, follows the new table. 
 never moves filed credit. To move it, respell the society in the piece's lists, as from `BMI` to
 `bmi`, and file the supplement.
 
+## Replacing the admin
+
+A new `ADMIN_PASSWORD` alone does nothing, since it's only used when its `ADMIN_NAME` is new. If the
+admin's password is lost or has leaked:
+
+1. Restart with an `ADMIN_NAME` that nobody has joined with, and a new `ADMIN_PASSWORD`. From that
+   start on, every other admin is an ordinary member, even in sessions that are already open.
+2. Log in as the new admin. If that fails, the name was taken or the admin couldn't be added, as
+   with a short password or a disk fault. The server warns of an admin that it can't add, and serves
+   anyway. Nothing has changed then, and the old admin still is one.
+3. The old admin keeps their role, such as officer, and so does anyone who was given one. Find them
+   with `GET /members`, and take away those that shouldn't stay.
+
+A start with no `ADMIN_NAME`, or with that of an ordinary member or a former admin, changes nothing.
+
 ## Limits
 
 NOTES.md has the finer rules and the limits.
@@ -163,99 +235,104 @@ A supplement that replaces all of its lines holds 2 GB more. Filing and auditing
 `STET_MEMORY=12G`, and the last audit didn't with 8G. A statement is made in memory too. For a
 society with a share in every piece it's about 1 GB, and a filed one takes a few seconds.
 
-## How it's checked
+## What is proved, and what is only tested
 
-src/listener.stet says what a return should hold, as a listener would count it. A second counts for
-a piece if a logged airing covers it, no interruption does, and the lists put the piece there,
-through up to 32 levels of segments. It counts as a play too if it's the first that was heard of
-that cue in that airing. Overlapping cues of one piece are one cue. A filing's lines are saved in
-*pages*.
+### What an officer can rely on
 
-**Proved of the calculation,** whenever it gives an answer:
-- Each piece, at each station, has exactly the seconds and plays that the listener counts, by the
-  latest lists and logs at the revision asked for. Only nearby days' logs are read, and no log that
-  the store accepts for another day could have an entry in the period.
-- The limits on levels and parts never cause any music that was aired to be left out.
-- The listener's count is the same however often an entry is logged, and however an airing is
-  divided into entries. A further airing in which a piece is heard adds at least one play of it.
-- Every piece that's heard and lacks a composer detail, has a placeholder for one or has bad shares,
-  has a flag. So does every program with airtime that no list covers.
-- A draft is the listener's count less the earlier filings, and has no line where nothing differs.
-  The pages that are made for filing hold just those differences.
-- An audit is balanced exactly if the saved pages add up to the listener's count.
+Stet's compiler proves these for every input on which the service gives an answer:
+- **A draft reports what was heard,** by the lists and logs. Each piece has exactly the plays and
+  seconds that a listener would count at each station, less what the quarter has already filed.
+  Repeats count separately, and duplicate entries count once.
+- **Missing details are flagged.** So are bad shares, and airtime that no list covers.
+- **What's filed has the digest that the officer sent,** and the aliases that are in force.
+- **Nothing that's filed is altered,** and neither are the lists and logs behind it.
+- **A return and its supplements add up** to the listener's count at the revision last accepted.
+- **Statements that are made from the same lines and aliases credit each second exactly once.**
+- **Only an officer files.** Nobody else can change another's lists or logs.
 
-**Proved of shares and statements,** whenever they give an answer:
-- The societies' shares of any piece come to exactly 100, whatever the aliases.
-- `UNKNOWN` gets all of a piece with no composer or with bad shares. Otherwise a society gets just
-  the sum of its composers' shares. Finding a composer's society is only tested: reading its name,
-  taking a missing one or a placeholder as `UNKNOWN`, and looking it up in a table of aliases.
-- `UNKNOWN` gets the same with aliases as without.
-- If a piece has a line in one of the quarter's earlier filings, each name that has a share of it
-  keeps the alias, or lack of one, that it had in the first of them. Any other piece follows the
-  table at the filing's or draft's own revision. An earlier release's filings, and the pieces that
-  they first filed, follow NOTES.md's rule for those instead.
+The proofs stop short of the HTTP requests and replies. That a route hands the right things to the
+proved code, and shows its result faithfully, is only tested. So are signing in, who may read what,
+and that different drafts have different digests. The proofs also take the store's word for how its
+tables behave. The rest of this section gives the details.
+
+### Proved of the calculation
+
+src/listener.stet says how the listener counts. A second counts for a piece if a logged airing
+covers it, no interruption does, and the lists put the piece there. It counts as a play too if it's
+the first that was heard of that cue in that airing. Overlapping cues of one piece are one cue.
+
+- The count uses the latest lists and logs at the revision asked for. Neither the limits on nesting
+  nor reading only nearby days' logs ever causes aired music to be left out.
+- The count is the same however an airing is divided into entries. A further airing in which a piece
+  is heard adds at least one play of it.
+- A draft has no line where nothing differs, and what's made for filing holds just its differences.
+- An audit is balanced exactly if the saved filings add up to the count.
+
+### Proved of shares and statements
+
+- The societies' shares of any piece come to exactly 100. Each society gets just the sum of its
+  composers' shares, except that `UNKNOWN` gets all of a piece with no composer or with bad shares.
 - Good shares are used as sent, except that the first of the largest may move by up to 0.05. Equal
   shares differ by a hundredth at most, in favor of those listed first.
-- For each piece and station, a statement credits exactly its society's share of the seconds. So
-  statements that are made from the same lines and aliases together credit each second once.
-- A statement has no line in which its society has no share. The route for a filed statement makes
-  one only after checking the caller's role for that same society.
+- Aliases never change what `UNKNOWN` gets.
+- A piece that a quarter has filed keeps the aliases of its first filing, and any other piece
+  follows the table at the filing's or draft's own revision. What an earlier release filed follows
+  the legacy rule in NOTES.md instead.
+- A statement credits exactly its society's share of each piece's seconds at each station, and has
+  no line in which it has no share. A filed one is made only after the caller's role is checked for
+  that same society.
 
-**Proved for every route,** and checked on every change too:
+### Proved of the stored data
+
+No route can break these, and each change is checked against them as it's saved too:
 - Only a station or an officer changes its logs, and only a producer or an officer its lists. Only
-  an officer files or changes the aliases, and only an admin gives roles. Who is an admin is only
-  tested.
-- No filing, page or earlier revision is altered. Filings follow each other at later and later
-  revisions, their pages have no gaps, and no supplement is empty.
+  an officer files or changes the aliases, and only an admin gives roles.
+- No filing or earlier revision is altered. Filings follow each other at later and later revisions,
+  the pages in which their lines are saved have no gaps, and no supplement is empty.
 - Nothing is filed at a revision whose table of aliases differs from the one in force.
-- A saved log's entries start within a day of its date, and its airings clash with none of the
-  station's others. A clash is found exactly if two entries disagree about some second.
+- A log's entries start within a day of its date, and no two of a station's airings disagree about
+  what was on the air in some second.
 
-**Proved of accepting:** only the accepting route files, and the quarter, number, revision and lines
-that it files have the digest that the officer sent.
+These are proved provided that the store never goes back to older data during a request:
+- The filings add up on a new server, and no upload or filing can undo that.
+- A draft's number and revision fix its plays, its seconds and its aliases, whatever is uploaded or
+  filed later. A filing's aliases are fixed in the same way.
 
-**Proved, provided that the store never goes back to older data during a request:**
-- A return and its supplements add up to the listener's count at the revision last accepted. That's
-  true of a new server, and stays true through every upload and filing.
-- A draft's number and revision fix its plays and seconds, whatever is uploaded or filed later.
-- No later table, upload or filing changes which aliases apply to a filing, or to a draft with a
-  given number and revision.
+One more rule isn't proved, but is checked on every filing: the quarter's saved lines come to the
+calculation's total plays and seconds.
 
-The proofs take the store's word for how its tables behave.
+### Only tested
 
-**Checked on every filing:** the quarter's saved pages come to the calculation's total plays and
-seconds.
+- **Requests.** Valid ones succeed, and each route passes on what it was sent and shows the result.
+  An upload's blank texts are dropped, and the rest is kept. The limits and refusals are as given.
+- **Members.** They can sign in and be given roles, and a start leaves only the admin whom it names.
+  Each reads only what their role allows, and outsiders can't tell what's in a station's log, beyond
+  a society's own filed statements.
+- **Quarters and digests.** A quarter begins and ends where it should, and can't be accepted early.
+  The digest shown with a draft is that draft's, and stays good. Different drafts have different
+  digests, which rests on SHA-256.
+- **Plays and flags.** Each single play has the right time, program and seconds. A flag has the
+  right seconds, and names the right detail and list. Nothing is flagged without cause.
+- **Societies.** Shares and tables of aliases are read as described, and a refused table changes
+  nothing. A composer's society is found by its name, or its alias, or else is `UNKNOWN`.
+- **Statements.** Each uses the lines and aliases of its own filing or draft, and has the right
+  totals, order and CSV. A society's filed statements stay the same, and add up to its share of a
+  fresh calculation.
+- **Old data.** What earlier releases saved still opens, and reads as it did.
+- **Speed.** A return's memory doesn't grow with its plays, nor the time to find a log or a list
+  with its versions. An excerpt of a long program takes about as long as a program of its own.
 
-**Only tested:**
-- That valid requests succeed, and the limits on times, levels and parts.
-- That a return's memory doesn't grow with its plays, nor the time to find a log or a list with its
-  versions. That an excerpt of a long program takes about as long as a program of its own.
-- That different drafts have different digests, which rests on SHA-256, and that the digest shown
-  with a draft is that draft's, and stays good.
-- Where a quarter begins and ends, and when it may first be accepted.
-- That an upload's blank texts are dropped, and all the rest is kept as sent.
-- How a share is read, and how a credit is written out.
-- Which tables of aliases are refused, that those change nothing, and that the rest are kept and
-  shown as described.
-- That a statement's route uses the lines and aliases of its own filing or draft.
-- A line's and a statement's total credit, the list of statements, their order and their CSV.
-- That a society's filed statements stay the same, and add up to its share of a fresh calculation.
-- That a route passes on the quarter, number, revision and upload that it was sent, and how it turns
-  the result into a reply.
-- Each single play's time, program and share of the seconds. A flag's seconds, which composer detail
-  it names and in whose list, and that nothing is flagged without cause.
-- That a start leaves only the admin whom it names, and that any member can be given a role.
-- Signing in, who may read what, and that other stations, producers and societies can't tell what's
-  in a log, beyond a society's own filed statements.
+### Running the checks
 
-The tests compare the calculation with a listener of their own, and the server with a model of two
-stations and two quarters, and with models of shares and aliases. They also try crashes, disk
-faults, and members who act at once, and test/run.stet takes the built server through a quarter.
-test/excerpts.stet times it on excerpts of a long program.
+    stet prove --thorough
+    stet test --thorough --scripts
 
-slow/network.stet files the returns of 400 stations, and slow/excerpts.stet a return in which each
-of them airs 92,000 excerpts. Each takes several minutes and a machine with about 24 GB, so run them
-by hand, like this:
+The tests in src/scenes run the real server on a simulated network, disk and clock, with crashes,
+disk faults and members who act at once. Some compare it with the plain models in src/models. The
+scripts in test/ take the built server through a quarter, and time it on excerpts.
+
+The two scripts in slow/ file the returns of 400 stations. Each takes several minutes and a machine
+with about 24 GB, so run them by hand, like this:
 
     stet build
     DATA=$(mktemp -d) PORT=8091 URL=http://127.0.0.1:8091 PROGRAM=tmp/main stet run slow/network.stet
