@@ -51,6 +51,7 @@ pub proof fn Catalog.has_same_lists(self, other: Catalog) {
   }
 
   claim every program: Text { @listed(program) == other.listed(program) } by {
+    // The program's two histories have the same rows up to this revision.
     same_past(@history(program), other.history(program), @revision)
   }
 }

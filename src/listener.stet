@@ -168,6 +168,7 @@ pub proof fn repeat_adds_a_play(
       prove range_list(before.period.start, heard_at)[second - before.period.start] == second
     }
 
+    // So a play begins at this second.
     prove after.counts(repeat, piece, :plays, heard_at)
 
     // Nothing else was on the air then, so this second didn't begin a play before.
