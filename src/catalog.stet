@@ -27,6 +27,8 @@ ListHistory is History {
 fn Catalog.history(self, program: Str) -> ListHistory { ListHistory { uploads: @uploads, program } }
 
 pub fn Catalog.version(self, program: Str) -> Version<MusicList>? {
+  claim @history(program).is_latest(result, @revision)
+
   @history(program).latest(@revision)
 }
 

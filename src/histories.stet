@@ -13,13 +13,17 @@ pub trait History {
   // The upload that was given just this revision.
   spec row(self, revision: Int) -> Upload<Self.Content>?
 
-  // The last upload up to this revision.
   latest(self, revision: Int) -> Version<Self.Content>?
-    claim if result is some(found) {
-      0 < found.revision <= revision and identical(@row(found.revision), some(found.upload))
-    }
-    claim every later: Int {
-      if (result?.revision else 0) < later <= revision { @row(later) is none }
+    claim @is_latest(result, revision)
+}
+
+// It's the last upload up to this revision, or none if there hasn't been one.
+pub spec fn History.is_latest(self, version: Version<Self.Content>?, revision: Int) -> Bool {
+  (if version is some(found) {
+    0 < found.revision <= revision and identical(@row(found.revision), some(found.upload))
+  })
+    and every later: Int {
+      if (version?.revision else 0) < later <= revision { @row(later) is none }
     }
 }
 

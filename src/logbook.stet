@@ -59,6 +59,8 @@ fn Logbook.history(self, station: Str, day: Int) -> LogHistory {
 }
 
 pub fn Logbook.version(self, station: Str, day: Int) -> Version<DayLog>? {
+  claim @history(station, day).is_latest(result, @revision)
+
   @history(station, day).latest(@revision)
 }
 
