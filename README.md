@@ -243,7 +243,8 @@ Stet's compiler proves these for every input on which the service gives an answe
 - **A draft reports what was heard,** by the lists and logs. Each piece has exactly the plays and
   seconds that a listener would count at each station, less what the quarter has already filed.
   Repeats count separately, and duplicate entries count once.
-- **Missing details are flagged.** So are bad shares, and airtime that no list covers.
+- **A draft flags every piece that was heard and lacks a composer's details.** It flags bad shares
+  too, and airtime that no list covers.
 - **What's filed has the digest that the officer sent,** and the aliases that are in force.
 - **Nothing that's filed is altered,** and neither are the lists and logs behind it.
 - **A return and its supplements add up** to the listener's count at the revision last accepted.
